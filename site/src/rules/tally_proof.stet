@@ -1,0 +1,105 @@
+// The proof that a tally never counts more animals than there were. It's the pigeonhole principle.
+import ./fragment { Find }
+import ./herd { Herd, Seat }
+import ./tally { Group, Tally, are_in_separate_sizes }
+
+pub proof fn tally_is_a_minimum(tally: Tally, finds: [Find], herd: Herd) {
+  require herd.accounts_for(finds)
+  claim tally.count(finds) <= herd.animals.size
+
+  groups_add_up(tally.groups, finds, herd, 100)
+}
+
+// Groups that end below `limit` count no more animals than the herd has below it.
+proof fn groups_add_up(groups: [Group], finds: [Find], herd: Herd, limit: Int) {
+  require herd.accounts_for(finds), are_in_separate_sizes(groups)
+  require groups.is_empty() or groups[groups.size - 1].lengths.high < limit
+  claim groups.sum(group => group.count(finds)) <= herd.animals.count(length => length < limit)
+
+  if groups.size > 0 {
+    last = groups[groups.size - 1]
+    groups_add_up(groups[..groups.size - 1], finds, herd, last.lengths.low)
+    group_is_a_minimum(last, finds, herd)
+    counts_fit_in(
+      herd.animals,
+      length => length < limit,
+      length => length < last.lengths.low,
+      length => last.lengths.has(length),
+    )
+  }
+}
+
+proof fn group_is_a_minimum(group: Group, finds: [Find], herd: Herd) {
+  require herd.accounts_for(finds)
+  claim group.count(finds) <= herd.animals.count(length => group.lengths.has(length))
+
+  first_animals_hold_few(group, finds, herd, herd.animals.size)
+  count_same(
+    finds,
+    find => group.cites(find.fragment),
+    find => group.cites(find.fragment) and animal_of(herd, find) < herd.animals.size,
+  )
+}
+
+spec fn animal_of(herd: Herd, find: Find) -> Int { herd.seats.get(find.id)?.animal else -1 }
+
+proof fn first_animals_hold_few(group: Group, finds: [Find], herd: Herd, n: Int) {
+  require herd.accounts_for(finds), 0 <= n <= herd.animals.size
+  claim finds.count(find => group.cites(find.fragment) and animal_of(herd, find) < n)
+    <= group.landmark.per_animal() * herd.animals[..n].count(length => group.lengths.has(length))
+
+  if n > 0 {
+    first_animals_hold_few(group, finds, herd, n - 1)
+    one_animal_holds_few(group, finds, herd, n - 1)
+    counts_cover(
+      finds,
+      find => group.cites(find.fragment) and animal_of(herd, find) < n,
+      find => group.cites(find.fragment) and animal_of(herd, find) < n - 1,
+      find => group.cites(find.fragment) and animal_of(herd, find) == n - 1,
+    )
+  }
+}
+
+// An animal holds one specimen of a group, or two of a pair, and none if it's the wrong size.
+proof fn one_animal_holds_few(group: Group, finds: [Find], herd: Herd, animal: Int) {
+  require herd.accounts_for(finds), 0 <= animal < herd.animals.size
+  claim finds.count(find => group.cites(find.fragment) and animal_of(herd, find) == animal)
+    <= if group.lengths.has(herd.animals[animal]) { group.landmark.per_animal() } else { 0 }
+
+  match group.landmark {
+    :single(side, portion) => counts_cover(
+      finds,
+      find => group.cites(find.fragment) and animal_of(herd, find) == animal,
+      find => herd.puts(find, Seat { animal, side }, group.bone, portion),
+      find => false,
+    )
+    :pair(left, right) => counts_cover(
+      finds,
+      find => group.cites(find.fragment) and animal_of(herd, find) == animal,
+      find => herd.puts(find, Seat { animal, side: :left }, group.bone, left),
+      find => herd.puts(find, Seat { animal, side: :right }, group.bone, right),
+    )
+  }
+}
+
+proof fn counts_cover<T: Exact>(xs: [T], whole: fn(T) -> Bool, a: fn(T) -> Bool, b: fn(T) -> Bool) {
+  require every x in xs {
+    if whole(x) { a(x) or b(x) }
+  }
+
+  claim xs.count(whole) <= xs.count(a) + xs.count(b)
+
+  if xs.size > 0 { counts_cover(xs[..xs.size - 1], whole, a, b) }
+}
+
+proof fn counts_fit_in<T: Exact>(
+  xs: [T],
+  whole: fn(T) -> Bool,
+  a: fn(T) -> Bool,
+  b: fn(T) -> Bool,
+) {
+  require every x in xs { not (a(x) and b(x)) and (whole(x) or not (a(x) or b(x))) }
+  claim xs.count(a) + xs.count(b) <= xs.count(whole)
+
+  if xs.size > 0 { counts_fit_in(xs[..xs.size - 1], whole, a, b) }
+}
