@@ -1,0 +1,88 @@
+// An argument for a count. Where a tally isn't enough, it tries both answers to an open question
+// about one fragment, and keeps the lower count.
+import ./fragment { Find, Fragment, Length, Lengths }
+import ./herd { Herd }
+import ./tally { Tally }
+import ./tally_proof { tally_is_a_minimum }
+
+pub type Question = is_left | is_at_most(Length)
+
+// An open question about the find that has this id.
+pub data Doubt { id: Int, question: Question }
+
+pub type Argument = direct(Tally) | by_cases(doubt: Doubt, if_yes: Argument, if_no: Argument)
+
+// A question that the fragment's record already answers changes nothing.
+pub fn Question.suppose(self, answer: Bool, fragment: Fragment) -> Fragment {
+  (low, high) = (fragment.lengths.low, fragment.lengths.high)
+  match self {
+    :is_left if fragment.side == :unknown => Fragment {
+      ..fragment,
+      side: if answer { :left } else { :right },
+    }
+    :is_at_most(limit) if low <= limit < high => {
+      lengths = if answer { Lengths { low, high: limit } } else { Lengths { low: limit + 1, high } }
+      Fragment { ..fragment, lengths }
+    }
+    else => fragment
+  }
+}
+
+fn Doubt.suppose_of(self, answer: Bool, find: Find) -> Find {
+  if find.id != @id { return find }
+  Find { id: @id, fragment: @question.suppose(answer, find.fragment) }
+}
+
+pub fn Doubt.suppose(self, answer: Bool, finds: [Find]) -> List<Find> {
+  finds.map(find => @suppose_of(answer, find))
+}
+
+pub fn Argument.count(self, finds: [Find]) -> Int {
+  // Any argument at all is sound, so the code that searches for a good one needs no proof.
+  claim every herd: Herd {
+    if herd.accounts_for(finds) { result <= herd.animals.size }
+  }
+
+  match self {
+    :direct(tally) => {
+      prove every herd: Herd {
+        if herd.accounts_for(finds) { tally.count(finds) <= herd.animals.size }
+      } by {
+        if herd.accounts_for(finds) { tally_is_a_minimum(tally, finds, herd) }
+      }
+
+      tally.count(finds)
+    }
+    :by_cases(doubt, if_yes, if_no) => {
+      (yes_finds, no_finds) = (doubt.suppose(true, finds), doubt.suppose(false, finds))
+      prove every herd: Herd {
+        if herd.accounts_for(finds) { herd.accounts_for(yes_finds) or herd.accounts_for(no_finds) }
+      } by {
+        if herd.accounts_for(finds) { one_answer_is_true(doubt, finds, herd) }
+      }
+
+      min(if_yes.count(yes_finds), if_no.count(no_finds))
+    }
+  }
+}
+
+pub fn Argument.cites(self, find: Find) -> Bool {
+  match self {
+    :direct(tally) => tally.cites(find.fragment)
+    :by_cases(doubt, if_yes, if_no) =>
+      if_yes.cites(doubt.suppose_of(true, find)) or if_no.cites(doubt.suppose_of(false, find))
+  }
+}
+
+spec fn true_answer(doubt: Doubt, herd: Herd) -> Bool {
+  seat = herd.seats.get(doubt.id) else return true
+  match doubt.question {
+    :is_left => seat.side == :left
+    :is_at_most(limit) => (herd.animals.get(seat.animal) else 0) <= limit
+  }
+}
+
+proof fn one_answer_is_true(doubt: Doubt, finds: [Find], herd: Herd) {
+  require herd.accounts_for(finds)
+  claim herd.accounts_for(doubt.suppose(true_answer(doubt, herd), finds))
+}
