@@ -16,3 +16,16 @@ pub fn piece(
 pub fn numbered(fragments: [Fragment]) -> List<Find> {
   List.filled_by(fragments.size, id => Find { id, fragment: fragments[id] })
 }
+
+// A fragment to generate. It has few bones and sizes, so that fragments often get in each other's
+// way.
+pub type Step = Int where 0 <= it <= 3
+pub data Sketch { is_tibia: Bool, side: Side, ends: (Portion, Portion), sizes: (Step, Step) }
+
+pub fn Sketch.fragment(self) -> Fragment {
+  bone = if @side == :midline { Bone.sacrum } else if @is_tibia { :tibia } else { :femur }
+  ((a, b), (c, d)) = (@ends, @sizes)
+  piece(bone, @side, min(a, b), max(a, b), low: 10 + min(c, d), high: 10 + max(c, d))
+}
+
+pub fn drawn(sketches: [Sketch]) -> List<Find> { numbered(sketches.map(it => it.fragment())) }
