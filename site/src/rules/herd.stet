@@ -1,7 +1,7 @@
 // What it means for some animals to account for the finds. The claims about the count all rest on
 // `Herd.accounts_for`.
 import ./bones { Bone, Portion }
-import ./fragment { Find, Length, Side }
+import ./fragment { Find, Length, Side, Span }
 
 // Which animal a fragment came from, and which side of it.
 pub data Seat { animal: Int, side: Side }
@@ -32,4 +32,47 @@ pub spec fn Herd.accounts_for(self, finds: [Find]) -> Bool {
   }
 
   are_seated and are_apart
+}
+
+// The same test, in a form that can run.
+pub fn Herd.is_checked_against(self, finds: [Find]) -> Bool {
+  claim if result { @accounts_for(finds) }
+
+  var filled = Set<(Seat, Bone, Portion)>()
+  for at, find in finds {
+    invariant every done in finds[..at] { @seats_fairly(done) }
+    invariant every seat: Seat {
+      every bone: Bone {
+        every portion: Portion {
+          finds[..at].count(done => @puts(done, seat, bone, portion))
+            <= Int(filled.has((seat, bone, portion)))
+        }
+      }
+    }
+
+    fragment = find.fragment
+    seat = @seats.get(find.id) else return false
+    length = @animals.get(seat.animal) else return false
+    if not (fragment.side.allows(seat.side) and fragment.lengths.has(length)) { return false }
+    if not fill(edit filled, seat, fragment.bone, fragment.portions) { return false }
+  }
+
+  true
+}
+
+// Returns false if one of the portions was filled already.
+fn fill(edit filled: Set<(Seat, Bone, Portion)>, seat: Seat, bone: Bone, portions: Span) -> Bool {
+  claim every place in old filled { filled.has(place) }
+  claim every portion: Portion {
+    if result and portions.has(portion) {
+      filled.has((seat, bone, portion)) and not (old filled).has((seat, bone, portion))
+    }
+  }
+
+  for portion in portions.first..=portions.last {
+    if filled.has((seat, bone, portion)) { return false }
+    filled.add((seat, bone, portion))
+  }
+
+  true
 }

@@ -1,0 +1,21 @@
+import ./examples { numbered, piece }
+
+const finds = numbered([piece(:femur, :left, 0, 2), piece(:femur, :unknown, 2, 4)])
+
+fn one_animal(length: Length, second: Seat) -> Herd {
+  var herd = Herd { animals: [length], seats: Map() }
+  herd.seats[0] = Seat { animal: 0, side: :left }
+  herd.seats[1] = second
+  herd
+}
+
+test "one animal accounts for a left femur and another that can be its right" {
+  expect one_animal(16, Seat { animal: 0, side: :right }).is_checked_against(finds)
+}
+
+test "a herd with an overlap, or the wrong side, size or animal, is refused" {
+  expect not one_animal(16, Seat { animal: 0, side: :left }).is_checked_against(finds)
+  expect not one_animal(16, Seat { animal: 0, side: :unknown }).is_checked_against(finds)
+  expect not one_animal(19, Seat { animal: 0, side: :right }).is_checked_against(finds)
+  expect not one_animal(16, Seat { animal: 1, side: :right }).is_checked_against(finds)
+}

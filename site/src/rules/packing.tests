@@ -1,0 +1,21 @@
+import ./examples { Sketch, drawn, numbered, piece }
+
+test "a find that was crowded out goes first the next time" {
+  finds = numbered([
+    piece(:femur, :unknown, 0, 0), piece(:femur, :unknown, 0, 1), piece(:femur, :left, 1, 1),
+  ])
+  :packed(herd) = pack(finds, [16], 1) else panic("they fit one animal")
+  expect herd.is_checked_against(finds)
+}
+
+test "it's stuck when it may add no more animals" {
+  finds = numbered(List.filled(2, piece(:femur, :left, 0, 0)) + [piece(:ulna, :left, 0, 0)])
+  :stuck(crowded) = pack(finds, [], 1) else panic("they need two animals")
+  expect crowded.map(find => find.id).sorted() == [0, 1]
+}
+
+test "given enough animals, every find gets a seat" (sketches: List<Sketch>) {
+  finds = drawn(sketches)
+  :packed(herd) = pack(finds, [], Int.max_value()) else panic("there's no limit")
+  expect herd.is_checked_against(finds)
+}
