@@ -1,89 +1,93 @@
-// Fits the finds into skeletons. It's quick, but can miss a fit that exists.
-import ./bones { Bone }
-import ./fragment { Find, Fragment, Length, Side, Span }
+// Fits the finds into skeletons, like musical chairs. A find with no free seat takes the one that
+// turns out the fewest others, and is then a little harder to turn out itself. That's quick, but
+// can miss a fit that exists.
+import ./fragment { Find, Fragment, Length, Side }
 import ./herd { Herd, Seat }
 
-const tries_per_bone = 12
+const max_fights = 300
 
-// When it's stuck, it gives the finds of the bone that wouldn't fit, the most troublesome first.
+// When it's stuck, it gives all the finds, the most troublesome first.
 pub type Packing = packed(Herd) | stuck(List<Find>)
 
-// It starts with these animals, and adds others as it needs them until there are `limit`.
-pub fn pack(finds: [Find], take animals: List<Length>, limit: Int) -> Packing {
-  var herd = Herd { animals, seats: Map() }
-  for bone in Bone.all {
-    var order = finds.filter(find => find.fragment.bone == bone)
-    order.sort_by(find => urgency(find.fragment))
-    while not seat_all(edit herd, edit order) {
-      if herd.animals.size >= limit { return :stuck(order) }
-      herd.animals.push(order[0].fragment.lengths.high)
+data Guest { find: Find, side: Side, weight: Int }
+
+// `likely_length` only steers finds toward a skeleton. It's the guests that decide its length.
+data Skeleton { likely_length: Length, guests: List<Guest> = [] }
+
+// It starts with animals of these lengths, and adds others as it needs them, up to `limit`.
+pub fn pack(finds: [Find], lengths: [Length], limit: Int) -> Packing {
+  var skeletons = lengths.map(likely_length => Skeleton { likely_length })
+  var waiting = finds.map(find => Guest { find, side: find.fragment.side, weight: 1 })
+
+  // The last in the list sits first, so small animals and known sides get the first choice.
+  waiting.sort_by(guest => (guest.side != :unknown, -guest.find.fragment.lengths.high))
+  while not seat_everyone(edit skeletons, edit waiting) {
+    if skeletons.size >= limit { return :stuck(troublemakers(skeletons, waiting)) }
+    skeletons.push(Skeleton { likely_length: waiting[waiting.size - 1].find.fragment.lengths.high })
+  }
+
+  :packed(herd_of(skeletons))
+}
+
+// Gives up after a fair number of fights, and leaves those that have no seat in `waiting`.
+fn seat_everyone(edit skeletons: List<Skeleton>, edit waiting: List<Guest>) -> Bool {
+  var fights = 0
+  while fights < max_fights and not waiting.is_empty() {
+    seat = cheapest_seat(skeletons, waiting[waiting.size - 1].find.fragment) else return false
+    var guest = waiting.remove(waiting.size - 1)
+    edit guests = skeletons[seat.animal].guests
+    rivals = guests.filter(other => other.blocks(guest.find.fragment, seat.side))
+    if not rivals.is_empty() {
+      guests.retain(other => not other.blocks(guest.find.fragment, seat.side))
+      waiting.append(rivals)
+      guest.weight += 1
+      fights += 1
     }
+
+    guests.push(Guest { ..guest, side: seat.side })
   }
 
-  :packed(herd)
+  waiting.is_empty()
 }
 
-// Once every side and size is known, seating in this order never misses a fit.
-fn urgency(fragment: Fragment) -> (Bool, Int, Int) {
-  (fragment.side == :unknown, fragment.lengths.high, fragment.portions.first)
+fn Guest.blocks(self, fragment: Fragment, side: Side) -> Bool {
+  own = @find.fragment
+  not own.lengths.overlaps(fragment.lengths)
+    or (own.bone == fragment.bone and @side == side and own.portions.overlaps(fragment.portions))
 }
 
-// Seats the finds of one bone. Whichever is left without a seat goes first in the next try.
-fn seat_all(edit herd: Herd, edit order: List<Find>) -> Bool {
-  for _ in 0..tries_per_bone {
-    seats = seat_in_order(herd.animals, order)
-    if seats.size == order.size {
-      for i, find in order { herd.seats[find.id] = seats[i] }
-      return true
-    }
-
-    misfit = order.remove(seats.size)
-    order.insert(0, misfit)
-  }
-
-  false
-}
-
-// Stops at the first find that has no seat.
-fn seat_in_order(animals: [Length], order: [Find]) -> List<Seat> {
-  var rack = Rack(animals), seats = List<Seat>()
-  for find in order {
-    seat = rack.seat_for(find.fragment) else break
-    rack.fill(seat, find.fragment.portions)
-    seats.push(seat)
-  }
-
-  seats
-}
-
-// One bone in every animal. Each animal has two entries in `filled`, with a bit for each portion.
-pub type Rack { animals: List<Length>, filled: List<u8> }
-
-pub fn Rack.new(animals: [Length]) -> Rack {
-  Rack { animals, filled: List.filled(2 * animals.size, u8(0)) }
-}
-
-fn slot(seat: Seat) -> Int {
-  2 * seat.animal + if seat.side == :right { 1 } else { 0 }
-}
-
-fn bits(portions: Span) -> u8 { u8((2 << portions.last) - (1 << portions.first)) }
-
-pub fn Rack.fill(edit self, seat: Seat, portions: Span) { @filled[slot(seat)] |= bits(portions) }
-
-// The free seat in the smallest animal that suits, which leaves the larger ones for larger finds.
-pub fn Rack.seat_for(self, fragment: Fragment) -> Seat? {
-  wanted = bits(fragment.portions)
-  var best: Seat? = none, best_length = fragment.lengths.high + 1
-  for animal, length in @animals {
-    if length < fragment.lengths.low or length >= best_length { continue }
-    for side in [Side.right, :left, :midline] {
-      seat = Seat { animal, side }
-      if fragment.side.allows(side) and (@filled[slot(seat)] & wanted) == 0 {
-        (best, best_length) = (seat, length)
+fn cheapest_seat(skeletons: [Skeleton], fragment: Fragment) -> Seat? {
+  var best: Seat? = none, lowest = Int.max_value()
+  for animal, skeleton in skeletons {
+    for side in [Side.left, :right, :midline] {
+      if not fragment.side.allows(side) { continue }
+      var cost = if fragment.lengths.has(skeleton.likely_length) { 0 } else { 1 }
+      for guest in skeleton.guests {
+        if cost >= lowest { break }
+        if guest.blocks(fragment, side) { cost += 2 * guest.weight }
       }
+
+      if cost < lowest { (best, lowest) = (Seat { animal, side }, cost) }
     }
   }
 
   best
+}
+
+fn troublemakers(skeletons: [Skeleton], waiting: [Guest]) -> List<Find> {
+  guests = skeletons.flat_map(skeleton => skeleton.guests) + waiting
+  guests.sorted_by(guest => -guest.weight).map(guest => guest.find)
+}
+
+fn herd_of(skeletons: [Skeleton]) -> Herd {
+  var herd = Herd { animals: [], seats: Map() }
+  for animal, skeleton in skeletons {
+    length = skeleton.guests.map(guest => guest.find.fragment.lengths.high).min()
+    herd.animals.push(length else skeleton.likely_length)
+    for guest in skeleton.guests {
+      herd.seats[guest.find.id] = Seat { animal, side: guest.side }
+    }
+  }
+
+  herd
 }

@@ -1,6 +1,6 @@
 import ./examples { Sketch, drawn, numbered, piece }
 
-test "a find that was crowded out goes first the next time" {
+test "a find of unknown side moves over to make room" {
   finds = numbered([
     piece(:femur, :unknown, 0, 0), piece(:femur, :unknown, 0, 1), piece(:femur, :left, 1, 1),
   ])
@@ -11,7 +11,7 @@ test "a find that was crowded out goes first the next time" {
 test "it's stuck when it may add no more animals" {
   finds = numbered(List.filled(2, piece(:femur, :left, 0, 0)) + [piece(:ulna, :left, 0, 0)])
   :stuck(crowded) = pack(finds, [], 1) else panic("they need two animals")
-  expect crowded.map(find => find.id).sorted() == [0, 1]
+  expect crowded.map(find => find.fragment.bone) == [:femur, :femur, :ulna]
 }
 
 test "given enough animals, every find gets a seat" (sketches: List<Sketch>) {

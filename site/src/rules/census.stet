@@ -1,0 +1,79 @@
+// The count, with the specimens that prove that there were no fewer animals, and the skeletons that
+// show that no more are needed.
+import ./argument { Argument }
+import ./bones { Bone, Portion }
+import ./fragment { Find }
+import ./herd { Herd, Seat }
+import ./needs { Needs }
+import ./packing { pack }
+import ./search { judge }
+
+const usual_budget = 40
+
+pub type Census {
+  pub readonly count: Int,
+  pub readonly specimens: List<Find>,
+  pub readonly argument: Argument,
+  pub readonly herd: Herd,
+}
+  // The specimens justify the count by themselves.
+  claim every herd: Herd {
+    if herd.accounts_for(@specimens) { @count <= herd.animals.size }
+  }
+
+// The finds must have different ids.
+pub fn Census.of(finds: [Find], budget: Int = usual_budget) -> Census {
+  claim every herd: Herd {
+    if herd.accounts_for(finds) { result.count <= herd.animals.size }
+  }
+
+  claim every specimen in result.specimens { finds.has(specimen) }
+  claim result.herd.accounts_for(finds)
+
+  (argument, herd) = search(finds, budget)
+  if not herd.is_checked_against(finds) { panic("the skeletons don't hold the finds") }
+  specimens = finds.filter(find => argument.cites(find))
+  prove every other: Herd {
+    if other.accounts_for(finds) { other.accounts_for(specimens) }
+  } by {
+    accounts_for_specimens(other, finds, argument)
+  }
+
+  Census { count: argument.count(specimens), specimens, argument, herd }
+}
+
+// False only if the search ran out of budget. The fewest animals is then somewhere from the count
+// to the size of the herd.
+pub fn Census.is_exact(self) -> Bool { @herd.animals.size == @count }
+
+fn search(finds: [Find], budget: Int) -> (Argument, Herd) {
+  needs = Needs.of(finds)
+  var best = Argument.direct(needs.tally(finds)), remaining = budget
+  loop {
+    match judge(finds, best.count(finds), edit remaining) {
+      :enough(herd) => return (best, herd)
+      :too_few(argument) => best = argument
+      :undecided => break
+    }
+  }
+
+  :packed(herd) = pack(finds, needs.animals(), Int.max_value()) else panic("there's no limit")
+  (best, herd)
+}
+
+proof fn accounts_for_specimens(herd: Herd, finds: [Find], argument: Argument) {
+  claim if herd.accounts_for(finds) {
+    herd.accounts_for(finds.filter(find => argument.cites(find)))
+  }
+
+  prove every seat: Seat {
+    every bone: Bone {
+      every portion: Portion {
+        finds
+            .filter(find => argument.cites(find))
+            .count(find => herd.puts(find, seat, bone, portion))
+          <= finds.count(find => herd.puts(find, seat, bone, portion))
+      }
+    }
+  }
+}
