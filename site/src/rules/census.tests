@@ -1,5 +1,4 @@
 import random
-import ./bones { Bone }
 import ./examples { Sketch, drawn, numbered, piece }
 import ./fragment { Fragment, Side, Span, could_be_one_bone }
 
