@@ -1,0 +1,78 @@
+// A quarry's catalog: what the field crew wrote down, and what a paleontologist has confirmed.
+import json { Json }
+import ./fragment { Find, Fragment }
+
+// More than this would make the page slow to answer.
+pub const max_entries = 2000
+pub const max_width = 2000
+
+// In millimeters.
+pub type Width = Int where 1 <= it <= max_width
+
+pub type Status = waiting | confirmed(Fragment) | set_aside
+
+// `width` is the fragment's greatest width, across the length of the bone.
+pub data Entry {
+  key number: Text,
+  note: Text = "",
+  width: Width? = none,
+  status: Status = :waiting,
+}
+
+pub type Catalog { pub name: Text, filed: Map<Text, Entry> }
+  // No number is filed twice. A fragment that was would overlap itself, and prove an animal that
+  // never lived.
+  claim every key, entry in @filed { key == key_of(entry.number) }
+
+pub Status is Json
+pub Entry is Json
+pub Catalog is Json
+
+pub type Refusal = no_number | number_taken | full
+
+fn key_of(number: Str) -> Text { number.trim().lower_ascii() }
+
+pub fn Catalog.new(name: Str) -> Catalog { Catalog { name, filed: Map() } }
+
+// In the order they were added.
+pub fn Catalog.entries(self) -> List<Entry> { @filed.values() }
+
+pub fn Catalog.get(self, number: Str) -> read Entry? { @filed.get(key_of(number)) }
+
+pub fn Catalog.add(edit self, entry: Entry) {
+  claim if fails { identical(self, old self) } else { @filed.get(key_of(entry.number)) == entry }
+  claim every key, other in old @filed { @filed.get(key) == other }
+
+  if entry.number.is_blank() { fail Refusal.no_number }
+  if @filed.has(key_of(entry.number)) { fail Refusal.number_taken }
+  if @filed.size >= max_entries { fail Refusal.full }
+  @filed[key_of(entry.number)] = entry
+}
+
+// This and the two below do nothing if the entry has gone, as it may have in another tab.
+pub fn Catalog.set_status(edit self, number: Str, status: Status) {
+  if edit @filed.get(key_of(number)) is some(entry) { entry.status = status }
+}
+
+pub fn Catalog.correct(edit self, number: Str, note: Str, width: Width?) {
+  if edit @filed.get(key_of(number)) is some(entry) { (entry.note, entry.width) = (note, width) }
+}
+
+pub fn Catalog.remove(edit self, number: Str) {
+  unwanted = key_of(number)
+  @filed.retain((key, _) => key != unwanted)
+}
+
+// Only what's been confirmed is counted, and each such entry is counted once.
+pub fn finds_in(entries: [Entry]) -> List<Find> {
+  claim every find in result { entries.get(find.id)?.status == :confirmed(find.fragment) }
+  claim every i in 1..result.size { result[i - 1].id < result[i].id }
+  claim result.size == entries.count(entry => entry.status is :confirmed(_))
+
+  var finds = List<Find>()
+  for id, entry in entries {
+    if entry.status is :confirmed(fragment) { finds.push(Find { id, fragment }) }
+  }
+
+  finds
+}

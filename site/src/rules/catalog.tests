@@ -1,0 +1,30 @@
+import json
+import ./examples { piece }
+
+fn catalog_of(numbers: [Str]) -> Catalog {
+  var catalog = Catalog("Test pit")
+  for number in numbers { catalog.add(Entry { number }) }
+  catalog
+}
+
+test "a number can't be blank, or used twice in any case" {
+  expect catalog_of(["A-1", "a-1"]) fails Refusal.number_taken
+  expect catalog_of([" "]) fails Refusal.no_number
+}
+
+test "only confirmed entries are finds" {
+  var catalog = catalog_of(["A-1", "A-2", "A-3"])
+  femur = piece(:femur, :left, 0, 1)
+  catalog.set_status("A-1", :set_aside)
+  catalog.set_status("A-3", :confirmed(femur))
+  catalog.set_status("A-4", :confirmed(femur))
+  expect finds_in(catalog.entries()) == [Find { id: 2, fragment: femur }]
+  catalog.remove("A-2")
+  expect finds_in(catalog.entries()) == [Find { id: 1, fragment: femur }]
+}
+
+test "saved text that lists a number twice isn't read" {
+  saved = json.encode(catalog_of(["A-1", "A-2"]))
+  expect json.try_decode<Catalog>(saved) == catalog_of(["A-1", "A-2"])
+  expect json.try_decode<Catalog>(saved.replace("A-2", "A-1")) is none
+}
