@@ -1,0 +1,87 @@
+// Reads what a field note says about a bone, its side and its portions.
+import ./bones { Bone, portion_count }
+import ./fragment { Side, Span, untold_side }
+
+// Each text is lowercase words with a space on either side of each, so a search finds whole words.
+pub type FieldNote { all: Text, present: Text, absent: Text }
+
+const loss_words: List<Text> = ["missing", "lacking", "lacks", "without", "no", "lost"]
+const doubt_words: List<Text> = ["?", "possibly", "probably", "perhaps", "maybe", "likely", "not"]
+
+// Longer phrases come first, since each one that's found is taken out of the note.
+const places: List<(Text, Int, Int)> = [
+  ("proximal half", 0, 1), ("anterior half", 0, 1), ("distal half", 3, 4), ("posterior half", 3, 4),
+  ("proximal shaft", 1, 1), ("distal shaft", 3, 3), ("proximal", 0, 0), ("anterior", 0, 0),
+  ("distal", 4, 4), ("posterior", 4, 4), ("shaft", 2, 2), ("middle", 2, 2), ("complete", 0, 4),
+  ("whole", 0, 4),
+]
+
+pub fn FieldNote.new(text: Str) -> FieldNote {
+  var note = FieldNote { all: " ", present: " ", absent: " " }
+  for clause in text.lower_ascii().replace(";", ",").replace(".", ",").split(',') {
+    words = words_of(clause)
+
+    // A loss covers what follows it, as in "no head", or else its clause, as in "head lost".
+    loss = words.find_where(word => loss_words.has(word)) else words.size
+    cut = if loss == words.size - 1 { 0 } else { loss }
+    note.all.add("{words.join(" ")} , ")
+    note.present.add("{words[..cut].join(" ")} , ")
+    note.absent.add("{words[cut..].join(" ")} , ")
+  }
+
+  note
+}
+
+fn words_of(clause: Str) -> List<Text> {
+  var spaced = ""
+  for c in clause.chars {
+    spaced.add(if c is 'a'..='z' { "{c}" } else if c == '?' { " ? " } else { " " })
+  }
+
+  spaced.words().list().map(word => "{word}")
+}
+
+pub fn FieldNote.mentions(self, phrase: Str) -> Bool { @all.contains(" {phrase} ") }
+
+// Whether the note has the word, and doesn't hedge it.
+pub fn FieldNote.is_sure_of(self, word: Str) -> Bool {
+  is_hedged = @mentions("{word} ?") or doubt_words.any(doubt => @mentions("{doubt} {word}"))
+  @mentions(word) and not is_hedged
+}
+
+// A side that's hedged, or contradicted, is unknown. So is the "left" of "left in the jacket".
+pub fn FieldNote.side_of(self, bone: Bone) -> Side {
+  if not bone.is_paired or @mentions("left") == @mentions("right") { return untold_side(bone) }
+  side = if @mentions("left") { Side.left } else { :right }
+  is_idiom = ["in", "at", "on", "of", "by", "under", "next", "beside", "behind"].any(word => {
+    @mentions("{side.name} {word}")
+  })
+
+  if @is_sure_of(side.name) and not is_idiom { side } else { :unknown }
+}
+
+// From the first portion that the note has to the last, less any that it says are lost. It's none
+// if the note doesn't say.
+pub fn FieldNote.portions_of(self, bone: Bone) -> Span? {
+  (present, absent) = (portions_in(@present, bone), portions_in(@absent, bone))
+  if present.is_empty() and absent.is_empty() { return none }
+  var first: Int = present.min() else 0, last: Int = present.max() else portion_count - 1
+  while first <= last and absent.has(first) { first += 1 }
+  while first <= last and absent.has(last) { last -= 1 }
+  if first > last { return none }
+
+  Span { first, last }
+}
+
+fn portions_in(words: Str, bone: Bone) -> List<Int> {
+  named =
+    List.filled_by(portion_count, portion => ("{bone.portion_name(portion)}", portion, portion))
+  var rest: Text = words, found = List<Int>()
+  for (phrase, first, last) in named + places {
+    if not rest.contains(" {phrase} ") { continue }
+    rest = rest.replace(" {phrase} ", " , ")
+    for portion in first..=last { found.push(portion) }
+  }
+
+  found
+}

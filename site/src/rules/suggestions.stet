@@ -1,0 +1,82 @@
+// Suggests what a catalog entry could be, from its note and its width.
+import ./bones { Bone, portion_count }
+import ./catalog { Entry }
+import ./field_note { FieldNote }
+import ./fragment { Fragment, Span, any_length }
+import ./sizing { adult_length, lengths_for }
+
+const max_suggestions = 3
+const middle_portion = Span { first: 2, last: 2 }
+
+// `clues` are the words of the note that point to this bone.
+pub data Suggestion { fragment: Fragment, clues: List<Text>, are_portions_guessed: Bool }
+
+data Clue { words: Text, points: Int }
+
+// Looser words for a bone, separated by spaces.
+table hints(bone: Bone) -> Str {
+  :maxilla           => "jaw skull tooth teeth"
+  :dentary           => "jaw mandible tooth teeth"
+  :scapula           => "shoulder blade flat"
+  :humerus or :ulna  => "limb arm forelimb"
+  :sacrum            => "sacral vertebra vertebrae"
+  :ilium             => "hip pelvic pelvis blade flat"
+  :pubis or :ischium => "hip pelvic pelvis"
+  :femur             => "limb leg hindlimb thigh"
+  :tibia             => "limb leg hindlimb shin"
+  :metatarsal        => "limb hindlimb foot"
+}
+
+// The likeliest first. Where the note can't tell bones apart, that's the one nearest to adult size.
+pub fn suggestions_for(entry: Entry) -> List<Suggestion> {
+  note = FieldNote(entry.note)
+  var scored = List<(Int, Suggestion)>()
+  for bone in Bone.all {
+    clues = clues_to(bone, note)
+    if clues.is_empty() { continue }
+    suggestion = suggest(bone, entry, note, clues) else continue
+    scored.push((clues.sum(clue => clue.points), suggestion))
+  }
+
+  best = scored.map(((points, _)) => points).max() else 0
+  scored.retain(((points, _)) => 2 * points > best)
+  scored.sort_by(((points, suggestion)) => (-points, distance_from_adult(suggestion.fragment)))
+  scored.truncate(max_suggestions)
+  scored.map(((_, suggestion)) => suggestion)
+}
+
+fn clues_to(bone: Bone, note: FieldNote) -> List<Clue> {
+  name_points = if note.is_sure_of(bone.name) { 12 } else { 2 }
+  var clues: List<Clue> = [Clue { words: bone.name, points: name_points }]
+  for portion in 0..portion_count {
+    clues.push(Clue { words: bone.portion_name(portion), points: 3 })
+  }
+
+  for hint in hints(bone).words() { clues.push(Clue { words: hint, points: 2 }) }
+  clues.filter(clue => note.mentions(clue.words))
+}
+
+// A width that's impossible for this bone rules it out, unless the note names the bone.
+fn suggest(bone: Bone, entry: Entry, note: FieldNote, clues: [Clue]) -> Suggestion? {
+  told = note.portions_of(bone)
+  portions = told else middle_portion
+  estimate = if entry.width is some(width) {
+    lengths_for(bone, portions, width)
+  } else {
+    any_length
+  }
+
+  if estimate is none and not note.mentions(bone.name) { return none }
+
+  // A size that rests on a guessed portion would be a guess too.
+  lengths = if told is none { any_length } else { estimate else any_length }
+  Suggestion {
+    fragment: Fragment { bone, side: note.side_of(bone), portions, lengths },
+    clues: clues.map(clue => clue.words),
+    are_portions_guessed: told is none,
+  }
+}
+
+fn distance_from_adult(fragment: Fragment) -> Int {
+  (fragment.lengths.low + fragment.lengths.high - 2 * adult_length).abs()
+}

@@ -1,0 +1,39 @@
+import ./catalog { Width }
+import ./examples { piece }
+
+fn suggested(note: Str, width: Width? = none) -> List<Fragment> {
+  suggestions_for(Entry { number: "1", note, width }).map(it => it.fragment)
+}
+
+test "a firm note has one suggestion, sized by its width" {
+  expect suggested("Left femur, head to midshaft", width: 210) == [piece(:femur, :left, 0, 2)]
+}
+
+test "the same width is an adult's humerus or a young animal's femur" {
+  expect suggested("Limb bone with condyles", width: 110)
+    == [piece(:humerus, :unknown, 4, 4), piece(:femur, :unknown, 4, 4, low: 7, high: 10)]
+}
+
+test "a hedged name leaves room for other bones" {
+  expect suggested("Femur? Head only").map(it => it.bone) == [:femur, :humerus]
+}
+
+test "a bone that would be too large isn't suggested" {
+  expect suggested("Limb midshaft", width: 110).map(it => it.bone) == [:femur, :tibia]
+}
+
+test "without a width or a portion, the size is left open" {
+  expect suggested("Right tibia, distal end")[0].lengths == any_length
+  expect suggested("Piece of a tibia", width: 100)[0].lengths == any_length
+}
+
+test "a note that says nothing useful has no suggestions" {
+  expect suggested("Weathered scrap").is_empty() and suggested("").is_empty()
+}
+
+test "no side is suggested that the note doesn't have" (before: Text, after: Text, bone: Bone) {
+  note = "{before} {bone.name} {after}"
+  for fragment in suggested(note) {
+    expect fragment.side is :unknown | :midline or note.lower_ascii().contains(fragment.side.name)
+  }
+}
