@@ -1,0 +1,56 @@
+import ./examples { Sketch, piece }
+
+const header = "number,status,bone,side,first_portion,last_portion,min_length_m,max_length_m\n"
+
+fn entries_in(text: Str) -> List<Entry> { read_catalog("Pit", text).entries() }
+
+fn reason_for(text: Str) -> Text {
+  _ = entries_in(text) catch problem { return problem.reason }
+  "It was read."
+}
+
+test "what's written reads back the same" (sketches: List<Sketch>, width: Width?) {
+  var entries: List<Entry> = [
+    Entry { number: "Ä 1", note: "Broken, with a \"knob\"\nat one end", width },
+    Entry { number: "007", status: :set_aside },
+  ]
+
+  for i, sketch in sketches {
+    entries.push(Entry { number: "B-{i}", status: :confirmed(sketch.fragment()) })
+  }
+
+  expect entries_in(write_catalog(entries)) == entries
+}
+
+test "a field crew's sheet needs only numbers, and its guesses aren't confirmed" {
+  expect entries_in(" Number ;Bone;Side;Note;width_mm\nA1;femur;left;head;20,6\n;;;;\nA2;;;;\n")
+    == [Entry { number: "A1", note: "left femur, head", width: 21 }, Entry { number: "A2" }]
+}
+
+test "blank sides and sizes stay open, and sizes are rounded outward" {
+  entries = entries_in(header + "A,confirmed,Femur,,1,2,,\nB,confirmed,sacrum,,5,5,7.4,8.1\n")
+  expect entries.map(entry => entry.status) == [
+    :confirmed(piece(:femur, :unknown, 0, 1, low: 2, high: 24)),
+    :confirmed(piece(:sacrum, :midline, 4, 4, low: 14, high: 17)),
+  ]
+}
+
+fn row_reason(row: Str) -> Text { reason_for("{header}{row}\n") }
+
+expect reason_for("id,note\n1,femur\n").contains("one must be “number”")
+expect reason_for("number\nA\na\n") == "Row 3: a is listed twice."
+expect reason_for("number,note\n,femur\n") == "Row 2: it has no number."
+expect reason_for("number,width_mm\nA,wide\n") == "Row 2: width_mm must be a number."
+expect reason_for("number,width_mm\nA,0\n") == "Row 2: width_mm must be from 1 to 2000."
+expect row_reason("A,done,,,,,,").contains("the status must be")
+expect row_reason("A,confirmed,rib,,1,1,,").contains("“rib” isn't one of the bones")
+expect row_reason("A,confirmed,sacrum,left,1,1,,") == "Row 2: the sacrum has no side “left”."
+expect row_reason("A,confirmed,femur,left?,1,1,,") == "Row 2: the femur has no side “left?”."
+expect row_reason("A,confirmed,femur,,0,1,,") == "Row 2: first_portion must be from 1 to 5."
+expect row_reason("A,confirmed,femur,,3,1,,") == "Row 2: first_portion is after last_portion."
+expect row_reason("A,confirmed,femur,,1,1,9,8") == "Row 2: min_length_m is more than max_length_m."
+expect row_reason("A,confirmed,femur,,1,1,9,80") == "Row 2: max_length_m must be from 1 to 12."
+
+test "any text is read or refused" (text: Text) {
+  expect not reason_for(text).is_empty() and not row_reason(text).is_empty()
+}
