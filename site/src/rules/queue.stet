@@ -1,0 +1,75 @@
+// Decides which entries to ask about first. It only orders the questions, and counts nothing.
+import ./catalog { Entry }
+import ./census { Census }
+import ./fragment { Find, Fragment, Side, any_length }
+import ./needs { Needs, fragments_of }
+import ./skeletons { Skeleton, skeletons_of }
+import ./suggestions { Suggestion, suggestions_for }
+import ./tally { Tally }
+
+// What confirming an entry might do to the count, in the order that they're asked about.
+pub type Prospect = would_raise | could_raise | with_others | unclear | fits
+
+// `id` is the entry's position in the catalog.
+pub data Waiting { key id: Int, suggestions: List<Suggestion>, prospect: Prospect }
+
+// `hoped_for` is the tally that the first suggestions would give, if it's higher than the count.
+data Outlook {
+  finds: [Find],
+  count: Int,
+  needs: Needs,
+  skeletons: List<Skeleton>,
+  hoped_for: Tally?,
+}
+
+// `finds` and `census` are those of these entries.
+pub fn queue_for(entries: [Entry], finds: [Find], census: Census) -> List<Waiting> {
+  var queue = List<Waiting>()
+  for id, entry in entries {
+    if entry.status != :waiting { continue }
+    queue.push(Waiting { id, suggestions: suggestions_for(entry), prospect: :unclear })
+  }
+
+  outlook = Outlook {
+    finds,
+    count: census.count,
+    needs: Needs.of(finds),
+    skeletons: skeletons_of(census.herd, finds),
+    hoped_for: hoped_for_tally(queue, finds, census.count),
+  }
+
+  for edit waiting in queue { waiting.prospect = outlook.prospect_of(waiting.suggestions) }
+  queue.sorted_by(waiting => Int(waiting.prospect))
+}
+
+fn hoped_for_tally(queue: [Waiting], finds: [Find], count: Int) -> Tally? {
+  all = finds + queue.filter_map(waiting => {
+    Find { id: waiting.id, fragment: (try waiting.suggestions.first()).fragment }
+  })
+
+  needs = Needs.of(all)
+  if needs.count() > count { needs.tally(all) } else { none }
+}
+
+fn Outlook.prospect_of(self, suggestions: [Suggestion]) -> Prospect {
+  first = (suggestions.first() else return :unclear).fragment
+  if not @has_room_for(first) and @tally_with(first) > @count { return :would_raise }
+  if suggestions.any(it => not @has_room_on_any_side(it.fragment)) { return :could_raise }
+  if @hoped_for is some(tally) and tally.cites(first) { return :with_others }
+  if first.lengths == any_length { :unclear } else { :fits }
+}
+
+fn Outlook.tally_with(self, fragment: Fragment) -> Int {
+  @needs.count_with(fragments_of(fragment.bone, @finds) + [fragment])
+}
+
+fn Outlook.has_room_for(self, fragment: Fragment) -> Bool {
+  @skeletons.any(skeleton => skeleton.has_room_for(fragment))
+}
+
+// A paleontologist may be able to tell a side that the field crew couldn't.
+fn Outlook.has_room_on_any_side(self, fragment: Fragment) -> Bool {
+  Side.all.all(
+    side => not fragment.side.allows(side) or @has_room_for(Fragment { ..fragment, side })
+  )
+}
