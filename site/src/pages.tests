@@ -1,0 +1,20 @@
+// Helpers for the page tests.
+import json
+import test_tabs { BrowserTab, css, open_blank_tab }
+import ./rules/catalog { Catalog, Entry }
+import ./rules/fragment { Fragment }
+
+pub fn open_with(entries: [Entry]) -> BrowserTab {
+  var catalog = Catalog("Test pit")
+  for entry in entries { catalog.add(entry) }
+  tab = open_blank_tab()
+  tab.store(:local, "catalog", json.encode(catalog))
+  tab.visit("/")
+  tab
+}
+
+pub fn confirmed(number: Str, fragment: Fragment) -> Entry {
+  Entry { number, status: :confirmed(fragment) }
+}
+
+pub fn headline(tab: BrowserTab) -> Text { tab.texts(css(".count")).join("") }

@@ -1,0 +1,14 @@
+// The catalog, which is saved in the browser, and all that follows from it.
+import storage
+import ./rules/catalog { finds_in }
+import ./rules/census { Census }
+import ./rules/sample { sample_catalog }
+import ./rules/skeletons { skeletons_of }
+
+live saved = storage.slot("catalog", sample_catalog())
+
+pub live name = @saved.value.name
+pub live entries = @saved.value.entries()
+pub live finds = finds_in(@entries)
+pub live census = Census.of(@finds)
+pub live skeletons = skeletons_of(@census.herd, @finds)

@@ -1,0 +1,61 @@
+// The top of the page, which has the count and a herd of that many.
+import ../art/dinosaur { body_height, body_length, body_parts }
+import ../quarry
+import ../rules/skeletons { Skeleton }
+
+// The herd is drawn in half meters, as lengths are.
+const min_scene_width = 54.0
+const scene_height = 8.0
+
+pub view Banner() {
+  live count = quarry.census.count
+  live checked = quarry.entries.count(entry => entry.status != :waiting)
+
+  <div class="scene">
+    <div class="verdict">
+      <p class="count" role="status">
+        if @count == 0 {
+          "No animals yet"
+        } else {
+          "At least " <strong>"{@count}"</strong> if @count == 1 { " animal" } else { " animals" }
+        }
+      </p>
+      <p class="progress">
+        "{quarry.name} · {@checked} of {quarry.entries.size.with_noun("fragment", "fragments")} examined"
+      </p>
+    </div>
+    <Herd skeletons={quarry.skeletons[..@count]}/>
+  </div>
+}
+
+fn drawn_length(skeleton: Skeleton) -> F64 {
+  F64(skeleton.lengths.low + skeleton.lengths.high) / 2.0
+}
+
+// Each animal walks a little behind the hips of the one in front.
+view Herd(skeletons: [Skeleton]) {
+  live lengths = skeletons.map(drawn_length)
+  live snouts = List.filled_by(@lengths.size, i => 0.7 * @lengths[..i].sum())
+  live width = max(min_scene_width, (@snouts.last() else 0.0) + (@lengths.last() else 0.0) + 4.0)
+
+  <svg
+    class="herd"
+    viewBox="0 {-scene_height} {@width} {scene_height}"
+    preserveAspectRatio="xMinYMax meet"
+    aria-hidden="true"
+  >
+    for i, length in @lengths key i {
+      <g
+        class="animal"
+        style.translate="{@snouts[i]}px 0"
+        style.scale="{length / F64(body_length)}"
+      >
+        <g transform="translate(0 {-body_height})"><Silhouette/></g>
+      </g>
+    }
+  </svg>
+}
+
+pub view Silhouette() {
+  for i, part in body_parts key i { <path d={part}/> }
+}
