@@ -9,9 +9,14 @@
   --paper: light-dark(#f6f0e6, #191411);
   --sheet: light-dark(#fffdf8, #231c18);
   --amber: #ffd489;
+  --fossil: #d3b585;
+  --fossil-line: light-dark(#5c4127, #f0dcb8);
+  --ghost-fill: #8a72500f;
+  --ghost-line: #9c8a72;
 }
 
-body { background: var(--paper); }
+h1, h2, h3 { margin: 0; font-family: var(--font-heading); letter-spacing: 0; }
+.page { min-height: 100dvh; background: var(--paper); }
 
 /* The page's top is a dusk sky over the layers of the quarry. */
 .masthead {
@@ -26,3 +31,23 @@ body { background: var(--paper); }
 
 .title-bar { display: flex; align-items: center; gap: 0.25rem; }
 .title-bar h1 { margin: 0 auto 0 0; font-size: 1.15rem; font-weight: 600; }
+
+.workspace {
+  display: grid;
+  grid-template-columns: minmax(0, 1fr) 20.5rem;
+  align-items: start;
+  gap: 1.5rem;
+  padding: 0.9rem var(--gutter) 2rem;
+}
+
+@media (max-width: 1100px) {
+  .workspace { grid-template-columns: minmax(0, 1fr); }
+}
+
+/* Bones are drawn in several files, so their paint is here. */
+.bone { display: block; width: 100%; overflow: visible; }
+.bone path, .fossil path { vector-effect: non-scaling-stroke; stroke-linejoin: round; }
+.ghost-bone { fill: var(--ghost-fill); stroke: var(--ghost-line); stroke-dasharray: 3 2; }
+.fossil { fill: var(--fossil); stroke: var(--fossil-line); }
+.fossil.marked { fill: #e2622b; }
+.fossil .hollow { fill: #3a200d; fill-opacity: 0.2; stroke: none; }

@@ -1,4 +1,6 @@
 import ./views/banner { Banner }
+import ./views/bone_picture { Cuts }
+import ./views/evidence { Evidence }
 
 view Page() {
   <div class="page">
@@ -6,5 +8,10 @@ view Page() {
       <div class="title-bar"><h1>"How Many Dinosaurs Here"</h1></div>
       <Banner/>
     </header>
+    <div class="workspace">
+      <main></main>
+      <Evidence/>
+    </div>
+    <Cuts/>
   </div>
 }

@@ -12,3 +12,5 @@ pub live entries = @saved.value.entries()
 pub live finds = finds_in(@entries)
 pub live census = Census.of(@finds)
 pub live skeletons = skeletons_of(@census.herd, @finds)
+
+pub fn number_of(id: Int) -> Text { @entries[id].number }

@@ -1,0 +1,36 @@
+.evidence { display: grid; gap: 0.5rem; align-content: start; }
+.evidence h2 { font-size: 1.2rem; line-height: 2.4rem; }
+.evidence p { margin: 0; font-size: 0.87rem; }
+
+.group {
+  padding: 0.7rem 0.8rem 0.5rem;
+  background: var(--sheet);
+  border: 1px solid var(--border);
+  border-radius: var(--radius);
+}
+
+.group h3 { display: flex; justify-content: space-between; align-items: baseline; font-size: 1.05rem; }
+.group h3 small { font: 0.85rem var(--font-sans); letter-spacing: 0; color: var(--muted-foreground); }
+.group .why { padding-top: 0.2rem; color: var(--muted-foreground); }
+.group ul { margin: 0.3rem 0 0; padding: 0; list-style: none; }
+.group li { margin: 0; }
+
+.specimen {
+  display: grid;
+  grid-template-columns: 6.5rem minmax(0, 1fr);
+  align-items: center;
+  gap: 0.7rem;
+  width: 100%;
+  padding: 0.15rem 0.25rem;
+  line-height: 1.25;
+  text-align: start;
+  overflow-wrap: anywhere;
+}
+
+.specimen small { display: block; color: var(--muted-foreground); }
+.plus { text-align: center; font-style: italic; color: var(--muted-foreground); }
+.sufficiency { padding-top: 0.3rem; color: var(--muted-foreground); }
+
+.case { margin: 0; padding: 0 0 0 0.6rem; border: 0; border-inline-start: 2px solid var(--primary); border-radius: 0; }
+.case > summary { padding: 0.25rem 0; font-weight: 600; }
+.case > :not(summary) { margin-top: 0.5rem; }

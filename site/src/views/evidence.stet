@@ -1,0 +1,125 @@
+// The specimens that prove the count, and the argument that they make.
+import ../quarry
+import ../rules/argument { Argument, Doubt }
+import ../rules/fragment { Find, Fragment, Lengths, Span }
+import ../rules/tally { Group, Landmark, Tally }
+import ../rules/wording { animals_text, bone_text, fragment_title, lengths_text, meters }
+import ./bone_picture { BonePicture }
+
+pub view Evidence() {
+  live census = quarry.census
+
+  <aside class="evidence" aria-labelledby="evidence-title">
+    if @census.count == 0 {
+      <h2 id="evidence-title">"The evidence"</h2>
+      <p class="muted">
+        "Confirm a fragment, and the specimens that prove the count will show here."
+      </p>
+    } else {
+      <h2 id="evidence-title">"Why no fewer than {@census.count}"</h2>
+      <Reasoning argument={@census.argument} specimens={@census.specimens}/>
+      <p class="sufficiency">
+        if @census.is_exact() {
+          "No more are needed. Every confirmed fragment fits into {@census.count.with_noun("skeleton", "skeletons")}."
+        } else {
+          "The closest fit that was found takes {@census.herd.animals.size} skeletons, so the fewest may be as high as that."
+        }
+      </p>
+    }
+  </aside>
+}
+
+view Reasoning(argument: Argument, specimens: [Find]) {
+  match argument {
+    :direct(tally) => <Groups tally={tally} specimens={specimens}/>
+    :by_cases(doubt, if_yes, if_no) => {
+      <p class="doubt">
+        "The {if doubt.question == :is_left { "side" } else { "size" }} of {quarry.number_of(doubt.id)} "
+        "is open, so both cases are tried, and the lower count stands."
+      </p>
+      <Case
+        title={case_title(doubt, true)}
+        argument={if_yes}
+        specimens={doubt.suppose(true, specimens)}
+      />
+      <Case
+        title={case_title(doubt, false)}
+        argument={if_no}
+        specimens={doubt.suppose(false, specimens)}
+      />
+    }
+  }
+}
+
+fn case_title(doubt: Doubt, answer: Bool) -> Text {
+  match doubt.question {
+    :is_left => if answer { "If it's a left" } else { "If it's a right" }
+    :is_at_most(limit) if answer => "If its animal was {meters(limit)} m or less"
+    :is_at_most(limit) => "If its animal was {meters(limit + 1)} m or more"
+  }
+}
+
+view Case(title: Str, argument: Argument, specimens: [Find]) {
+  <details class="case" open>
+    <summary>"{title}: {animals_text(argument.count(specimens))}"</summary>
+    <Reasoning argument={argument} specimens={specimens}/>
+  </details>
+}
+
+view Groups(tally: Tally, specimens: [Find]) {
+  for i, group in tally.groups.reversed() key i {
+    if i > 0 { <p class="plus">"plus, too small to be any of those"</p> }
+    <GroupCard group={group} count={group.count(specimens)} members={group.specimens(specimens)}/>
+  }
+}
+
+view GroupCard(group: Group, count: Int, members: [Find]) {
+  <section class="group">
+    <h3>
+      {animals_text(count)} " " <small>{lengths_text(lengths_covered(group, members))}</small>
+    </h3>
+    if members.size > 1 { <p class="why">{explain(group, members.size)}</p> }
+    <ul>
+      for find in members {
+        <li><Specimen find={find} marked={landmark_on(find.fragment, group.landmark)}/></li>
+      }
+    </ul>
+  </section>
+}
+
+view Specimen(find: Find, marked: Span) {
+  live fragment = find.fragment
+
+  <div class="specimen">
+    <BonePicture bone={@fragment.bone} portions={@fragment.portions} marked={marked}/>
+    <span>
+      <b>{quarry.number_of(find.id)}</b> " "
+      <small>"{fragment_title(@fragment)} · {lengths_text(@fragment.lengths)}"</small>
+    </span>
+  </div>
+}
+
+fn lengths_covered(group: Group, members: [Find]) -> Lengths {
+  Lengths {
+    low: members.map(find => find.fragment.lengths.low).min() else group.lengths.low,
+    high: members.map(find => find.fragment.lengths.high).max() else group.lengths.high,
+  }
+}
+
+fn explain(group: Group, times: Int) -> Text {
+  bone = group.bone
+  match group.landmark {
+    :single(side, portion) => "These {times} all have the {bone.portion_name(portion)} of the {bone_text(bone, side)}. No animal has that twice."
+    :pair(left, right) if left == right => "These {times} all have the {bone.portion_name(left)} of the {bone.label}. Whatever their sides, only two can be one animal's."
+    :pair(left, right) => "Each of these {times} has the left {bone.portion_name(left)} or the right {bone.portion_name(right)}, whatever its side. An animal has only one of each."
+  }
+}
+
+fn landmark_on(fragment: Fragment, landmark: Landmark) -> Span {
+  match landmark {
+    :single(_, portion) => Span { first: portion, last: portion }
+    :pair(left, _) if fragment.side == :left => Span { first: left, last: left }
+    :pair(_, right) if fragment.side == :right => Span { first: right, last: right }
+    :pair(left, right) => Span { first: min(left, right), last: max(left, right) }
+  }
+}

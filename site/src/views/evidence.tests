@@ -1,0 +1,79 @@
+import test_tabs { css }
+import ../pages { confirmed, headline, open_with }
+import ../rules/catalog { Entry }
+import ../rules/examples { piece }
+
+with test_tabs
+
+test "overlaps and sizes are both shown, and a fragment that proves nothing isn't" {
+  tab = open_with([
+    Entry { number: "waiting" },
+    confirmed("young", piece(:tibia, :unknown, 3, 4, low: 7, high: 9)),
+    confirmed("A", piece(:femur, :right, 0, 2)),
+    confirmed("spare", piece(:femur, :right, 4, 4)),
+    confirmed("B", piece(:femur, :right, 2, 3, low: 15, high: 19)),
+  ])
+
+  expect headline(tab) == "At least 3 animals"
+  expect tab.texts(css(".group h3")) == ["2 animals 7–9.5 m", "1 animal 3.5–4.5 m"]
+  expect tab.texts(css(".why"))
+    == ["These 2 all have the midshaft of the right femur. No animal has that twice."]
+  expect tab.texts(css(".specimen")) == [
+    "A Right femur · 7–9 m",
+    "B Right femur · 7.5–9.5 m",
+    "young Tibia, side unknown · 3.5–4.5 m",
+  ]
+  expect tab.is_visible("No more are needed. Every confirmed fragment fits into 3 skeletons.")
+
+  first = ".group:first-of-type li:first-child"
+  expect tab.attribute(css("{first} .bone"), "data-bone") == "femur"
+  expect tab.attribute(css("{first} .fossil:not(.marked)"), "clip-path") == "url(#cut-0-2)"
+  expect tab.attribute(css("{first} .marked"), "clip-path") == "url(#cut-2-2)"
+}
+
+test "three of unknown side are two animals" {
+  tab = open_with(["A", "B", "C"].map(number => confirmed(number, piece(:ulna, :unknown, 0, 0))))
+  expect headline(tab) == "At least 2 animals"
+  expect tab.texts(css(".why")) == [
+    "These 3 all have the olecranon of the ulna. Whatever their sides, only two can be one animal's.",
+  ]
+}
+
+test "a fragment that clashes on either side is a second animal" {
+  tab = open_with([
+    confirmed("L", piece(:femur, :left, 0, 0)),
+    confirmed("U", piece(:femur, :unknown, 0, 2)),
+    confirmed("R", piece(:femur, :right, 2, 2)),
+  ])
+
+  expect headline(tab) == "At least 2 animals"
+  expect tab.has_text(css(".why"), "Each of these 3 has the left head or the right midshaft")
+  marks = [1, 2, 3].map(row => tab.attribute(css("li:nth-child({row}) .marked"), "clip-path"))
+  expect marks == ["url(#cut-0-0)", "url(#cut-0-2)", "url(#cut-2-2)"]
+}
+
+test "an open side is argued both ways" {
+  tab = open_with([
+    confirmed("A", piece(:femur, :left, 0, 0)),
+    confirmed("B", piece(:femur, :unknown, 0, 1)),
+    confirmed("C", piece(:femur, :unknown, 1, 2)),
+    confirmed("D", piece(:femur, :left, 2, 2)),
+  ])
+
+  expect headline(tab) == "At least 2 animals"
+  expect tab.has_text(css(".doubt"), "The side of B is open")
+  expect tab.texts(css("summary")) == ["If it's a left: 2 animals", "If it's a right: 2 animals"]
+  expect tab.texts(css(".specimen b")) == ["A", "B", "B", "C", "D"]
+}
+
+test "an open size is argued both ways" {
+  tab = open_with([
+    confirmed("small", piece(:femur, :left, 0, 0, low: 6, high: 8)),
+    confirmed("either", piece(:femur, :left, 0, 1, low: 6, high: 11)),
+    confirmed("large", piece(:femur, :left, 1, 1, low: 9, high: 11)),
+  ])
+
+  expect headline(tab) == "At least 3 animals"
+  expect tab.texts(css("summary"))
+    == ["If its animal was 4 m or less: 3 animals", "If its animal was 4.5 m or more: 3 animals"]
+}
