@@ -1,0 +1,77 @@
+// An identification that's being filled in, and hasn't been confirmed.
+import ./bones { Bone, Portion }
+import ./catalog { Entry, Width }
+import ./fragment { Fragment, Lengths, Side, Span, any_length }
+import ./sizing { lengths_for }
+import ./suggestions { Suggestion, suggestions_for }
+
+// The size follows the entry's width until someone sets `judged_lengths`. `side` is kept while a
+// midline bone is chosen, in case that was a slip.
+pub data Draft {
+  width: Width?,
+  bone: Bone? = none,
+  side: Side = :unknown,
+  portions: Span? = none,
+  judged_lengths: Lengths? = none,
+} where side != :midline
+
+// It starts from what's confirmed, or else from the first suggestion.
+pub fn Draft.of(entry: Entry) -> Draft {
+  var draft = Draft { width: entry.width }
+  if entry.status is :confirmed(fragment) {
+    draft.copy_from(fragment)
+    if draft.lengths() != fragment.lengths { draft.judged_lengths = fragment.lengths }
+  } else if suggestions_for(entry).first() is some(first) {
+    draft.adopt(first)
+  }
+
+  draft
+}
+
+fn Draft.copy_from(edit self, fragment: Fragment) {
+  (@bone, @portions, @judged_lengths) = (fragment.bone, fragment.portions, none)
+  if fragment.side != :midline { @side = fragment.side }
+}
+
+// Portions that were only guessed are left for the person to mark.
+pub fn Draft.adopt(edit self, suggestion: Suggestion) {
+  @copy_from(suggestion.fragment)
+  if suggestion.are_portions_guessed { @portions = none }
+}
+
+// A portion beside the fragment is added, and one at its end is taken off. Any other starts afresh,
+// since a fragment has no gaps.
+pub fn Draft.toggle(edit self, portion: Portion) {
+  alone = Span { first: portion, last: portion }
+  Span { first, last } = @portions else {
+    @portions = alone
+    return
+  }
+
+  @portions = if @portions == alone {
+    none
+  } else if portion == first - 1 or portion == last + 1 {
+    Span { first: min(first, portion), last: max(last, portion) }
+  } else if portion == first {
+    Span { first: first + 1, last }
+  } else if portion == last {
+    Span { first, last: last - 1 }
+  } else {
+    alone
+  }
+}
+
+pub fn Draft.measured_lengths(self) -> Lengths? {
+  lengths_for(try @bone, try @portions, try @width)
+}
+
+pub fn Draft.lengths(self) -> Lengths { @judged_lengths else (@measured_lengths() else any_length) }
+
+pub fn Draft.fragment(self) -> Fragment? {
+  // A side is only ever recorded if it was chosen.
+  claim if result is some(fragment) { fragment.side == @side or not fragment.bone.is_paired }
+
+  bone = try @bone
+  side = if bone.is_paired { @side } else { :midline }
+  Fragment { bone, side, portions: try @portions, lengths: @lengths() }
+}
