@@ -8,6 +8,7 @@
   --gutter: max(1rem, 2vw, (100vw - 1500px) / 2);
   --paper: light-dark(#f6f0e6, #191411);
   --sheet: light-dark(#fffdf8, #231c18);
+  --wash: light-dark(#fbeadb, #3a261b);
   --amber: #ffd489;
   --fossil: #d3b585;
   --fossil-line: light-dark(#5c4127, #f0dcb8);

@@ -1,6 +1,8 @@
+import ./bench
 import ./views/banner { Banner }
 import ./views/bone_picture { Cuts }
 import ./views/evidence { Evidence }
+import ./views/identify { Identify }
 
 view Page() {
   <div class="page">
@@ -9,7 +11,10 @@ view Page() {
       <Banner/>
     </header>
     <div class="workspace">
-      <main></main>
+      <main>
+        <p class="news" role="status">{bench.news}</p>
+        <Identify/>
+      </main>
       <Evidence/>
     </div>
     <Cuts/>

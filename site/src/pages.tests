@@ -18,3 +18,9 @@ pub fn confirmed(number: Str, fragment: Fragment) -> Entry {
 }
 
 pub fn headline(tab: BrowserTab) -> Text { tab.texts(css(".count")).join("") }
+
+pub fn on_bench(tab: BrowserTab) -> Text { tab.texts(css(".bench h2")).join("") }
+
+pub fn marked_portions(tab: BrowserTab) -> List<Text> {
+  tab.texts(css(".portion[aria-pressed=true]"))
+}

@@ -1,0 +1,81 @@
+// Which entry is being examined, and what's been filled in for it.
+import ./quarry
+import ./rules/catalog { Entry, Status, finds_in }
+import ./rules/census { Census }
+import ./rules/draft { Draft }
+import ./rules/wording { animals_text }
+
+// The number of an entry that the person picked, which is shown in place of the queue's next.
+var chosen: Text? = none
+var skipped: List<Text> = []
+
+// A half-filled form is kept while the person looks at other entries, until its own entry changes.
+var drafts = Map<Entry, Draft>()
+
+// A sentence about what was done last.
+pub var news = ""
+
+live chosen_entry = quarry.entries.first_where(entry => entry.number == @chosen)
+
+// Skipped entries come round again after all the others, in the order they were skipped.
+live next_entry = quarry.queue
+  .min_by(waiting => @skipped.find(quarry.number_of(waiting.id)).map(at => at + 1) else 0)
+  .map(waiting => quarry.entries[waiting.id])
+
+pub live entry: Entry? = if @chosen_entry is none { @next_entry } else { @chosen_entry }
+pub live draft: Draft? = @entry.map(it => @drafts.get(it) else Draft.of(it))
+pub live fragment = @draft?.fragment()
+
+// What the count would be if the draft were confirmed.
+pub live forecast: Int? = if @entry is some(entry) and @fragment is some(fragment) {
+  count_if(entry.number, :confirmed(fragment))
+} else {
+  none
+}
+
+fn count_if(number: Str, status: Status) -> Int {
+  entries = quarry.entries.map(it => if it.number == number { Entry { ..it, status } } else { it })
+  Census.of(finds_in(entries)).count
+}
+
+pub fn open(number: Str) { @chosen = number }
+
+pub fn edit_draft(change: fn(edit Draft)) {
+  (some(shown), some(before)) = (@entry, @draft) else return
+  var after = before
+  change(edit after)
+  @drafts[shown] = after
+  @chosen = shown.number
+}
+
+pub fn confirm() {
+  if @fragment is some(fragment) { decide(:confirmed(fragment), "is confirmed") }
+}
+
+pub fn set_aside() { decide(:set_aside, "is set aside") }
+
+fn decide(status: Status, outcome: Str) {
+  shown = @entry else return
+  before = quarry.census.count
+  quarry.set_status(shown.number, status)
+  move_on(shown)
+  @news = "{shown.number} {outcome}.{count_news(before, quarry.census.count)}"
+}
+
+fn count_news(before: Int, after: Int) -> Text {
+  if after == before { return "" }
+  " The count {if after > before { "rose" } else { "fell" }} to {animals_text(after)}."
+}
+
+pub fn skip() {
+  shown = @entry else return
+  move_on(shown)
+  if shown.status == :waiting { @skipped.push(shown.number) }
+}
+
+// Leaving an entry that was already decided drops any changes to it that weren't saved.
+fn move_on(shown: Entry) {
+  @chosen = none
+  @skipped.retain(number => number != shown.number)
+  if shown.status != :waiting { _ = @drafts.swap_remove(shown) }
+}

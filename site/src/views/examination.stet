@@ -1,0 +1,96 @@
+// One catalog entry, with its suggestions and the form that confirms it.
+import icons { Icon }
+import ../bench
+import ../quarry
+import ../rules/catalog { Entry }
+import ../rules/draft { Draft }
+import ../rules/suggestions { Suggestion, suggestions_for }
+import ../rules/wording { fragment_title, lengths_text }
+import ./bone_picture { BonePicture }
+import ./fields { Fields }
+import ./tray { Tray }
+
+pub view Examination(entry: Entry, draft: Draft) {
+  <header class="entry">
+    <h2>{entry.number}</h2>
+    match entry.status {
+      :confirmed(_) => <span class="badge success">"Confirmed"</span>
+      :set_aside => <span class="badge">"Set aside"</span>
+      :waiting => {}
+    }
+    <span class="width">
+      if entry.width is some(width) { "{width} mm wide" } else { "Not measured" }
+    </span>
+    <p class="note">
+      if entry.note.is_blank() { "No field note." } else { "“{entry.note}”" }
+    </p>
+  </header>
+  <Suggestions entry={entry} draft={draft}/>
+  <Tray bone={draft.bone} portions={draft.portions}/>
+  <Fields key={entry.number} draft={draft}/>
+  <Decision entry={entry} draft={draft}/>
+}
+
+view Suggestions(entry: Entry, draft: Draft) {
+  live suggestions = suggestions_for(entry)
+
+  <div class="suggestions" role="group" aria-label="Suggestions">
+    for i, suggestion in @suggestions key i {
+      fragment = suggestion.fragment
+      <button
+        class="plain suggestion"
+        aria-pressed={draft.bone == fragment.bone}
+        on.click={bench.edit_draft(it => it.adopt(suggestion))}
+      >
+        <BonePicture
+          bone={fragment.bone}
+          portions={if suggestion.are_portions_guessed { none } else { fragment.portions }}
+        />
+        <span><b>{fragment_title(fragment)}</b> " " <small>{reasons(suggestion)}</small></span>
+      </button>
+    }
+    if @suggestions.is_empty() { <p class="muted">"The note doesn't suggest a bone."</p> }
+  </div>
+}
+
+fn reasons(suggestion: Suggestion) -> Text {
+  "{lengths_text(suggestion.fragment.lengths)} · from “{suggestion.clues.join("”, “")}”"
+}
+
+// These buttons ignore the second click of a double click, which would decide the next entry
+// unseen.
+view Decision(entry: Entry, draft: Draft) {
+  live is_confirmed = entry.status is :confirmed(_)
+  live is_changed = bench.fragment is some(fragment) and entry.status != :confirmed(fragment)
+
+  <footer class="decision">
+    <button
+      class="primary"
+      disabled={not @is_changed}
+      on.click={if event.click_count < 2 { bench.confirm() }}
+    >
+      <Icon name={icons.check}/>
+      if @is_confirmed { "Save changes" } else { "Confirm" }
+    </button>
+    <p class="forecast" class.rises={(bench.forecast else 0) > quarry.census.count}>
+      if @is_changed or bench.fragment is none {
+        {forecast_text(draft, bench.forecast, quarry.census.count)}
+      }
+    </p>
+    if entry.status != :set_aside {
+      <button class="ghost" on.click={if event.click_count < 2 { bench.set_aside() }}>
+        "Set aside"
+      </button>
+    }
+    <button class="ghost" on.click={if event.click_count < 2 { bench.skip() }}>
+      if entry.status == :waiting { "Skip" } else { "Close" }
+    </button>
+  </footer>
+}
+
+fn forecast_text(draft: Draft, forecast: Int?, count: Int) -> Text {
+  after = forecast
+    else return if draft.bone is none { "Choose a bone first." } else { "Mark a portion first." }
+  if after == count { return "The count would stay at {count}." }
+  "The count would {if after > count { "rise" } else { "fall" }} to {after}."
+}

@@ -1,0 +1,91 @@
+// The fields for a fragment's bone, side and size.
+import widgets/range_slider { Range, Slider }
+import ../bench
+import ../rules/bones { Bone }
+import ../rules/draft { Draft }
+import ../rules/fragment { Lengths, Side, any_length, longest, shortest }
+import ../rules/wording { capitalized, lengths_text }
+
+pub view Fields(draft: Draft) {
+  <div class="fields">
+    <label>
+      "Bone"
+      <select value={draft.bone} on.change={bench.edit_draft(it => it.bone = value)}>
+        if draft.bone is none { <option value="">"Choose…"</option> }
+        for bone in Bone.all {
+          <option value={bone.name}>{capitalized(bone.label)}</option>
+        }
+      </select>
+    </label>
+    <SideField draft={draft}/>
+    <SizeField draft={draft}/>
+  </div>
+}
+
+view SideField(draft: Draft) {
+  <div class="field">
+    <span id="side-label">"Side"</span>
+    if draft.bone?.is_paired == false {
+      <p class="midline">"None. It's on the midline."</p>
+    } else {
+      <div class="segmented" role="group" aria-labelledby="side-label">
+        for side in [Side.left, :unknown, :right] {
+          <button
+            aria-pressed={draft.side == side}
+            on.click={bench.edit_draft(it => it.side = side)}
+          >
+            {capitalized(side.name)}
+          </button>
+        }
+      </div>
+    }
+  </div>
+}
+
+view SizeField(draft: Draft) {
+  live lengths = draft.lengths()
+
+  // The slider needs a var of its own, which follows the draft.
+  var range = Range { low: @lengths.low, high: @lengths.high }
+
+  task follow_draft {
+    restart on @lengths
+
+    @range = Range { low: @lengths.low, high: @lengths.high }
+  }
+
+  fn judge(judged: Lengths?) { bench.edit_draft(it => it.judged_lengths = judged) }
+
+  <div class="field size">
+    <span>"Animal's length " <output>{lengths_text(@lengths)}</output></span>
+    <Slider
+      aria-label="Animal's length, in half meters"
+      low_label="Shortest"
+      high_label="Longest"
+      min={shortest}
+      max={longest}
+      value={edit @range}
+      on.input={judge(Lengths { low: @range.low, high: @range.high })}
+    />
+    <small>
+      <span class="source">{size_source(draft)}</span>
+      if draft.judged_lengths is not none and draft.measured_lengths() is not none {
+        <button class="link" on.click={judge(none)}>"Use its width"</button>
+      }
+      if @lengths != any_length {
+        <button class="link" on.click={judge(any_length)}>"Can't tell"</button>
+      }
+    </small>
+  </div>
+}
+
+fn size_source(draft: Draft) -> Str {
+  if draft.judged_lengths is not none { return "Set by hand." }
+  if draft.measured_lengths() is not none { return "From its width." }
+  if draft.width is none { return "It wasn't measured." }
+  if draft.fragment() is none {
+    "It needs a bone and a portion."
+  } else {
+    "Its width doesn't suit this bone."
+  }
+}

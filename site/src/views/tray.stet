@@ -1,0 +1,34 @@
+// The large outline on which a fragment's portions are marked.
+import ../bench
+import ../rules/bones { Bone, portion_count }
+import ../rules/fragment { Span, whole_bone }
+import ./bone_picture { BonePicture }
+
+pub view Tray(bone: Bone?, portions: Span?) {
+  <div class="tray">
+    if bone is some(chosen) {
+      <div class="outline">
+        <BonePicture bone={chosen} portions={portions}/>
+        <div class="portions" role="group" aria-label="Portions preserved">
+          for portion in 0..portion_count {
+            <button
+              class="plain portion"
+              aria-pressed={portions?.has(portion) else false}
+              on.click={bench.edit_draft(draft => draft.toggle(portion))}
+            >
+              {chosen.portion_name(portion)}
+            </button>
+          }
+        </div>
+      </div>
+      <p class="tray-hint">
+        "Mark each portion of which more than half is there."
+        <button class="link" on.click={bench.edit_draft(draft => draft.portions = whole_bone)}>
+          "Mark all"
+        </button>
+      </p>
+    } else {
+      <p class="no-bone">"Choose a bone below to see its outline, or set this fragment aside."</p>
+    }
+  </div>
+}
