@@ -38,7 +38,10 @@ fn count_if(number: Str, status: Status) -> Int {
   Census.of(finds_in(entries)).count
 }
 
-pub fn open(number: Str) { @chosen = number }
+pub fn open(number: Str) {
+  @chosen = number
+  Window.focus("bench")
+}
 
 pub fn edit_draft(change: fn(edit Draft)) {
   (some(shown), some(before)) = (@entry, @draft) else return

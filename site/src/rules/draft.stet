@@ -36,7 +36,7 @@ fn Draft.copy_from(edit self, fragment: Fragment) {
 // Portions that were only guessed are left for the person to mark.
 pub fn Draft.adopt(edit self, suggestion: Suggestion) {
   @copy_from(suggestion.fragment)
-  if suggestion.are_portions_guessed { @portions = none }
+  @portions = suggestion.told_portions()
 }
 
 // A portion beside the fragment is added, and one at its end is taken off. Any other starts afresh,

@@ -11,6 +11,10 @@ const middle_portion = Span { first: 2, last: 2 }
 // `clues` are the words of the note that point to this bone.
 pub data Suggestion { fragment: Fragment, clues: List<Text>, are_portions_guessed: Bool }
 
+pub fn Suggestion.told_portions(self) -> Span? {
+  if @are_portions_guessed { none } else { @fragment.portions }
+}
+
 data Clue { words: Text, points: Int }
 
 // Looser words for a bone, separated by spaces.

@@ -27,6 +27,7 @@
   overflow-wrap: anywhere;
 }
 
+.specimen:hover { background: var(--wash); }
 .specimen small { display: block; color: var(--muted-foreground); }
 .plus { text-align: center; font-style: italic; color: var(--muted-foreground); }
 .sufficiency { padding-top: 0.3rem; color: var(--muted-foreground); }

@@ -1,4 +1,5 @@
 // The specimens that prove the count, and the argument that they make.
+import ../bench
 import ../quarry
 import ../rules/argument { Argument, Doubt }
 import ../rules/fragment { Find, Fragment, Lengths, Span }
@@ -90,13 +91,13 @@ view GroupCard(group: Group, count: Int, members: [Find]) {
 view Specimen(find: Find, marked: Span) {
   live fragment = find.fragment
 
-  <div class="specimen">
+  <button class="plain specimen" on.click={bench.open(quarry.number_of(find.id))}>
     <BonePicture bone={@fragment.bone} portions={@fragment.portions} marked={marked}/>
     <span>
       <b>{quarry.number_of(find.id)}</b> " "
       <small>"{fragment_title(@fragment)} · {lengths_text(@fragment.lengths)}"</small>
     </span>
-  </div>
+  </button>
 }
 
 fn lengths_covered(group: Group, members: [Find]) -> Lengths {

@@ -42,10 +42,7 @@ view Suggestions(entry: Entry, draft: Draft) {
         aria-pressed={draft.bone == fragment.bone}
         on.click={bench.edit_draft(it => it.adopt(suggestion))}
       >
-        <BonePicture
-          bone={fragment.bone}
-          portions={if suggestion.are_portions_guessed { none } else { fragment.portions }}
-        />
+        <BonePicture bone={fragment.bone} portions={suggestion.told_portions()}/>
         <span><b>{fragment_title(fragment)}</b> " " <small>{reasons(suggestion)}</small></span>
       </button>
     }

@@ -1,3 +1,13 @@
+.identify { display: grid; grid-template-columns: 13.5rem minmax(0, 1fr); gap: 1rem; }
+
+/* The queue is as tall as the bench, and scrolls within that. */
+.queue-box { position: relative; }
+
+@media (max-width: 760px) {
+  .identify { grid-template-columns: minmax(0, 1fr); }
+  .queue-box { order: 1; height: 16rem; }
+}
+
 .bench {
   display: grid;
   gap: 0.7rem;

@@ -3,9 +3,11 @@ import ../bench
 import ../quarry
 import ../rules/wording { animals_text }
 import ./examination { Examination }
+import ./queue_list { QueueList }
 
 pub view Identify() {
   <div class="identify">
+    <div class="queue-box"><QueueList/></div>
     <section id="bench" class="bench" tabindex="-1" aria-label="Fragment being examined">
       if bench.entry is some(entry) and bench.draft is some(draft) {
         <Examination entry={entry} draft={draft}/>

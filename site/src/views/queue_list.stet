@@ -1,0 +1,48 @@
+// The entries that are waiting, in groups by what they might do to the count.
+import ../bench
+import ../quarry
+import ../rules/queue { Prospect, Waiting }
+import ../rules/wording { fragment_title }
+import ./bone_picture { BonePicture }
+
+table describe(prospect: Prospect) -> (Str, Str) {
+  :would_raise => ("Would raise the count", "If the first suggestion is right.")
+  :could_raise => ("Could raise it", "On some side or reading, no skeleton has room.")
+  :with_others => ("Could raise it together", "No one of these is enough alone.")
+  :unclear     => ("Too vague to tell", "The note gives no bone, portion or size.")
+  :fits        => ("Fit a known animal", "As suggested, a skeleton has room for each.")
+}
+
+pub view QueueList() {
+  <nav class="queue" aria-label="Queue">
+    for prospect in Prospect.all {
+      members = quarry.queue.filter(waiting => waiting.prospect == prospect)
+      if members.is_empty() { continue }
+      (title, hint) = describe(prospect)
+      <section data-prospect={prospect.name}>
+        <h3>{title} " " <span class="badge">"{members.size}"</span></h3>
+        <p>{hint}</p>
+        for waiting in members row_height 44 { <Row waiting={waiting}/> }
+      </section>
+    }
+    if quarry.queue.is_empty() { <p>"Nothing is waiting."</p> }
+  </nav>
+}
+
+view Row(waiting: Waiting) {
+  live number = quarry.number_of(waiting.id)
+
+  <button
+    class="plain queued"
+    aria-current={bench.entry?.number == @number}
+    on.click={bench.open(@number)}
+  >
+    if waiting.suggestions.first() is some(first) {
+      <BonePicture bone={first.fragment.bone} portions={first.told_portions()}/>
+      <span><b>{@number}</b> " " <small>{fragment_title(first.fragment)}</small></span>
+    } else {
+      <span class="mystery" aria-hidden="true">"?"</span>
+      <span><b>{@number}</b> " " <small>"No suggestion"</small></span>
+    }
+  </button>
+}

@@ -1,0 +1,53 @@
+import test_tabs { css }
+import ../pages { confirmed, headline, marked_portions, on_bench, open_with }
+import ../rules/catalog { Entry }
+import ../rules/examples { piece }
+
+with test_tabs
+
+const entries = [
+  confirmed("K", piece(:femur, :left, 0, 1)),
+  Entry { number: "fits", note: "Left femur, condyles", width: 200 },
+  Entry { number: "scrap" },
+  Entry { number: "sideless", note: "Femur, head", width: 210 },
+  Entry { number: "overlap", note: "Left femur, head", width: 210 },
+]
+
+test "the page asks first about what would raise the count, and then thinks again" {
+  tab = open_with(entries)
+  expect tab.texts(css(".queue h3")) == [
+    "Would raise the count 1",
+    "Could raise it 1",
+    "Too vague to tell 1",
+    "Fit a known animal 1",
+  ]
+  expect tab.texts(css(".queued b")) == ["overlap", "sideless", "scrap", "fits"]
+  expect on_bench(tab) == "overlap" and tab.texts(css("[aria-current=true] b")) == ["overlap"]
+  tab.click("Right")
+  tab.click("Confirm")
+  expect on_bench(tab) == "sideless"
+  expect tab.texts(css("[data-prospect=would_raise] b")) == ["sideless"]
+}
+
+test "an entry can be taken out of turn" {
+  tab = open_with(entries)
+  tab.click(css(".queued:has(.mystery)"))
+  expect on_bench(tab) == "scrap"
+  tab.click("Set aside")
+  expect on_bench(tab) == "overlap" and tab.count(css(".queued")) == 3
+}
+
+test "a specimen can be reopened from the evidence, and corrected or left alone" {
+  tab = open_with(entries)
+  tab.click("Confirm")
+  tab.click(css("li:first-child .specimen"))
+  expect on_bench(tab) == "K" and tab.is_disabled("Save changes")
+  tab.click("head")
+  tab.click("Close")
+  tab.click(css("li:first-child .specimen"))
+  expect headline(tab) == "At least 2 animals" and marked_portions(tab).size == 2
+  tab.click("Unknown")
+  expect tab.is_visible("The count would fall to 1.")
+  tab.click("Save changes")
+  expect headline(tab) == "At least 1 animal"
+}
