@@ -41,6 +41,11 @@ h1, h2, h3 { margin: 0; font-family: var(--font-heading); letter-spacing: 0; }
   padding: 0.9rem var(--gutter) 2rem;
 }
 
+.screen-bar { display: flex; flex-wrap: wrap; align-items: center; gap: 0.25rem; margin-bottom: 0.5rem; }
+.screen-bar [role="tablist"] { margin: 0; border: 0; box-shadow: none; }
+.workspace [role="tabpanel"] { padding: 0; }
+.news { flex: 1; margin: 0 0.5rem; font-size: 0.87rem; text-align: end; color: var(--muted-foreground); }
+
 @media (max-width: 1100px) {
   .workspace { grid-template-columns: minmax(0, 1fr); }
 }

@@ -5,6 +5,13 @@ import ./rules/census { Census }
 import ./rules/draft { Draft }
 import ./rules/wording { animals_text }
 
+pub table Screen | label: Str {
+  identify       | "Identify"
+  skeletons      | "Skeletons"
+}
+
+pub var screen = Screen.identify
+
 // The number of an entry that the person picked, which is shown in place of the queue's next.
 var chosen: Text? = none
 var skipped: List<Text> = []
@@ -38,8 +45,10 @@ fn count_if(number: Str, status: Status) -> Int {
   Census.of(finds_in(entries)).count
 }
 
+pub fn show(next: Screen) { @screen = next }
+
 pub fn open(number: Str) {
-  @chosen = number
+  (@screen, @chosen) = (:identify, number)
   Window.focus("bench")
 }
 

@@ -1,4 +1,6 @@
 // A theropod's silhouette. It faces left, and so shows its left side.
+import ../rules/bones { Bone }
+import ./bone_shapes { bone_length }
 import ./curves { closed_curves }
 
 pub const body_length = 1000
@@ -28,3 +30,26 @@ const arm = """
   236,128 268,128 290,180 274,196 254,210 246,232 246,232 240,214 226,232 226,232 230,210 212,218
   212,218 228,196 256,176
   """
+
+// Where each bone's first and last portions end, as x and y of one and then of the other.
+table bone_ends(bone: Bone) -> (Int, Int, Int, Int) {
+  :maxilla    => (12, 90, 92, 86)
+  :dentary    => (16, 126, 100, 114)
+  :scapula    => (250, 138, 312, 76)
+  :humerus    => (254, 142, 276, 182)
+  :ulna       => (276, 184, 242, 206)
+  :sacrum     => (422, 53, 488, 53)
+  :ilium      => (406, 88, 502, 88)
+  :pubis      => (424, 108, 366, 172)
+  :ischium    => (480, 106, 534, 158)
+  :femur      => (458, 102, 420, 188)
+  :tibia      => (420, 191, 461, 256)
+  :metatarsal => (462, 259, 448, 306)
+}
+
+// The SVG transform that puts a bone's drawing in its place in the body.
+pub fn placement_of(bone: Bone) -> Text {
+  (x, y, end_x, end_y) = bone_ends(bone)
+  (across, down) = (F64(end_x - x) / F64(bone_length), F64(end_y - y) / F64(bone_length))
+  "matrix({across} {down} {-down} {across} {x} {y})"
+}

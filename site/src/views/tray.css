@@ -1,4 +1,6 @@
 .tray {
+  position: relative;
+  container-type: inline-size;
   --fossil-line: #f6e6c8;
   --ghost-fill: #ffffff0a;
   padding: 0.5rem 0.75rem 0.4rem;
@@ -36,3 +38,8 @@
 .tray-hint { display: flex; flex-wrap: wrap; justify-content: center; align-items: baseline; gap: 0 0.6rem; margin: 0.4rem 0 0; font-size: 0.8rem; }
 .tray-hint button { color: var(--amber); font-size: inherit; }
 .no-bone { display: grid; place-content: center; min-height: 15.4rem; margin: 0; text-align: center; }
+
+.locator { position: absolute; top: 0.5rem; right: 0.4rem; width: calc(50cqw - 12.5rem); max-width: 13rem; fill: #6b584b; }
+.located { fill: var(--amber); stroke: var(--amber); stroke-width: 1.5; vector-effect: non-scaling-stroke; }
+
+@container (max-width: 33rem) { .locator { display: none; } }

@@ -1,12 +1,16 @@
 // The large outline on which a fragment's portions are marked.
+import ../art/bone_shapes { outline_of }
+import ../art/dinosaur { placement_of }
 import ../bench
 import ../rules/bones { Bone, portion_count }
 import ../rules/fragment { Span, whole_bone }
+import ./banner { Silhouette }
 import ./bone_picture { BonePicture }
 
 pub view Tray(bone: Bone?, portions: Span?) {
   <div class="tray">
     if bone is some(chosen) {
+      <Locator bone={chosen}/>
       <div class="outline">
         <BonePicture bone={chosen} portions={portions}/>
         <div class="portions" role="group" aria-label="Portions preserved">
@@ -31,4 +35,12 @@ pub view Tray(bone: Bone?, portions: Span?) {
       <p class="no-bone">"Choose a bone below to see its outline, or set this fragment aside."</p>
     }
   </div>
+}
+
+// Shows where in the body the bone is.
+view Locator(bone: Bone) {
+  <svg class="locator" viewBox="0 0 1000 320" aria-hidden="true">
+    <Silhouette/>
+    <path class="located" d={outline_of(bone)} transform={placement_of(bone)}/>
+  </svg>
 }
