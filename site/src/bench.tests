@@ -67,7 +67,7 @@ test "nothing is confirmed without a bone and a portion" {
   expect tab.is_visible("None. It's on the midline.")
   tab.click("Mark all")
   tab.click("Confirm")
-  expect tab.texts(css(".specimen")) == ["A Sacrum · any size"]
+  expect tab.texts(css(".specimen")) == ["A Sacrum any size"]
 }
 
 test "a skipped entry comes round again as it was left" {

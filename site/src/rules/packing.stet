@@ -1,10 +1,11 @@
 // Fits the finds into skeletons, like musical chairs. A find with no free seat takes the one that
 // turns out the fewest others, and is then a little harder to turn out itself. That's quick, but
 // can miss a fit that exists.
-import ./fragment { Find, Fragment, Length, Side }
+import ./fragment { Find, Fragment, Length, Side, longest }
 import ./herd { Herd, Seat }
 
 const max_fights = 300
+const eviction_cost = 2 * longest
 
 // When it's stuck, it gives all the finds, the most troublesome first.
 pub type Packing = packed(Herd) | stuck(List<Find>)
@@ -61,10 +62,10 @@ fn cheapest_seat(skeletons: [Skeleton], fragment: Fragment) -> Seat? {
   for animal, skeleton in skeletons {
     for side in [Side.left, :right, :midline] {
       if not fragment.side.allows(side) { continue }
-      var cost = if fragment.lengths.has(skeleton.likely_length) { 0 } else { 1 }
+      var cost = size_cost(fragment, skeleton.likely_length)
       for guest in skeleton.guests {
         if cost >= lowest { break }
-        if guest.blocks(fragment, side) { cost += 2 * guest.weight }
+        if guest.blocks(fragment, side) { cost += eviction_cost * guest.weight }
       }
 
       if cost < lowest { (best, lowest) = (Seat { animal, side }, cost) }
@@ -72,6 +73,11 @@ fn cheapest_seat(skeletons: [Skeleton], fragment: Fragment) -> Seat? {
   }
 
   best
+}
+
+// A likely length is the top of some fragment's range, so the nearest top is the best match.
+fn size_cost(fragment: Fragment, likely_length: Length) -> Int {
+  if fragment.lengths.has(likely_length) { fragment.lengths.high - likely_length } else { longest }
 }
 
 fn troublemakers(skeletons: [Skeleton], waiting: [Guest]) -> List<Find> {

@@ -17,9 +17,10 @@
 
 .specimen {
   display: grid;
-  grid-template-columns: 6.5rem minmax(0, 1fr);
+  grid-template-columns: 5.6rem minmax(0, 1fr) auto;
+  grid-template-areas: "bone number length" "bone kind kind";
   align-items: center;
-  gap: 0.7rem;
+  gap: 0 0.7rem;
   width: 100%;
   padding: 0.15rem 0.25rem;
   line-height: 1.25;
@@ -28,7 +29,10 @@
 }
 
 .specimen:hover { background: var(--wash); }
-.specimen small { display: block; color: var(--muted-foreground); }
+.specimen :global(.bone) { grid-area: bone; }
+.specimen small { color: var(--muted-foreground); }
+.kind { grid-area: kind; }
+.length { grid-area: length; }
 .plus { text-align: center; font-style: italic; color: var(--muted-foreground); }
 .sufficiency { padding-top: 0.3rem; color: var(--muted-foreground); }
 

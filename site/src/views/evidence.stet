@@ -2,6 +2,7 @@
 import ../bench
 import ../quarry
 import ../rules/argument { Argument, Doubt }
+import ../rules/census { Census }
 import ../rules/fragment { Find, Fragment, Lengths, Span }
 import ../rules/tally { Group, Landmark, Tally }
 import ../rules/wording { animals_text, bone_text, fragment_title, lengths_text, meters }
@@ -19,15 +20,18 @@ pub view Evidence() {
     } else {
       <h2 id="evidence-title">"Why no fewer than {@census.count}"</h2>
       <Reasoning argument={@census.argument} specimens={@census.specimens}/>
-      <p class="sufficiency">
-        if @census.is_exact() {
-          "No more are needed. Every confirmed fragment fits into {@census.count.with_noun("skeleton", "skeletons")}."
-        } else {
-          "The closest fit that was found takes {@census.herd.animals.size} skeletons, so the fewest may be as high as that."
-        }
-      </p>
+      <p class="sufficiency">{sufficiency_text(@census)}</p>
     }
   </aside>
+}
+
+fn sufficiency_text(census: Census) -> Text {
+  skeletons = census.herd.animals.size.with_noun("skeleton", "skeletons")
+  if census.is_exact() {
+    return "No more are needed. Every confirmed fragment fits into {skeletons}."
+  }
+
+  "The closest fit that was found takes {skeletons}, so the fewest may be as high as that."
 }
 
 view Reasoning(argument: Argument, specimens: [Find]) {
@@ -61,7 +65,7 @@ fn case_title(doubt: Doubt, answer: Bool) -> Text {
 }
 
 view Case(title: Str, argument: Argument, specimens: [Find]) {
-  <details class="case" open>
+  <details class="case" open={argument is :direct(_)}>
     <summary>"{title}: {animals_text(argument.count(specimens))}"</summary>
     <Reasoning argument={argument} specimens={specimens}/>
   </details>
@@ -93,10 +97,9 @@ view Specimen(find: Find, marked: Span) {
 
   <button class="plain specimen" on.click={bench.open(quarry.number_of(find.id))}>
     <BonePicture bone={@fragment.bone} portions={@fragment.portions} marked={marked}/>
-    <span>
-      <b>{quarry.number_of(find.id)}</b> " "
-      <small>"{fragment_title(@fragment)} · {lengths_text(@fragment.lengths)}"</small>
-    </span>
+    <b>{quarry.number_of(find.id)} " "</b>
+    <small class="kind">"{fragment_title(@fragment)} "</small>
+    <small class="length">{lengths_text(@fragment.lengths)}</small>
   </button>
 }
 
@@ -111,7 +114,7 @@ fn explain(group: Group, times: Int) -> Text {
   bone = group.bone
   match group.landmark {
     :single(side, portion) => "These {times} all have the {bone.portion_name(portion)} of the {bone_text(bone, side)}. No animal has that twice."
-    :pair(left, right) if left == right => "These {times} all have the {bone.portion_name(left)} of the {bone.label}. Whatever their sides, only two can be one animal's."
+    :pair(left, right) if left == right => "These {times} all have the {bone.portion_name(left)} of the {bone.label}. Whatever their sides, an animal has at most two."
     :pair(left, right) => "Each of these {times} has the left {bone.portion_name(left)} or the right {bone.portion_name(right)}, whatever its side. An animal has only one of each."
   }
 }

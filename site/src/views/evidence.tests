@@ -1,7 +1,7 @@
 import test_tabs { css }
 import ../pages { confirmed, headline, open_with }
 import ../rules/catalog { Entry }
-import ../rules/examples { piece }
+import ../rules/examples { numbered, piece }
 
 with test_tabs
 
@@ -18,11 +18,8 @@ test "overlaps and sizes are both shown, and a fragment that proves nothing isn'
   expect tab.texts(css(".group h3")) == ["2 animals 7–9.5 m", "1 animal 3.5–4.5 m"]
   expect tab.texts(css(".why"))
     == ["These 2 all have the midshaft of the right femur. No animal has that twice."]
-  expect tab.texts(css(".specimen")) == [
-    "A Right femur · 7–9 m",
-    "B Right femur · 7.5–9.5 m",
-    "young Tibia, side unknown · 3.5–4.5 m",
-  ]
+  expect tab.texts(css(".specimen"))
+    == ["A Right femur 7–9 m", "B Right femur 7.5–9.5 m", "young Tibia, side unknown 3.5–4.5 m"]
   expect tab.is_visible("No more are needed. Every confirmed fragment fits into 3 skeletons.")
 
   first = ".group:first-of-type li:first-child"
@@ -35,7 +32,7 @@ test "three of unknown side are two animals" {
   tab = open_with(["A", "B", "C"].map(number => confirmed(number, piece(:ulna, :unknown, 0, 0))))
   expect headline(tab) == "At least 2 animals"
   expect tab.texts(css(".why")) == [
-    "These 3 all have the olecranon of the ulna. Whatever their sides, only two can be one animal's.",
+    "These 3 all have the olecranon of the ulna. Whatever their sides, an animal has at most two.",
   ]
 }
 
@@ -76,4 +73,16 @@ test "an open size is argued both ways" {
   expect headline(tab) == "At least 3 animals"
   expect tab.texts(css("summary"))
     == ["If its animal was 4 m or less: 3 animals", "If its animal was 4.5 m or more: 3 animals"]
+}
+
+test "a search that gave up doesn't say that its count is enough" {
+  finds = numbered([
+    piece(:femur, :left, 0, 0),
+    piece(:femur, :unknown, 0, 1),
+    piece(:femur, :unknown, 1, 2),
+    piece(:femur, :left, 2, 2),
+  ])
+
+  expect sufficiency_text(Census.of(finds, budget: 0))
+    == "The closest fit that was found takes 2 skeletons, so the fewest may be as high as that."
 }

@@ -17,7 +17,7 @@ pub view Mounts() {
     } else {
       <p class="preamble">
         "This is one way that the fragments could fit together. It shows that these animals are "
-        "enough, and not which bones were really whose."
+        "enough, and not how long they were or which bones were really whose."
       </p>
       <ul class="legend">
         <li class="proof">"Proves the count"</li>
