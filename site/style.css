@@ -31,6 +31,8 @@ h1, h2, h3 { margin: 0; font-family: var(--font-heading); letter-spacing: 0; }
 }
 
 .title-bar { display: flex; align-items: center; gap: 0.25rem; }
+.title-bar > button { color: inherit; }
+.title-bar > button:hover, .title-bar > button[aria-expanded="true"] { background: #ffffff22; }
 .title-bar h1 { margin: 0 auto 0 0; font-size: 1.15rem; font-weight: 600; }
 
 .workspace {

@@ -1,22 +1,30 @@
+import icons { Icon }
 import widgets/tabs
 import widgets/tooltips { Tooltips }
 import ./bench { Screen }
+import ./commands
+import ./quarry
 import ./views/banner { Banner }
 import ./views/bone_picture { Cuts }
 import ./views/evidence { Evidence }
+import ./views/help { Help }
 import ./views/identify { Identify }
 import ./views/mounts { Mounts }
 
 view Page() {
-  <div class="page">
+  <div class="page" on.keydown={commands.hear(event)}>
     <header class="masthead">
-      <div class="title-bar"><h1>"How Many Dinosaurs Here"</h1></div>
+      <div class="title-bar">
+        <h1>"How Many Dinosaurs Here"</h1>
+        <button class="ghost" on.click={commands.run(:help)}>"How it counts"</button>
+      </div>
       <Banner/>
     </header>
     <div class="workspace">
       <Screens/>
       <Evidence/>
     </div>
+    if commands.shows_help { <Help/> }
     <Cuts/>
     <Tooltips/>
   </div>
@@ -35,6 +43,24 @@ view Screens() {
         view label(screen) { {screen.label} }
       </tabs.Tabs>
       <p class="news" role="status">{bench.news}</p>
+      <button
+        class="ghost icon"
+        aria-label="Undo"
+        data-tip="Undo"
+        disabled={not quarry.can_undo}
+        on.click={bench.undo()}
+      >
+        <Icon name={icons.undo_2}/>
+      </button>
+      <button
+        class="ghost icon"
+        aria-label="Redo"
+        data-tip="Redo"
+        disabled={not quarry.can_redo}
+        on.click={bench.redo()}
+      >
+        <Icon name={icons.redo_2}/>
+      </button>
     </div>
     <tabs.Panel id="screens">
       match bench.screen {

@@ -60,8 +60,10 @@ pub fn edit_draft(change: fn(edit Draft)) {
   @chosen = shown.number
 }
 
+pub live can_confirm = @fragment is some(fragment) and @entry?.status != :confirmed(fragment)
+
 pub fn confirm() {
-  if @fragment is some(fragment) { decide(:confirmed(fragment), "is confirmed") }
+  if @can_confirm and @fragment is some(fragment) { decide(:confirmed(fragment), "is confirmed") }
 }
 
 pub fn set_aside() { decide(:set_aside, "is set aside") }
@@ -90,4 +92,20 @@ fn move_on(shown: Entry) {
   @chosen = none
   @skipped.retain(number => number != shown.number)
   if shown.status != :waiting { _ = @drafts.swap_remove(shown) }
+}
+
+// The entry that the change was about comes back to the bench.
+pub fn undo() {
+  if not quarry.can_undo { return }
+  before = quarry.census.count
+  @chosen = quarry.undo()
+  @news = "Undone.{count_news(before, quarry.census.count)}"
+}
+
+pub fn redo() {
+  if not quarry.can_redo { return }
+  before = quarry.census.count
+  quarry.redo()
+  @chosen = none
+  @news = "Redone.{count_news(before, quarry.census.count)}"
 }

@@ -1,12 +1,20 @@
 // The catalog, which is saved in the browser, and all that follows from it.
 import storage
-import ./rules/catalog { Status, finds_in }
+import extra/undo { History }
+import ./rules/catalog { Catalog, Status, finds_in }
 import ./rules/census { Census }
 import ./rules/queue { queue_for }
 import ./rules/sample { sample_catalog }
 import ./rules/skeletons { skeletons_of }
 
-live saved = storage.slot("catalog", sample_catalog())
+// `subject` is the number of the entry that the change after this version was about.
+data Version { catalog: Catalog, subject: Text? }
+
+var history = History<Version>.new(max_steps: 100)
+var subject: Text? = none
+
+// Undo would erase what another tab has done, so that tab's change ends the history.
+live saved = storage.slot("catalog", sample_catalog(), on.outside_change: @history.clear())
 
 pub live name = @saved.value.name
 pub live entries = @saved.value.entries()
@@ -17,6 +25,36 @@ pub live queue = queue_for(@entries, @finds, @census)
 
 pub fn number_of(id: Int) -> Text { @entries[id].number }
 
+pub live can_undo = @history.can_undo()
+pub live can_redo = @history.can_redo()
+
+fn change(about: Text?, make_change: pure fn(edit Catalog)) {
+  before = @saved.change(catalog => {
+    original = copy catalog
+    make_change(edit catalog)
+    original
+  })
+
+  if before != @saved.value { @history.record(Version { catalog: before, subject: about }) }
+}
+
 pub fn set_status(number: Str, status: Status) {
-  @saved.change(catalog => catalog.set_status(number, status))
+  change(number, catalog => catalog.set_status(number, status))
+}
+
+// Returns the number of the entry that the undone change was about, if it was about just one.
+pub fn undo() -> Text? {
+  var version = Version { catalog: @saved.value, subject: @subject }
+  if @history.undo(edit version) { restore(version) }
+  @subject
+}
+
+pub fn redo() {
+  var version = Version { catalog: @saved.value, subject: @subject }
+  if @history.redo(edit version) { restore(version) }
+}
+
+fn restore(version: Version) {
+  @saved.set(version.catalog)
+  @subject = version.subject
 }

@@ -58,24 +58,30 @@ fn reasons(suggestion: Suggestion) -> Text {
 // unseen.
 view Decision(entry: Entry, draft: Draft) {
   live is_confirmed = entry.status is :confirmed(_)
-  live is_changed = bench.fragment is some(fragment) and entry.status != :confirmed(fragment)
 
   <footer class="decision">
     <button
       class="primary"
-      disabled={not @is_changed}
+      data-tip="Confirm this identification"
+      data-tip-keys="C"
+      disabled={not bench.can_confirm}
       on.click={if event.click_count < 2 { bench.confirm() }}
     >
       <Icon name={icons.check}/>
       if @is_confirmed { "Save changes" } else { "Confirm" }
     </button>
     <p class="forecast" class.rises={(bench.forecast else 0) > quarry.census.count}>
-      if @is_changed or bench.fragment is none {
+      if bench.can_confirm or bench.fragment is none {
         {forecast_text(draft, bench.forecast, quarry.census.count)}
       }
     </p>
     if entry.status != :set_aside {
-      <button class="ghost" on.click={if event.click_count < 2 { bench.set_aside() }}>
+      <button
+        class="ghost"
+        data-tip="Leave it out of the count"
+        data-tip-keys="A"
+        on.click={if event.click_count < 2 { bench.set_aside() }}
+      >
         "Set aside"
       </button>
     }
