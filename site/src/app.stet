@@ -6,16 +6,21 @@ import ./commands
 import ./quarry
 import ./views/banner { Banner }
 import ./views/bone_picture { Cuts }
+import ./views/catalog_table { CatalogTable }
+import ./views/entry_form { EntryForm }
 import ./views/evidence { Evidence }
 import ./views/help { Help }
 import ./views/identify { Identify }
 import ./views/mounts { Mounts }
 
 view Page() {
+  var is_adding = false
+
   <div class="page" on.keydown={commands.hear(event)}>
     <header class="masthead">
       <div class="title-bar">
         <h1>"How Many Dinosaurs Here"</h1>
+        <button class="ghost" on.click={@is_adding = true}>"Add a fragment"</button>
         <button class="ghost" on.click={commands.run(:help)}>"How it counts"</button>
       </div>
       <Banner/>
@@ -25,6 +30,9 @@ view Page() {
       <Evidence/>
     </div>
     if commands.shows_help { <Help/> }
+    if @is_adding {
+      <EntryForm key="new" original={none} on.close={@is_adding = false}/>
+    }
     <Cuts/>
     <Tooltips/>
   </div>
@@ -66,6 +74,7 @@ view Screens() {
       match bench.screen {
         :identify => <Identify/>
         :skeletons => <Mounts/>
+        :catalog => <CatalogTable/>
       }
     </tabs.Panel>
   </main>

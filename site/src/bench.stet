@@ -8,6 +8,7 @@ import ./rules/wording { animals_text }
 pub table Screen | label: Str {
   identify       | "Identify"
   skeletons      | "Skeletons"
+  catalog        | "Catalog"
 }
 
 pub var screen = Screen.identify
@@ -68,6 +69,8 @@ pub fn confirm() {
 
 pub fn set_aside() { decide(:set_aside, "is set aside") }
 
+pub fn return_to_queue() { decide(:waiting, "is back in the queue") }
+
 fn decide(status: Status, outcome: Str) {
   shown = @entry else return
   before = quarry.census.count
@@ -92,6 +95,25 @@ fn move_on(shown: Entry) {
   @chosen = none
   @skipped.retain(number => number != shown.number)
   if shown.status != :waiting { _ = @drafts.swap_remove(shown) }
+}
+
+pub fn add(new: Entry) {
+  quarry.add(new)
+  @chosen = new.number
+  @news = "{new.number} is added."
+}
+
+pub fn correct(corrected: Entry) {
+  quarry.correct(corrected)
+  @chosen = corrected.number
+  @news = "{corrected.number} is corrected."
+}
+
+pub fn remove(number: Str) {
+  before = quarry.census.count
+  quarry.remove(number)
+  @chosen = none
+  @news = "{number} is removed.{count_news(before, quarry.census.count)}"
 }
 
 // The entry that the change was about comes back to the bench.

@@ -1,7 +1,7 @@
 // The catalog, which is saved in the browser, and all that follows from it.
 import storage
 import extra/undo { History }
-import ./rules/catalog { Catalog, Status, finds_in }
+import ./rules/catalog { Catalog, Entry, Status, finds_in }
 import ./rules/census { Census }
 import ./rules/queue { queue_for }
 import ./rules/sample { sample_catalog }
@@ -28,7 +28,7 @@ pub fn number_of(id: Int) -> Text { @entries[id].number }
 pub live can_undo = @history.can_undo()
 pub live can_redo = @history.can_redo()
 
-fn change(about: Text?, make_change: pure fn(edit Catalog)) {
+fn change<E>(about: Text?, make_change: pure fn(edit Catalog) fails E) fails E {
   before = @saved.change(catalog => {
     original = copy catalog
     make_change(edit catalog)
@@ -41,6 +41,14 @@ fn change(about: Text?, make_change: pure fn(edit Catalog)) {
 pub fn set_status(number: Str, status: Status) {
   change(number, catalog => catalog.set_status(number, status))
 }
+
+pub fn add(entry: Entry) { change(none, catalog => catalog.add(entry)) }
+
+pub fn correct(entry: Entry) {
+  change(entry.number, catalog => catalog.correct(entry.number, entry.note, entry.width))
+}
+
+pub fn remove(number: Str) { change(number, catalog => catalog.remove(number)) }
 
 // Returns the number of the entry that the undone change was about, if it was about just one.
 pub fn undo() -> Text? {

@@ -1,6 +1,7 @@
 .entry { display: flex; flex-wrap: wrap; align-items: baseline; gap: 0.1rem 0.75rem; }
 .entry h2 { font-size: 1.45rem; overflow-wrap: anywhere; }
 .width { margin-inline-start: auto; font-size: 0.87rem; color: var(--muted-foreground); }
+.entry > button { font-size: 0.87rem; }
 .note { flex-basis: 100%; margin: 0; font: italic 1.08rem/1.35 var(--font-heading); overflow-wrap: anywhere; }
 
 .suggestions { display: grid; grid-template-columns: repeat(auto-fit, minmax(11rem, 1fr)); gap: 0.5rem; align-items: stretch; }

@@ -1,0 +1,1 @@
+.prose { display: block; white-space: normal; overflow-wrap: anywhere; }

@@ -1,0 +1,45 @@
+import test_tabs { css, role }
+import ../pages { confirmed, headline, on_bench, open_with }
+import ../rules/examples { piece }
+
+with test_tabs
+
+test "a new entry is refused until it's right, and then comes to the bench" {
+  tab = open_with([confirmed("A-1", piece(:femur, :left, 0, 1))])
+  tab.click("Add a fragment")
+  tab.type("Field note", "Left femur, head")
+  tab.click("Save")
+  expect tab.texts(role(:alert)) == ["Give the fragment a catalog number."]
+  tab.type("Catalog number", " a-1 ")
+  tab.click("Save")
+  expect tab.texts(role(:alert)) == ["That number is already in the catalog."]
+  tab.type("Catalog number", "A-2")
+  tab.type("Greatest width, in mm", "21 cm")
+  tab.click("Save")
+  expect tab.has_text(role(:alert), "The width must be a whole number")
+  tab.type("Greatest width, in mm", "210")
+  tab.click("Save")
+  expect on_bench(tab) == "A-2" and tab.is_visible("The count would rise to 2.")
+}
+
+test "correcting an entry changes its suggestion, and canceling changes nothing" {
+  tab = open_with([Entry { number: "A", note: "Femur, head", width: 210 }])
+  tab.click("Edit entry")
+  tab.type("Field note", "Ulna")
+  tab.click("Cancel")
+  tab.click("Edit entry")
+  expect tab.value("Field note") == "Femur, head"
+  tab.type("Greatest width, in mm", "105")
+  tab.click("Save")
+  expect tab.texts(css("output")) == ["3.5–4.5 m"]
+}
+
+test "a removed specimen leaves the count, until that's undone" {
+  tab = open_with(["A", "B", "C"].map(number => confirmed(number, piece(:femur, :left, 0, 1))))
+  tab.click(css("li:first-child .specimen"))
+  tab.click("Edit entry")
+  tab.click("Remove")
+  expect headline(tab) == "At least 2 animals" and tab.texts(css(".specimen b")) == ["B", "C"]
+  tab.click("Undo")
+  expect headline(tab) == "At least 3 animals" and on_bench(tab) == "A"
+}
