@@ -1,4 +1,5 @@
 import icons { Icon }
+import widgets/dialog { ConfirmDialog }
 import widgets/tabs
 import widgets/tooltips { Tooltips }
 import ./bench { Screen }
@@ -7,20 +8,18 @@ import ./quarry
 import ./views/banner { Banner }
 import ./views/bone_picture { Cuts }
 import ./views/catalog_table { CatalogTable }
-import ./views/entry_form { EntryForm }
 import ./views/evidence { Evidence }
 import ./views/help { Help }
 import ./views/identify { Identify }
 import ./views/mounts { Mounts }
+import ./views/quarry_menu { QuarryDialogs, QuarryMenu }
 
 view Page() {
-  var is_adding = false
-
   <div class="page" on.keydown={commands.hear(event)}>
     <header class="masthead">
       <div class="title-bar">
         <h1>"How Many Dinosaurs Here"</h1>
-        <button class="ghost" on.click={@is_adding = true}>"Add a fragment"</button>
+        <QuarryMenu/>
         <button class="ghost" on.click={commands.run(:help)}>"How it counts"</button>
       </div>
       <Banner/>
@@ -30,9 +29,8 @@ view Page() {
       <Evidence/>
     </div>
     if commands.shows_help { <Help/> }
-    if @is_adding {
-      <EntryForm key="new" original={none} on.close={@is_adding = false}/>
-    }
+    <QuarryDialogs/>
+    <ConfirmDialog/>
     <Cuts/>
     <Tooltips/>
   </div>

@@ -1,6 +1,6 @@
 // Which entry is being examined, and what's been filled in for it.
 import ./quarry
-import ./rules/catalog { Entry, Status, finds_in }
+import ./rules/catalog { Catalog, Entry, Status, finds_in }
 import ./rules/census { Census }
 import ./rules/draft { Draft }
 import ./rules/wording { animals_text }
@@ -114,6 +114,19 @@ pub fn remove(number: Str) {
   quarry.remove(number)
   @chosen = none
   @news = "{number} is removed.{count_news(before, quarry.census.count)}"
+}
+
+pub fn merge(catalog: Catalog) {
+  before = quarry.entries.size
+  quarry.merge(catalog)
+  @news = "Added {(quarry.entries.size - before).with_noun("entry", "entries")}."
+}
+
+pub fn start_over(catalog: Catalog) {
+  quarry.replace_with(catalog)
+  (@screen, @chosen, @skipped) = (:identify, none, [])
+  @drafts.clear()
+  @news = "Opened {catalog.name}."
 }
 
 // The entry that the change was about comes back to the bench.

@@ -50,6 +50,10 @@ pub fn correct(entry: Entry) {
 
 pub fn remove(number: Str) { change(number, catalog => catalog.remove(number)) }
 
+pub fn merge(other: Catalog) { change(none, catalog => catalog.merge(other)) }
+
+pub fn replace_with(other: Catalog) { change(none, catalog => catalog = other) }
+
 // Returns the number of the entry that the undone change was about, if it was about just one.
 pub fn undo() -> Text? {
   var version = Version { catalog: @saved.value, subject: @subject }

@@ -49,6 +49,15 @@ pub fn Catalog.add(edit self, entry: Entry) {
   @filed[key_of(entry.number)] = entry
 }
 
+// Adds the entries whose numbers are new, or none at all if there isn't room.
+pub fn Catalog.merge(edit self, other: Catalog) {
+  claim every key, entry in old @filed { @filed.get(key) == entry }
+
+  new = other.entries().filter(entry => @get(entry.number) is none)
+  if @filed.size + new.size > max_entries { fail Refusal.full }
+  for entry in new { @add(entry) }
+}
+
 // This and the two below do nothing if the entry has gone, as it may have in another tab.
 pub fn Catalog.set_status(edit self, number: Str, status: Status) {
   if edit @filed.get(key_of(number)) is some(entry) { entry.status = status }

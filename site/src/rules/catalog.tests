@@ -28,3 +28,10 @@ test "saved text that lists a number twice isn't read" {
   expect json.try_decode<Catalog>(saved) == catalog_of(["A-1", "A-2"])
   expect json.try_decode<Catalog>(saved.replace("A-2", "A-1")) is none
 }
+
+test "a merge that would overfill the catalog adds nothing" {
+  var catalog = catalog_of(["A-1"])
+  numbers = List.filled_by(max_entries, i => "B-{i}")
+  expect catalog.merge(catalog_of(numbers.map(number => number[..]))) fails Refusal.full
+  expect catalog.entries().size == 1
+}

@@ -20,3 +20,4 @@
 
 .finished { display: grid; place-content: center; justify-items: center; gap: 0.75rem; min-height: 22rem; text-align: center; }
 .finished p { margin: 0; color: var(--muted-foreground); }
+.finished .row { justify-content: center; }

@@ -3,6 +3,7 @@ import ../bench
 import ../quarry
 import ../rules/wording { animals_text }
 import ./examination { Examination }
+import ./quarry_menu { begin, download }
 import ./queue_list { QueueList }
 
 pub view Identify() {
@@ -12,11 +13,23 @@ pub view Identify() {
       if bench.entry is some(entry) and bench.draft is some(draft) {
         <Examination entry={entry} draft={draft}/>
       } else if quarry.entries.is_empty() {
-        <div class="finished"><h2>"The catalog is empty"</h2></div>
+        <div class="finished">
+          <h2>"The catalog is empty"</h2>
+          <p>"Bring in the field crew's spreadsheet, or enter the fragments one at a time."</p>
+          <div class="row">
+            <button class="primary" on.click={begin(:importing)}>"Import a catalog"</button>
+            <button on.click={begin(:adding)}>"Add a fragment"</button>
+          </div>
+        </div>
       } else {
         <div class="finished">
           <h2>"Every fragment has been examined"</h2>
           <p>"They prove at least {animals_text(quarry.census.count)}."</p>
+          <div class="row">
+            <button class="primary" on.click={bench.show(:skeletons)}>"See the skeletons"</button>
+            <button on.click={download()}>"Download the catalog"</button>
+            <button on.click={begin(:adding)}>"Add a fragment"</button>
+          </div>
         </div>
       }
     </section>

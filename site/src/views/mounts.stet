@@ -57,7 +57,8 @@ view Mount(number: Int, skeleton: Skeleton) {
   </section>
 }
 
-// The tail is cut short, since no bone that's counted is in it.
+// The tail is cut short, since no bone that's counted is in it. Clicking a part is a shortcut, and
+// the list under the drawing does the same for a keyboard.
 view Flank(side: Side, parts: [Part]) {
   <figure data-side={side.name}>
     <svg viewBox="-5 22 665 300" aria-hidden="true">
@@ -68,6 +69,7 @@ view Flank(side: Side, parts: [Part]) {
       for part in parts key part.find.id {
         fragment = part.find.fragment
         <g
+          role="presentation"
           class="part"
           class.proof={quarry.census.specimens.has(part.find)}
           class.sideless={fragment.side == :unknown}

@@ -1,0 +1,81 @@
+// What can be done to the quarry as a whole.
+import browser
+import icons { Icon }
+import widgets/dialog { Dialog, confirm }
+import widgets/menus { Menu, MenuItem }
+import ../bench
+import ../quarry
+import ../rules/catalog { Catalog }
+import ../rules/catalog_csv { write_catalog }
+import ../rules/sample { sample_catalog }
+import ./entry_form { EntryForm }
+import ./import_dialog { ImportDialog }
+
+pub type Chore = adding | importing | starting
+
+var chore: Chore? = none
+
+pub fn begin(next: Chore) { @chore = next }
+
+pub view QuarryMenu() {
+  <Menu class="ghost">
+    view label() { "Quarry" <Icon name={icons.chevron_down}/> }
+    <MenuItem on.click={begin(:adding)}>"Add a fragment…"</MenuItem>
+    <MenuItem on.click={begin(:importing)}>"Import a catalog…"</MenuItem>
+    <MenuItem on.click={download()}>"Download as CSV"</MenuItem>
+    <MenuItem on.click={begin(:starting)}>"Start a new quarry…"</MenuItem>
+    <MenuItem on.click={load_sample()}>"Load the sample…"</MenuItem>
+  </Menu>
+}
+
+pub view QuarryDialogs() {
+  current = @chore else return
+
+  match current {
+    :adding => <EntryForm key="new" original={none} on.close={@chore = none}/>
+    :importing => <ImportDialog on.close={@chore = none}/>
+    :starting => <NewQuarry on.close={@chore = none}/>
+  }
+}
+
+pub fn download() {
+  Files.download(File([write_catalog(quarry.entries)], "{quarry.name}.csv"))
+}
+
+action load_sample() {
+  skip if running
+
+  if await confirm(
+    "Load the sample quarry?",
+    detail: replacement_warning(),
+    accept: "Replace",
+    is_destructive: true,
+  ) {
+    bench.start_over(sample_catalog())
+  }
+}
+
+fn replacement_warning() -> Text {
+  "This replaces {quarry.name}. To keep that, download it first."
+}
+
+view NewQuarry(on.close) {
+  var name = ""
+
+  <Dialog aria-labelledby="new-title" on.close={on.close()}>
+    <form
+      on.submit={
+        bench.start_over(Catalog(@name.trim()))
+        on.close()
+      }
+    >
+      <h2 id="new-title">"Start a new quarry"</h2>
+      <label>"Its name" <input maxlength="60" value={edit @name}/></label>
+      <p class="muted">{replacement_warning()}</p>
+      <footer>
+        <button type="button" on.click={on.close()}>"Cancel"</button>
+        <button class="primary" disabled={@name.is_blank()}>"Start"</button>
+      </footer>
+    </form>
+  </Dialog>
+}

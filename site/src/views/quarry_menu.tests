@@ -1,0 +1,60 @@
+import test_tabs { BrowserTab, css, role }
+import ../pages { confirmed, headline, on_bench, open_with }
+import ../rules/examples { piece }
+
+with test_tabs
+
+const two_animals = ["A", "B"].map(number => confirmed(number, piece(:femur, :left, 0, 1)))
+
+fn pick(tab: BrowserTab, item: Str) {
+  tab.click("Quarry")
+  tab.click(item)
+}
+
+fn drop_file(tab: BrowserTab, name: Str, bytes: [u8]) {
+  tab.add_file(name, "text/csv", bytes)
+  tab.drop_files(css(".drop-zone"), [name])
+}
+
+test "a bad file changes nothing, and a good one can be added without repeating a number" {
+  tab = open_with(two_animals)
+  pick(tab, "Import a catalog…")
+  drop_file(tab, "sheet.xlsx", [0xff, 0xfe, 0])
+  expect tab.has_text(role(:alert), "isn't text")
+  drop_file(tab, "twice.csv", "number\nC\nC\n")
+  expect tab.texts(role(:alert)) == ["Row 3: C is listed twice."]
+  drop_file(tab, "June.csv", "number,note\na,Ulna\nC,Left femur head\n")
+  expect tab.texts(css(".summary"))
+    == ["June has 2 entries. Adding them would leave out 1 number that this quarry already has."]
+  tab.click("Add to this quarry")
+  expect tab.is_visible("Added 1 entry.") and on_bench(tab) == "C"
+  expect headline(tab) == "At least 2 animals"
+}
+
+test "a download brings back the count after a new quarry is started" {
+  tab = open_with(two_animals)
+  pick(tab, "Download as CSV")
+  pick(tab, "Start a new quarry…")
+  expect tab.is_disabled("Start")
+  tab.type("Its name", "Pit 2")
+  tab.click("Start")
+  expect on_bench(tab) == "The catalog is empty" and headline(tab) == "No animals yet"
+  tab.click("Import a catalog")
+  saved = tab.downloads()[0]
+  drop_file(tab, saved.name, saved.body)
+  tab.click("Replace this quarry")
+  expect headline(tab) == "At least 2 animals"
+  expect tab.is_visible("Test pit · 2 of 2 fragments examined")
+}
+
+test "the sample replaces a quarry only when that's agreed, and it can be undone" {
+  tab = open_with(two_animals)
+  pick(tab, "Load the sample…")
+  tab.click("Cancel")
+  expect headline(tab) == "At least 2 animals"
+  pick(tab, "Load the sample…")
+  tab.click("Replace")
+  expect headline(tab) == "At least 3 animals"
+  tab.click("Undo")
+  expect headline(tab) == "At least 2 animals"
+}
