@@ -16,7 +16,8 @@
   --ghost-line: #9c8a72;
 }
 
-h1, h2, h3 { margin: 0; font-family: var(--font-heading); letter-spacing: 0; }
+.workspace :is(h2, h3):not(dialog *) { margin: 0; }
+h1, h2, h3 { font-family: var(--font-heading); letter-spacing: 0; }
 .page { min-height: 100dvh; background: var(--paper); }
 
 /* The page's top is a dusk sky over the layers of the quarry. */
@@ -47,6 +48,13 @@ h1, h2, h3 { margin: 0; font-family: var(--font-heading); letter-spacing: 0; }
 .screen-bar [role="tablist"] { margin: 0; border: 0; box-shadow: none; }
 .workspace [role="tabpanel"] { padding: 0; }
 .news { flex: 1; margin: 0 0.5rem; font-size: 0.87rem; text-align: end; color: var(--muted-foreground); }
+
+@media (max-width: 760px) {
+  .screen-bar [role="tablist"] { flex: 1; }
+  .news { order: 1; flex-basis: 100%; margin: 0; text-align: start; }
+  .title-bar { margin-bottom: 0.6rem; }
+  .title-bar > button { padding-inline: 0.5rem; font-size: 0.87rem; }
+}
 
 @media (max-width: 1100px) {
   .workspace { grid-template-columns: minmax(0, 1fr); }

@@ -27,3 +27,17 @@ test "an empty catalog has no animals" {
   tab = open_with([])
   expect headline(tab) == "No animals yet" and tab.count(css(".herd .animal")) == 0
 }
+
+test "every screen fits a phone" {
+  tab = open_tab("/")
+  tab.resize(360, 740)
+  for screen in ["Skeletons", "Catalog", "Identify"] {
+    tab.click(screen)
+    expect not tab.overflows_horizontally(css("html"))
+  }
+}
+
+test "random use never breaks the page" {
+  set_time_limit(120s)
+  open_tab("/").run_random_steps(120)
+}

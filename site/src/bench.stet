@@ -20,8 +20,8 @@ var skipped: List<Text> = []
 // A half-filled form is kept while the person looks at other entries, until its own entry changes.
 var drafts = Map<Entry, Draft>()
 
-// A sentence about what was done last.
-pub var news = ""
+// A sentence about what was done last, or at first about what to do.
+pub var news = "Check each suggestion against the bone, then confirm it."
 
 live chosen_entry = quarry.entries.first_where(entry => entry.number == @chosen)
 

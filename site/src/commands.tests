@@ -52,3 +52,21 @@ test "two tabs share the work, and neither can undo the other's" {
   for key in ["l", "c"] { second.press(key) }
   expect headline(first) == "At least 2 animals" and first.is_disabled("Undo")
 }
+
+test "holding Enter on the button confirms one entry" {
+  tab = open_with(three_heads)
+  tab.focus("Confirm")
+  tab.key_down("enter")
+  tab.key_repeat("enter")
+  tab.key_up("enter")
+  expect on_bench(tab) == "B"
+}
+
+test "typing in the list of bones or in the menu doesn't skip an entry" {
+  tab = open_with(three_heads)
+  tab.press_in("Bone", "s")
+  expect on_bench(tab) == "A"
+  tab.click("Quarry")
+  tab.press("s")
+  expect on_bench(tab) == "A"
+}

@@ -23,18 +23,20 @@ pub view CatalogTable() {
     List.filled_by(quarry.entries.size, id => row_of(quarry.entries[id], @specimen_ids.has(id)))
   live table = data_table.table(@rows, row => row.number, columns)
 
-  <DataTable table={@table} label="Catalog" class="catalog" empty="There are no entries yet.">
-    view cell(row, field) {
-      match field {
-        "number" => <button class="link" on.click={bench.open(row.number)}>{row.number}</button>
-        "status" => <span class="badge" class.primary={row.status == proves_the_count}>
-          {row.status}
-        </span>
-        "note" | "identified" => <span class="prose">{@table.cell_text(row, field)}</span>
-        else => "{@table.cell_text(row, field)}"
+  <div class="catalog">
+    <DataTable table={@table} label="Catalog" empty="There are no entries yet.">
+      view cell(row, field) {
+        match field {
+          "number" => <button class="link" on.click={bench.open(row.number)}>{row.number}</button>
+          "status" => <span class="badge" class.primary={row.status == proves_the_count}>
+            {row.status}
+          </span>
+          "note" | "identified" => <span class="prose">{@table.cell_text(row, field)}</span>
+          else => "{@table.cell_text(row, field)}"
+        }
       }
-    }
-  </DataTable>
+    </DataTable>
+  </div>
 }
 
 const proves_the_count = "Proves the count"

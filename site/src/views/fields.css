@@ -1,6 +1,6 @@
-.fields { display: flex; flex-wrap: wrap; align-items: start; gap: 0.6rem 1rem; }
+.fields { display: flex; flex-wrap: wrap; align-items: start; gap: 0.6rem 0.8rem; }
 .fields > label, .field { display: grid; gap: 0.3rem; margin: 0; font-size: 0.87rem; font-weight: 500; }
-.fields > label { flex: 0 1 8.5rem; }
+.fields > label { flex: 1 1 7.5rem; max-width: 9rem; }
 .midline { margin: 0; line-height: 2.3rem; font-weight: 400; color: var(--muted-foreground); }
 .segmented button[aria-pressed="true"] { color: var(--primary-foreground); background: var(--primary); }
 

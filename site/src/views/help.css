@@ -7,3 +7,4 @@
 .mirrored { scale: 1 -1; }
 .young { scale: 0.5; }
 .keys { display: grid; grid-template-columns: repeat(auto-fill, minmax(12.5rem, 1fr)); gap: 0 2rem; font-size: 0.87rem; }
+.help h2, .lessons h3 { margin: 0; }

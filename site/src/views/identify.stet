@@ -24,7 +24,9 @@ pub view Identify() {
       } else {
         <div class="finished">
           <h2>"Every fragment has been examined"</h2>
-          <p>"They prove at least {animals_text(quarry.census.count)}."</p>
+          if quarry.census.count > 0 {
+            <p>"They prove at least {animals_text(quarry.census.count)}."</p>
+          }
           <div class="row">
             <button class="primary" on.click={bench.show(:skeletons)}>"See the skeletons"</button>
             <button on.click={download()}>"Download the catalog"</button>

@@ -52,7 +52,7 @@ pub view ImportDialog(on.close) {
     <footer>
       <button on.click={on.close()}>"Cancel"</button>
       if @reading is :ready(catalog) {
-        <button on.click={add_all(catalog)}>"Add to this quarry"</button>
+        <button on.click={add_all(catalog)}>"Add entries"</button>
         <button
           class="primary"
           on.click={
@@ -60,7 +60,7 @@ pub view ImportDialog(on.close) {
             on.close()
           }
         >
-          "Replace this quarry"
+          "Replace quarry"
         </button>
       }
     </footer>
@@ -84,7 +84,7 @@ fn read_file(file: File) -> Reading {
 
 fn summary(catalog: Catalog) -> Text {
   known = quarry.entries.count(entry => catalog.get(entry.number) is not none)
-  found = "{catalog.name} has {catalog.entries().size.with_noun("entry", "entries")}."
+  found = "“{catalog.name}” has {catalog.entries().size.with_noun("entry", "entries")}."
   if known == 0 { return found }
   "{found} Adding them would leave out {known.with_noun("number", "numbers")} that this quarry already has."
 }

@@ -25,8 +25,8 @@ test "a bad file changes nothing, and a good one can be added without repeating 
   expect tab.texts(role(:alert)) == ["Row 3: C is listed twice."]
   drop_file(tab, "June.csv", "number,note\na,Ulna\nC,Left femur head\n")
   expect tab.texts(css(".summary"))
-    == ["June has 2 entries. Adding them would leave out 1 number that this quarry already has."]
-  tab.click("Add to this quarry")
+    == ["“June” has 2 entries. Adding them would leave out 1 number that this quarry already has."]
+  tab.click("Add entries")
   expect tab.is_visible("Added 1 entry.") and on_bench(tab) == "C"
   expect headline(tab) == "At least 2 animals"
 }
@@ -42,7 +42,7 @@ test "a download brings back the count after a new quarry is started" {
   tab.click("Import a catalog")
   saved = tab.downloads()[0]
   drop_file(tab, saved.name, saved.body)
-  tab.click("Replace this quarry")
+  tab.click("Replace quarry")
   expect headline(tab) == "At least 2 animals"
   expect tab.is_visible("Test pit · 2 of 2 fragments examined")
 }

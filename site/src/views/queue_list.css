@@ -20,6 +20,7 @@
   background: var(--paper);
 }
 
+.queue .badge { font-family: var(--font-sans); }
 .queue p { margin: 0 0.4rem 0.3rem; font-size: 0.8rem; line-height: 1.3; color: var(--muted-foreground); }
 [data-prospect="would_raise"] h3 { color: var(--primary-text); }
 

@@ -43,3 +43,4 @@
 .located { fill: var(--amber); stroke: var(--amber); stroke-width: 1.5; vector-effect: non-scaling-stroke; }
 
 @container (max-width: 33rem) { .locator { display: none; } }
+@container (max-width: 24rem) { .portion { padding-inline: 0; font-size: 0.66rem; } }
