@@ -3,7 +3,7 @@ import storage
 import extra/undo { History }
 import ./rules/catalog { Catalog, Entry, Status, finds_in }
 import ./rules/census { Census }
-import ./rules/queue { queue_for }
+import ./rules/queue { queue_for, second_looks }
 import ./rules/sample { sample_catalog }
 import ./rules/skeletons { skeletons_of }
 
@@ -22,6 +22,7 @@ pub live finds = finds_in(@entries)
 pub live census = Census.of(@finds)
 pub live skeletons = skeletons_of(@census.herd, @finds)
 pub live queue = queue_for(@entries, @finds, @census)
+pub live unsided = second_looks(@finds, @census.count)
 
 pub fn number_of(id: Int) -> Text { @entries[id].number }
 

@@ -1,7 +1,7 @@
 // Decides whether some number of animals is enough, by supposing answers to open questions until
 // the finds either fit or plainly can't. That's as hard as coloring a graph, so it has a budget.
 import ./argument { Argument, Doubt, Question }
-import ./fragment { Find }
+import ./fragment { Find, Fragment }
 import ./herd { Herd }
 import ./needs { Needs, fragments_of }
 import ./packing { pack }
@@ -37,30 +37,41 @@ pub fn judge(finds: [Find], limit: Int, edit budget: Int) -> Verdict {
 
 // The question that has the most answers which are ruled out at once, which keeps arguments short.
 fn best_doubt(crowded: [Find], needs: Needs, limit: Int) -> Doubt? {
-  doubtful = crowded.filter(find => not doubts_about(find).is_empty())
+  doubtful = crowded.filter(find => not questions_about(find.fragment).is_empty())
   var best: Doubt? = none, fewest_left = 3
   for find in doubtful[..min(doubtful.size, finds_to_question)] {
-    bone = find.fragment.bone
-    same_bone = crowded.filter(other => other.fragment.bone == bone)
-    for doubt in doubts_about(find) {
-      answers_left = [true, false].count(answer => {
-        needs.count_with(fragments_of(bone, doubt.suppose(answer, same_bone))) <= limit
-      })
-
-      if answers_left < fewest_left { (best, fewest_left) = (doubt, answers_left) }
+    for question in questions_about(find.fragment) {
+      answers_left = answers_within(limit, find, question, crowded, needs)
+      if answers_left < fewest_left {
+        (best, fewest_left) = (Doubt { id: find.id, question }, answers_left)
+      }
     }
   }
 
   best
 }
 
+// How many of the question's two answers would keep the best tally within `limit`.
+pub fn answers_within(
+  limit: Int,
+  find: Find,
+  question: Question,
+  finds: [Find],
+  needs: Needs,
+) -> Int {
+  others = fragments_of(find.fragment.bone, finds.filter(other => other.id != find.id))
+  [true, false].count(answer => {
+    needs.count_with(copy others + [question.suppose(answer, find.fragment)]) <= limit
+  })
+}
+
 // The side comes first, and then the sizes from the middle of the range outward.
-fn doubts_about(find: Find) -> List<Doubt> {
-  (low, high) = (find.fragment.lengths.low, find.fragment.lengths.high)
+fn questions_about(fragment: Fragment) -> List<Question> {
+  (low, high) = (fragment.lengths.low, fragment.lengths.high)
   var questions = List<Question>()
-  if find.fragment.side == :unknown { questions.push(:is_left) }
+  if fragment.side == :unknown { questions.push(:is_left) }
   limits =
     List.filled_by(high - low, i => low + i).sorted_by(limit => (2 * limit + 1 - low - high).abs())
   for limit in limits { questions.push(:is_at_most(limit)) }
-  questions.map(question => Doubt { id: find.id, question })
+  questions
 }

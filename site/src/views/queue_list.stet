@@ -1,7 +1,9 @@
 // The entries that are waiting, in groups by what they might do to the count.
 import ../bench
 import ../quarry
-import ../rules/queue { Prospect, Waiting }
+import ../rules/fragment { Fragment, Span }
+import ../rules/queue { Prospect }
+import ../rules/suggestions { Suggestion }
 import ../rules/wording { fragment_title }
 import ./bone_picture { BonePicture }
 
@@ -22,24 +24,36 @@ pub view QueueList() {
       <section data-prospect={prospect.name}>
         <h3>{title} " " <span class="badge">"{members.size}"</span></h3>
         <p>{hint}</p>
-        for waiting in members row_height 44 { <Row waiting={waiting}/> }
+        for waiting in members row_height 44 {
+          first: read Suggestion? = waiting.suggestions.first()
+          <Row id={waiting.id} fragment={first?.fragment} portions={first?.told_portions()}/>
+        }
       </section>
     }
     if quarry.queue.is_empty() { <p>"Nothing is waiting."</p> }
+    if not quarry.unsided.is_empty() {
+      <section class="second-look">
+        <h3>"Worth a second look " <span class="badge">"{quarry.unsided.size}"</span></h3>
+        <p>"Each is confirmed, and could raise the count if its side can be told."</p>
+        for find in quarry.unsided row_height 44 {
+          <Row id={find.id} fragment={find.fragment} portions={find.fragment.portions}/>
+        }
+      </section>
+    }
   </nav>
 }
 
-view Row(waiting: Waiting) {
-  live number = quarry.number_of(waiting.id)
+view Row(id: Int, fragment: Fragment?, portions: Span?) {
+  live number = quarry.number_of(id)
 
   <button
     class="plain queued"
     aria-current={bench.entry?.number == @number}
     on.click={bench.open(@number)}
   >
-    if waiting.suggestions.first() is some(first) {
-      <BonePicture bone={first.fragment.bone} portions={first.told_portions()}/>
-      <span><b>{@number}</b> " " <small>{fragment_title(first.fragment)}</small></span>
+    if fragment is some(known) {
+      <BonePicture bone={known.bone} portions={portions}/>
+      <span><b>{@number}</b> " " <small>{fragment_title(known)}</small></span>
     } else {
       <span class="mystery" aria-hidden="true">"?"</span>
       <span><b>{@number}</b> " " <small>"No suggestion"</small></span>

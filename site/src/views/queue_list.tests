@@ -51,3 +51,17 @@ test "a specimen can be reopened from the evidence, and corrected or left alone"
   tab.click("Save changes")
   expect headline(tab) == "At least 1 animal"
 }
+
+test "an unknown side is asked about again only if telling it could matter" {
+  tab = open_with([
+    confirmed("K", piece(:femur, :right, 0, 1)),
+    confirmed("overlaps", piece(:femur, :unknown, 1, 2)),
+    confirmed("apart", piece(:femur, :unknown, 4, 4)),
+  ])
+
+  expect headline(tab) == "At least 1 animal" and tab.texts(css(".second-look b")) == ["overlaps"]
+  tab.click(css(".second-look .queued"))
+  tab.click("Right")
+  tab.click("Save changes")
+  expect headline(tab) == "At least 2 animals" and tab.count(css(".second-look")) == 0
+}
