@@ -20,12 +20,6 @@ proof fn groups_add_up(groups: [Group], finds: [Find], herd: Herd, limit: Int) {
     last = groups[groups.size - 1]
     groups_add_up(groups[..groups.size - 1], finds, herd, last.lengths.low)
     group_is_a_minimum(last, finds, herd)
-    counts_fit_in(
-      herd.animals,
-      length => length < limit,
-      length => length < last.lengths.low,
-      length => last.lengths.has(length),
-    )
   }
 }
 
@@ -34,11 +28,6 @@ proof fn group_is_a_minimum(group: Group, finds: [Find], herd: Herd) {
   claim group.count(finds) <= herd.animals.count(length => group.lengths.has(length))
 
   first_animals_hold_few(group, finds, herd, herd.animals.size)
-  count_same(
-    finds,
-    find => group.cites(find.fragment),
-    find => group.cites(find.fragment) and animal_of(herd, find) < herd.animals.size,
-  )
 }
 
 spec fn animal_of(herd: Herd, find: Find) -> Int { herd.seats.get(find.id)?.animal else -1 }
@@ -90,16 +79,4 @@ proof fn counts_cover<T: Exact>(xs: [T], whole: fn(T) -> Bool, a: fn(T) -> Bool,
   claim xs.count(whole) <= xs.count(a) + xs.count(b)
 
   if xs.size > 0 { counts_cover(xs[..xs.size - 1], whole, a, b) }
-}
-
-proof fn counts_fit_in<T: Exact>(
-  xs: [T],
-  whole: fn(T) -> Bool,
-  a: fn(T) -> Bool,
-  b: fn(T) -> Bool,
-) {
-  require every x in xs { not (a(x) and b(x)) and (whole(x) or not (a(x) or b(x))) }
-  claim xs.count(a) + xs.count(b) <= xs.count(whole)
-
-  if xs.size > 0 { counts_fit_in(xs[..xs.size - 1], whole, a, b) }
 }
