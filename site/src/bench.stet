@@ -21,7 +21,11 @@ var skipped: List<Text> = []
 var drafts = Map<Entry, Draft>()
 
 // A sentence about what was done last, or at first about what to do.
-pub var news = "Check each suggestion against the bone, then confirm it."
+pub var news = if quarry.queue.is_empty() {
+  ""
+} else {
+  "Check each suggestion against the bone, then confirm it."
+}
 
 live chosen_entry = quarry.entries.first_where(entry => entry.number == @chosen)
 

@@ -53,8 +53,10 @@ fn hoped_for_tally(queue: [Waiting], finds: [Find], count: Int) -> Tally? {
 }
 
 fn Outlook.prospect_of(self, suggestions: [Suggestion]) -> Prospect {
-  first = (suggestions.first() else return :unclear).fragment
-  if not @has_room_for(first) and @tally_with(first) > @count { return :would_raise }
+  best = suggestions.first() else return :unclear
+  first = best.fragment
+  is_firm = not best.are_portions_guessed
+  if is_firm and not @has_room_for(first) and @tally_with(first) > @count { return :would_raise }
   if suggestions.any(it => not @has_room_on_any_side(it.fragment)) { return :could_raise }
   if @hoped_for is some(tally) and tally.cites(first) { return :with_others }
   if first.lengths == any_length { :unclear } else { :fits }

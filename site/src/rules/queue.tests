@@ -55,3 +55,12 @@ test "through the whole sample, the queue's forecasts come true and every count 
 
   expect count == 9
 }
+
+test "an overlap that rests on a guessed portion is only a possibility" {
+  entries = [
+    Entry { number: "known", status: :confirmed(piece(:femur, :left, 0, 4)) },
+    Entry { number: "vague", note: "Piece of a left femur" },
+  ]
+
+  expect queue_of(entries).map(it => it.prospect) == [:could_raise]
+}

@@ -4,14 +4,14 @@ import ../quarry
 import ../rules/fragment { Fragment, Span }
 import ../rules/queue { Prospect }
 import ../rules/suggestions { Suggestion }
-import ../rules/wording { fragment_title }
+import ../rules/wording { capitalized, fragment_title }
 import ./bone_picture { BonePicture }
 
 table describe(prospect: Prospect) -> (Str, Str) {
   :would_raise => ("Would raise the count", "If the first suggestion is right.")
   :could_raise => ("Could raise it", "On some side or reading, no skeleton has room.")
   :with_others => ("Could raise it together", "No one of these is enough alone.")
-  :unclear     => ("Too vague to tell", "The note gives no bone, portion or size.")
+  :unclear     => ("Too vague to tell", "The bone, portion or size is missing.")
   :fits        => ("Fit a known animal", "As suggested, a skeleton has room for each.")
 }
 
@@ -53,10 +53,19 @@ view Row(id: Int, fragment: Fragment?, portions: Span?) {
   >
     if fragment is some(known) {
       <BonePicture bone={known.bone} portions={portions}/>
-      <span><b>{@number}</b> " " <small>{fragment_title(known)}</small></span>
+      <span><b>{@number}</b> " " <small>{short_title(known)}</small></span>
     } else {
       <span class="mystery" aria-hidden="true">"?"</span>
       <span><b>{@number}</b> " " <small>"No suggestion"</small></span>
     }
   </button>
+}
+
+// There's no room in a row to say that the side is unknown.
+fn short_title(fragment: Fragment) -> Text {
+  if fragment.side == :unknown {
+    capitalized(fragment.bone.label)
+  } else {
+    fragment_title(fragment)
+  }
 }
