@@ -41,3 +41,14 @@ test "random use never breaks the page" {
   set_time_limit(120s)
   open_tab("/").run_random_steps(120)
 }
+
+test "the herd is drawn to scale" {
+  tab = open_with([
+    confirmed("young", piece(:ulna, :left, 0, 1, low: 7, high: 9)),
+    confirmed("adult", piece(:ulna, :left, 0, 1, low: 14, high: 18)),
+  ])
+
+  // The silhouette is 1,000 long, and the scene is in half meters.
+  expect (tab.attribute(css(".animal:first-child"), "style") else "").contains("0.016")
+  expect (tab.attribute(css(".animal:last-child"), "style") else "").contains("0.008")
+}

@@ -53,3 +53,5 @@ pub fn placement_of(bone: Bone) -> Text {
   (across, down) = (F64(end_x - x) / F64(bone_length), F64(end_y - y) / F64(bone_length))
   "matrix({across} {down} {-down} {across} {x} {y})"
 }
+
+expect placement_of(:humerus) == "matrix(0.044 0.08 -0.08 0.044 254 142)"

@@ -22,9 +22,12 @@ test "each fragment is drawn in its animal, on its side, and can be opened" {
   expect tab.count(css("{left} .proof")) == 1 and tab.count(css("{right} .proof")) == 0
   expect tab.count(css(".mount:first-of-type .part")) == 2
   expect tab.count(css(".mount:last-of-type .part")) == 2
+  sacrum = css(".mount:last-of-type [data-side=left] .part")
+  expect tab.attribute(sacrum, "transform") == placement_of(:sacrum)
   tab.click("1 fragment")
   tab.click("young: Sacrum, second sacral to third sacral")
   expect on_bench(tab) == "young"
+  expect tab.attribute(css(".located"), "transform") == placement_of(:sacrum)
 }
 
 test "there are no skeletons before anything is confirmed" {

@@ -1,5 +1,5 @@
-import test_tabs { BrowserTab, css, role }
-import ../pages { confirmed, headline, on_bench, open_with }
+import test_tabs { BrowserTab, css, open_tab, role }
+import ../pages { confirmed, headline, marked_portions, on_bench, open_with }
 import ../rules/examples { piece }
 
 with test_tabs
@@ -57,4 +57,12 @@ test "the sample replaces a quarry only when that's agreed, and it can be undone
   expect headline(tab) == "At least 3 animals"
   tab.click("Undo")
   expect headline(tab) == "At least 2 animals"
+}
+
+test "loading the sample again forgets what was half filled in" {
+  tab = open_tab("/")
+  tab.click("Mark all")
+  pick(tab, "Load the sample…")
+  tab.click("Replace")
+  expect on_bench(tab) == "CW-022" and marked_portions(tab) == ["head"]
 }

@@ -23,6 +23,8 @@ test "the page asks first about what would raise the count, and then thinks agai
   ]
   expect tab.texts(css(".queued b")) == ["overlap", "sideless", "scrap", "fits"]
   expect on_bench(tab) == "overlap" and tab.texts(css("[aria-current=true] b")) == ["overlap"]
+  expect tab.texts(css(".queued small")) == ["Left femur", "Femur", "No suggestion", "Left femur"]
+  expect tab.attribute(css("[data-prospect=fits] .fossil"), "clip-path") == "url(#cut-4-4)"
   tab.click("Right")
   tab.click("Confirm")
   expect on_bench(tab) == "sideless"
