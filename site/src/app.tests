@@ -1,5 +1,5 @@
 import test_tabs { css, open_tab }
-import ./pages { confirmed, headline, open_with }
+import ./pages { confirmed, headline, on_bench, open_with }
 import ./rules/catalog { Entry }
 import ./rules/examples { piece }
 
@@ -10,6 +10,8 @@ test "a first visit shows the sample quarry" {
   expect headline(tab) == "At least 3 animals"
   expect tab.is_visible("Cottonwood Wash (sample) · 22 of 200 fragments examined")
   expect tab.count(css(".herd .animal")) == 3
+  expect on_bench(tab) == "CW-022"
+  expect tab.texts(css("[data-prospect=would_raise] h3")) == ["Would raise the count 26"]
 }
 
 test "only confirmed fragments are counted" {

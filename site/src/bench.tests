@@ -87,3 +87,33 @@ test "a double click decides only one entry" {
   tab.double_click(each("Confirm", "Set aside", "Skip"))
   expect on_bench(tab) == "B"
 }
+
+test "the three metatarsals of one foot are one animal" {
+  tab = open_with(["II", "III", "IV"].map(number => {
+    Entry { number, note: "Left metatarsal {number}, complete", width: 110 }
+  }))
+
+  expect on_bench(tab) == "III" and tab.texts(css(".suggestion b")) == ["Left metatarsal III"]
+  tab.click("Confirm")
+  for number in ["II", "IV"] {
+    expect on_bench(tab) == number and tab.count(css(".suggestion")) == 0
+    expect tab.value("Bone") == "" and tab.is_disabled("Confirm")
+    tab.click("Set aside")
+  }
+
+  expect headline(tab) == "At least 1 animal"
+    and on_bench(tab) == "Every fragment has been examined"
+}
+
+test "a bone that isn't counted can be identified by hand, and its note doesn't overrule that" {
+  tab = open_with([Entry { number: "T1", note: "Shed tooth, complete", width: 25 }])
+  tab.type("Bone", "dentary")
+  tab.click("symphysis")
+  tab.click("Can't tell")
+  tab.click("Confirm")
+  tab.reload()
+  expect tab.texts(css(".specimen")) == ["T1 Dentary, side unknown any size"]
+  tab.click(css(".specimen"))
+  expect tab.is_visible("Confirmed") and tab.is_disabled("Save changes")
+  expect tab.value("Bone") == "dentary" and marked_portions(tab) == ["symphysis"]
+}

@@ -37,3 +37,36 @@ test "no side is suggested that the note doesn't have" (before: Text, after: Tex
     expect fragment.side is :unknown | :midline or note.lower_ascii().contains(fragment.side.name)
   }
 }
+
+test "a bone that isn't counted has no suggestion" {
+  (note, width) = each(
+    ("Left metatarsal II, complete", 110),
+    ("Left metatarsal IV, complete", 110),
+    ("Shed tooth, complete", 25),
+    ("Caudal vertebra, complete", 150),
+    ("Rib, midshaft", 40),
+    ("Left fibula, head", 100),
+    ("LEFT SECOND METATARSAL, midshaft", 52),
+    ("Left metatarsal 4, complete", 110),
+    ("Two teeth, complete", 25),
+    ("Rib, lying under left femur", 40),
+  )
+  expect suggested(note, width: width) == []
+}
+
+test "a metatarsal is the third unless the note gives it another number" {
+  note = each(
+    "Left metatarsal 3, complete",
+    "Left metatarsal, complete",
+    "Left metatarsal, 2 pieces, complete",
+  )
+  expect suggested(note, width: 110) == [piece(:metatarsal, :left, 0, 4)]
+}
+
+test "a counted bone is still suggested if it's the first that the note names" {
+  head = piece(:femur, :left, 0, 0)
+  expect suggested("Left femur, head, under a rib", width: 210) == [head]
+  expect suggested("Tooth marks on left femur, head", width: 210) == [head]
+  expect suggested("Jaw with teeth, symphysis", width: 85)[0].bone == :dentary
+  expect suggested("Vertebra, second sacral", width: 255).map(it => it.bone) == [:sacrum]
+}

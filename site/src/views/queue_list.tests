@@ -67,3 +67,18 @@ test "an unknown side is asked about again only if telling it could matter" {
   tab.click("Save changes")
   expect headline(tab) == "At least 2 animals" and tab.count(css(".second-look")) == 0
 }
+
+test "bones that aren't counted wait, and aren't said to raise the count" {
+  tab = open_with([
+    confirmed("K", piece(:femur, :left, 0, 4)),
+    Entry { number: "T1", note: "Shed tooth, complete", width: 25 },
+    Entry { number: "V1", note: "Caudal vertebra, complete", width: 150 },
+    Entry { number: "R1", note: "Rib, midshaft", width: 40 },
+    Entry { number: "F1", note: "Left femur, head", width: 210 },
+  ])
+
+  expect tab.texts(css(".queue h3")) == ["Would raise the count 1", "Too vague to tell 3"]
+  expect tab.texts(css(".queued b")) == ["F1", "T1", "V1", "R1"] and on_bench(tab) == "F1"
+  expect tab.texts(css(".queued small"))
+    == ["Left femur", "No suggestion", "No suggestion", "No suggestion"]
+}
