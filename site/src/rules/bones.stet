@@ -39,3 +39,17 @@ table portion_names(bone: Bone) -> [Str; portion_count] {
 }
 
 pub fn Bone.portion_name(self, portion: Portion) -> Str { portion_names(self)[portion] }
+
+// Looser words for a bone, separated by spaces.
+pub table hints(bone: Bone) -> Str {
+  :maxilla           => "jaw skull tooth teeth"
+  :dentary           => "jaw mandible tooth teeth"
+  :scapula           => "shoulder blade flat"
+  :humerus or :ulna  => "limb arm forelimb"
+  :sacrum            => "sacral vertebra vertebrae"
+  :ilium             => "hip pelvic pelvis blade flat"
+  :pubis or :ischium => "hip pelvic pelvis"
+  :femur             => "limb leg hindlimb thigh"
+  :tibia             => "limb leg hindlimb shin"
+  :metatarsal        => "limb hindlimb foot"
+}

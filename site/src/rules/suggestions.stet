@@ -1,9 +1,10 @@
 // Suggests what a catalog entry could be, from its note and its width.
-import ./bones { Bone, portion_count }
+import ./bones { Bone, hints, portion_count }
 import ./catalog { Entry }
 import ./field_note { FieldNote }
 import ./fragment { Fragment, Span, any_length }
 import ./sizing { adult_length, lengths_for }
+import ./uncounted { uncounted_bone_in }
 
 const max_suggestions = 3
 const middle_portion = Span { first: 2, last: 2 }
@@ -17,22 +18,10 @@ pub fn Suggestion.told_portions(self) -> Span? {
 
 data Clue { words: Text, points: Int }
 
-// Looser words for a bone, separated by spaces.
-table hints(bone: Bone) -> Str {
-  :maxilla           => "jaw skull tooth teeth"
-  :dentary           => "jaw mandible tooth teeth"
-  :scapula           => "shoulder blade flat"
-  :humerus or :ulna  => "limb arm forelimb"
-  :sacrum            => "sacral vertebra vertebrae"
-  :ilium             => "hip pelvic pelvis blade flat"
-  :pubis or :ischium => "hip pelvic pelvis"
-  :femur             => "limb leg hindlimb thigh"
-  :tibia             => "limb leg hindlimb shin"
-  :metatarsal        => "limb hindlimb foot"
-}
-
 // The likeliest first. Where the note can't tell bones apart, that's the one nearest to adult size.
 pub fn suggestions_for(entry: Entry) -> List<Suggestion> {
+  if uncounted_bone_in(entry.note) is not none { return [] }
+
   note = FieldNote(entry.note)
   var scored = List<(Int, Suggestion)>()
   for bone in Bone.all {

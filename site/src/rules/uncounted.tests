@@ -1,5 +1,4 @@
 // Builds notes from their parts, so that the first bone in each is known without reading it.
-import ./bones { Bone }
 import ./catalog { Entry, Width, finds_in }
 import ./census { Census }
 import ./draft { Draft }
@@ -154,6 +153,27 @@ test "it's never said to raise the count, and has no part in what's said of the 
   expect queue.filter(it => it.id < 2) == alone
   expect queue.count(it => it.id >= 2 and it.prospect == :unclear) == notes.size
 }
+
+test "the bone is called by its name in the list, however it was written" (wording: Wording) {
+  for (name, others) in listed {
+    for written in [name] + others {
+      note = wording.around(written)
+      expect (note, uncounted_bone_in(note)) == (note, some(name))
+    }
+  }
+}
+
+test "a note that names another bone first isn't about one in the list" (
+  wording: Wording,
+  later: u16,
+) {
+  for name in counted_names {
+    note = "{wording.around(name)}, near {pick(uncounted_names, later)}"
+    expect (note, uncounted_bone_in(note)) == (note, none)
+  }
+}
+
+expect openings.all(opening => uncounted_bone_in(opening) is none)
 
 fn offered(note: Str, width: Width?) -> List<Fragment> {
   suggestions_for(Entry { number: "1", note, width }).map(it => it.fragment)

@@ -1,0 +1,112 @@
+// Finds whether a field note is about a bone that the page doesn't count. A note is about the first
+// bone that it names.
+import ./bones { Bone, hints }
+
+const uncounted_words: List<Text> = [
+  "tooth", "rib", "gastralium", "chevron", "premaxilla", "coracoid", "radius", "metacarpal",
+  "fibula", "astragalus", "phalanx", "claw", "ungual",
+]
+
+const unfused_regions: List<Text> = ["cervical", "dorsal", "caudal"]
+
+const other_bone_words = Set.of(Bone.all.flat_map(bone => {
+  ["{bone.name}"] + hints(bone).words().list().map(hint => "{hint}")
+}))
+
+table Metatarsal | numeral: Str | digit: Str | short: Str {
+  first          | "i"          | "1"        | "1st"
+  second         | "ii"         | "2"        | "2nd"
+  fourth         | "iv"         | "4"        | "4th"
+  fifth          | "v"          | "5"        | "5th"
+}
+
+// The bone's name, such as "rib" or "metatarsal II". It's none if the note is about another bone,
+// or names none.
+pub fn uncounted_bone_in(note: Str) -> Text? {
+  words = words_of(note)
+  for at in 0..words.size {
+    if words[at..] is ["tooth", "row" | "mark", ..] { continue }
+    if uncounted_name_at(words[at..]) is some(name) { return name }
+    if starts_with_a_bone(words[at..]) { return none }
+  }
+
+  none
+}
+
+// A word that's set off after a name, as in "vertebra, caudal", is part of it only if it stands
+// alone. So "vertebra, dorsal side worn" and "metatarsal, 2 pieces" don't say which they are.
+fn uncounted_name_at(words: [Text]) -> Text? {
+  match words {
+    [word, ..] if uncounted_words.has(word) => word
+    ["pre", "maxilla", ..] => "premaxilla"
+    [region, "vertebra", ..] | ["vertebra", ",", region, ",", ..] => if unfused_regions.has(
+      region
+    ) {
+      "{region} vertebra"
+    } else {
+      none
+    }
+    ["metatarsal", ",", word, ",", ..] => metatarsal_where(it => word == it.numeral)
+    ["metatarsal", word, ..] => metatarsal_where(it => word == it.numeral or word == it.digit)
+    [word, "metatarsal", ..] => metatarsal_where(it => word == it.name or word == it.short)
+    else => none
+  }
+}
+
+fn metatarsal_where(is_meant: fn(Metatarsal) -> Bool) -> Text? {
+  Metatarsal.all.first_where(is_meant).map(it => "metatarsal {it.numeral.upper_ascii()}")
+}
+
+// "Flat" hints at some bones, but names none by itself, as "flat rib" shows.
+fn starts_with_a_bone(words: [Text]) -> Bool {
+  match words {
+    ["flat" | "long", next, ..] => next == "bone"
+    [word, ..] => other_bone_words.has(word)
+    [] => false
+  }
+}
+
+// Lowercase and singular, with one "," after each clause. Unlike a FieldNote's words, they include
+// numbers. Sides and question marks are left out, since they can come in the middle of a name.
+fn words_of(note: Str) -> List<Text> {
+  var spaced = "", previous: Char = ' '
+  for c in "{note.lower_ascii().replace("(?)", " ").replace(" - ", ",")},".chars {
+    if c.is_digit() and not previous.is_digit() { spaced.add(" ") }
+    match c {
+      'a'..='z' | '0'..='9' => spaced.push_char(c)
+      ',' | ';' | '.' | ':' | '(' | ')' | '[' | ']' | '—' => spaced.add(" , ")
+      else => spaced.add(" ")
+    }
+
+    previous = c
+  }
+
+  var words = List<Text>()
+  for word in spaced.words() {
+    if word is "left" | "right" or (word == "," and words.last() == ",") { continue }
+    words.push(singular(word))
+  }
+
+  words
+}
+
+// This has to be right only for the words that are looked for above.
+fn singular(word: Str) -> Text {
+  match word {
+    "teeth" => "tooth"
+    "gastralia" => "gastralium"
+    "radii" | "radiuses" => "radius"
+    "astragali" | "astragaluses" => "astragalus"
+    "phalanges" | "phalanxes" => "phalanx"
+    "dentaries" => "dentary"
+    "humeri" => "humerus"
+    "sacra" => "sacrum"
+    "ilia" => "ilium"
+    "pubes" => "pubis"
+    "ischia" => "ischium"
+    "femora" => "femur"
+    _ if word.ends_with("ae") => word.trim_suffix("e")
+    _ if word.ends_with("us") or word.ends_with("is") => word
+    else => word.trim_suffix("s")
+  }
+}
