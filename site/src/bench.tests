@@ -117,3 +117,16 @@ test "a bone that isn't counted can be identified by hand, and its note doesn't 
   expect tab.is_visible("Confirmed") and tab.is_disabled("Save changes")
   expect tab.value("Bone") == "dentary" and marked_portions(tab) == ["symphysis"]
 }
+
+test "the bench says which bone isn't counted, until the note is corrected" {
+  tab = open_with([noted("A", "LEFT SECOND METATARSAL, under a rib"), noted("B", "Scrap")])
+  expect tab.texts(css(".suggestions"))
+    == ["The note names a bone that this page doesn't count: metatarsal II."]
+  tab.click("Skip")
+  expect tab.texts(css(".suggestions")) == ["The note doesn't suggest a bone."]
+  tab.click("Skip")
+  tab.click("Edit entry")
+  tab.type("Field note", "Left femur, head, under a rib")
+  tab.click("Save")
+  expect tab.texts(css(".suggestion b")) == ["Left femur"] and tab.count(css(".suggestions p")) == 0
+}

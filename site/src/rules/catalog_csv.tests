@@ -54,3 +54,10 @@ expect row_reason("A,confirmed,femur,,1,1,9,80") == "Row 2: max_length_m must be
 test "any text is read or refused" (text: Text) {
   expect not reason_for(text).is_empty() and not row_reason(text).is_empty()
 }
+
+test "a row about a bone that isn't counted keeps the status that the file gives it" {
+  sheet =
+    "number,note,status,bone,first_portion,last_portion\nA,Rib,,,,\nB,Rib,confirmed,ulna,3,3\n"
+  expect entries_in(sheet).map(entry => entry.status)
+    == [:waiting, :confirmed(piece(:ulna, :unknown, 2, 2, low: 2, high: 24))]
+}

@@ -5,7 +5,7 @@
 .note { flex-basis: 100%; margin: 0; font: italic 1.08rem/1.35 var(--font-heading); overflow-wrap: anywhere; }
 
 .suggestions { display: grid; grid-template-columns: repeat(auto-fit, minmax(11rem, 1fr)); gap: 0.5rem; align-items: stretch; }
-.suggestions p { margin: 0; line-height: 3rem; }
+.suggestions p { display: flex; align-items: center; min-height: 3rem; margin: 0; }
 
 .suggestion {
   display: grid;

@@ -5,6 +5,7 @@ import ../quarry
 import ../rules/catalog { Entry }
 import ../rules/draft { Draft }
 import ../rules/suggestions { Suggestion, suggestions_for }
+import ../rules/uncounted { uncounted_bone_in }
 import ../rules/wording { fragment_title, lengths_text }
 import ./bone_picture { BonePicture }
 import ./entry_form { EntryForm }
@@ -54,8 +55,13 @@ view Suggestions(entry: Entry, draft: Draft) {
         <span><b>{fragment_title(fragment)}</b> " " <small>{reasons(suggestion)}</small></span>
       </button>
     }
-    if @suggestions.is_empty() { <p class="muted">"The note doesn't suggest a bone."</p> }
+    if @suggestions.is_empty() { <p class="muted">{why_no_suggestion(entry.note)}</p> }
   </div>
+}
+
+fn why_no_suggestion(note: Str) -> Text {
+  bone = uncounted_bone_in(note) else return "The note doesn't suggest a bone."
+  "The note names a bone that this page doesn't count: {bone}."
 }
 
 fn reasons(suggestion: Suggestion) -> Text {
