@@ -4,6 +4,7 @@ import ./catalog { Entry, Width }
 import ./fragment { Fragment, Lengths, Side, Span, any_length }
 import ./sizing { lengths_for }
 import ./suggestions { Suggestion, suggestions_for }
+import ./uncounted { uncounted_bone_in }
 
 // The size follows the entry's width until someone sets `judged_lengths`. `side` is kept while a
 // midline bone is chosen, in case that was a slip.
@@ -17,6 +18,13 @@ pub data Draft {
 
 // It starts from what's confirmed, or else from the first suggestion.
 pub fn Draft.of(entry: Entry) -> Draft {
+  // A note never overrules what's confirmed, and fills nothing in if its bone isn't counted.
+  claim if entry.status is :confirmed(fragment) {
+    result.fragment() == fragment
+  } else if uncounted_bone_in(entry.note) returns some(_) {
+    result == Draft { width: entry.width }
+  }
+
   var draft = Draft { width: entry.width }
   if entry.status is :confirmed(fragment) {
     draft.copy_from(fragment)

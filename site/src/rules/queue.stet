@@ -7,6 +7,7 @@ import ./search { answers_within }
 import ./skeletons { Skeleton, skeletons_of }
 import ./suggestions { Suggestion, suggestions_for }
 import ./tally { Tally }
+import ./uncounted { uncounted_bone_in }
 
 // What confirming an entry might do to the count, in the order that they're asked about.
 pub type Prospect = would_raise | could_raise | with_others | unclear | fits
@@ -25,8 +26,19 @@ data Outlook {
 
 // `finds` and `census` are those of these entries.
 pub fn queue_for(entries: [Entry], finds: [Find], census: Census) -> List<Waiting> {
+  // Nothing is forecast for an entry whose note is about a bone that isn't counted.
+  claim every waiting in result {
+    if uncounted_bone_in(entries[waiting.id].note) returns some(_) { waiting.prospect == :unclear }
+  }
+
   var queue = List<Waiting>()
   for id, entry in entries {
+    invariant every it in queue {
+      0 <= it.id < entries.size
+        and it.prospect == :unclear
+        and if uncounted_bone_in(entries[it.id].note) returns some(_) { it.suggestions.is_empty() }
+    }
+
     if entry.status != :waiting { continue }
     queue.push(Waiting { id, suggestions: suggestions_for(entry), prospect: :unclear })
   }

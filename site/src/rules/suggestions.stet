@@ -20,8 +20,10 @@ data Clue { words: Text, points: Int }
 
 // The likeliest first. Where the note can't tell bones apart, that's the one nearest to adult size.
 pub fn suggestions_for(entry: Entry) -> List<Suggestion> {
-  if uncounted_bone_in(entry.note) is not none { return [] }
+  // A tooth or a rib that's confirmed as a counted bone can prove an animal that never lived.
+  claim if uncounted_bone_in(entry.note) returns some(_) { result.is_empty() }
 
+  if uncounted_bone_in(entry.note) is not none { return [] }
   note = FieldNote(entry.note)
   var scored = List<(Int, Suggestion)>()
   for bone in Bone.all {
