@@ -7,8 +7,6 @@ const uncounted_words: List<Text> = [
   "fibula", "astragalus", "phalanx", "claw", "ungual",
 ]
 
-const unfused_regions: List<Text> = ["cervical", "dorsal", "caudal"]
-
 const other_bone_words = Set.of(Bone.all.flat_map(bone => {
   ["{bone.name}"] + hints(bone).words().list().map(hint => "{hint}")
 }))
@@ -39,18 +37,16 @@ fn uncounted_name_at(words: [Text]) -> Text? {
   match words {
     [word, ..] if uncounted_words.has(word) => word
     ["pre", "maxilla", ..] => "premaxilla"
-    [region, "vertebra", ..] | ["vertebra", ",", region, ",", ..] => if unfused_regions.has(
-      region
-    ) {
-      "{region} vertebra"
-    } else {
-      none
-    }
+    [region, "vertebra", ..] | ["vertebra", ",", region, ",", ..] => vertebra_in(region)
     ["metatarsal", ",", word, ",", ..] => metatarsal_where(it => word == it.numeral)
     ["metatarsal", word, ..] => metatarsal_where(it => word == it.numeral or word == it.digit)
     [word, "metatarsal", ..] => metatarsal_where(it => word == it.name or word == it.short)
     else => none
   }
+}
+
+fn vertebra_in(region: Str) -> Text? {
+  if region is "cervical" | "dorsal" | "caudal" { "{region} vertebra" } else { none }
 }
 
 fn metatarsal_where(is_meant: fn(Metatarsal) -> Bool) -> Text? {
