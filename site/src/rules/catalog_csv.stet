@@ -9,11 +9,16 @@ const columns: List<Text> = [
   "min_length_m", "max_length_m",
 ]
 
+// Excel needs this at the start, to read a file as UTF-8.
+const utf8_mark = "\u{feff}"
+
 // `reason` is a sentence for the person who chose the file.
 pub data Unreadable { reason: Text }
 
+fn new_writer() -> csv.Writer { csv.Writer.for_people(',') }
+
 pub fn write_catalog(entries: [Entry]) -> Text {
-  var out = csv.Writer.for_people(',')
+  var out = new_writer()
   out.write_row(columns)
   for entry in entries {
     var cells: List<Text> = [entry.number, entry.note, entry.width.map(width => "{width}") else ""]
@@ -22,8 +27,7 @@ pub fn write_catalog(entries: [Entry]) -> Text {
     out.write_row(cells)
   }
 
-  // Excel needs this mark to read the file as UTF-8.
-  "\u{feff}{out.take_text()}"
+  "{utf8_mark}{out.take_text()}"
 }
 
 fn status_cells(status: Status) -> List<Text> {
@@ -45,7 +49,7 @@ pub fn read_catalog(name: Str, text: Str) -> Catalog fails Unreadable {
 }
 
 fn read_rows(name: Str, text: Str) -> Catalog {
-  separator = csv.guess_separator(text)
+  separator = separator_in(text)
   repaired = csv.repair(text, separator)
   var rows = csv.named_reader(repaired, separator), catalog = Catalog(name)
   rows.rename_columns(column => column.trim().lower_ascii())
@@ -68,11 +72,26 @@ fn read_rows(name: Str, text: Str) -> Catalog {
   catalog
 }
 
+// A note of several lines can fool the guess, and a download's first cell leaves no doubt.
+fn separator_in(text: Str) -> csv.Separator {
+  if text.trim_prefix(utf8_mark).starts_with("number,") { ',' } else { csv.guess_separator(text) }
+}
+
 fn bad_row(row: csv.Reader, problem: Str) -> Unreadable {
   Unreadable { reason: "Row {row.row_number}: {problem}." }
 }
 
-fn cell(row: csv.Reader, column: Str) -> Str { (row.get(column) else "").trim() }
+fn cell(row: csv.Reader, column: Str) -> Text { unmarked(row.get(column) else "").trim() }
+
+// A download has a ' before anything that a spreadsheet would run as a formula. Only a mark that
+// this page would have written is taken off, so a field number such as '98-12 keeps its own.
+fn unmarked(written: Str) -> Text {
+  if not written.has('\'') { return written }
+  plain = csv.unescape_formula(written)
+  var out = new_writer()
+  out.write_cell(plain)
+  if csv.rows(out.take_text(), ',') == [[written]] { plain } else { written }
+}
 
 fn read_entry(row: csv.Reader) -> Entry {
   status: Status = match cell(row, "status").lower_ascii() {

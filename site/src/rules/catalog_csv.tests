@@ -22,6 +22,87 @@ test "what's written reads back the same" (sketches: List<Sketch>, width: Width?
   expect entries_in(write_catalog(entries)) == entries
 }
 
+// Random text seldom has what a spreadsheet or a CSV reader would trip on.
+const scraps: List<Text> = [
+  "A", "1", "007", "true", "é", " ", "'", "\"", ",", ";", "|", "\t", "\n", "\r", "=", "+", "-", "@",
+  "\u{feff}", "\u{a0}",
+]
+
+type Scrap = Int where 0 <= it < 20
+data Row { number: List<Scrap>, note: List<Scrap>, width: Width?, sketch: Sketch?, is_aside: Bool }
+
+// The form and the reader both trim what they're given, so a catalog's text has no outer spaces.
+fn spelled(picks: [Scrap]) -> Text { picks.map(pick => scraps[pick]).join("").trim() }
+
+fn expect_a_round_trip(entries: [Entry]) {
+  var catalog = Catalog("Pit")
+  for entry in entries {
+    catalog.add(entry) catch _ { continue }
+  }
+
+  before = copy catalog
+  downloaded = read_catalog("Pit", write_catalog(catalog.entries()))
+  expect downloaded.entries() == before.entries()
+  catalog.merge(downloaded)
+  expect catalog == before
+}
+
+test "any catalog reads back the same, so adding its own download adds nothing" (rows: List<Row>) {
+  expect_a_round_trip(rows.map(row => {
+    undecided: Status = if row.is_aside { :set_aside } else { :waiting }
+    status = row.sketch.map(it => Status.confirmed(it.fragment())) else undecided
+    Entry { number: spelled(row.number), note: spelled(row.note), width: row.width, status }
+  }))
+}
+
+test "any number and note read back the same" (number: Text, note: Text) {
+  expect_a_round_trip([Entry { number: number.trim(), note: note.trim() }])
+}
+
+test "every text of up to three scraps reads back the same" {
+  for a in scraps {
+    for b in scraps {
+      texts = (scraps + [""]).map(c => "{"{a}{b}{c}".trim()}")
+      expect_a_round_trip(texts.map(text => Entry { number: text, note: text }))
+    }
+  }
+}
+
+test "every bone, side, run of portions and size reads back the same" {
+  var entries = List<Entry>()
+  for bone in Bone.all {
+    for side in Side.all.filter(it => (it == :midline) != bone.is_paired) {
+      for first in 0..portion_count {
+        for last in first..portion_count {
+          (low, high) = (shortest + entries.size % 23, shortest + entries.size / 23 % 23)
+          fragment = piece(bone, side, first, last, low: min(low, high), high: max(low, high))
+          entries.push(Entry { number: "{entries.size}", status: :confirmed(fragment) })
+        }
+      }
+    }
+  }
+
+  expect entries.size == 510
+  expect_a_round_trip(entries)
+}
+
+test "a cell that a spreadsheet would run is marked in the file, and only there" {
+  entries = [Entry { number: "-A1", note: "=femur" }]
+  expect write_catalog(entries).contains(`"'-A1","'=femur"`)
+  expect entries_in(write_catalog(entries)) == entries
+}
+
+test "a note that looks like rows of its own doesn't change the separator" {
+  expect_a_round_trip([
+    Entry { number: "A", note: each(";\n;\n;A", "a|b\nc|d\ne|f", "a\tb\nc\td\ne\tf") },
+  ])
+}
+
+test "an apostrophe that this page wouldn't have added is kept" {
+  expect entries_in("number,note\n'98-12,'90s dig\n98-12,\n")
+    == [Entry { number: "'98-12", note: "'90s dig" }, Entry { number: "98-12" }]
+}
+
 test "a field crew's sheet needs only numbers, and its guesses aren't confirmed" {
   expect entries_in(" Number ;Bone;Side;Note;width_mm\nA1;femur;left;head;20,6\n;;;;\nA2;;;;\n")
     == [Entry { number: "A1", note: "left femur, head", width: 21 }, Entry { number: "A2" }]

@@ -47,6 +47,16 @@ test "a download brings back the count after a new quarry is started" {
   expect tab.is_visible("Test pit · 2 of 2 fragments examined")
 }
 
+test "adding a quarry's own download counts no fragment twice" {
+  tab = open_with([confirmed("-A1", piece(:femur, :left, 0, 4))])
+  pick(tab, "Download as CSV")
+  pick(tab, "Import a catalog…")
+  saved = tab.downloads()[0]
+  drop_file(tab, saved.name, saved.body)
+  tab.click("Add entries")
+  expect tab.is_visible("Added 0 entries.") and headline(tab) == "At least 1 animal"
+}
+
 test "the sample replaces a quarry only when that's agreed, and it can be undone" {
   tab = open_with(two_animals)
   pick(tab, "Load the sample…")
