@@ -1,47 +1,8 @@
-import random
-import ./examples { Sketch, drawn, numbered, piece }
+import ./examples { Sketch, bone_bed, drawn, jumble, numbered, piece, tangle }
 import ./fragment { Fragment, Side, Span, could_be_one_bone }
+import ./model { fewest_by_trying_everything }
 
 fn count_of(fragments: [Fragment]) -> Int { Census.of(numbered(fragments)).count }
-
-// The model tries every way to share out the fragments, and uses none of the page's rules.
-type Animal = List<(Fragment, Side)>
-
-fn can_join(animal: Animal, new: Fragment, side: Side) -> Bool {
-  animal.all(((old_one, old_side)) => {
-    sizes_meet = old_one.lengths.low <= new.lengths.high and new.lengths.low <= old_one.lengths.high
-    are_apart =
-      old_one.portions.last < new.portions.first or new.portions.last < old_one.portions.first
-    sizes_meet and (old_one.bone != new.bone or old_side != side or are_apart)
-  })
-}
-
-fn can_share_out(fragments: [Fragment], edit animals: List<Animal>) -> Bool {
-  next = fragments.first() else return true
-  sides: List<Side> = if next.side == :unknown { [:left, :right] } else { [next.side] }
-  for i in 0..animals.size {
-    for side in sides {
-      if not can_join(animals[i], next, side) { continue }
-      animals[i].push((next, side))
-      if can_share_out(fragments[1..], edit animals) { return true }
-      _ = animals[i].pop()
-    }
-
-    if animals[i].is_empty() { break }
-  }
-
-  false
-}
-
-fn fewest_by_trying_everything(finds: [Find]) -> Int {
-  fragments = finds.map(find => find.fragment)
-  var count = 0
-  loop {
-    var animals = List.filled(count, Animal())
-    if can_share_out(fragments, edit animals) { return count }
-    count += 1
-  }
-}
 
 fn expect_the_fewest(finds: [Find]) {
   census = Census.of(finds)
@@ -54,20 +15,6 @@ test "the count is the true fewest, and its specimens need as many" (sketches: L
   expect_the_fewest(drawn(sketches[..min(sketches.size, 8)]))
 }
 
-// Short pieces of one bone are the likeliest to need an argument by cases.
-fn tangle(seed: Int, size: Int) -> List<Find> {
-  var rng = random.new(u64(seed)), fragments = List<Fragment>()
-  for _ in 0..size {
-    (side, first, low) =
-      ([Side.left, :right, :unknown][rng.below(3)], rng.below(4), 10 + rng.below(3))
-    fragments.push(
-      piece(:femur, side, first, first + rng.below(2), low: low, high: low + rng.below(4))
-    )
-  }
-
-  numbered(fragments)
-}
-
 test "the count is the true fewest in 500 tangles, some of which need cases" {
   set_time_limit(120s)
   var argued = 0
@@ -78,6 +25,53 @@ test "the count is the true fewest in 500 tangles, some of which need cases" {
   }
 
   expect argued >= 5
+}
+
+// As portions from 1 to 5, and half meters.
+fn sacrum_pieces(rows: [(Int, Int, Int, Int)]) -> List<Find> {
+  numbered(rows.map(((first, last, low, high)) => {
+    piece(:sacrum, :midline, first - 1, last - 1, low: low, high: high)
+  }))
+}
+
+test "the budget isn't spent on sizes that no other fragment could have" {
+  finds = sacrum_pieces([
+    (1, 1, 8, 9), (4, 5, 8, 11), (5, 5, 7, 8), (4, 5, 8, 11), (1, 1, 6, 6), (2, 4, 7, 11),
+    (4, 5, 6, 9), (1, 5, 2, 24), (1, 2, 6, 10), (2, 3, 8, 8), (1, 2, 6, 7), (3, 4, 2, 24),
+    (1, 3, 6, 9),
+  ])
+
+  expect Census.of(finds).count == 7
+  expect_the_fewest(finds)
+}
+
+// Returns false if the search gave up.
+fn expect_bounds_on_the_fewest(finds: [Find]) -> Bool {
+  (census, fewest) = (Census.of(finds), fewest_by_trying_everything(finds))
+  expect census.count <= fewest_by_trying_everything(census.specimens) <= fewest
+  expect fewest <= census.herd.animals.size <= census.count + 1
+  census.is_exact()
+}
+
+test "in crowded quarries of up to 16, the search seldom gives up, and is then only one out" {
+  set_time_limit(120s)
+  bones: List<Bone> = each([:sacrum], [:pubis], [:sacrum, :pubis])
+  var given_up = 0
+  for seed in 0..1000 {
+    if not expect_bounds_on_the_fewest(jumble(seed, 7 + seed % 10, bones)) { given_up += 1 }
+  }
+
+  expect given_up <= 1
+}
+
+test "a bone bed of any size is never counted as more animals than were buried in it" {
+  set_time_limit(120s)
+  (buried, size) = each((1, 40), (3, 100), (9, 200), (12, 500), (40, 2000))
+  for seed in 0..4000 / size {
+    finds = bone_bed(seed, buried, size)
+    expect finds.size == size
+    expect buried / 2 <= Census.of(finds).count <= buried
+  }
 }
 
 test "no finds are no animals, and any find is one" (sketch: Sketch) {

@@ -1,6 +1,7 @@
 // Short ways for tests to write fragments.
+import random
 import ./bones { Bone, Portion }
-import ./fragment { Find, Fragment, Length, Lengths, Side, Span }
+import ./fragment { Find, Fragment, Length, Lengths, Side, Span, untold_side }
 
 pub fn piece(
   bone: Bone,
@@ -29,3 +30,61 @@ pub fn Sketch.fragment(self) -> Fragment {
 }
 
 pub fn drawn(sketches: [Sketch]) -> List<Find> { numbered(sketches.map(it => it.fragment())) }
+
+// Short pieces of one bone are the likeliest to need an argument by cases.
+pub fn tangle(seed: Int, size: Int) -> List<Find> {
+  var rng = random.new(u64(seed)), fragments = List<Fragment>()
+  for _ in 0..size {
+    (side, first, low) =
+      ([Side.left, :right, :unknown][rng.below(3)], rng.below(4), 10 + rng.below(3))
+    fragments.push(
+      piece(:femur, side, first, first + rng.below(2), low: low, high: low + rng.below(4))
+    )
+  }
+
+  numbered(fragments)
+}
+
+// Pieces of these bones, with any portions, and sizes from 3 to 7 m or left open.
+pub fn jumble(seed: Int, size: Int, bones: [Bone]) -> List<Find> {
+  var rng = random.new(u64(seed)), fragments = List<Fragment>()
+  for _ in 0..size {
+    bone = bones[rng.below(bones.size)]
+    side = if bone.is_paired { [Side.left, :right, :unknown][rng.below(3)] } else { Side.midline }
+    (first, low) = (rng.below(5), 6 + rng.below(5))
+    last = min(first + rng.below(3), 4)
+    (least, most) = if rng.below(6) == 0 { (2, 24) } else { (low, low + rng.below(5)) }
+    fragments.push(piece(bone, side, first, last, low: least, high: most))
+  }
+
+  numbered(fragments)
+}
+
+// Some of the pieces that whole animals broke into. A third have lost their side, and a tenth
+// their size.
+pub fn bone_bed(seed: Int, animals: Int, size: Int) -> List<Find> {
+  var rng = random.new(u64(seed)), fragments = List<Fragment>()
+  for _ in 0..animals {
+    length = 6 + rng.below(14)
+    for bone in Bone.all {
+      for side in Side.all.filter(it => untold_side(bone).allows(it)) {
+        var first = 0
+        while first <= 4 {
+          last = min(first + rng.below(3), 4)
+          recorded = if rng.below(3) == 0 { untold_side(bone) } else { side }
+          (low, high) = if rng.below(10) == 0 {
+            (2, 24)
+          } else {
+            (length - rng.below(4), length + rng.below(4))
+          }
+
+          fragments.push(piece(bone, recorded, first, last, low: low, high: high))
+          first = last + 1
+        }
+      }
+    }
+  }
+
+  rng.shuffle(edit fragments)
+  numbered(fragments[..min(size, fragments.size)])
+}

@@ -1,7 +1,7 @@
 // Decides whether some number of animals is enough, by supposing answers to open questions until
 // the finds either fit or plainly can't. That's as hard as coloring a graph, so it has a budget.
 import ./argument { Argument, Doubt, Question }
-import ./fragment { Find, Fragment }
+import ./fragment { Find, Fragment, Length, longest, shortest }
 import ./herd { Herd }
 import ./needs { Needs, fragments_of }
 import ./packing { pack }
@@ -37,10 +37,11 @@ pub fn judge(finds: [Find], limit: Int, edit budget: Int) -> Verdict {
 
 // The question that has the most answers which are ruled out at once, which keeps arguments short.
 fn best_doubt(crowded: [Find], needs: Needs, limit: Int) -> Doubt? {
-  doubtful = crowded.filter(find => not questions_about(find.fragment).is_empty())
+  lengths = lengths_worth_trying(crowded)
+  doubtful = crowded.filter(find => not questions_about(find.fragment, lengths).is_empty())
   var best: Doubt? = none, fewest_left = 3
   for find in doubtful[..min(doubtful.size, finds_to_question)] {
-    for question in questions_about(find.fragment) {
+    for question in questions_about(find.fragment, lengths) {
       answers_left = answers_within(limit, find, question, crowded, needs)
       if answers_left < fewest_left {
         (best, fewest_left) = (Doubt { id: find.id, question }, answers_left)
@@ -65,13 +66,27 @@ pub fn answers_within(
   })
 }
 
-// The side comes first, and then the sizes from the middle of the range outward.
-fn questions_about(fragment: Fragment) -> List<Question> {
-  (low, high) = (fragment.lengths.low, fragment.lengths.high)
+// An animal of any other length could hold no more than one of these does. Each is where a range
+// ends, if another has begun since the last.
+fn lengths_worth_trying(finds: [Find]) -> List<Length> {
+  var lengths = List<Length>(), has_begun = false
+  for length in shortest..=longest {
+    if finds.any(find => find.fragment.lengths.low == length) { has_begun = true }
+    if has_begun and finds.any(find => find.fragment.lengths.high == length) {
+      lengths.push(length)
+      has_begun = false
+    }
+  }
+
+  lengths
+}
+
+// The side comes first, and then the sizes from the middle of those that it could have outward.
+fn questions_about(fragment: Fragment, lengths: [Length]) -> List<Question> {
   var questions = List<Question>()
   if fragment.side == :unknown { questions.push(:is_left) }
-  limits =
-    List.filled_by(high - low, i => low + i).sorted_by(limit => (2 * limit + 1 - low - high).abs())
-  for limit in limits { questions.push(:is_at_most(limit)) }
+  possible = lengths.filter(length => fragment.lengths.has(length))
+  cuts = List.filled_by(possible.size - 1, i => i).sorted_by(i => (2 * i + 2 - possible.size).abs())
+  for cut in cuts { questions.push(:is_at_most(possible[cut])) }
   questions
 }
