@@ -3,8 +3,9 @@ import storage
 import extra/undo { History }
 import ./rules/catalog { Catalog, Entry, Status, finds_in }
 import ./rules/census { Census }
-import ./rules/queue { queue_for, second_looks }
+import ./rules/queue { queue_for }
 import ./rules/sample { sample_catalog }
+import ./rules/second_look { second_looks }
 import ./rules/skeletons { skeletons_of }
 
 // `subject` is the number of the entry that the change after this version was about.
@@ -22,7 +23,7 @@ pub live finds = finds_in(@entries)
 pub live census = Census.of(@finds)
 pub live skeletons = skeletons_of(@census.herd, @finds)
 pub live queue = queue_for(@entries, @finds, @census)
-pub live unsided = second_looks(@finds, @census.count)
+pub live unsided = second_looks(@finds, @census)
 
 pub fn number_of(id: Int) -> Text { @entries[id].number }
 

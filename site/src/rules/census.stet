@@ -8,7 +8,7 @@ import ./needs { Needs }
 import ./packing { pack }
 import ./search { judge }
 
-const usual_budget = 40
+pub const usual_budget = 40
 
 pub type Census {
   pub readonly count: Int,

@@ -9,6 +9,8 @@ pub data Seat { animal: Int, side: Side }
 // One story of what died here: each animal's length, and each find's seat, by the find's id.
 pub data Herd { animals: List<Length>, seats: Map<Int, Seat> }
 
+pub fn Herd.side_of(self, find: Find) -> Side? { @seats.get(find.id)?.side }
+
 // Whether the find came from one of the animals, on a side and at a size that its record allows.
 pub spec fn Herd.seats_fairly(self, find: Find) -> Bool {
   seat = @seats.get(find.id) else return false

@@ -30,6 +30,24 @@ pub fn pack(finds: [Find], lengths: [Length], limit: Int) -> Packing {
   :packed(herd_of(skeletons))
 }
 
+// Fits the finds into as many animals as the herd has, starting from its seats. That's much quicker
+// than packing afresh, when only a find or two has been told a side that it wasn't on.
+pub fn repack(herd: Herd, finds: [Find]) -> Herd? {
+  var skeletons = herd.animals.map(likely_length => Skeleton { likely_length })
+  var waiting = List<Guest>()
+  for find in finds {
+    seat = herd.seats.get(find.id) else panic("every find has a seat")
+    guest = Guest { find, side: seat.side, weight: 1 }
+    if find.fragment.side.allows(seat.side) {
+      skeletons[seat.animal].guests.push(guest)
+    } else {
+      waiting.push(guest)
+    }
+  }
+
+  if seat_everyone(edit skeletons, edit waiting) { herd_of(skeletons) } else { none }
+}
+
 // Gives up after a fair number of fights, and leaves those that have no seat in `waiting`.
 fn seat_everyone(edit skeletons: List<Skeleton>, edit waiting: List<Guest>) -> Bool {
   var fights = 0

@@ -3,7 +3,6 @@ import ./catalog { Entry }
 import ./census { Census }
 import ./fragment { Find, Fragment, Side, any_length }
 import ./needs { Needs, fragments_of }
-import ./search { answers_within }
 import ./skeletons { Skeleton, skeletons_of }
 import ./suggestions { Suggestion, suggestions_for }
 import ./tally { Tally }
@@ -87,13 +86,4 @@ fn Outlook.has_room_on_any_side(self, fragment: Fragment) -> Bool {
   Side.all.all(
     side => not fragment.side.allows(side) or @has_room_for(Fragment { ..fragment, side })
   )
-}
-
-// The finds of unknown side that would raise the count if they were shown to be from one side. It
-// doesn't say which, so that nobody is nudged toward it.
-pub fn second_looks(finds: [Find], count: Int) -> List<Find> {
-  needs = Needs.of(finds)
-  finds.filter(find => {
-    find.fragment.side == :unknown and answers_within(count, find, :is_left, finds, needs) < 2
-  })
 }

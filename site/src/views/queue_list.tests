@@ -68,6 +68,20 @@ test "an unknown side is asked about again only if telling it could matter" {
   expect headline(tab) == "At least 2 animals" and tab.count(css(".second-look")) == 0
 }
 
+test "an unknown side is asked about again, though no one portion would show the rise" {
+  tab = open_with([
+    confirmed("A", piece(:pubis, :right, 2, 2, low: 12, high: 12)),
+    confirmed("B", piece(:pubis, :unknown, 0, 2, low: 2, high: 24)),
+    confirmed("C", piece(:pubis, :left, 1, 1, low: 13, high: 13)),
+    confirmed("D", piece(:pubis, :left, 2, 3, low: 11, high: 12)),
+  ])
+
+  expect headline(tab) == "At least 2 animals" and tab.texts(css(".second-look b")) == ["B"]
+  tab.click(css(".second-look .queued"))
+  tab.click("Left")
+  expect tab.is_visible("The count would rise to 3.")
+}
+
 test "bones that aren't counted wait, and aren't said to raise the count" {
   tab = open_with([
     confirmed("K", piece(:femur, :left, 0, 4)),
