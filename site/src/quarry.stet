@@ -19,11 +19,10 @@ live saved = storage.slot("catalog", sample_catalog(), on.outside_change: @histo
 
 pub live name = @saved.value.name
 pub live entries = @saved.value.entries()
-pub live finds = finds_in(@entries)
-pub live census = Census.of(@finds)
-pub live skeletons = skeletons_of(@census.herd, @finds)
-pub live queue = queue_for(@entries, @finds, @census)
-pub live unsided = second_looks(@finds, @census)
+pub live census = Census.of(finds_in(@entries))
+pub live skeletons = skeletons_of(@census)
+pub live queue = queue_for(@entries, @census)
+pub live unsided = second_looks(@census)
 
 pub fn number_of(id: Int) -> Text { @entries[id].number }
 

@@ -11,26 +11,30 @@ import ./search { judge }
 pub const usual_budget = 40
 
 pub type Census {
+  pub readonly finds: List<Find>,
   pub readonly count: Int,
   pub readonly specimens: List<Find>,
   pub readonly argument: Argument,
   pub readonly herd: Herd,
 }
-  // The specimens justify the count by themselves.
+  // No fewer animals account for the finds.
+  claim every herd: Herd {
+    if herd.accounts_for(@finds) { @count <= herd.animals.size }
+  }
+  // The specimens are among the finds, and justify the count by themselves.
+  claim every specimen in @specimens { @finds.has(specimen) }
   claim every herd: Herd {
     if herd.accounts_for(@specimens) { @count <= herd.animals.size }
   }
+  // No more animals are needed than the herd has, and each of them has something to show.
+  claim @herd.accounts_for(@finds) and @herd.has_no_empty_animal(@finds)
 
 // The finds must have different ids.
 pub fn Census.of(finds: [Find], budget: Int = usual_budget) -> Census {
-  claim every herd: Herd {
-    if herd.accounts_for(finds) { result.count <= herd.animals.size }
-  }
+  claim result.finds == finds
 
-  claim every specimen in result.specimens { finds.has(specimen) }
-  claim result.herd.accounts_for(finds)
-
-  (argument, herd) = search(finds, budget)
+  var (argument, herd) = search(finds, budget)
+  herd.drop_empty_animals(finds)
   if not herd.is_checked_against(finds) { panic("the skeletons don't hold the finds") }
   specimens = finds.filter(find => argument.cites(find))
   prove every other: Herd {
@@ -39,12 +43,19 @@ pub fn Census.of(finds: [Find], budget: Int = usual_budget) -> Census {
     accounts_for_specimens(other, finds, argument)
   }
 
-  Census { count: argument.count(specimens), specimens, argument, herd }
+  Census { finds, count: argument.count(specimens), specimens, argument, herd }
 }
 
 // False only if the search ran out of budget. The fewest animals is then somewhere from the count
 // to the size of the herd.
-pub fn Census.is_exact(self) -> Bool { @herd.animals.size == @count }
+pub fn Census.is_exact(self) -> Bool {
+  // Then the count is the fewest, since it's never more than that.
+  claim if result {
+    any herd: Herd { herd.accounts_for(@finds) and herd.animals.size == @count }
+  }
+
+  @herd.animals.size == @count
+}
 
 fn search(finds: [Find], budget: Int) -> (Argument, Herd) {
   needs = Needs.of(finds)

@@ -9,6 +9,8 @@ pub data Seat { animal: Int, side: Side }
 // One story of what died here: each animal's length, and each find's seat, by the find's id.
 pub data Herd { animals: List<Length>, seats: Map<Int, Seat> }
 
+pub fn Herd.animal_of(self, find: Find) -> Int? { @seats.get(find.id)?.animal }
+
 pub fn Herd.side_of(self, find: Find) -> Side? { @seats.get(find.id)?.side }
 
 // Whether the find came from one of the animals, on a side and at a size that its record allows.
@@ -36,7 +38,36 @@ pub spec fn Herd.accounts_for(self, finds: [Find]) -> Bool {
   are_seated and are_apart
 }
 
-// The same test, in a form that can run.
+// Whether each of the animals was given one of the finds.
+pub spec fn Herd.has_no_empty_animal(self, finds: [Find]) -> Bool {
+  every animal in 0..@animals.size {
+    any find in finds { @animal_of(find) == animal }
+  }
+}
+
+pub fn Herd.drop_empty_animals(edit self, finds: [Find]) {
+  claim @has_no_empty_animal(finds)
+
+  while @first_empty_animal(finds) is some(empty) {
+    _ = @animals.remove(empty)
+    for _, edit seat in @seats {
+      if seat.animal > empty { seat.animal -= 1 }
+    }
+  }
+}
+
+fn Herd.first_empty_animal(self, finds: [Find]) -> Int? {
+  claim if result is none { @has_no_empty_animal(finds) }
+
+  occupied = Set.of(finds.map(find => @animal_of(find)))
+  for animal in 0..@animals.size {
+    if not occupied.has(animal) { return animal }
+  }
+
+  none
+}
+
+// The same test as `accounts_for`, in a form that can run.
 pub fn Herd.is_checked_against(self, finds: [Find]) -> Bool {
   claim if result { @accounts_for(finds) }
 

@@ -19,3 +19,11 @@ test "a herd with an overlap, or the wrong side, size or animal, is refused" {
   expect not one_animal(19, Seat { animal: 0, side: :right }).is_checked_against(finds)
   expect not one_animal(16, Seat { animal: 1, side: :right }).is_checked_against(finds)
 }
+
+test "an animal with no finds is dropped, and the others keep theirs" {
+  var herd = Herd { animals: [9, 15, 10, 16, 11], seats: Map() }
+  herd.seats[0] = Seat { animal: 3, side: :left }
+  herd.seats[1] = Seat { animal: 1, side: :left }
+  herd.drop_empty_animals(finds)
+  expect herd.animals == [15, 16] and finds.map(find => herd.animal_of(find)) == [1, 0]
+}

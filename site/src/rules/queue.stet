@@ -23,8 +23,8 @@ data Outlook {
   hoped_for: Tally?,
 }
 
-// `finds` and `census` are those of these entries.
-pub fn queue_for(entries: [Entry], finds: [Find], census: Census) -> List<Waiting> {
+// `census` is that of these entries.
+pub fn queue_for(entries: [Entry], census: Census) -> List<Waiting> {
   // Nothing is forecast for an entry whose note is about a bone that isn't counted.
   claim every waiting in result {
     if uncounted_bone_in(entries[waiting.id].note) returns some(_) { waiting.prospect == :unclear }
@@ -42,11 +42,12 @@ pub fn queue_for(entries: [Entry], finds: [Find], census: Census) -> List<Waitin
     queue.push(Waiting { id, suggestions: suggestions_for(entry), prospect: :unclear })
   }
 
+  finds = census.finds
   outlook = Outlook {
     finds,
     count: census.count,
     needs: Needs.of(finds),
-    skeletons: skeletons_of(census.herd, finds),
+    skeletons: skeletons_of(census),
     hoped_for: hoped_for_tally(queue, finds, census.count),
   }
 

@@ -2,10 +2,7 @@ import ./catalog { finds_in }
 import ./examples { piece }
 import ./sample { sample_catalog }
 
-fn queue_of(entries: [Entry]) -> List<Waiting> {
-  finds = finds_in(entries)
-  queue_for(entries, finds, Census.of(finds))
-}
+fn queue_of(entries: [Entry]) -> List<Waiting> { queue_for(entries, Census.of(finds_in(entries))) }
 
 test "those that could raise the count come first, and otherwise the catalog's order is kept" {
   entries = [

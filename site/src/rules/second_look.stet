@@ -11,9 +11,9 @@ import ./search { answers_within, judge }
 // A search afresh seldom finds a fit that moving the others didn't, and is slow on many finds.
 const most_finds_to_search = 50
 
-// It doesn't say which side would raise the count, so that nobody is nudged toward it. `census` is
-// that of these finds.
-pub fn second_looks(finds: [Find], census: Census) -> List<Find> {
+// It doesn't say which side would raise the count, so that nobody is nudged toward it.
+pub fn second_looks(census: Census) -> List<Find> {
+  finds = census.finds
   needs = Needs.of(finds)
   var herd = copy census.herd, budget = usual_budget, listed = List<Find>()
   for find in finds {

@@ -20,7 +20,7 @@ fn listed_by_the_model(finds: [Find]) -> List<Find> {
   })
 }
 
-fn listed_ids(finds: [Find]) -> List<Int> { second_looks(finds, Census.of(finds)).map(it => it.id) }
+fn listed_ids(finds: [Find]) -> List<Int> { second_looks(Census.of(finds)).map(it => it.id) }
 
 test "just those whose side could raise the fewest are listed, in 1,000 crowded quarries" {
   set_time_limit(120s)
@@ -29,7 +29,7 @@ test "just those whose side could raise the fewest are listed, in 1,000 crowded 
   for seed in 0..1000 {
     finds = jumble(seed, 4 + seed % 9, bones)
     expected = listed_by_the_model(finds)
-    expect second_looks(finds, Census.of(finds)) == expected
+    expect second_looks(Census.of(finds)) == expected
     listed += expected.size
   }
 
@@ -50,7 +50,7 @@ test "in a bone bed of 200, just those whose side would raise the count are list
         )
     })
 
-    expect second_looks(finds, census) == expected
+    expect second_looks(census) == expected
     listed += expected.size
   }
 
@@ -84,5 +84,5 @@ test "a search that gave up still lists a side that would raise its count" {
   ])
 
   census = Census.of(finds, budget: 0)
-  expect not census.is_exact() and second_looks(finds, census).map(it => it.id) == [1, 2]
+  expect not census.is_exact() and second_looks(census).map(it => it.id) == [1, 2]
 }

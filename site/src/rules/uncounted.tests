@@ -144,12 +144,12 @@ test "it's never said to raise the count, and has no part in what's said of the 
   ]
 
   finds = finds_in(entries)
-  alone = queue_for(entries, finds, Census.of(finds))
+  alone = queue_for(entries, Census.of(finds))
   for i, (name, wording) in notes {
     entries.push(Entry { number: "{i}", note: wording.around(pick(uncounted_names, name)), width })
   }
 
-  queue = queue_for(entries, finds, Census.of(finds))
+  queue = queue_for(entries, Census.of(finds))
   expect queue.filter(it => it.id < 2) == alone
   expect queue.count(it => it.id >= 2 and it.prospect == :unclear) == notes.size
 }
