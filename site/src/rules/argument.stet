@@ -74,7 +74,7 @@ pub fn Argument.cites(self, find: Find) -> Bool {
   }
 }
 
-spec fn true_answer(doubt: Doubt, herd: Herd) -> Bool {
+pub spec fn true_answer(doubt: Doubt, herd: Herd) -> Bool {
   seat = herd.seats.get(doubt.id) else return true
   match doubt.question {
     :is_left => seat.side == :left
@@ -82,7 +82,7 @@ spec fn true_answer(doubt: Doubt, herd: Herd) -> Bool {
   }
 }
 
-proof fn one_answer_is_true(doubt: Doubt, finds: [Find], herd: Herd) {
+pub proof fn one_answer_is_true(doubt: Doubt, finds: [Find], herd: Herd) {
   require herd.accounts_for(finds)
   claim herd.accounts_for(doubt.suppose(true_answer(doubt, herd), finds))
 }

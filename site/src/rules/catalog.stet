@@ -1,6 +1,6 @@
 // A quarry's catalog: what the field crew wrote down, and what a paleontologist has confirmed.
 import json { Json }
-import ./fragment { Find, Fragment }
+import ./fragment { Find, Fragment, have_different_ids }
 
 // More than this would make the page slow to answer.
 pub const max_entries = 2000
@@ -76,6 +76,7 @@ pub fn Catalog.remove(edit self, number: Str) {
 pub fn finds_in(entries: [Entry]) -> List<Find> {
   claim every find in result { entries.get(find.id)?.status == :confirmed(find.fragment) }
   claim every i in 1..result.size { result[i - 1].id < result[i].id }
+  claim have_different_ids(result)
   claim result.size == entries.count(entry => entry.status is :confirmed(_))
 
   var finds = List<Find>()

@@ -28,6 +28,12 @@ pub Fragment is Json
 // An identified fragment, and the position of its entry in the catalog.
 pub data Find { key id: Int, fragment: Fragment }
 
+pub spec fn have_different_ids(finds: [Find]) -> Bool {
+  every later in 0..finds.size {
+    every earlier in 0..later { finds[earlier].id != finds[later].id }
+  }
+}
+
 pub const whole_bone = Span { first: 0, last: 4 }
 pub const any_length = Lengths { low: shortest, high: longest }
 

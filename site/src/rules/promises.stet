@@ -1,8 +1,10 @@
-// The first two rules of SPEC.md, in their own words. The third is the claim on `Census`.
-import ./argument { Doubt }
+// The rules of SPEC.md that compare two counts, in their own words. The rest are claims on
+// `Census`.
+import ./argument { Doubt, one_answer_is_true }
 import ./census { Census }
-import ./fragment { Find, Length, could_be_one_bone }
+import ./fragment { Find, Fragment, Length, Side, could_be_one_bone, have_different_ids }
 import ./herd { Herd, Seat }
+import ./second_look { second_looks }
 
 pub proof fn parts_of_one_bone_are_one_animal(a: Find, b: Find) {
   require a.id != b.id, could_be_one_bone(a.fragment, b.fragment)
@@ -21,6 +23,23 @@ fn one_animal(length: Length, seat: Seat, first_id: Int, second_id: Int) -> Herd
   herd
 }
 
+// The two rules below say "told" by supposing an answer, so this pins down what that does.
+pub proof fn telling_sets_only_the_side(finds: [Find], id: Int, is_left: Bool) {
+  spec told = Doubt { id, question: :is_left }.suppose(is_left, finds)
+
+  claim told.size == finds.size
+  claim every i, find in finds {
+    if find.id == id and find.fragment.side == :unknown {
+      told[i] == Find {
+        id,
+        fragment: Fragment { ..find.fragment, side: if is_left { :left } else { :right } },
+      }
+    } else {
+      told[i] == find
+    }
+  }
+}
+
 // Whichever side a fragment turns out to be from, any herd that then accounts for the finds is at
 // least as large as the count that was made while the side was unknown.
 pub proof fn no_side_is_assumed(finds: [Find], id: Int, is_left: Bool, herd: Herd) {
@@ -32,4 +51,26 @@ pub proof fn no_side_is_assumed(finds: [Find], id: Int, is_left: Bool, herd: Her
 
   prove every i, find in finds { herd.seats_fairly(told[i]) and herd.seats_fairly(find) }
   prove herd.accounts_for(finds)
+}
+
+// If the count is exact, telling the side of a fragment that isn't worth a second look can't raise
+// it.
+pub proof fn no_second_look_is_missed(census: Census, find: Find, is_left: Bool) {
+  spec told = Doubt { id: find.id, question: :is_left }.suppose(is_left, census.finds)
+
+  require have_different_ids(census.finds), census.is_exact()
+  require census.finds.has(find), find.fragment.side == :unknown
+
+  claim if second_looks(census) returns listed and Census.of(told) returns after {
+    listed.has(find) or after.count <= census.count
+  }
+
+  prove every herd: Herd {
+    if herd.accounts_for(census.finds)
+        and herd.side_of(find) == if is_left { Side.left } else { :right } {
+      herd.accounts_for(told)
+    }
+  } by {
+    one_answer_is_true(Doubt { id: find.id, question: :is_left }, census.finds, herd)
+  }
 }
