@@ -2,6 +2,7 @@
 // show that no more are needed.
 import ./argument { Argument }
 import ./bones { Bone, Portion }
+import ./exhibit { Exhibit }
 import ./fragment { Find }
 import ./herd { Herd, Seat }
 import ./needs { Needs }
@@ -15,6 +16,7 @@ pub type Census {
   pub readonly count: Int,
   pub readonly specimens: List<Find>,
   pub readonly argument: Argument,
+  pub readonly exhibit: Exhibit,
   pub readonly herd: Herd,
 }
   // No fewer animals account for the finds.
@@ -26,6 +28,11 @@ pub type Census {
   claim every herd: Herd {
     if herd.accounts_for(@specimens) { @count <= herd.animals.size }
   }
+  // The exhibit shows just those specimens, and comes to the same count.
+  claim every id: Int {
+    @exhibit.shows(id) == any specimen in @specimens { specimen.id == id }
+  }
+  claim @exhibit.count == @count
   // No more animals are needed than the herd has, and each of them has something to show.
   claim @herd.accounts_for(@finds) and @herd.has_no_empty_animal(@finds)
 
@@ -43,7 +50,8 @@ pub fn Census.of(finds: [Find], budget: Int = usual_budget) -> Census {
     accounts_for_specimens(other, finds, argument)
   }
 
-  Census { finds, count: argument.count(specimens), specimens, argument, herd }
+  exhibit = Exhibit.of(argument, specimens)
+  Census { finds, count: argument.count(specimens), specimens, argument, exhibit, herd }
 }
 
 // False only if the search ran out of budget. The fewest animals is then somewhere from the count

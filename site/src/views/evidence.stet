@@ -1,10 +1,11 @@
 // The specimens that prove the count, and the argument that they make.
 import ../bench
 import ../quarry
-import ../rules/argument { Argument, Doubt }
+import ../rules/argument { Doubt }
 import ../rules/census { Census }
+import ../rules/exhibit { Card, Exhibit }
 import ../rules/fragment { Find, Fragment, Lengths, Span }
-import ../rules/tally { Group, Landmark, Tally }
+import ../rules/tally { Group, Landmark }
 import ../rules/wording { animals_text, bone_text, fragment_title, lengths_text, meters }
 import ./bone_picture { BonePicture }
 
@@ -19,7 +20,7 @@ pub view Evidence() {
       </p>
     } else {
       <h2 id="evidence-title">"Why no fewer than {@census.count}"</h2>
-      <Reasoning argument={@census.argument} specimens={@census.specimens}/>
+      <Reasoning exhibit={@census.exhibit}/>
       <p class="sufficiency">{sufficiency_text(@census)}</p>
     }
   </aside>
@@ -34,24 +35,16 @@ fn sufficiency_text(census: Census) -> Text {
   "The closest fit that was found takes {skeletons}, so the fewest may be as high as that."
 }
 
-view Reasoning(argument: Argument, specimens: [Find]) {
-  match argument {
-    :direct(tally) => <Groups tally={tally} specimens={specimens}/>
-    :by_cases(doubt, if_yes, if_no) => {
+view Reasoning(exhibit: Exhibit) {
+  match exhibit.layout {
+    :cards(cards) => <Cards cards={cards}/>
+    :cases(doubt, if_yes, if_no) => {
       <p class="doubt">
         "The {if doubt.question == :is_left { "side" } else { "size" }} of {quarry.number_of(doubt.id)} "
         "is open, so both cases are tried, and the lower count stands."
       </p>
-      <Case
-        title={case_title(doubt, true)}
-        argument={if_yes}
-        specimens={doubt.suppose(true, specimens)}
-      />
-      <Case
-        title={case_title(doubt, false)}
-        argument={if_no}
-        specimens={doubt.suppose(false, specimens)}
-      />
+      <Case title={case_title(doubt, true)} exhibit={if_yes}/>
+      <Case title={case_title(doubt, false)} exhibit={if_no}/>
     }
   }
 }
@@ -64,17 +57,17 @@ fn case_title(doubt: Doubt, answer: Bool) -> Text {
   }
 }
 
-view Case(title: Str, argument: Argument, specimens: [Find]) {
-  <details class="case" open={argument is :direct(_)}>
-    <summary>"{title}: {animals_text(argument.count(specimens))}"</summary>
-    <Reasoning argument={argument} specimens={specimens}/>
+view Case(title: Str, exhibit: Exhibit) {
+  <details class="case" open={exhibit.layout is :cards(_)}>
+    <summary>"{title}: {animals_text(exhibit.count)}"</summary>
+    <Reasoning exhibit={exhibit}/>
   </details>
 }
 
-view Groups(tally: Tally, specimens: [Find]) {
-  for i, group in tally.groups.reversed() key i {
+view Cards(cards: [Card]) {
+  for i, card in cards.reversed() key i {
     if i > 0 { <p class="plus">"plus, too small to be any of those"</p> }
-    <GroupCard group={group} count={group.count(specimens)} members={group.specimens(specimens)}/>
+    <GroupCard group={card.group} count={card.count} members={card.members}/>
   }
 }
 

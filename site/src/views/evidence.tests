@@ -1,7 +1,8 @@
-import test_tabs { css }
+import test_tabs { BrowserTab, css }
 import ../pages { confirmed, headline, open_with }
 import ../rules/catalog { Entry }
-import ../rules/examples { numbered, piece }
+import ../rules/examples { jumble, numbered, piece }
+import ../rules/model { fewest_by_trying_everything }
 
 with test_tabs
 
@@ -73,6 +74,33 @@ test "an open size is argued both ways" {
   expect headline(tab) == "At least 3 animals"
   expect tab.texts(css("summary"))
     == ["If its animal was 4 m or less: 3 animals", "If its animal was 4.5 m or more: 3 animals"]
+}
+
+// A case within a case starts closed.
+fn open_every_case(tab: BrowserTab, within: Str) {
+  for nth in 1..=tab.count(css("{within} > details")) {
+    case = "{within} > details:nth-of-type({nth})"
+    if tab.attribute(css(case), "open") is none { tab.click(css("{case} > summary")) }
+    open_every_case(tab, case)
+  }
+}
+
+test "the specimens that are drawn need the count by themselves, and every screen names the same" {
+  set_time_limit(120s)
+
+  // The last three have cases, which go one, two and four deep.
+  finds = jumble(each(0, 1, 10, 42, 96), 12, [:pubis])
+  tab = open_with(finds.map(find => confirmed("F{find.id.zero_pad(2)}", find.fragment)))
+  open_every_case(tab, ".evidence")
+  drawn = Set.of(tab.texts(css(".specimen b")))
+  specimens = finds.filter(find => drawn.has("F{find.id.zero_pad(2)}"))
+  expect specimens == Census.of(finds).specimens
+  count = fewest_by_trying_everything(specimens)
+  expect headline(tab) == "At least {count} animals"
+  tab.click("Catalog")
+  expect Set.of(tab.texts(css("tr:has(.badge.primary) .link"))) == drawn
+  tab.click("Skeletons")
+  expect tab.count(css(".mount")) == count and tab.count(css(".mount:has(.part)")) == count
 }
 
 test "a search that gave up doesn't say that its count is enough" {

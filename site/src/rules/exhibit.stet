@@ -1,0 +1,85 @@
+// An argument with its specimens laid out, just as "Why no fewer" draws it.
+import ./argument { Argument, Doubt }
+import ./fragment { Find }
+import ./tally { Group, Tally, are_in_separate_sizes }
+
+// One group's specimens. Within a case, a specimen has the side or size that's being supposed.
+pub type Card {
+  pub readonly group: Group,
+  pub readonly members: List<Find>,
+  pub readonly count: Int,
+}
+  // Each member has the group's landmark and size, and it takes this many animals to hold them.
+  claim every member in @members { @group.cites(member.fragment) }
+  claim @count == @members.size.ceil_div(@group.landmark.per_animal())
+
+// The cards go from the smallest animals to the largest.
+pub type Layout = cards(List<Card>) | cases(doubt: Doubt, if_yes: Exhibit, if_no: Exhibit)
+
+pub type Exhibit { pub readonly count: Int, pub readonly layout: Layout }
+  // The figures that are drawn lead to the count.
+  claim @count == match @layout {
+    :cards(cards) => cards.sum(card => card.count)
+    :cases(_, if_yes, if_no) => min(if_yes.count, if_no.count)
+  }
+  // No animal is the right size for two cards.
+  claim if @layout is :cards(cards) { are_in_separate_sizes(cards.map(card => card.group)) }
+
+// Whether the find that has this id is on any of the cards.
+pub spec fn Exhibit.shows(self, id: Int) -> Bool {
+  match @layout {
+    :cards(cards) => any card in cards {
+      any member in card.members { member.id == id }
+    }
+    :cases(_, if_yes, if_no) => if_yes.shows(id) or if_no.shows(id)
+  }
+}
+
+// Whether the argument cites a find that has this id.
+pub spec fn is_cited(id: Int, argument: Argument, finds: [Find]) -> Bool {
+  any find in finds { find.id == id and argument.cites(find) }
+}
+
+pub fn Exhibit.of(argument: Argument, finds: [Find]) -> Exhibit {
+  claim result.count == argument.count(finds)
+  claim every id: Int { result.shows(id) == is_cited(id, argument, finds) }
+
+  match argument {
+    :direct(tally) => exhibit_of_tally(tally, finds)
+    :by_cases(doubt, if_yes, if_no) => {
+      yes = Exhibit.of(if_yes, doubt.suppose(true, finds))
+      no = Exhibit.of(if_no, doubt.suppose(false, finds))
+      proof cited_in_either_case(argument, finds)
+      Exhibit { count: min(yes.count, no.count), layout: :cases(doubt, yes, no) }
+    }
+  }
+}
+
+fn exhibit_of_tally(tally: Tally, finds: [Find]) -> Exhibit {
+  claim result.count == tally.count(finds)
+  claim every id: Int {
+    result.shows(id) == any find in finds { find.id == id and tally.cites(find.fragment) }
+  }
+
+  cards = tally.groups.map(group => Card.of(group, finds))
+  Exhibit { count: tally.count(finds), layout: :cards(cards) }
+}
+
+fn Card.of(group: Group, finds: [Find]) -> Card {
+  claim result.group == group and result.count == group.count(finds)
+  claim every find: Find {
+    result.members.has(find) == (finds.has(find) and group.cites(find.fragment))
+  }
+
+  Card { group, members: group.specimens(finds), count: group.count(finds) }
+}
+
+proof fn cited_in_either_case(argument: Argument, finds: [Find]) {
+  claim if argument is :by_cases(doubt, if_yes, if_no) {
+    every id: Int {
+      is_cited(id, argument, finds)
+        == (is_cited(id, if_yes, doubt.suppose(true, finds))
+          or is_cited(id, if_no, doubt.suppose(false, finds)))
+    }
+  }
+}
