@@ -2,7 +2,7 @@
 // about one fragment, and keeps the lower count.
 import ./fragment { Find, Fragment, Length, Lengths }
 import ./herd { Herd }
-import ./tally { Tally }
+import ./tally { Group, Tally }
 import ./tally_proof { tally_is_a_minimum }
 
 pub type Question = is_left | is_at_most(Length)
@@ -85,4 +85,52 @@ pub spec fn true_answer(doubt: Doubt, herd: Herd) -> Bool {
 pub proof fn one_answer_is_true(doubt: Doubt, finds: [Find], herd: Herd) {
   require herd.accounts_for(finds)
   claim herd.accounts_for(doubt.suppose(true_answer(doubt, herd), finds))
+}
+
+// An argument comes to the same count on any finds, so long as those that it cites are the same.
+pub proof fn only_the_cited_count(argument: Argument, these: [Find], those: [Find]) {
+  require these.filter(find => argument.cites(find)) == those.filter(find => argument.cites(find))
+  claim argument.count(these) == argument.count(those)
+
+  match argument {
+    :direct(tally) => {
+      prove every group in tally.groups { group.count(these) == group.count(those) } by {
+        a_group_cites_no_others(tally, group, these)
+        a_group_cites_no_others(tally, group, those)
+      }
+    }
+    :by_cases(doubt, if_yes, if_no) => {
+      a_case_cites_no_others(argument, doubt, true, if_yes, these)
+      a_case_cites_no_others(argument, doubt, true, if_yes, those)
+      only_the_cited_count(if_yes, doubt.suppose(true, these), doubt.suppose(true, those))
+      a_case_cites_no_others(argument, doubt, false, if_no, these)
+      a_case_cites_no_others(argument, doubt, false, if_no, those)
+      only_the_cited_count(if_no, doubt.suppose(false, these), doubt.suppose(false, those))
+    }
+  }
+}
+
+proof fn a_group_cites_no_others(tally: Tally, group: Group, finds: [Find]) {
+  require tally.groups.has(group)
+  claim group.count(finds) == group.count(finds.filter(find => tally.cites(find.fragment)))
+}
+
+proof fn a_case_cites_no_others(
+  whole: Argument,
+  doubt: Doubt,
+  answer: Bool,
+  case: Argument,
+  finds: [Find],
+) {
+  require every find in finds {
+    if case.cites(doubt.suppose_of(answer, find)) { whole.cites(find) }
+  }
+
+  claim doubt.suppose(answer, finds).filter(find => case.cites(find))
+    == doubt.suppose(answer, finds.filter(find => whole.cites(find)))
+      .filter(find => case.cites(find))
+
+  if finds.size > 0 {
+    a_case_cites_no_others(whole, doubt, answer, case, finds[..finds.size - 1])
+  }
 }

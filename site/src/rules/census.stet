@@ -1,6 +1,6 @@
 // The count, with the specimens that prove that there were no fewer animals, and the skeletons that
 // show that no more are needed.
-import ./argument { Argument }
+import ./argument { Argument, only_the_cited_count }
 import ./bones { Bone, Portion }
 import ./exhibit { Exhibit }
 import ./fragment { Find }
@@ -8,6 +8,7 @@ import ./herd { Herd, Seat }
 import ./needs { Needs }
 import ./packing { pack }
 import ./search { judge }
+import ./tally { Tally }
 
 pub const usual_budget = 40
 
@@ -23,6 +24,8 @@ pub type Census {
   claim every herd: Herd {
     if herd.accounts_for(@finds) { @count <= herd.animals.size }
   }
+  // The count misses nothing that a repeated part, in each of several sizes, would prove.
+  claim every tally: Tally { tally.count(@finds) <= @count }
   // The specimens are among the finds, and justify the count by themselves.
   claim every specimen in @specimens { @finds.has(specimen) }
   claim every herd: Herd {
@@ -50,6 +53,7 @@ pub fn Census.of(finds: [Find], budget: Int = usual_budget) -> Census {
     accounts_for_specimens(other, finds, argument)
   }
 
+  proof only_the_cited_count(argument, finds, specimens)
   exhibit = Exhibit.of(argument, specimens)
   Census { finds, count: argument.count(specimens), specimens, argument, exhibit, herd }
 }
@@ -66,9 +70,13 @@ pub fn Census.is_exact(self) -> Bool {
 }
 
 fn search(finds: [Find], budget: Int) -> (Argument, Herd) {
+  claim every tally: Tally { tally.count(finds) <= result.0.count(finds) }
+
   needs = Needs.of(finds)
   var best = Argument.direct(needs.tally(finds)), remaining = budget
   loop {
+    invariant every tally: Tally { tally.count(finds) <= best.count(finds) }
+
     match judge(finds, best.count(finds), edit remaining) {
       :enough(herd) => return (best, herd)
       :too_few(argument) => best = argument

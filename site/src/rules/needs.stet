@@ -2,7 +2,9 @@
 // then picks the separate ranges that need the most between them.
 import ./bones { Bone, Portion, portion_count }
 import ./fragment { Find, Fragment, Length, Lengths, Side, longest, shortest }
-import ./tally { Group, Landmark, Tally }
+import ./tally { Group, Landmark, Tally, are_in_separate_sizes }
+
+part needs_proof
 
 const row_size = longest + 1
 const landmarks = list_landmarks()
@@ -26,10 +28,27 @@ fn list_landmarks() -> List<Landmark> {
 
 // For each range of lengths, the count of the best group that's been found in it.
 pub type Needs { counts: List<Int> }
+  claim @counts.size == row_size * row_size and every count in @counts { count >= 0 }
+
+// Whether the table has all that the finds' groups need, and no more.
+pub spec fn Needs.describes(self, finds: [Find]) -> Bool {
+  (every bone: Bone { @covers(fragments_of(bone, finds)) }) and @is_justified_by(finds)
+}
 
 pub fn Needs.of(finds: [Find]) -> Needs {
+  claim result.describes(finds)
+
   var needs = Needs { counts: List.filled(row_size * row_size, 0) }
-  for bone in Bone.all { needs.add_bone(fragments_of(bone, finds)) }
+  for at, bone in Bone.all {
+    invariant every done in Bone.all[..at] { needs.covers(fragments_of(done, finds)) }
+    invariant needs.is_justified_by(finds)
+
+    spec before = needs
+    fragments = fragments_of(bone, finds)
+    needs.add_bone(fragments)
+    proof stays_justified(before, needs, bone, fragments, finds)
+  }
+
   needs
 }
 
@@ -39,27 +58,99 @@ pub fn fragments_of(bone: Bone, finds: [Find]) -> List<Fragment> {
 
 // Takes in all the fragments of one bone.
 fn Needs.add_bone(edit self, fragments: [Fragment]) {
+  claim @covers(fragments) and @grew_only_for(fragments, old self)
+
   by_size = fragments.sorted_by(fragment => fragment.lengths.high)
   marks = by_size.map(landmarks_on)
-  for low in Set.of(by_size.map(fragment => fragment.lengths.low)) {
-    var seen = List.filled(landmarks.size, 0), most = 0
-    for i, fragment in by_size {
-      if fragment.lengths.low < low { continue }
-      for mark in marks[i] {
-        seen[mark] += 1
-        most = max(most, seen[mark].ceil_div(landmarks[mark].per_animal()))
-      }
+  lows = Set.of(by_size.map(fragment => fragment.lengths.low))
+  for low in lows {
+    invariant @grew_only_for(by_size, old self)
+    invariant every done in lows { _rest.has(done) or @covers_row(done, by_size) }
 
-      at = low * row_size + fragment.lengths.high
-      @counts[at] = max(@counts[at], most)
+    @add_row(low, by_size, marks)
+  }
+
+  proof order_is_ignored(self, old self, by_size, fragments)
+}
+
+// Takes in the ranges that start at `low`. `marks` has each fragment's landmarks.
+fn Needs.add_row(edit self, low: Length, by_size: [Fragment], marks: [List<Int>]) {
+  proved require are_by_size(by_size), marks.size == by_size.size
+  proved require every i, fragment in by_size { are_marks_of(fragment, marks[i]) }
+  claim @covers_row(low, by_size) and @grew_only_for(by_size, old self)
+
+  var seen = List.filled(landmarks.size, 0), most = 0
+  for i, fragment in by_size {
+    invariant @counts.size == row_size * row_size and every count in @counts { count >= 0 }
+    invariant are_counts_of(seen, by_size[..i], low) and is_most_of(most, seen)
+    invariant @covers_row(low, by_size[..i]) and @grew_only_for(by_size, old self)
+
+    spec before = self
+    if fragment.lengths.low < low {
+      proof one_more(by_size, i, low)
+      continue
+    }
+
+    most = max(most, tick_off(edit seen, marks[i]))
+    proof one_more(by_size, i, low)
+    prove are_counts_of(seen, by_size[..i + 1], low) and is_most_of(most, seen)
+    proof most_is_the_fewest(most, seen, by_size, i, low)
+    at = low * row_size + fragment.lengths.high
+    @counts[at] = max(@counts[at], most)
+    prove every l: Length {
+      every h: Length {
+        @within(l, h)
+          == if l == low and h == fragment.lengths.high {
+            max(before.within(l, h), most)
+          } else {
+            before.within(l, h)
+          }
+      }
     }
   }
 }
 
+// Counts one more of each of these landmarks, and returns the most animals that one of them needs.
+fn tick_off(edit seen: List<Int>, marks: [Int]) -> Int {
+  proved require seen.size == landmarks.size, every count in seen { count >= 0 }
+  proved require every mark in marks { 0 <= mark < landmarks.size }
+  proved require every later in 0..marks.size {
+    every earlier in 0..later { marks[earlier] < marks[later] }
+  }
+
+  claim seen.size == landmarks.size
+  claim every mark in 0..seen.size { seen[mark] == (old seen)[mark] + Int(marks.has(mark)) }
+  claim every mark in marks { animals_for(landmarks[mark], seen[mark]) <= result }
+  claim result == 0 or any mark in marks { animals_for(landmarks[mark], seen[mark]) == result }
+
+  var most = 0
+  for at, mark in marks {
+    invariant seen.size == landmarks.size
+    invariant every it in 0..seen.size { seen[it] == (old seen)[it] + Int(marks[..at].has(it)) }
+    invariant every it in marks[..at] { animals_for(landmarks[it], seen[it]) <= most }
+    invariant most == 0 or any it in marks[..at] { animals_for(landmarks[it], seen[it]) == most }
+
+    seen[mark] += 1
+    most = max(most, seen[mark].ceil_div(landmarks[mark].per_animal()))
+  }
+
+  most
+}
+
 // The positions in `landmarks` of those that the fragment has.
 fn landmarks_on(fragment: Fragment) -> List<Int> {
+  claim are_marks_of(fragment, result)
+
   var positions = List<Int>()
   for i, landmark in landmarks {
+    invariant every it: Int {
+      positions.has(it) == (0 <= it < i and landmarks[it].is_surely_on(fragment))
+    }
+
+    invariant every later in 0..positions.size {
+      every earlier in 0..later { positions[earlier] < positions[later] }
+    }
+
     if landmark.is_surely_on(fragment) { positions.push(i) }
   }
 
@@ -70,10 +161,20 @@ fn Needs.within(self, low: Int, high: Int) -> Int { @counts[low * row_size + hig
 
 // For each length, how many animals there must be of that length or less.
 fn Needs.running_totals(self) -> List<Int> {
+  claim result.size == row_size and @adds_up_to(result, longest)
+
   var totals = List.filled(row_size, 0)
-  for high in shortest..=longest {
+  for high in shortest..row_size {
+    invariant totals.size == row_size and @adds_up_to(totals, high - 1)
+
     var most = totals[high - 1]
-    for low in shortest..=high { most = max(most, totals[low - 1] + @within(low, high)) }
+    for low in shortest..high + 1 {
+      invariant most >= totals[high - 1]
+      invariant every done in shortest..low { totals[done - 1] + @within(done, high) <= most }
+
+      most = max(most, totals[low - 1] + @within(low, high))
+    }
+
     totals[high] = most
   }
 
@@ -100,23 +201,58 @@ pub fn Needs.animals(self) -> List<Length> {
 
 // `finds` are those that the needs were made from.
 pub fn Needs.tally(self, finds: [Find]) -> Tally {
+  claim if @count() returns needed and @describes(finds) { needed <= result.count(finds) }
+  claim every other: Tally {
+    if @describes(finds) { other.count(finds) <= result.count(finds) }
+  }
+
   totals = @running_totals()
   var groups = List<Group>(), high = longest
   while totals[high] > 0 {
-    while totals[high - 1] == totals[high] { high -= 1 }
+    invariant 0 <= high <= longest
+    invariant if @describes(finds) {
+      groups.sum(group => group.count(finds)) + totals[high] >= totals[longest]
+    }
+
+    spec top = high
+    while totals[high - 1] == totals[high] {
+      invariant 0 <= high <= longest and totals[high] == totals[top]
+
+      high -= 1
+    }
 
     // The widest range that will do keeps the groups few.
     var low = shortest
     while totals[low - 1] + @within(low, high) < totals[high] { low += 1 }
-    groups.push(strongest_group(finds, Lengths { low, high }))
+    lengths = Lengths { low, high }
+    group = strongest_group(finds, lengths)
+    proof strongest_meets_the_need(self, group, finds)
+    groups.push(group)
     high = low - 1
+  }
+
+  prove every other: Tally {
+    if @describes(finds) { other.count(finds) <= totals[longest] }
+  } by {
+    if @describes(finds) {
+      totals_bound_groups(self, totals, other.groups, finds, longest)
+    }
   }
 
   Tally { groups: groups.reversed() }
 }
 
 fn strongest_group(finds: [Find], lengths: Lengths) -> Group {
+  claim result.lengths == lengths and is_strongest(result, finds)
+
   in_range = finds.filter(find => find.fragment.lengths.is_within(lengths))
   groups = landmarks.flat_map(landmark => Bone.all.map(bone => Group { bone, landmark, lengths }))
-  groups.min_by(group => -group.count(in_range)) else panic("there are landmarks and bones")
+  best = groups.min_by(group => -group.count(in_range)) else panic("there are landmarks and bones")
+  prove every group in groups { group.lengths == lengths }
+  prove every landmark in landmarks {
+    every bone: Bone { groups.has(Group { bone, landmark, lengths }) }
+  }
+
+  proof best_listed_is_strongest(best, groups, finds)
+  best
 }

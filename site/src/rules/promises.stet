@@ -1,10 +1,67 @@
-// The rules of SPEC.md that compare two counts, in their own words. The rest are claims on
-// `Census`.
+// The rules of SPEC.md, in their own words. They rest on the claims of `Census`, one of which is
+// that every count comes with its specimens.
 import ./argument { Doubt, one_answer_is_true }
+import ./bones { Bone, Portion }
 import ./census { Census }
-import ./fragment { Find, Fragment, Length, Side, could_be_one_bone, have_different_ids }
+import ./fragment {
+  Find, Fragment, Length, Side, any_length, could_be_one_bone, have_different_ids,
+}
 import ./herd { Herd, Seat }
 import ./second_look { second_looks }
+import ./tally { Group, Landmark, Tally }
+
+pub proof fn overlapping_portions_are_separate_animals(
+  census: Census,
+  bone: Bone,
+  side: Side,
+  portion: Portion,
+) {
+  require side != :unknown
+  claim census.count >= census.finds.count(find => {
+    find.fragment.bone == bone
+      and find.fragment.side == side
+      and find.fragment.portions.has(portion)
+  })
+
+  group = Group { bone, landmark: :single(side, portion), lengths: any_length }
+  prove Tally { groups: [group] }.count(census.finds) <= census.count
+}
+
+pub proof fn mismatched_sizes_are_separate_animals(census: Census, small: Find, large: Find) {
+  require census.finds.has(small), census.finds.has(large)
+  require small.fragment.lengths.high < large.fragment.lengths.low
+  claim census.count >= 2
+
+  groups = [group_around(small.fragment), group_around(large.fragment)]
+  prove groups[0].count(census.finds) >= 1 and groups[1].count(census.finds) >= 1
+  prove Tally { groups }.count(census.finds) <= census.count
+}
+
+pub proof fn any_find_is_an_animal(census: Census) {
+  claim (census.count == 0) == census.finds.is_empty()
+
+  if census.finds.first() is some(find) {
+    group = group_around(find.fragment)
+    prove group.count(census.finds) >= 1
+    prove Tally { groups: [group] }.count(census.finds) <= census.count
+  } else {
+    prove census.herd.animals.size == 0
+    prove Tally { groups: [] }.count(census.finds) <= census.count
+  }
+}
+
+fn group_around(fragment: Fragment) -> Group {
+  claim result.cites(fragment) and result.lengths == fragment.lengths
+
+  (side, portion) = (fragment.side, fragment.portions.first)
+  landmark: Landmark = if side == :unknown {
+    :pair(portion, portion)
+  } else {
+    :single(side, portion)
+  }
+
+  Group { bone: fragment.bone, landmark, lengths: fragment.lengths }
+}
 
 pub proof fn parts_of_one_bone_are_one_animal(a: Find, b: Find) {
   require a.id != b.id, could_be_one_bone(a.fragment, b.fragment)

@@ -12,6 +12,8 @@ pub type Verdict = enough(Herd) | too_few(Argument) | undecided
 
 // Each question that's asked takes one from `budget`.
 pub fn judge(finds: [Find], limit: Int, edit budget: Int) -> Verdict {
+  claim if result is :too_few(argument) { argument.count(finds) > limit }
+
   needs = Needs.of(finds)
   if needs.count() > limit { return :too_few(:direct(needs.tally(finds))) }
   crowded = match pack(finds, needs.animals(), limit) {
@@ -23,7 +25,10 @@ pub fn judge(finds: [Find], limit: Int, edit budget: Int) -> Verdict {
   budget -= 1
   doubt = best_doubt(crowded, needs, limit) else return :undecided
   var arguments = List<Argument>()
-  for answer in [true, false] {
+  for at, answer in [true, false] {
+    invariant arguments.size == at
+    invariant every i, it in arguments { it.count(doubt.suppose(i == 0, finds)) > limit }
+
     verdict = judge(doubt.suppose(answer, finds), limit, edit budget)
     :too_few(argument) = verdict else return verdict
 
