@@ -35,7 +35,16 @@ fn key_of(number: Str) -> Text { number.trim().lower_ascii() }
 pub fn Catalog.new(name: Str) -> Catalog { Catalog { name, filed: Map() } }
 
 // In the order they were added.
-pub fn Catalog.entries(self) -> List<Entry> { @filed.values() }
+pub fn Catalog.entries(self) -> List<Entry> {
+  claim result.size == @filed.size
+  claim every later in 0..result.size {
+    every earlier in 0..later {
+      result[earlier].number.trim().lower_ascii() != result[later].number.trim().lower_ascii()
+    }
+  }
+
+  @filed.values()
+}
 
 pub fn Catalog.get(self, number: Str) -> read Entry? { @filed.get(key_of(number)) }
 
@@ -52,22 +61,49 @@ pub fn Catalog.add(edit self, entry: Entry) {
 // Adds the entries whose numbers are new, or none at all if there isn't room.
 pub fn Catalog.merge(edit self, other: Catalog) {
   claim every key, entry in old @filed { @filed.get(key) == entry }
+  claim every key, entry in @filed { (old @filed).has(key) or other.filed.get(key) == entry }
+  claim if fails {
+    identical(self, old self)
+  } else {
+    every key, _ in other.filed { @filed.has(key) }
+  }
 
-  new = other.entries().filter(entry => @get(entry.number) is none)
-  if @filed.size + new.size > max_entries { fail Refusal.full }
-  for entry in new { @add(entry) }
+  // So adding a quarry's own entries changes nothing.
+  claim if every key, _ in other.filed { (old @filed).has(key) } { identical(self, old self) }
+
+  new = other.filed.count((key, _) => not @filed.has(key))
+  if @filed.size + new > max_entries { fail Refusal.full }
+  for key, entry in other.filed {
+    if not @filed.has(key) { @filed[key] = entry }
+  }
+}
+
+// Whether every entry but the one that has this number is as it was.
+spec fn Catalog.differs_only_at(self, number: Str, before: Catalog) -> Bool {
+  every key: Text {
+    key == key_of(number) or @filed.get(key) == before.filed.get(key)
+  }
 }
 
 // This and the two below do nothing if the entry has gone, as it may have in another tab.
 pub fn Catalog.set_status(edit self, number: Str, status: Status) {
+  claim @differs_only_at(number, old self)
+  claim @get(number) == (old self).get(number).map(entry => Entry { ..entry, status })
+
   if edit @filed.get(key_of(number)) is some(entry) { entry.status = status }
 }
 
 pub fn Catalog.correct(edit self, number: Str, note: Str, width: Width?) {
+  // The status stays, so a new note can't overrule what's confirmed, or set an entry aside.
+  claim @differs_only_at(number, old self)
+  claim @get(number) == (old self).get(number).map(entry => Entry { ..entry, note, width })
+
   if edit @filed.get(key_of(number)) is some(entry) { (entry.note, entry.width) = (note, width) }
 }
 
 pub fn Catalog.remove(edit self, number: Str) {
+  claim @differs_only_at(number, old self) and @get(number) is none
+
   unwanted = key_of(number)
   @filed.retain((key, _) => key != unwanted)
 }

@@ -35,3 +35,17 @@ test "a merge that would overfill the catalog adds nothing" {
   expect catalog.merge(catalog_of(numbers.map(number => number[..]))) fails Refusal.full
   expect catalog.entries().size == 1
 }
+
+test "a merge adds the new numbers in order, up to the very last place" {
+  var catalog = catalog_of(["B-1"])
+  catalog.set_status("b-1", :set_aside)
+  numbers = List.filled_by(max_entries, i => "B-{i}")
+  catalog.merge(catalog_of(numbers.map(number => number[..])))
+  expect catalog.entries()[..3] == [
+    Entry { number: "B-1", status: :set_aside },
+    Entry { number: "B-0" },
+    Entry { number: "B-2" },
+  ]
+  expect catalog.entries().size == 2000
+  expect catalog.add(Entry { number: "C" }) fails Refusal.full
+}
