@@ -25,6 +25,17 @@ data Outlook {
 
 // `census` is that of these entries.
 pub fn queue_for(entries: [Entry], census: Census) -> List<Waiting> {
+  // Each entry that's waiting is asked about once, and those that could raise the count come first.
+  claim every waiting in result { entries.get(waiting.id)?.status == :waiting }
+  claim every id, entry in entries {
+    if entry.status == :waiting {
+      any waiting in result { waiting.id == id }
+    }
+  }
+
+  claim result.size == entries.count(entry => entry.status == :waiting)
+  claim every i in 1..result.size { Int(result[i - 1].prospect) <= Int(result[i].prospect) }
+
   // Nothing is forecast for an entry whose note is about a bone that isn't counted.
   claim every waiting in result {
     if uncounted_bone_in(entries[waiting.id].note) returns some(_) { waiting.prospect == :unclear }
@@ -34,8 +45,16 @@ pub fn queue_for(entries: [Entry], census: Census) -> List<Waiting> {
   for id, entry in entries {
     invariant every it in queue {
       0 <= it.id < entries.size
+        and entries[it.id].status == :waiting
         and it.prospect == :unclear
         and if uncounted_bone_in(entries[it.id].note) returns some(_) { it.suggestions.is_empty() }
+    }
+
+    invariant queue.size == entries[..id].count(it => it.status == :waiting)
+    invariant every done in 0..id {
+      if entries[done].status == :waiting {
+        any it in queue { it.id == done }
+      }
     }
 
     if entry.status != :waiting { continue }

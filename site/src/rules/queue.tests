@@ -1,5 +1,7 @@
-import ./catalog { finds_in }
-import ./examples { piece }
+import random
+import ./catalog { Width, finds_in }
+import ./examples { jumble, numbered, piece }
+import ./model { fewest_by_trying_everything }
 import ./sample { sample_catalog }
 
 fn queue_of(entries: [Entry]) -> List<Waiting> { queue_for(entries, Census.of(finds_in(entries))) }
@@ -60,4 +62,59 @@ test "an overlap that rests on a guessed portion is only a possibility" {
   ]
 
   expect queue_of(entries).map(it => it.prospect) == [:could_raise]
+}
+
+// A note about a pubis, which may leave out its side, its portions or its width, or be vague about
+// its bone.
+fn pubis_entry(number: Str, edit rng: random.Rng) -> Entry {
+  bone = ["Left pubis", "Right pubis", "Pubis", "Hip bone"][rng.below(4)]
+  (portions, adult_width) = [
+    ("", 75),
+    ("hip plate", 210),
+    ("upper shaft to apron", 80),
+    ("apron to boot", 260),
+    ("lower shaft", 70),
+    ("complete", 260),
+  ][rng.below(6)]
+  width = if rng.below(5) == 0 { none } else { Width.of(adult_width * (6 + rng.below(10)) / 16) }
+  Entry { number, note: "{bone}, {portions}", width }
+}
+
+fn fewest_with(finds: [Find], fragment: Fragment) -> Int {
+  fewest_by_trying_everything(numbered(finds.map(find => find.fragment) + [fragment]))
+}
+
+test "whatever could raise the fewest is asked about before whatever couldn't" {
+  set_time_limit(120s)
+  var seen = Set<Prospect>()
+  for seed in 0..400 {
+    finds = jumble(seed, seed % 9, [:pubis, :pubis, :ischium])
+    var entries =
+      finds.map(find => Entry { number: "{find.id}", status: :confirmed(find.fragment) })
+    var rng = random.new(u64(seed))
+    for i in 0..4 { entries.push(pubis_entry("W{i}", edit rng)) }
+    fewest = fewest_by_trying_everything(finds)
+    for waiting in queue_of(entries) {
+      seen.add(waiting.prospect)
+      readings = waiting.suggestions.flat_map(it => {
+        sides: List<Side> = if it.fragment.side == :unknown {
+          [:left, :right]
+        } else {
+          [it.fragment.side]
+        }
+
+        sides.map(side => Fragment { ..it.fragment, side })
+      })
+
+      if readings.any(reading => fewest_with(finds, reading) > fewest) {
+        expect waiting.prospect is :would_raise | :could_raise
+      }
+
+      if waiting.prospect == :would_raise {
+        expect fewest_with(finds, waiting.suggestions[0].fragment) == fewest + 1
+      }
+    }
+  }
+
+  expect seen.size == Prospect.all.size
 }
