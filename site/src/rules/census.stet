@@ -1,10 +1,9 @@
 // The count, with the specimens that prove that there were no fewer animals, and the skeletons that
 // show that no more are needed.
 import ./argument { Argument, only_the_cited_count }
-import ./bones { Bone, Portion }
 import ./exhibit { Exhibit }
 import ./fragment { Find }
-import ./herd { Herd, Seat }
+import ./herd { Herd }
 import ./needs { Needs }
 import ./packing { pack }
 import ./search { judge }
@@ -47,11 +46,6 @@ pub fn Census.of(finds: [Find], budget: Int = usual_budget) -> Census {
   herd.drop_empty_animals(finds)
   if not herd.is_checked_against(finds) { panic("the skeletons don't hold the finds") }
   specimens = finds.filter(find => argument.cites(find))
-  prove every other: Herd {
-    if other.accounts_for(finds) { other.accounts_for(specimens) }
-  } by {
-    accounts_for_specimens(other, finds, argument)
-  }
 
   proof only_the_cited_count(argument, finds, specimens)
   exhibit = Exhibit.of(argument, specimens)
@@ -75,6 +69,7 @@ fn search(finds: [Find], budget: Int) -> (Argument, Herd) {
   needs = Needs.of(finds)
   var best = Argument.direct(needs.tally(finds)), remaining = budget
   loop {
+    // The first argument is the strongest tally, and only a higher count replaces it.
     invariant every tally: Tally { tally.count(finds) <= best.count(finds) }
 
     match judge(finds, best.count(finds), edit remaining) {
@@ -86,21 +81,4 @@ fn search(finds: [Find], budget: Int) -> (Argument, Herd) {
 
   :packed(herd) = pack(finds, needs.animals(), Int.max_value()) else panic("there's no limit")
   (best, herd)
-}
-
-proof fn accounts_for_specimens(herd: Herd, finds: [Find], argument: Argument) {
-  claim if herd.accounts_for(finds) {
-    herd.accounts_for(finds.filter(find => argument.cites(find)))
-  }
-
-  prove every seat: Seat {
-    every bone: Bone {
-      every portion: Portion {
-        finds
-            .filter(find => argument.cites(find))
-            .count(find => herd.puts(find, seat, bone, portion))
-          <= finds.count(find => herd.puts(find, seat, bone, portion))
-      }
-    }
-  }
 }

@@ -49,7 +49,6 @@ pub fn Exhibit.of(argument: Argument, finds: [Find]) -> Exhibit {
     :by_cases(doubt, if_yes, if_no) => {
       yes = Exhibit.of(if_yes, doubt.suppose(true, finds))
       no = Exhibit.of(if_no, doubt.suppose(false, finds))
-      proof cited_in_either_case(argument, finds)
       Exhibit { count: min(yes.count, no.count), layout: :cases(doubt, yes, no) }
     }
   }
@@ -72,14 +71,4 @@ fn Card.of(group: Group, finds: [Find]) -> Card {
   }
 
   Card { group, members: group.specimens(finds), count: group.count(finds) }
-}
-
-proof fn cited_in_either_case(argument: Argument, finds: [Find]) {
-  claim if argument is :by_cases(doubt, if_yes, if_no) {
-    every id: Int {
-      is_cited(id, argument, finds)
-        == (is_cited(id, if_yes, doubt.suppose(true, finds))
-          or is_cited(id, if_no, doubt.suppose(false, finds)))
-    }
-  }
 }

@@ -43,10 +43,7 @@ pub fn Needs.of(finds: [Find]) -> Needs {
     invariant every done in Bone.all[..at] { needs.covers(fragments_of(done, finds)) }
     invariant needs.is_justified_by(finds)
 
-    spec before = needs
-    fragments = fragments_of(bone, finds)
-    needs.add_bone(fragments)
-    proof stays_justified(before, needs, bone, fragments, finds)
+    needs.add_bone(fragments_of(bone, finds))
   }
 
   needs
@@ -62,13 +59,7 @@ fn Needs.add_bone(edit self, fragments: [Fragment]) {
 
   by_size = fragments.sorted_by(fragment => fragment.lengths.high)
   marks = by_size.map(landmarks_on)
-  lows = Set.of(by_size.map(fragment => fragment.lengths.low))
-  for low in lows {
-    invariant @grew_only_for(by_size, old self)
-    invariant every done in lows { _rest.has(done) or @covers_row(done, by_size) }
-
-    @add_row(low, by_size, marks)
-  }
+  for low in Set.of(by_size.map(fragment => fragment.lengths.low)) { @add_row(low, by_size, marks) }
 
   proof order_is_ignored(self, old self, by_size, fragments)
 }
@@ -81,32 +72,16 @@ fn Needs.add_row(edit self, low: Length, by_size: [Fragment], marks: [List<Int>]
 
   var seen = List.filled(landmarks.size, 0), most = 0
   for i, fragment in by_size {
-    invariant @counts.size == row_size * row_size and every count in @counts { count >= 0 }
     invariant are_counts_of(seen, by_size[..i], low) and is_most_of(most, seen)
     invariant @covers_row(low, by_size[..i]) and @grew_only_for(by_size, old self)
 
-    spec before = self
-    if fragment.lengths.low < low {
-      proof one_more(by_size, i, low)
-      continue
-    }
+    if fragment.lengths.low < low { continue }
 
     most = max(most, tick_off(edit seen, marks[i]))
-    proof one_more(by_size, i, low)
     prove are_counts_of(seen, by_size[..i + 1], low) and is_most_of(most, seen)
     proof most_is_the_fewest(most, seen, by_size, i, low)
     at = low * row_size + fragment.lengths.high
     @counts[at] = max(@counts[at], most)
-    prove every l: Length {
-      every h: Length {
-        @within(l, h)
-          == if l == low and h == fragment.lengths.high {
-            max(before.within(l, h), most)
-          } else {
-            before.within(l, h)
-          }
-      }
-    }
   }
 }
 
@@ -124,12 +99,7 @@ fn tick_off(edit seen: List<Int>, marks: [Int]) -> Int {
   claim result == 0 or any mark in marks { animals_for(landmarks[mark], seen[mark]) == result }
 
   var most = 0
-  for at, mark in marks {
-    invariant seen.size == landmarks.size
-    invariant every it in 0..seen.size { seen[it] == (old seen)[it] + Int(marks[..at].has(it)) }
-    invariant every it in marks[..at] { animals_for(landmarks[it], seen[it]) <= most }
-    invariant most == 0 or any it in marks[..at] { animals_for(landmarks[it], seen[it]) == most }
-
+  for mark in marks {
     seen[mark] += 1
     most = max(most, seen[mark].ceil_div(landmarks[mark].per_animal()))
   }
@@ -147,10 +117,6 @@ fn landmarks_on(fragment: Fragment) -> List<Int> {
       positions.has(it) == (0 <= it < i and landmarks[it].is_surely_on(fragment))
     }
 
-    invariant every later in 0..positions.size {
-      every earlier in 0..later { positions[earlier] < positions[later] }
-    }
-
     if landmark.is_surely_on(fragment) { positions.push(i) }
   }
 
@@ -165,11 +131,11 @@ fn Needs.running_totals(self) -> List<Int> {
 
   var totals = List.filled(row_size, 0)
   for high in shortest..row_size {
+    // So far, each total covers every range that ends there, on top of the total below that range.
     invariant totals.size == row_size and @adds_up_to(totals, high - 1)
 
     var most = totals[high - 1]
-    for low in shortest..high + 1 {
-      invariant most >= totals[high - 1]
+    for low in shortest..=high {
       invariant every done in shortest..low { totals[done - 1] + @within(done, high) <= most }
 
       most = max(most, totals[low - 1] + @within(low, high))
@@ -209,7 +175,6 @@ pub fn Needs.tally(self, finds: [Find]) -> Tally {
   totals = @running_totals()
   var groups = List<Group>(), high = longest
   while totals[high] > 0 {
-    invariant 0 <= high <= longest
     invariant if @describes(finds) {
       groups.sum(group => group.count(finds)) + totals[high] >= totals[longest]
     }

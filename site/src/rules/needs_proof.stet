@@ -43,6 +43,7 @@ spec fn Needs.grew_only_for(self, fragments: [Fragment], before: Needs) -> Bool 
   }
 }
 
+// No count is higher than some bone's fragments need.
 spec fn Needs.is_justified_by(self, finds: [Find]) -> Bool {
   every low: Length {
     every high: Length {
@@ -53,6 +54,7 @@ spec fn Needs.is_justified_by(self, finds: [Find]) -> Bool {
   }
 }
 
+// Up to `top`, the totals never fall, and across any range they rise by at least its count.
 spec fn Needs.adds_up_to(self, totals: [Int], top: Int) -> Bool {
   totals[shortest - 1] == 0 and every high in shortest..top + 1 {
     0 <= totals[high - 1] <= totals[high]
@@ -101,20 +103,6 @@ proof fn every_landmark_is_listed(landmark: Landmark) {
   claim landmarks.has(landmark) or landmark is :single(:unknown, _)
 }
 
-proof fn one_more(by_size: [Fragment], i: Int, low: Int) {
-  require 0 <= i < by_size.size
-  claim every landmark: Landmark {
-    every high: Length {
-      marked(by_size[..i + 1], landmark, low, high)
-        == marked(by_size[..i], landmark, low, high) + Int(
-          low <= by_size[i].lengths.low
-            and by_size[i].lengths.high <= high
-            and landmark.is_surely_on(by_size[i])
-        )
-    }
-  }
-}
-
 proof fn most_is_the_fewest(most: Int, seen: [Int], by_size: [Fragment], i: Int, low: Int) {
   require 0 <= i < by_size.size, are_by_size(by_size)
   require are_counts_of(seen, by_size[..i + 1], low), is_most_of(most, seen)
@@ -146,18 +134,6 @@ proof fn order_is_ignored(needs: Needs, before: Needs, a: [Fragment], b: [Fragme
       }
     }
   }
-}
-
-proof fn stays_justified(
-  before: Needs,
-  needs: Needs,
-  bone: Bone,
-  fragments: [Fragment],
-  finds: [Find],
-) {
-  require fragments == fragments_of(bone, finds)
-  require before.is_justified_by(finds), needs.grew_only_for(fragments, before)
-  claim needs.is_justified_by(finds)
 }
 
 proof fn group_counts_its_marks(group: Group, finds: [Find]) {
@@ -227,10 +203,8 @@ proof fn totals_bound_a_range(
   if low > high { return }
   if not fragments.any(it => it.lengths.low == low) {
     totals_bound_a_range(needs, totals, fragments, landmark, low + 1, high)
-    prove marked(fragments, landmark, low, high) == marked(fragments, landmark, low + 1, high)
   } else if not fragments.any(it => low <= it.lengths.low and it.lengths.high == high) {
     totals_bound_a_range(needs, totals, fragments, landmark, low, high - 1)
-    prove marked(fragments, landmark, low, high) == marked(fragments, landmark, low, high - 1)
   }
 }
 
@@ -258,7 +232,5 @@ proof fn totals_bound_groups(
       last.lengths.low,
       top,
     )
-    prove marked(fragments_of(last.bone, finds), last.landmark, last.lengths.low, last.lengths.high)
-      <= marked(fragments_of(last.bone, finds), last.landmark, last.lengths.low, top)
   }
 }

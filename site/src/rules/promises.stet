@@ -45,7 +45,6 @@ pub proof fn any_find_is_an_animal(census: Census) {
     prove group.count(census.finds) >= 1
     prove Tally { groups: [group] }.count(census.finds) <= census.count
   } else {
-    prove census.herd.animals.size == 0
     prove Tally { groups: [] }.count(census.finds) <= census.count
   }
 }

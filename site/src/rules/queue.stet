@@ -50,7 +50,6 @@ pub fn queue_for(entries: [Entry], census: Census) -> List<Waiting> {
         and if uncounted_bone_in(entries[it.id].note) returns some(_) { it.suggestions.is_empty() }
     }
 
-    invariant queue.size == entries[..id].count(it => it.status == :waiting)
     invariant every done in 0..id {
       if entries[done].status == :waiting {
         any it in queue { it.id == done }
