@@ -132,6 +132,12 @@ expect row_reason("A,confirmed,femur,,3,1,,") == "Row 2: first_portion is after 
 expect row_reason("A,confirmed,femur,,1,1,9,8") == "Row 2: min_length_m is more than max_length_m."
 expect row_reason("A,confirmed,femur,,1,1,9,80") == "Row 2: max_length_m must be from 1 to 12."
 
+test "a file can have 2,000 entries, and no more" {
+  sheet = "number\n{List.filled_by(2000, i => "A{i}\n").join("")}"
+  expect entries_in(sheet).size == 2000
+  expect reason_for("{sheet}B\n") == "Row 2002: a catalog can have only 2000 entries."
+}
+
 test "any text is read or refused" (text: Text) {
   expect not reason_for(text).is_empty() and not row_reason(text).is_empty()
 }

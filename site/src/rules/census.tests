@@ -1,7 +1,7 @@
+import ./bones { Bone }
 import ./examples { Sketch, bone_bed, drawn, jumble, numbered, piece, tangle }
 import ./fragment { Fragment, Side, Span, could_be_one_bone }
 import ./model { fewest_by_trying_everything }
-import ./bones
 
 fn count_of(fragments: [Fragment]) -> Int { Census.of(numbered(fragments)).count }
 
@@ -56,7 +56,7 @@ fn expect_bounds_on_the_fewest(finds: [Find]) -> Bool {
 
 test "in crowded quarries of up to 16, the search seldom gives up, and is then only one out" {
   set_time_limit(120s)
-  bones: List<bones.Bone> = each([:sacrum], [:pubis], [:sacrum, :pubis])
+  bones: List<Bone> = each([:sacrum], [:pubis], [:sacrum, :pubis])
   var given_up = 0
   for seed in 0..1000 {
     if not expect_bounds_on_the_fewest(jumble(seed, 7 + seed % 10, bones)) { given_up += 1 }

@@ -20,6 +20,11 @@ test "a herd with an overlap, or the wrong side, size or animal, is refused" {
   expect not one_animal(16, Seat { animal: 1, side: :right }).is_checked_against(finds)
 }
 
+test "a herd that leaves a find out is refused" {
+  extra = Find { id: 2, fragment: piece(:ulna, :left, 0, 0) }
+  expect not one_animal(16, Seat { animal: 0, side: :right }).is_checked_against(finds + [extra])
+}
+
 test "an animal with no finds is dropped, and the others keep theirs" {
   var herd = Herd { animals: [9, 15, 10, 16, 11], seats: Map() }
   herd.seats[0] = Seat { animal: 3, side: :left }

@@ -69,6 +69,11 @@ test "a side that raises the count only by an argument of cases is listed" {
   expect listed_ids(finds) == [1]
 }
 
+test "a side that fits only after a search afresh isn't listed" {
+  finds = jumble(each(2430, 6104, 7536), 13, [:pubis])
+  expect second_looks(Census.of(finds)) == listed_by_the_model(finds)
+}
+
 test "two of unknown side that can change places aren't listed" {
   expect listed_ids(numbered(List.filled(2, piece(:ulna, :unknown, 0, 4)))).is_empty()
   expect listed_ids([]).is_empty()

@@ -92,6 +92,7 @@ test "the specimens that are drawn need the count by themselves, and every scree
   finds = jumble(each(0, 1, 10, 42, 96), 12, [:pubis])
   tab = open_with(finds.map(find => confirmed("F{find.id.zero_pad(2)}", find.fragment)))
   open_every_case(tab, ".evidence")
+  expect tab.count(css(".group")) == tab.count(css(".group:has(.specimen)"))
   drawn = Set.of(tab.texts(css(".specimen b")))
   specimens = finds.filter(find => drawn.has("F{find.id.zero_pad(2)}"))
   expect specimens == Census.of(finds).specimens
