@@ -49,6 +49,8 @@ pub fn Catalog.entries(self) -> List<Entry> {
 pub fn Catalog.get(self, number: Str) -> read Entry? { @filed.get(key_of(number)) }
 
 pub fn Catalog.add(edit self, entry: Entry) {
+  spec is_new = (old self).get(entry.number) is none
+  claim succeeds == (is_new and not entry.number.is_blank() and old @filed.size < max_entries)
   claim if fails { identical(self, old self) } else { @filed.get(key_of(entry.number)) == entry }
   claim every key, other in old @filed { @filed.get(key) == other }
 
@@ -60,6 +62,8 @@ pub fn Catalog.add(edit self, entry: Entry) {
 
 // Adds the entries whose numbers are new, or none at all if there isn't room.
 pub fn Catalog.merge(edit self, other: Catalog) {
+  spec added = other.filed.count((key, _) => not (old @filed).has(key))
+  claim fails == (old @filed.size + added > max_entries)
   claim every key, entry in old @filed { @filed.get(key) == entry }
   claim every key, entry in @filed { (old @filed).has(key) or other.filed.get(key) == entry }
   claim if fails {
