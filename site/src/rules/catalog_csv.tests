@@ -1,4 +1,5 @@
 import ./examples { Sketch, piece }
+import ./suggestions { suggestions_for }
 
 const header = "number,status,bone,side,first_portion,last_portion,min_length_m,max_length_m\n"
 
@@ -147,4 +148,10 @@ test "a row about a bone that isn't counted keeps the status that the file gives
     "number,note,status,bone,first_portion,last_portion\nA,Rib,,,,\nB,Rib,confirmed,ulna,3,3\n"
   expect entries_in(sheet).map(entry => entry.status)
     == [:waiting, :confirmed(piece(:ulna, :unknown, 2, 2, low: 2, high: 24))]
+}
+
+test "a row's bone doesn't hide which metatarsal its note says it is" {
+  sheet = "number,bone,side,note\nA,metatarsal,left,Metatarsal II\nB,femur,left,Under a rib\n"
+  expect entries_in(sheet).map(entry => suggestions_for(entry).map(it => it.fragment.bone))
+    == [[], [:femur]]
 }

@@ -70,3 +70,8 @@ test "a counted bone is still suggested if it's the first that the note names" {
   expect suggested("Jaw with teeth, symphysis", width: 85)[0].bone == :dentary
   expect suggested("Vertebra, second sacral", width: 255).map(it => it.bone) == [:sacrum]
 }
+
+test "a tooth isn't a scapula for being like a blade, nor a caudal a sacrum for its dash" {
+  note = each("Blade-like tooth, complete", "Vertebra – caudal, complete", "Tooth\nRow 3, complete")
+  expect suggested(note, width: 100) == []
+}
