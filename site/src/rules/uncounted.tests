@@ -1,5 +1,6 @@
 // Builds notes from their parts, so that the first bone in each is known without reading it.
 import ./catalog { Entry, Width, finds_in }
+import ./catalog_csv { read_catalog }
 import ./census { Census }
 import ./draft { Draft }
 import ./examples { Sketch }
@@ -88,9 +89,27 @@ const other_counted_names: List<Text> = [
 
 // None of these names a bone, though some come close.
 const openings: List<Text> = [
-  "", "Left ", "Right? ", "Two ", "Probably a ", "Head of ", "Flat ", "Dorsal part of ", "Bag 2: ",
-  "Ribbed ", "Described as ", "Tooth marks on ", "Teeth marks on ", "Tooth-mark on ",
-  "Tooth row? No, ", "Fibular crest or ", "(", "Früh: ",
+  "",
+  "Left ",
+  "Right? ",
+  "Two ",
+  "Probably a ",
+  "Head of ",
+  "Flat ",
+  "Dorsal part of ",
+  "Bag 2: ",
+  "Ribbed ",
+  "Described as ",
+  "Tooth marks on ",
+  "Teeth marks on ",
+  "Tooth-mark on ",
+  "Tooth row? No, ",
+  "Fibular crest or ",
+  "(",
+  "Früh: ",
+  "Blade-like ",
+  "Serrated blade of a ",
+  "Long ",
 ]
 
 const endings: List<Text> = [
@@ -103,6 +122,8 @@ const endings: List<Text> = [
   "?",
   " fragment, complete",
   " (row 3)",
+  "\nRow 3",
+  " – marks at one end",
   ", marks on the tooth row",
   " under left femur, head",
   " from the jaw",
@@ -207,4 +228,21 @@ test "what's confirmed is reopened as it was, whatever its note says" (
   note = wording.around(pick(uncounted_names, name))
   entry = Entry { number: "1", note, width, status: :confirmed(sketch.fragment()) }
   expect Draft.of(entry).fragment() == sketch.fragment()
+}
+
+test "a word that's set off after a name is part of it, whatever sets it off" {
+  mark = each(", ", "; ", ": ", " - ", " – ", "—", "\n", "\r\n")
+  expect uncounted_bone_in("Vertebra{mark}caudal{mark}complete") == "caudal vertebra"
+  expect uncounted_bone_in("Metatarsal{mark}IV{mark}complete") == "metatarsal IV"
+}
+
+test "an imported note is about the same bone, if its row gives only the kind" (wording: Wording) {
+  for (name, others) in listed {
+    kind = if name.starts_with("metatarsal") { "Metatarsal" } else { name.cut(' ').1 else name }
+    for written in [name] + others {
+      sheet = "number,side,bone,note\nA,left,{kind},\"{wording.around(written)}\"\n"
+      note = read_catalog("Pit", sheet).entries()[0].note
+      expect (note, uncounted_bone_in(note)) == (note, some(name))
+    }
+  }
 }
