@@ -3,6 +3,7 @@ import csv
 import ./bones { Bone, Portion, portion_count }
 import ./catalog { Catalog, Entry, Status, Width, max_entries, max_width }
 import ./fragment { Fragment, Length, Lengths, Side, Span, longest, shortest, untold_side }
+import ./uncounted { uncounted_bone_in }
 
 const columns: List<Text> = [
   "number", "note", "width_mm", "status", "bone", "side", "first_portion", "last_portion",
@@ -101,10 +102,18 @@ fn read_entry(row: csv.Reader) -> Entry {
     else => fail bad_row(row, "the status must be waiting, confirmed or set aside")
   }
 
-  // A bone that nobody has confirmed is only a field guess, so it joins the note.
-  guess = if status is :confirmed(_) { "" } else { "{cell(row, "side")} {cell(row, "bone")}" }
-  note = [guess.trim(), cell(row, "note")].filter(part => not part.is_empty()).join(", ")
+  note = if status is :confirmed(_) { cell(row, "note") } else { note_with_guess(row) }
   Entry { number: cell(row, "number"), note, width: read_width(row), status }
+}
+
+// A bone that nobody has confirmed is only a field guess, so it joins the note. It goes first,
+// unless it's just "metatarsal" or "vertebra", and the note says which.
+fn note_with_guess(row: csv.Reader) -> Text {
+  (bone, note) = (cell(row, "bone"), cell(row, "note"))
+  guess: Text = "{cell(row, "side")} {bone}".trim()
+  is_narrowed = (uncounted_bone_in(note) else "").words().list().has(bone.lower_ascii())
+  parts = if is_narrowed { [note, guess] } else { [guess, note] }
+  parts.filter(part => not part.is_empty()).join(", ")
 }
 
 fn read_width(row: csv.Reader) -> Width? {

@@ -53,10 +53,11 @@ fn metatarsal_where(is_meant: fn(Metatarsal) -> Bool) -> Text? {
   Metatarsal.all.first_where(is_meant).map(it => "metatarsal {it.numeral.upper_ascii()}")
 }
 
-// "Flat" hints at some bones, but names none by itself, as "flat rib" shows.
+// A shape hints at some bones, but names none, as "flat rib" and "blade-like tooth" show.
 fn starts_with_a_bone(words: [Text]) -> Bool {
   match words {
     ["flat" | "long", next, ..] => next == "bone"
+    ["blade", "like" | "shaped" | "of", ..] => false
     [word, ..] => other_bone_words.has(word)
     [] => false
   }
@@ -70,7 +71,7 @@ fn words_of(note: Str) -> List<Text> {
     if c.is_digit() and not previous.is_digit() { spaced.add(" ") }
     match c {
       'a'..='z' | '0'..='9' => spaced.push_char(c)
-      ',' | ';' | '.' | ':' | '(' | ')' | '[' | ']' | '—' => spaced.add(" , ")
+      ',' | ';' | '.' | ':' | '(' | ')' | '[' | ']' | '–' | '—' | '\n' => spaced.add(" , ")
       else => spaced.add(" ")
     }
 
