@@ -75,3 +75,8 @@ test "a tooth isn't a scapula for being like a blade, nor a caudal a sacrum for 
   note = each("Blade-like tooth, complete", "Vertebra – caudal, complete", "Tooth\nRow 3, complete")
   expect suggested(note, width: 100) == []
 }
+
+test "a tibia isn't offered as the femur that it lay beside" {
+  note = each("Left tibia, midshaft, next to a femur", "Left tibia, midshaft. Femur in same jacket")
+  expect suggested(note, width: 100)[0] == piece(:tibia, :left, 2, 2, low: 17, high: 23)
+}
