@@ -80,3 +80,29 @@ test "a tibia isn't offered as the femur that it lay beside" {
   note = each("Left tibia, midshaft, next to a femur", "Left tibia, midshaft. Femur in same jacket")
   expect suggested(note, width: 100)[0] == piece(:tibia, :left, 2, 2, low: 17, high: 23)
 }
+
+test "the bone that's named first is offered first" (width: Width?) {
+  for own in Bone.all {
+    for later in Bone.all {
+      note = "{own.label}, distal half. {later.label} in the same jacket."
+      expect (note, suggested(note, width: width)[0].bone) == (note, own)
+    }
+  }
+}
+
+test "the bone that a fragment lay against makes no difference" (other: Bone, width: Width?) {
+  own = each("Left humerus, midshaft", "Tibia? Distal half", "Jaw, symphysis", "Limb bone", "Pubis")
+  neighbors: List<Text> = [
+    "a {other.label}",
+    "a complete right {other.label}",
+    "the {other.portion_name(0)} of a left {other.label}",
+    "two left ribs",
+  ]
+
+  for place in [", under", " next to", ". Found near", "; lying on top of", " (beside"] {
+    for neighbor in neighbors {
+      note = "{own}{place} {neighbor}"
+      expect (note, suggested(note, width: width)) == (note, suggested(own, width: width))
+    }
+  }
+}
