@@ -1,12 +1,18 @@
 // Reads what a field note says about a bone, its side and its portions.
 import ./bones { Bone, portion_count }
 import ./fragment { Side, Span, untold_side }
+import ./uncounted { first_bone_among }
 
 // Each text is lowercase words with a space on either side of each, so a search finds whole words.
 pub type FieldNote { all: Text, present: Text, absent: Text }
 
 const loss_words: List<Text> = ["missing", "lacking", "lacks", "without", "no", "lost"]
 const doubt_words: List<Text> = ["?", "possibly", "probably", "perhaps", "maybe", "likely", "not"]
+
+const nearness_words: List<Text> = [
+  "under", "underneath", "beneath", "below", "above", "over", "atop", "on", "near", "beside",
+  "next", "by", "against", "behind", "among", "alongside", "across",
+]
 
 // Longer phrases come first, since each one that's found is taken out of the note.
 const places: List<(Text, Int, Int)> = [
@@ -18,9 +24,7 @@ const places: List<(Text, Int, Int)> = [
 
 pub fn FieldNote.new(text: Str) -> FieldNote {
   var note = FieldNote { all: " ", present: " ", absent: " " }
-  for clause in text.lower_ascii().replace(";", ",").replace(".", ",").split(',') {
-    words = words_of(clause)
-
+  for words in own_clauses(text) {
     // A loss covers what follows it, as in "no head", or else its clause, as in "head lost".
     loss = words.find_where(word => loss_words.has(word)) else words.size
     cut = if loss == words.size - 1 { 0 } else { loss }
@@ -30,6 +34,29 @@ pub fn FieldNote.new(text: Str) -> FieldNote {
   }
 
   note
+}
+
+// Each clause's words, less any that are about a neighbor, such as "under a left tibia".
+fn own_clauses(text: Str) -> List<List<Text>> {
+  var clauses = List<List<Text>>(), is_named = false
+  for clause in text.lower_ascii().replace(";", ",").replace(".", ",").split(',') {
+    var words = words_of(clause)
+    if (if is_named { some(0) } else { first_bone_among(words) }) is some(start) {
+      is_named = true
+      if neighbor_among(words[start..]) is some(at) { words.truncate(start + at) }
+    }
+
+    clauses.push(words)
+  }
+
+  clauses
+}
+
+// Where the words about a neighbor start, which in "right next to the skull" is at "right".
+fn neighbor_among(words: [Text]) -> Int? {
+  at = try words.find_where(word => nearness_words.has(word))
+  if first_bone_among(words[at..]) is none { return none }
+  if words[..at] is [.., "left" | "right"] { at - 1 } else { at }
 }
 
 fn words_of(clause: Str) -> List<Text> {
@@ -47,6 +74,13 @@ pub fn FieldNote.mentions(self, phrase: Str) -> Bool { @all.contains(" {phrase} 
 pub fn FieldNote.is_sure_of(self, word: Str) -> Bool {
   is_hedged = @mentions("{word} ?") or doubt_words.any(doubt => @mentions("{doubt} {word}"))
   @mentions(word) and not is_hedged
+}
+
+// The first counted bone that the note calls by its name, and is sure of.
+pub fn FieldNote.named_bone(self) -> Bone? {
+  Bone.all
+    .filter(bone => @is_sure_of(bone.name))
+    .min_by(bone => @all.cut_text(" {bone.name} ").0.size)
 }
 
 // A side that's hedged, or contradicted, is unknown. So is the "left" of "left in the jacket".

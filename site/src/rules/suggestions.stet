@@ -35,7 +35,11 @@ pub fn suggestions_for(entry: Entry) -> List<Suggestion> {
 
   best = scored.map(((points, _)) => points).max() else 0
   scored.retain(((points, _)) => 2 * points > best)
-  scored.sort_by(((points, suggestion)) => (-points, distance_from_adult(suggestion.fragment)))
+  named = note.named_bone()
+  scored.sort_by(((points, suggestion)) => {
+    (suggestion.fragment.bone != named, -points, distance_from_adult(suggestion.fragment))
+  })
+
   scored.truncate(max_suggestions)
   scored.map(((_, suggestion)) => suggestion)
 }

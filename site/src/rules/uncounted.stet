@@ -22,10 +22,19 @@ table Metatarsal | numeral: Str | digit: Str | short: Str {
 // or names none.
 pub fn uncounted_bone_in(note: Str) -> Text? {
   words = words_of(note)
+  at = try first_bone_in_singulars(words)
+  uncounted_name_at(words[at..])
+}
+
+// Where the first name of a bone starts, counted or not. The words are lowercase.
+pub fn first_bone_among(words: [Text]) -> Int? {
+  first_bone_in_singulars(words.map(word => singular(word)))
+}
+
+fn first_bone_in_singulars(words: [Text]) -> Int? {
   for at in 0..words.size {
     if words[at..] is ["tooth", "row" | "mark", ..] { continue }
-    if uncounted_name_at(words[at..]) is some(name) { return name }
-    if starts_with_a_bone(words[at..]) { return none }
+    if uncounted_name_at(words[at..]) is not none or starts_with_a_bone(words[at..]) { return at }
   }
 
   none
