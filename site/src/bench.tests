@@ -130,3 +130,10 @@ test "the bench says which bone isn't counted, until the note is corrected" {
   tab.click("Save")
   expect tab.texts(css(".suggestion b")) == ["Left femur"] and tab.count(css(".suggestions p")) == 0
 }
+
+test "a side that the note doesn't give isn't filled in, to raise the count" {
+  note = each("Possibly a left femur, head", "Femur, only the head is left")
+  tab = open_with([known, noted("A", note)])
+  tab.click("Confirm")
+  expect headline(tab) == "At least 1 animal"
+}
