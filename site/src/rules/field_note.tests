@@ -29,3 +29,57 @@ test "a side that isn't stated firmly is unknown" {
   )
   expect FieldNote(text).side_of(:femur) == :unknown
 }
+
+// In these notes, SIDE and BONE stand for each side and each paired bone.
+fn expect_side(pattern: Str, is_told: Bool) {
+  for bone in Bone.all.filter(it => it.is_paired) {
+    for side in [Side.left, :right] {
+      for rest in ["", ", distal half", ". Probably crushed", "; age uncertain"] {
+        note = pattern.replace("SIDE", side.name).replace("BONE", bone.label) + rest
+        expected = if is_told { side } else { :unknown }
+        expect (note, FieldNote(note).side_of(bone)) == (note, expected)
+      }
+    }
+  }
+}
+
+test "a side is unknown however it's doubted" {
+  doubts = [
+    "possibly", "possible", "probable", "perhaps", "presumably", "uncertain", "I think", "not",
+  ]
+  for doubt in doubts {
+    for pattern in [
+      "{doubt} SIDE BONE",
+      "{doubt} a SIDE BONE",
+      "{doubt} part of the SIDE BONE",
+      "BONE, SIDE ({doubt})",
+      "SIDE BONE ({doubt})",
+      "SIDE BONE, side {doubt}",
+      "BONE, SIDE, {doubt}",
+    ] {
+      expect_side(pattern, false)
+    }
+  }
+
+  for pattern in ["SIDE(?) BONE", "? SIDE BONE", "SIDE BONE, side?"] { expect_side(pattern, false) }
+}
+
+test "a left or a right that isn't the bone's is no side" {
+  for aside in [
+    "only the head is left", "little left", "left unprepared", "broken at a right angle",
+    "SIDE side of the quarry", "from the SIDE bank", "to the SIDE", "SIDE edge worn",
+    "looks all right", "with a SIDE rib", "SIDE fibula in the same jacket",
+  ] {
+    expect_side("BONE, {aside}", false)
+  }
+}
+
+test "a side that's plainly the bone's is told" {
+  for pattern in [
+    "SIDE BONE", "Crushed SIDE BONE", "Piece of a SIDE BONE", "SIDE distal BONE", "SIDE BONE?",
+    "BONE, SIDE", "BONE (SIDE)", "BONE: SIDE", "BONE fragment (SIDE)", "BONE, SIDE side",
+    "BONE, side: SIDE", "BONE, SIDE proximal end", "SIDE, BONE", "SIDE BONE, not crushed",
+  ] {
+    expect_side(pattern, true)
+  }
+}
