@@ -1,13 +1,19 @@
 // Reads what a field note says about a bone, its side and its portions.
-import ./bones { Bone, portion_count }
+import ./bones { Bone, hints, portion_count }
 import ./fragment { Side, Span, untold_side }
 import ./uncounted { first_bone_among }
 
 // Each text is lowercase words with a space on either side of each, so a search finds whole words.
-pub type FieldNote { all: Text, present: Text, absent: Text }
+pub type FieldNote { clauses: List<List<Text>>, all: Text, present: Text, absent: Text }
 
 const loss_words: List<Text> = ["missing", "lacking", "lacks", "without", "no", "lost"]
 const doubt_words: List<Text> = ["?", "possibly", "probably", "perhaps", "maybe", "likely", "not"]
+
+const more_doubts_of_side: List<Text> = [
+  "possible", "poss", "probable", "prob", "presumably", "presumed", "apparently", "tentatively",
+  "uncertain", "unsure", "unclear", "unknown", "doubtful", "think", "guess", "may", "might",
+  "could",
+]
 
 const nearness_words: List<Text> = [
   "under", "underneath", "beneath", "below", "above", "over", "atop", "on", "near", "beside",
@@ -23,8 +29,9 @@ const places: List<(Text, Int, Int)> = [
 ]
 
 pub fn FieldNote.new(text: Str) -> FieldNote {
-  var note = FieldNote { all: " ", present: " ", absent: " " }
-  for words in own_clauses(text) {
+  clauses = own_clauses(text)
+  var note = FieldNote { clauses, all: " ", present: " ", absent: " " }
+  for words in clauses {
     // A loss covers what follows it, as in "no head", or else its clause, as in "head lost".
     loss = words.find_where(word => loss_words.has(word)) else words.size
     cut = if loss == words.size - 1 { 0 } else { loss }
@@ -83,15 +90,55 @@ pub fn FieldNote.named_bone(self) -> Bone? {
     .min_by(bone => @all.cut_text(" {bone.name} ").0.size)
 }
 
-// A side that's hedged, or contradicted, is unknown. So is the "left" of "left in the jacket".
+// A side is unknown unless it's plainly the bone's, and is neither doubted nor contradicted.
 pub fn FieldNote.side_of(self, bone: Bone) -> Side {
   if not bone.is_paired or @mentions("left") == @mentions("right") { return untold_side(bone) }
   side = if @mentions("left") { Side.left } else { :right }
-  is_idiom = ["in", "at", "on", "of", "by", "under", "next", "beside", "behind"].any(word => {
-    @mentions("{side.name} {word}")
-  })
+  is_the_bones = @leads_the_first_bone(side) or @clauses.any(words => goes_with(bone, side, words))
+  is_doubted = not @is_sure_of(side.name) or @clauses.any(words => casts_doubt_on(side, words))
+  if is_the_bones and not is_doubted { side } else { :unknown }
+}
 
-  if @is_sure_of(side.name) and not is_idiom { side } else { :unknown }
+// As in "left theropod femur", but not "left end of a femur".
+fn FieldNote.leads_the_first_bone(self, side: Side) -> Bool {
+  for words in @clauses {
+    end = first_bone_among(words) else continue
+    at = words[..end].find(side.name) else return false
+    return not words[at..end].any(word => word is "in" | "at" | "of" or nearness_words.has(word))
+  }
+
+  false
+}
+
+// As in "femur (left)" or "left distal end", but not "little left" or "left side of the quarry".
+fn goes_with(bone: Bone, side: Side, words: [Text]) -> Bool {
+  at = words.find(side.name) else return false
+  follows_the_bone = words[..at].all(word => word == "side" or describes(bone, word))
+  match words[at + 1..] {
+    [] | ["side"] => follows_the_bone
+    [next, ..] => next == bone.name or (follows_the_bone and describes(bone, next))
+  }
+}
+
+fn describes(bone: Bone, word: Str) -> Bool {
+  portions = phrases_for(bone).map(((phrase, _, _)) => phrase).join(" ")
+  " {bone.label.lower_ascii()} {hints(bone)} {portions} bone end fragment piece partial ".contains(
+    " {word} "
+  )
+}
+
+// A doubt that has something else to go with, as in "probably crushed", isn't about the side.
+fn casts_doubt_on(side: Side, words: [Text]) -> Bool {
+  if words.find(side.name) is some(at) {
+    return words[..at].any(is_a_hedge) or is_a_hedge(words[words.size - 1])
+  }
+
+  if words.has("side") { return words.has("?") or words.any(is_a_hedge) }
+  words.any(is_a_hedge) and words.all(word => word is "i" | "sure" or is_a_hedge(word))
+}
+
+fn is_a_hedge(word: Text) -> Bool {
+  word != "?" and (doubt_words.has(word) or more_doubts_of_side.has(word))
 }
 
 // From the first portion that the note has to the last, less any that it says are lost. It's none
@@ -107,11 +154,13 @@ pub fn FieldNote.portions_of(self, bone: Bone) -> Span? {
   Span { first, last }
 }
 
+fn phrases_for(bone: Bone) -> List<(Text, Int, Int)> {
+  List.filled_by(portion_count, it => ("{bone.portion_name(it)}", it, it)) + places
+}
+
 fn portions_in(words: Str, bone: Bone) -> List<Int> {
-  named =
-    List.filled_by(portion_count, portion => ("{bone.portion_name(portion)}", portion, portion))
   var rest: Text = words, found = List<Int>()
-  for (phrase, first, last) in named + places {
+  for (phrase, first, last) in phrases_for(bone) {
     if not rest.contains(" {phrase} ") { continue }
     rest = rest.replace(" {phrase} ", " , ")
     for portion in first..=last { found.push(portion) }
