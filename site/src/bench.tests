@@ -137,3 +137,8 @@ test "a side that the note doesn't give isn't filled in, to raise the count" {
   tab.click("Confirm")
   expect headline(tab) == "At least 1 animal"
 }
+
+test "a femur that lost its head isn't filled in as a second head" {
+  tab = open_with([known, noted("A", "Left femur, head lost in excavation")])
+  expect tab.value("Bone") == "femur" and not marked_portions(tab).has("head")
+}
