@@ -83,3 +83,26 @@ test "a side that's plainly the bone's is told" {
     expect_side(pattern, true)
   }
 }
+
+test "a portion that the note says is gone is never taken to be there" {
+  for bone in Bone.all {
+    for gone in 0..portion_count {
+      (name, kept) = (bone.portion_name(gone), bone.portion_name((gone + 2) % portion_count))
+      for loss in [
+        "{name} missing", "{name} missing?", "{name} lost in excavation", "{name} missing (eroded)",
+        "{name} missing\n{kept}", "{name} missing but {kept} present", "{name} absent",
+        "{name} gone", "{name} not preserved", "{name} lacking entirely", "no {name}",
+        "missing the {name}", "complete except for the {name}", "not complete",
+      ] {
+        note = "{bone.label}, {loss}"
+        expect (note, FieldNote(note).portions_of(bone)?.has(gone) else false) == (note, false)
+      }
+    }
+  }
+}
+
+expect femur_portions("Complete femur missing the head") == (1, 4)
+expect femur_portions("Complete except for the condyles") == (0, 3)
+expect femur_portions("Femur\nhead missing\ncrushed") == (1, 4)
+expect femur_portions("Head with no cracks") == (0, 0)
+expect femur_portions("Head, not crushed, label lost in transit") == (0, 0)
