@@ -3,10 +3,12 @@ import ./bones { Bone, hints, portion_count }
 import ./fragment { Side, Span, untold_side }
 import ./uncounted { first_bone_among }
 
-// Each text is lowercase words with a space on either side of each, so a search finds whole words.
-pub type FieldNote { clauses: List<List<Text>>, all: Text, present: Text, absent: Text }
+// `all` is the clauses' words with a space on either side of each, so a search finds whole words.
+pub type FieldNote { clauses: List<List<Text>>, all: Text }
 
-const loss_words: List<Text> = ["missing", "lacking", "lacks", "without", "no", "lost"]
+// These may come before what's lost or after it, as in "missing the head" and "head missing".
+const two_way_loss_words: List<Text> = ["missing", "lacking", "lost", "absent", "gone", "not"]
+const loss_words: List<Text> = two_way_loss_words + ["lacks", "without", "no", "except"]
 const doubt_words: List<Text> = ["?", "possibly", "probably", "perhaps", "maybe", "likely", "not"]
 
 const more_doubts_of_side: List<Text> = [
@@ -30,23 +32,17 @@ const places: List<(Text, Int, Int)> = [
 
 pub fn FieldNote.new(text: Str) -> FieldNote {
   clauses = own_clauses(text)
-  var note = FieldNote { clauses, all: " ", present: " ", absent: " " }
-  for words in clauses {
-    // A loss covers what follows it, as in "no head", or else its clause, as in "head lost".
-    loss = words.find_where(word => loss_words.has(word)) else words.size
-    cut = if loss == words.size - 1 { 0 } else { loss }
-    note.all.add("{words.join(" ")} , ")
-    note.present.add("{words[..cut].join(" ")} , ")
-    note.absent.add("{words[cut..].join(" ")} , ")
-  }
-
-  note
+  FieldNote { clauses, all: " {clauses.map(words => words.join(" ")).join(" , ")} " }
 }
 
 // Each clause's words, less any that are about a neighbor, such as "under a left tibia".
 fn own_clauses(text: Str) -> List<List<Text>> {
   var clauses = List<List<Text>>(), is_named = false
-  for clause in text.lower_ascii().replace(";", ",").replace(".", ",").split(',') {
+  for clause in text.lower_ascii()
+      .replace(";", ",")
+      .replace(".", ",")
+      .replace("\n", ",")
+      .split(',') {
     var words = words_of(clause)
     if (if is_named { some(0) } else { first_bone_among(words) }) is some(start) {
       is_named = true
@@ -142,24 +138,40 @@ fn is_a_hedge(word: Text) -> Bool {
 }
 
 // From the first portion that the note has to the last, less any that it says are lost. It's none
-// if the note doesn't say.
+// if the note doesn't say, or isn't clear.
 pub fn FieldNote.portions_of(self, bone: Bone) -> Span? {
-  (present, absent) = (portions_in(@present, bone), portions_in(@absent, bone))
+  var present = List<Int>(), absent = List<Int>()
+  for words in @clauses {
+    (kept, lost) = try kept_and_lost(words, bone)
+    present.append(kept)
+    absent.append(lost)
+  }
+
   if present.is_empty() and absent.is_empty() { return none }
   var first: Int = present.min() else 0, last: Int = present.max() else portion_count - 1
   while first <= last and absent.has(first) { first += 1 }
   while first <= last and absent.has(last) { last -= 1 }
-  if first > last { return none }
+  if first > last or absent.any(portion => first < portion < last) { return none }
 
   Span { first, last }
+}
+
+// A loss covers what follows it, as in "no head", or else its clause, as in "head lost". It's none
+// if the loss might go with either, as in "head lost in the field" and "head missing a chip".
+fn kept_and_lost(words: [Text], bone: Bone) -> (List<Int>, List<Int>)? {
+  at = words.find_where(word => loss_words.has(word)) else return (portions_in(words, bone), [])
+  (before, after) = (portions_in(words[..at], bone), portions_in(words[at..], bone))
+  if words[at + 1..] is [] | ["?"] { return ([], before) }
+  is_clear = before.is_empty() or after.any(portion => before.has(portion))
+  if is_clear or not two_way_loss_words.has(words[at]) { (before, after) } else { none }
 }
 
 fn phrases_for(bone: Bone) -> List<(Text, Int, Int)> {
   List.filled_by(portion_count, it => ("{bone.portion_name(it)}", it, it)) + places
 }
 
-fn portions_in(words: Str, bone: Bone) -> List<Int> {
-  var rest: Text = words, found = List<Int>()
+fn portions_in(words: [Text], bone: Bone) -> List<Int> {
+  var rest = " {words.join(" ")} ", found = List<Int>()
   for (phrase, first, last) in phrases_for(bone) {
     if not rest.contains(" {phrase} ") { continue }
     rest = rest.replace(" {phrase} ", " , ")
