@@ -37,15 +37,15 @@ pub fn FieldNote.new(text: Str) -> FieldNote {
 
 // Each clause's words, less any that are about a neighbor, such as "under a left tibia".
 fn own_clauses(text: Str) -> List<List<Text>> {
-  var clauses = List<List<Text>>(), is_named = false
-  for clause in text.lower_ascii()
-      .replace(";", ",")
-      .replace(".", ",")
-      .replace("\n", ",")
-      .split(',') {
+  with_commas = text.lower_ascii().replace(";", ",").replace(".", ",").replace("\n", ",")
+  var clauses = List<List<Text>>(), is_bone_named = false
+  for clause in with_commas.split(',') {
     var words = words_of(clause)
-    if (if is_named { some(0) } else { first_bone_among(words) }) is some(start) {
-      is_named = true
+
+    // A neighbor comes after the note's own bone, so "marks on a femur" has none.
+    earliest = if is_bone_named { some(0) } else { first_bone_among(words) }
+    if earliest is some(start) {
+      is_bone_named = true
       if neighbor_among(words[start..]) is some(at) { words.truncate(start + at) }
     }
 
@@ -118,9 +118,8 @@ fn goes_with(bone: Bone, side: Side, words: [Text]) -> Bool {
 
 fn describes(bone: Bone, word: Str) -> Bool {
   portions = phrases_for(bone).map(((phrase, _, _)) => phrase).join(" ")
-  " {bone.label.lower_ascii()} {hints(bone)} {portions} bone end fragment piece partial ".contains(
-    " {word} "
-  )
+  known = " {bone.label.lower_ascii()} {hints(bone)} {portions} bone end fragment piece partial "
+  known.contains(" {word} ")
 }
 
 // A doubt that has something else to go with, as in "probably crushed", isn't about the side.
