@@ -1,4 +1,4 @@
-import test_tabs { css }
+import test_tabs { BrowserTab, css }
 import ./pages { confirmed, headline, marked_portions, on_bench, open_with }
 import ./rules/examples { piece }
 
@@ -141,4 +141,28 @@ test "a side that the note doesn't give isn't filled in, to raise the count" {
 test "a femur that lost its head isn't filled in as a second head" {
   tab = open_with([known, noted("A", "Left femur, head lost in excavation")])
   expect tab.value("Bone") == "femur" and not marked_portions(tab).has("head")
+}
+
+fn chosen_side(tab: BrowserTab) -> Text {
+  tab.texts(css(".segmented [aria-pressed=true]")).join("")
+}
+
+test "correcting a width keeps what was filled in by hand, and the size follows it" {
+  tab = open_with([known, noted("A", "Left femur, head")])
+  tab.click("Unknown")
+  tab.click("Edit entry")
+  tab.type("Greatest width, in mm", "205")
+  tab.click("Save")
+  expect chosen_side(tab) == "Unknown" and tab.texts(css("output")) == ["6.5–9 m"]
+  expect tab.is_visible("The count would stay at 1.")
+}
+
+test "requeuing doesn't bring back a side that was withdrawn" {
+  tab = open_with([noted("A", "Femur, head")])
+  for button in ["Left", "Confirm"] { tab.click(button) }
+  tab.click(css(".specimen"))
+  for button in ["Unknown", "Save changes"] { tab.click(button) }
+  tab.click(css(".specimen"))
+  tab.click("Requeue")
+  expect chosen_side(tab) == "Unknown"
 }
