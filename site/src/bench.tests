@@ -1,4 +1,5 @@
-import test_tabs { BrowserTab, css }
+import random
+import test_tabs { BrowserTab, css, role }
 import ./pages { confirmed, headline, marked_portions, on_bench, open_with }
 import ./rules/examples { piece }
 
@@ -165,4 +166,42 @@ test "requeuing doesn't bring back a side that was withdrawn" {
   tab.click(css(".specimen"))
   tab.click("Requeue")
   expect chosen_side(tab) == "Unknown"
+}
+
+type Detour = confirm | set_aside | requeue | skip | correct_note | correct_width
+
+// It ends with the quarry's only entry back on the bench.
+fn take_detour(tab: BrowserTab, detour: Detour, step: Int) {
+  buttons: List<Text> = match detour {
+    :confirm => ["Confirm", "Save changes"]
+    :set_aside => ["Set aside"]
+    :requeue => ["Requeue"]
+    :skip => ["Skip"]
+    :correct_note | :correct_width => {
+      tab.click("Edit entry")
+      if detour == :correct_note { tab.type("Field note", "Left femur, head, bag {step}") }
+      if detour == :correct_width { tab.type("Greatest width, in mm", "{150 + step}") }
+      tab.click("Save")
+      return
+    }
+  }
+
+  offered = tab.texts(css(".decision button:enabled"))
+  if buttons.first_where(it => offered.has(it)) is some(button) { tab.click(role(:button, button)) }
+  tab.click("Catalog")
+  tab.click(css("td .link"))
+}
+
+test "whatever is done to an entry, its form is as it was last filled in" {
+  set_time_limit(120s)
+  tab = open_with([noted("A", "Left femur, head")])
+  var rng = random.new(1)
+  for step in 0..60 {
+    tab.click(["Left", "Unknown", "Right"][rng.below(3)])
+    tab.click(css(".portion:nth-child({1 + rng.below(5)})"))
+    filled_in = (chosen_side(tab), marked_portions(tab))
+    detour = Detour.all[rng.below(Detour.all.size)]
+    take_detour(tab, detour, step)
+    expect (detour, (chosen_side(tab), marked_portions(tab))) == (detour, filled_in)
+  }
 }
