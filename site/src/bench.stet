@@ -17,7 +17,7 @@ pub var screen = Screen.identify
 var chosen: Text? = none
 var skipped: List<Text> = []
 
-// A half-filled form is kept while the person looks at other entries, until its own entry changes.
+// The forms that have been filled in by hand. Each version of an entry has its own, for Undo.
 var drafts = Map<Entry, Draft>()
 
 // A sentence about what was done last, or at first about what to do.
@@ -76,11 +76,18 @@ pub fn set_aside() { decide(:set_aside, "is set aside") }
 pub fn return_to_queue() { decide(:waiting, "is back in the queue") }
 
 fn decide(status: Status, outcome: Str) {
-  shown = @entry else return
+  (some(shown), some(form)) = (@entry, @draft) else return
   before = quarry.census.count
   quarry.set_status(shown.number, status)
   move_on(shown)
+  hand_on(form, Entry { ..shown, status })
   @news = "{shown.number} {outcome}.{count_news(before, quarry.census.count)}"
+}
+
+// Gives a form to the entry that its own has become.
+fn hand_on(form: Draft, changed: Entry) {
+  @drafts[changed] = Draft { ..form, width: changed.width }
+  if @drafts.get(changed) == Draft.of(changed) { _ = @drafts.swap_remove(changed) }
 }
 
 fn count_news(before: Int, after: Int) -> Text {
@@ -108,7 +115,12 @@ pub fn add(new: Entry) {
 }
 
 pub fn correct(corrected: Entry) {
+  form = quarry.entry_for(corrected.number).map(it => @drafts.get(it)) else none
   quarry.correct(corrected)
+  if quarry.entry_for(corrected.number) is some(changed) {
+    hand_on(form else Draft.of(changed), changed)
+  }
+
   @chosen = corrected.number
   @news = "{corrected.number} is corrected."
 }

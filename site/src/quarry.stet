@@ -26,6 +26,8 @@ pub live unsided = second_looks(@census)
 
 pub fn number_of(id: Int) -> Text { @entries[id].number }
 
+pub fn entry_for(number: Str) -> Entry? { @saved.value.get(number) }
+
 pub live can_undo = @history.can_undo()
 pub live can_redo = @history.can_redo()
 
