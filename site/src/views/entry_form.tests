@@ -1,4 +1,4 @@
-import test_tabs { css, role }
+import test_tabs { css, open_tab, role }
 import ../pages { confirmed, headline, on_bench, open_with }
 import ../rules/examples { piece }
 
@@ -42,4 +42,25 @@ test "a removed specimen leaves the count, until that's undone" {
   expect headline(tab) == "At least 2 animals" and tab.texts(css(".specimen b")) == ["B", "C"]
   tab.click("Undo")
   expect headline(tab) == "At least 3 animals" and on_bench(tab) == "A"
+}
+
+const femur_head = Entry { number: "A", note: "Femur, head", width: 210 }
+
+test "correcting a width doesn't erase a note that another tab has just written" {
+  (first, second) = (open_with([femur_head]), open_tab("/"))
+  for tab in [first, second] { tab.click("Edit entry") }
+  second.type("Field note", "Right femur, head")
+  second.click("Save")
+  first.type("Greatest width, in mm", "205")
+  first.click("Save")
+  expect second.texts(css(".entry .note")) == ["“Right femur, head”"]
+    and second.is_visible("205 mm wide")
+}
+
+test "a note that's being typed outlasts another tab's finishing the queue" {
+  (first, second) = (open_with([femur_head]), open_tab("/"))
+  first.click("Edit entry")
+  first.type("Field note", "A long and careful note")
+  second.click("Confirm")
+  expect first.count(css("textarea")) == 1
 }
