@@ -1,5 +1,7 @@
-import test_tabs { css, open_tab, role }
+import json
+import test_tabs { BrowserTab, css, open_tab, role }
 import ../pages { confirmed, headline, on_bench, open_with }
+import ../rules/catalog { Catalog }
 import ../rules/examples { piece }
 
 with test_tabs
@@ -63,4 +65,45 @@ test "a note that's being typed outlasts another tab's finishing the queue" {
   first.type("Field note", "A long and careful note")
   second.click("Confirm")
   expect first.count(css("textarea")) == 1
+}
+
+type Meanwhile = confirm | set_aside | new_note | new_width | remove | new_quarry
+
+fn carry_out(tab: BrowserTab, meanwhile: Meanwhile) {
+  match meanwhile {
+    :confirm => tab.click("Confirm")
+    :set_aside => tab.click("Set aside")
+    :new_note | :new_width | :remove => {
+      tab.click("Edit entry")
+      if meanwhile == :new_note { tab.type("Field note", "Theirs") }
+      if meanwhile == :new_width { tab.type("Greatest width, in mm", "99") }
+      tab.click(if meanwhile == :remove { "Remove" } else { "Save" })
+    }
+    :new_quarry => {
+      for button in ["Quarry", "Load the sample…", "Replace"] { tab.click(button) }
+    }
+  }
+}
+
+fn saved_entry(tab: BrowserTab) -> Entry? {
+  json.decode<Catalog>(tab.stored(:local, "catalog") else "").get("A")
+}
+
+test "whatever another tab does meanwhile, a correction changes just what was typed, or says why not" {
+  set_time_limit(120s)
+  (first, second) = (open_with([femur_head]), open_tab("/"))
+  field = each("Field note", "Greatest width, in mm")
+  first.click("Edit entry")
+  first.type(field, "205")
+  carry_out(second, Meanwhile.all[each(0..Meanwhile.all.size)])
+  theirs = saved_entry(second)
+  first.click("Save")
+  expect saved_entry(second) == theirs.map(it => {
+    if field == "Field note" { Entry { ..it, note: "205" } } else { Entry { ..it, width: 205 } }
+  })
+
+  if theirs is none {
+    expect first.texts(role(:alert)) == ["Another tab has taken this entry out of the catalog."]
+    expect first.value(field) == "205"
+  }
 }
