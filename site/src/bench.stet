@@ -1,6 +1,6 @@
 // Which entry is being examined, and what's been filled in for it.
 import ./quarry
-import ./rules/catalog { Catalog, Entry, Status, finds_in }
+import ./rules/catalog { Catalog, Entry, Status, Width, finds_in }
 import ./rules/census { Census }
 import ./rules/draft { Draft }
 import ./rules/wording { animals_text }
@@ -114,15 +114,15 @@ pub fn add(new: Entry) {
   @news = "{new.number} is added."
 }
 
-pub fn correct(corrected: Entry) {
-  form = quarry.entry_for(corrected.number).map(it => @drafts.get(it)) else none
-  quarry.correct(corrected)
-  if quarry.entry_for(corrected.number) is some(changed) {
-    hand_on(form else Draft.of(changed), changed)
-  }
-
-  @chosen = corrected.number
-  @news = "{corrected.number} is corrected."
+// Returns false if the entry has gone, as it may have in another tab.
+pub fn correct(seen: Entry, note: Str, width: Width?) -> Bool {
+  before = quarry.entry_for(seen.number) else return false
+  quarry.correct(seen, note, width)
+  after = quarry.entry_for(seen.number) else return false
+  hand_on(@drafts.get(before) else Draft.of(after), after)
+  @chosen = after.number
+  @news = "{after.number} is corrected."
+  true
 }
 
 pub fn remove(number: Str) {

@@ -1,7 +1,7 @@
 // The catalog, which is saved in the browser, and all that follows from it.
 import storage
 import extra/undo { History }
-import ./rules/catalog { Catalog, Entry, Status, finds_in }
+import ./rules/catalog { Catalog, Entry, Status, Width, finds_in }
 import ./rules/census { Census }
 import ./rules/queue { queue_for }
 import ./rules/sample { sample_catalog }
@@ -47,8 +47,8 @@ pub fn set_status(number: Str, status: Status) {
 
 pub fn add(entry: Entry) { change(none, catalog => catalog.add(entry)) }
 
-pub fn correct(entry: Entry) {
-  change(entry.number, catalog => catalog.correct(entry.number, entry.note, entry.width))
+pub fn correct(seen: Entry, note: Str, width: Width?) {
+  change(seen.number, catalog => catalog.correct(seen, note, width))
 }
 
 pub fn remove(number: Str) { change(number, catalog => catalog.remove(number)) }

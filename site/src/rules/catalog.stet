@@ -97,12 +97,21 @@ pub fn Catalog.set_status(edit self, number: Str, status: Status) {
   if edit @filed.get(key_of(number)) is some(entry) { entry.status = status }
 }
 
-pub fn Catalog.correct(edit self, number: Str, note: Str, width: Width?) {
-  // The status stays, so a new note can't overrule what's confirmed, or set an entry aside.
-  claim @differs_only_at(number, old self)
-  claim @get(number) == (old self).get(number).map(entry => Entry { ..entry, note, width })
+// `seen` is the entry as it was when the person began to correct it.
+pub fn Catalog.correct(edit self, seen: Entry, note: Str, width: Width?) {
+  // The status stays, so a new note can't overrule what's confirmed, or set an entry aside. So does
+  // a field that the person left alone, which another tab may have changed since.
+  claim @differs_only_at(seen.number, old self)
+  claim @get(seen.number) == (old self).get(seen.number).map(entry => Entry {
+    ..entry,
+    note: if note == seen.note { entry.note } else { note },
+    width: if width == seen.width { entry.width } else { width },
+  })
 
-  if edit @filed.get(key_of(number)) is some(entry) { (entry.note, entry.width) = (note, width) }
+  if edit @filed.get(key_of(seen.number)) is some(entry) {
+    if note != seen.note { entry.note = note }
+    if width != seen.width { entry.width = width }
+  }
 }
 
 pub fn Catalog.remove(edit self, number: Str) {

@@ -17,14 +17,17 @@ pub view EntryForm(original: Entry?, on.close) {
       return
     }
 
-    entry = Entry { number: @number.trim(), note: @note.trim(), width: measured }
-    if original is none {
+    if original is some(seen) {
+      if not bench.correct(seen, @note.trim(), measured) {
+        @problem = "Another tab has taken this entry out of the catalog."
+        return
+      }
+    } else {
+      entry = Entry { number: @number.trim(), note: @note.trim(), width: measured }
       bench.add(entry) catch refusal {
         @problem = explain(refusal)
         return
       }
-    } else {
-      bench.correct(entry)
     }
 
     on.close()

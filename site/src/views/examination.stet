@@ -8,14 +8,11 @@ import ../rules/suggestions { Suggestion, suggestions_for }
 import ../rules/uncounted { uncounted_bone_in }
 import ../rules/wording { fragment_title, lengths_text }
 import ./bone_picture { BonePicture }
-import ./entry_form { EntryForm }
 import ./fields { Fields }
+import ./quarry_menu { begin }
 import ./tray { Tray }
 
 pub view Examination(entry: Entry, draft: Draft) {
-  // The entry as it was when the dialog opened, which stays put if another tab moves the queue on.
-  var edited: Entry? = none
-
   <header class="entry">
     <h2>{entry.number}</h2>
     match entry.status {
@@ -26,7 +23,7 @@ pub view Examination(entry: Entry, draft: Draft) {
     <span class="width">
       if entry.width is some(width) { "{width} mm wide" } else { "Not measured" }
     </span>
-    <button class="link" aria-label="Edit entry" on.click={@edited = entry}>"Edit"</button>
+    <button class="link" aria-label="Edit entry" on.click={begin(:correcting(entry))}>"Edit"</button>
     <p class="note">
       if entry.note.is_blank() { "No field note." } else { "“{entry.note}”" }
     </p>
@@ -35,9 +32,6 @@ pub view Examination(entry: Entry, draft: Draft) {
   <Tray bone={draft.bone} portions={draft.portions}/>
   <Fields key={entry.number} draft={draft}/>
   <Decision entry={entry} draft={draft}/>
-  if @edited is some(original) {
-    <EntryForm key={original.number} original={original} on.close={@edited = none}/>
-  }
 }
 
 view Suggestions(entry: Entry, draft: Draft) {

@@ -5,13 +5,14 @@ import widgets/dialog { Dialog, confirm }
 import widgets/menus { Menu, MenuItem }
 import ../bench
 import ../quarry
-import ../rules/catalog { Catalog }
+import ../rules/catalog { Catalog, Entry }
 import ../rules/catalog_csv { write_catalog }
 import ../rules/sample { sample_catalog }
 import ./entry_form { EntryForm }
 import ./import_dialog { ImportDialog }
 
-pub type Chore = adding | importing | starting
+// Their dialogs are drawn apart from the bench, which another tab can clear at any time.
+pub type Chore = adding | correcting(Entry) | importing | starting
 
 var chore: Chore? = none
 
@@ -33,6 +34,7 @@ pub view QuarryDialogs() {
 
   match current {
     :adding => <EntryForm key="new" original={none} on.close={@chore = none}/>
+    :correcting(entry) => <EntryForm key={entry.number} original={entry} on.close={@chore = none}/>
     :importing => <ImportDialog on.close={@chore = none}/>
     :starting => <NewQuarry on.close={@chore = none}/>
   }
