@@ -76,3 +76,16 @@ test "loading the sample again forgets what was half filled in" {
   tab.click("Replace")
   expect on_bench(tab) == "CW-022" and marked_portions(tab) == ["head"]
 }
+
+fn expect_a_download_to_import(note: Str) {
+  tab = open_with(two_animals + [Entry { number: "Diary", note, status: :set_aside }])
+  pick(tab, "Download as CSV")
+  pick(tab, "Import a catalog…")
+  saved = tab.downloads()[0]
+  drop_file(tab, saved.name, saved.body)
+  expect tab.texts(role(:alert)) == [] and tab.has_text(css(".summary"), "has 3 entries")
+}
+
+test "a download of over 2 MB can be imported" {
+  expect_a_download_to_import("x".repeat(2_000_000))
+}
