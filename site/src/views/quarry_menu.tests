@@ -89,3 +89,9 @@ fn expect_a_download_to_import(note: Str) {
 test "a download of over 2 MB can be imported" {
   expect_a_download_to_import("x".repeat(2_000_000))
 }
+
+// A browser keeps some five million characters, and none takes more of a file than this one does.
+test "the download of the largest quarry that a browser can keep can be imported" {
+  set_time_limit(120s)
+  expect_a_download_to_import("骨".repeat(5_200_000))
+}
