@@ -6,7 +6,8 @@ import ../quarry
 import ../rules/catalog { Catalog, max_entries }
 import ../rules/catalog_csv { read_catalog }
 
-const max_file_bytes = 2_000_000
+// Any download has to fit. A browser keeps some five million characters, of up to three bytes each.
+const max_file_bytes = 16_000_000
 
 type Reading = nothing_yet | refused(Text) | ready(Catalog)
 
