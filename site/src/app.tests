@@ -1,4 +1,4 @@
-import test_tabs { css, open_tab }
+import test_tabs { css, open_tab, role }
 import ./pages { confirmed, headline, on_bench, open_with }
 import ./rules/catalog { Entry }
 import ./rules/examples { piece }
@@ -53,4 +53,15 @@ test "the herd is drawn to scale" {
   // The silhouette is 1,000 long, and the scene is in half meters.
   expect (tab.attribute(css(".animal:first-child"), "style") else "").contains("0.016")
   expect (tab.attribute(css(".animal:last-child"), "style") else "").contains("0.008")
+}
+
+test "a saved quarry that can't be read is reported, and can be downloaded" {
+  tab = open_with([confirmed("A", piece(:femur, :left, 0, 1))])
+  expect tab.count(role(:alert)) == 0
+  damaged = (tab.stored(:local, "catalog") else "").replace("femur", "fibula")
+  tab.store(:local, "catalog", damaged)
+  tab.reload()
+  expect tab.count(role(:alert)) == 1 and tab.has_text(role(:alert), "can't be read")
+  tab.click("Download what was saved")
+  expect tab.downloads()[0].body == damaged.bytes
 }
