@@ -12,7 +12,7 @@ import ./views/evidence { Evidence }
 import ./views/help { Help }
 import ./views/identify { Identify }
 import ./views/mounts { Mounts }
-import ./views/quarry_menu { QuarryDialogs, QuarryMenu }
+import ./views/quarry_menu { QuarryDialogs, QuarryMenu, UnreadableNotice }
 
 view Page() {
   <div class="page" on.keydown={commands.hear(event)}>
@@ -24,6 +24,7 @@ view Page() {
       </div>
       <Banner/>
     </header>
+    <UnreadableNotice/>
     <div class="workspace">
       <Screens/>
       <Evidence/>

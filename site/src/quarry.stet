@@ -14,8 +14,14 @@ data Version { catalog: Catalog, subject: Text? }
 var history = History<Version>.new(max_steps: 100)
 var subject: Text? = none
 
+const storage_key = "catalog"
+
 // Undo would erase what another tab has done, so that tab's change ends the history.
-live saved = storage.slot("catalog", sample_catalog(), on.outside_change: @history.clear())
+live saved = storage.slot(storage_key, sample_catalog(), on.outside_change: @history.clear())
+
+pub live is_unreadable = @saved.is_unreadable
+
+pub fn saved_text() -> Text { Storage.get(:local, storage_key) else "" }
 
 pub live name = @saved.value.name
 pub live entries = @saved.value.entries()

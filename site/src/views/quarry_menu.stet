@@ -81,3 +81,15 @@ view NewQuarry(on.close) {
     </form>
   </Dialog>
 }
+
+pub view UnreadableNotice() {
+  if quarry.is_unreadable {
+    <p class="alert danger unreadable" role="alert">
+      "The quarry that's saved in this browser can't be read, so this is the sample. Your next "
+      "change will take its place. "
+      <button on.click={Files.download(File([quarry.saved_text()], "unreadable quarry.json"))}>
+        "Download what was saved"
+      </button>
+    </p>
+  }
+}
