@@ -155,3 +155,19 @@ test "a row's bone doesn't hide which metatarsal its note says it is" {
   expect entries_in(sheet).map(entry => suggestions_for(entry).map(it => it.fragment.bone))
     == [[], [:femur]]
 }
+
+// It drops needless quotes, and writes whatever looks like a number as that number.
+fn saved_by_a_spreadsheet(text: Str) -> Text {
+  var out = csv.Writer.for_programs(',')
+  for row in csv.rows(text, ',') {
+    out.write_row(row.map(written => written.to_float().map(number => "{number}") else written))
+  }
+
+  out.take_text()
+}
+
+test "a download keeps its catalog numbers when a spreadsheet saves it" {
+  entries = ["007", "7", "1.10", "1E5", "98-12", "'98-12", "CW-001"].map(number => Entry { number })
+  expect entries_in(saved_by_a_spreadsheet(write_catalog(entries[..1]))) == entries[..1]
+  expect entries_in(saved_by_a_spreadsheet(write_catalog(entries))) == entries
+}
