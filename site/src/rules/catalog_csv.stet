@@ -16,10 +16,9 @@ const utf8_mark = "\u{feff}"
 // `reason` is a sentence for the person who chose the file.
 pub data Unreadable { reason: Text }
 
-fn new_writer() -> csv.Writer { csv.Writer.for_people(',') }
-
 pub fn write_catalog(entries: [Entry]) -> Text {
-  var out = new_writer()
+  // As :words, a number or a note such as 007 or 3-4 is marked, so a spreadsheet won't rewrite it.
+  var out = csv.Writer.for_people(',', [:words, :words])
   out.write_row(columns)
   for entry in entries {
     var cells: List<Text> = [entry.number, entry.note, entry.width.map(width => "{width}") else ""]
@@ -82,14 +81,17 @@ fn bad_row(row: csv.Reader, problem: Str) -> Unreadable {
   Unreadable { reason: "Row {row.row_number}: {problem}." }
 }
 
-fn cell(row: csv.Reader, column: Str) -> Text { unmarked(row.get(column) else "").trim() }
+fn cell(row: csv.Reader, column: Str) -> Text {
+  unmarked(row.get(column) else "", row.names).trim()
+}
 
-// A download has a ' before anything that a spreadsheet would run as a formula. Only a mark that
-// this page would have written is taken off, so a field number such as '98-12 keeps its own.
-fn unmarked(written: Str) -> Text {
+// A download has a ' before anything that a spreadsheet would run or rewrite. Only a mark that this
+// page would have written is taken off, so '98-12 in a field crew's own sheet keeps its own.
+fn unmarked(written: Str, header: [Text]) -> Text {
   if not written.has('\'') { return written }
   plain = csv.unescape_formula(written)
-  var out = new_writer()
+  is_a_download = columns.all(column => header.has(column))
+  var out = csv.Writer.for_people(',', [if is_a_download { :words } else { :general }])
   out.write_cell(plain)
   if csv.rows(out.take_text(), ',') == [[written]] { plain } else { written }
 }
