@@ -95,3 +95,13 @@ test "the download of the largest quarry that a browser can keep can be imported
   set_time_limit(120s)
   expect_a_download_to_import("骨".repeat(5_200_000))
 }
+
+test "a number isn't new for an invisible space or a capital with an accent" {
+  tab = open_with([confirmed("Ö-1", piece(:femur, :left, 0, 4))])
+  pick(tab, "Import a catalog…")
+  header = "number,status,bone,side,first_portion,last_portion"
+  drop_file(tab, "June.csv", "{header}\n{each("Ö-1\u{a0}", "ö-1")},confirmed,femur,left,1,5\n")
+  summary = tab.texts(css(".summary")).join("")
+  tab.click("Add entries")
+  expect headline(tab) == "At least 1 animal" and summary.contains("leave out 1 number")
+}
