@@ -49,3 +49,28 @@ test "a merge adds the new numbers in order, up to the very last place" {
   expect catalog.entries().size == 2000
   expect catalog.add(Entry { number: "C" }) fails Refusal.full
 }
+
+test "no two ways to write one number are both added, one at a time or from another catalog" {
+  var spellings = List<Text>()
+  for letter in ["Ö", "ö", "O\u{308}", "o\u{308}"] {
+    for space in ["", " ", "\u{a0}", "\u{3000}", "\u{feff}"] {
+      spellings.append(["{space}{letter}-1", "{letter}-1{space}"])
+    }
+  }
+
+  for first in spellings {
+    for second in spellings {
+      expect catalog_of([first, second]) fails Refusal.number_taken
+      var catalog = catalog_of([first])
+      catalog.merge(catalog_of([second, "O-1"]))
+      expect catalog == catalog_of([first, "O-1"])
+    }
+  }
+}
+
+test "a catalog that was saved with two ways to write a number is still read" {
+  saved = json.encode(catalog_of(["1-1", "2-1"])).replace("1-1", "Ö-1").replace("2-1", "ö-1")
+  var catalog = json.decode<Catalog>(saved)
+  catalog.remove("ö-1")
+  expect catalog.entries() == [Entry { number: "Ö-1" }]
+}
