@@ -23,7 +23,9 @@ pub view Examination(entry: Entry, draft: Draft) {
     <span class="width">
       if entry.width is some(width) { "{width} mm wide" } else { "Not measured" }
     </span>
-    <button class="link" aria-label="Edit entry" on.click={begin(:correcting(entry))}>"Edit"</button>
+    <button class="link" aria-label="Edit entry" on.click={begin(:correcting(entry))}>
+      "Edit"
+    </button>
     <p class="note">
       if entry.note.is_blank() { "No field note." } else { "“{entry.note}”" }
     </p>
