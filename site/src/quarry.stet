@@ -34,6 +34,8 @@ pub fn number_of(id: Int) -> Text { @entries[id].number }
 
 pub fn entry_for(number: Str) -> Entry? { @saved.value.get(number) }
 
+pub fn count_new(other: Catalog) -> Int { @saved.value.count_new(other) }
+
 pub live can_undo = @history.can_undo()
 pub live can_redo = @history.can_redo()
 

@@ -1,5 +1,6 @@
 // A quarry's catalog: what the field crew wrote down, and what a paleontologist has confirmed.
 import json { Json }
+import unicode
 import ./fragment { Find, Fragment, have_different_ids }
 
 // More than this would make the page slow to answer.
@@ -30,6 +31,7 @@ pub Catalog is Json
 
 pub type Refusal = no_number | number_taken | full
 
+// A saved catalog is read only if its keys match this, so changing it would lose some.
 fn key_of(number: Str) -> Text { number.trim().lower_ascii() }
 
 pub fn Catalog.new(name: Str) -> Catalog { Catalog { name, filed: Map() } }
@@ -48,38 +50,74 @@ pub fn Catalog.entries(self) -> List<Entry> {
 
 pub fn Catalog.get(self, number: Str) -> read Entry? { @filed.get(key_of(number)) }
 
+// Whether the number is here in any form, such as in capitals or with a no-break space after it.
+spec fn Catalog.has_number(self, number: Str) -> Bool {
+  @filed.has(key_of(number))
+    or any _, entry in @filed { unicode.name_key(entry.number) == unicode.name_key(number) }
+}
+
 pub fn Catalog.add(edit self, entry: Entry) {
-  spec is_new = (old self).get(entry.number) is none
+  spec is_new = not (old self).has_number(entry.number)
   claim succeeds == (is_new and not entry.number.is_blank() and old @filed.size < max_entries)
   claim if fails { identical(self, old self) } else { @filed.get(key_of(entry.number)) == entry }
   claim every key, other in old @filed { @filed.get(key) == other }
 
   if entry.number.is_blank() { fail Refusal.no_number }
-  if @filed.has(key_of(entry.number)) { fail Refusal.number_taken }
+  wanted = unicode.name_key(entry.number)
+  is_taken =
+    @filed.has(key_of(entry.number)) or @filed.any((_, it) => unicode.name_key(it.number) == wanted)
+  if is_taken { fail Refusal.number_taken }
   if @filed.size >= max_entries { fail Refusal.full }
   @filed[key_of(entry.number)] = entry
 }
 
 // Adds the entries whose numbers are new, or none at all if there isn't room.
 pub fn Catalog.merge(edit self, other: Catalog) {
-  spec added = other.filed.count((key, _) => not (old @filed).has(key))
+  spec added = other.filed.values().count(entry => not (old self).has_number(entry.number))
   claim fails == (old @filed.size + added > max_entries)
   claim every key, entry in old @filed { @filed.get(key) == entry }
   claim every key, entry in @filed { (old @filed).has(key) or other.filed.get(key) == entry }
   claim if fails {
     identical(self, old self)
   } else {
-    every key, _ in other.filed { @filed.has(key) }
+    every key, entry in other.filed {
+      @filed.has(key) == ((old @filed).has(key) or not (old self).has_number(entry.number))
+    }
   }
 
   // So adding a quarry's own entries changes nothing.
   claim if every key, _ in other.filed { (old @filed).has(key) } { identical(self, old self) }
 
-  new = other.filed.count((key, _) => not @filed.has(key))
-  if @filed.size + new > max_entries { fail Refusal.full }
+  taken = @name_keys()
+  if @filed.size + @count_new(other) > max_entries { fail Refusal.full }
   for key, entry in other.filed {
-    if not @filed.has(key) { @filed[key] = entry }
+    invariant every done, it in other.filed {
+      @filed.has(done)
+        == ((old @filed).has(done) or not (_rest.has(done) or (old self).has_number(it.number)))
+    }
+
+    is_taken = taken.has(unicode.name_key(entry.number)) or @filed.has(key)
+    prove is_taken == (old self).has_number(entry.number)
+    if not is_taken { @filed[key] = entry }
   }
+}
+
+pub fn Catalog.count_new(self, other: Catalog) -> Int {
+  claim result == other.filed.values().count(entry => not @has_number(entry.number))
+
+  taken = @name_keys()
+  other.filed.values().count(entry => {
+    not @filed.has(key_of(entry.number)) and not taken.has(unicode.name_key(entry.number))
+  })
+}
+
+// Comparing two full catalogs pair by pair would take seconds.
+fn Catalog.name_keys(self) -> Set<Text> {
+  claim every wanted: Text {
+    result.has(wanted) == @filed.any((_, entry) => unicode.name_key(entry.number) == wanted)
+  }
+
+  Set.of(@filed.values().map(entry => unicode.name_key(entry.number)))
 }
 
 // Whether every entry but the one that has this number is as it was.

@@ -84,7 +84,7 @@ fn read_file(file: File) -> Reading {
 }
 
 fn summary(catalog: Catalog) -> Text {
-  known = quarry.entries.count(entry => catalog.get(entry.number) is not none)
+  known = catalog.entries().size - quarry.count_new(catalog)
   found = "“{catalog.name}” has {catalog.entries().size.with_noun("entry", "entries")}."
   if known == 0 { return found }
   "{found} Adding them would leave out {known.with_noun("number", "numbers")} that this quarry already has."
