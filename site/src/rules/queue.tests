@@ -80,6 +80,25 @@ fn pubis_entry(number: Str, edit rng: random.Rng) -> Entry {
   Entry { number, note: "{bone}, {portions}", width }
 }
 
+fn with_four_waiting(finds: [Find], seed: Int) -> List<Entry> {
+  var entries = finds.map(find => Entry { number: "{find.id}", status: :confirmed(find.fragment) })
+  var rng = random.new(u64(seed))
+  for i in 0..4 { entries.push(pubis_entry("W{i}", edit rng)) }
+  entries
+}
+
+fn readings_of(waiting: Waiting) -> List<Fragment> {
+  waiting.suggestions.flat_map(it => {
+    sides: List<Side> = if it.fragment.side == :unknown {
+      [:left, :right]
+    } else {
+      [it.fragment.side]
+    }
+
+    sides.map(side => Fragment { ..it.fragment, side })
+  })
+}
+
 fn fewest_with(finds: [Find], fragment: Fragment) -> Int {
   fewest_by_trying_everything(numbered(finds.map(find => find.fragment) + [fragment]))
 }
@@ -89,24 +108,10 @@ test "whatever could raise the fewest is asked about before whatever couldn't" {
   var seen = Set<Prospect>()
   for seed in 0..400 {
     finds = jumble(seed, seed % 9, [:pubis, :pubis, :ischium])
-    var entries =
-      finds.map(find => Entry { number: "{find.id}", status: :confirmed(find.fragment) })
-    var rng = random.new(u64(seed))
-    for i in 0..4 { entries.push(pubis_entry("W{i}", edit rng)) }
     fewest = fewest_by_trying_everything(finds)
-    for waiting in queue_of(entries) {
+    for waiting in queue_of(with_four_waiting(finds, seed)) {
       seen.add(waiting.prospect)
-      readings = waiting.suggestions.flat_map(it => {
-        sides: List<Side> = if it.fragment.side == :unknown {
-          [:left, :right]
-        } else {
-          [it.fragment.side]
-        }
-
-        sides.map(side => Fragment { ..it.fragment, side })
-      })
-
-      if readings.any(reading => fewest_with(finds, reading) > fewest) {
+      if readings_of(waiting).any(reading => fewest_with(finds, reading) > fewest) {
         expect waiting.prospect is :would_raise | :could_raise
       }
 
@@ -127,4 +132,26 @@ test "when the search has given up, room in a spare skeleton doesn't hide a rise
   entries[waiting.id].status = :confirmed(waiting.suggestions[0].fragment)
   expect not census.is_exact() and Census.of(finds_in(entries)).count > census.count
   expect waiting.prospect == :would_raise
+}
+
+test "whatever could raise the count is asked about first, even if the search has given up" {
+  set_time_limit(120s)
+  var rises = 0
+  for seed in 0..1500 {
+    // With no budget, the search gives up whenever a tally isn't enough.
+    finds = jumble(seed, 12, [:pubis])
+    census = Census.of(finds, budget: 0)
+    if census.is_exact() { continue }
+    for waiting in queue_for(with_four_waiting(finds, seed), census) {
+      for reading in readings_of(waiting) {
+        if Census.of(finds + [Find { id: waiting.id, fragment: reading }], budget: 0).count
+            > census.count {
+          expect waiting.prospect is :would_raise | :could_raise
+          rises += 1
+        }
+      }
+    }
+  }
+
+  expect rises >= 100
 }
