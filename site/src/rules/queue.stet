@@ -18,6 +18,7 @@ pub data Waiting { key id: Int, suggestions: List<Suggestion>, prospect: Prospec
 data Outlook {
   finds: [Find],
   count: Int,
+  is_exact: Bool,
   needs: Needs,
   skeletons: List<Skeleton>,
   hoped_for: Tally?,
@@ -64,6 +65,7 @@ pub fn queue_for(entries: [Entry], census: Census) -> List<Waiting> {
   outlook = Outlook {
     finds,
     count: census.count,
+    is_exact: census.is_exact(),
     needs: Needs.of(finds),
     skeletons: skeletons_of(census),
     hoped_for: hoped_for_tally(queue, finds, census.count),
@@ -96,8 +98,11 @@ fn Outlook.tally_with(self, fragment: Fragment) -> Int {
   @needs.count_with(fragments_of(fragment.bone, @finds) + [fragment])
 }
 
+// If the search gave up, there are skeletons to spare, so a fragment can fit one and still raise
+// the count.
 fn Outlook.has_room_for(self, fragment: Fragment) -> Bool {
   @skeletons.any(skeleton => skeleton.has_room_for(fragment))
+    and (@is_exact or @tally_with(fragment) <= @count)
 }
 
 // A paleontologist may be able to tell a side that the field crew couldn't.
