@@ -39,6 +39,7 @@ pub fn Catalog.new(name: Str) -> Catalog { Catalog { name, filed: Map() } }
 // In the order they were added.
 pub fn Catalog.entries(self) -> List<Entry> {
   claim result.size == @filed.size
+  claim every entry in result { @get(entry.number) == entry }
   claim every later in 0..result.size {
     every earlier in 0..later {
       result[earlier].number.trim().lower_ascii() != result[later].number.trim().lower_ascii()
@@ -61,6 +62,7 @@ pub fn Catalog.add(edit self, entry: Entry) {
   claim succeeds == (is_new and not entry.number.is_blank() and old @filed.size < max_entries)
   claim if fails { identical(self, old self) } else { @filed.get(key_of(entry.number)) == entry }
   claim every key, other in old @filed { @filed.get(key) == other }
+  claim @differs_only_at(entry.number, old self)
 
   if entry.number.is_blank() { fail Refusal.no_number }
   wanted = unicode.name_key(entry.number)

@@ -60,6 +60,9 @@ pub fn Census.is_exact(self) -> Bool {
     any herd: Herd { herd.accounts_for(@finds) and herd.animals.size == @count }
   }
 
+  // The page says that the fewest may be higher only if it has more skeletons to show.
+  claim result or @count < @herd.animals.size
+
   @herd.animals.size == @count
 }
 

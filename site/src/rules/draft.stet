@@ -79,6 +79,11 @@ pub fn Draft.fragment(self) -> Fragment? {
   // A side is only ever recorded if it was chosen.
   claim if result is some(fragment) { fragment.side == @side or not fragment.bone.is_paired }
 
+  // A size that nobody measured or judged is left open, so it never tells two animals apart.
+  claim if result is some(fragment) and @width is none and @judged_lengths is none {
+    fragment.lengths == any_length
+  }
+
   bone = try @bone
   side = if bone.is_paired { @side } else { :midline }
   Fragment { bone, side, portions: try @portions, lengths: @lengths() }
