@@ -36,7 +36,7 @@ h1, h2, h3 { font-family: var(--font-heading); letter-spacing: 0; }
 .title-bar > button:hover, .title-bar > button[aria-expanded="true"] { background: #ffffff22; }
 .title-bar h1 { margin: 0 auto 0 0; font-size: 1.15rem; font-weight: 600; }
 
-.unreadable { margin: 1.2rem var(--gutter) 0; }
+.unreadable { align-items: center; margin: 1.2rem var(--gutter) 0; }
 
 .workspace {
   display: grid;
