@@ -115,3 +115,9 @@ test "a search that runs out of budget counts too few, and says so" {
   census = Census.of(chain, budget: 0)
   expect census.count == 1 and census.herd.animals.size == 2 and not census.is_exact()
 }
+
+test "seven pieces of femur, none with a side, aren't too many to count" {
+  heads = List.filled(3, piece(:femur, :unknown, 0, 0, low: 10, high: 10))
+  tops = List.filled(3, piece(:femur, :unknown, 0, 1, low: 10, high: 11))
+  expect count_of(heads + [piece(:femur, :unknown, 1, 1, low: 11, high: 11)] + tops) == 4
+}
