@@ -121,3 +121,22 @@ test "seven pieces of femur, none with a side, aren't too many to count" {
   tops = List.filled(3, piece(:femur, :unknown, 0, 1, low: 10, high: 11))
   expect count_of(heads + [piece(:femur, :unknown, 1, 1, low: 11, high: 11)] + tops) == 4
 }
+
+// Tries `chosen` with every choice of these kinds added, up to eight in all.
+fn expect_the_fewest_with_any(kinds: [Fragment], chosen: [Fragment]) {
+  expect_the_fewest(numbered(chosen))
+  if chosen.size == 8 { return }
+  for i, kind in kinds { expect_the_fewest_with_any(kinds[i..], chosen + [kind]) }
+}
+
+test "every quarry of up to eight sideless pieces, in two portions and two sizes, is exact" {
+  set_time_limit(120s)
+  var kinds = List<Fragment>()
+  for (first, last) in [(0, 0), (1, 1), (0, 1)] {
+    for (low, high) in [(10, 10), (11, 11), (10, 11)] {
+      kinds.push(piece(:femur, :unknown, first, last, low: low, high: high))
+    }
+  }
+
+  expect_the_fewest_with_any(kinds, [])
+}
