@@ -11,6 +11,11 @@ import ./tally { Tally }
 
 pub const usual_budget = 40
 
+// A question is cheap in a small quarry, so it can be asked more of them.
+fn budget_for(finds: [Find]) -> Int {
+  if finds.size <= 16 { 5 * usual_budget } else { usual_budget }
+}
+
 pub type Census {
   pub readonly finds: List<Find>,
   pub readonly count: Int,
@@ -39,10 +44,10 @@ pub type Census {
   claim @herd.accounts_for(@finds) and @herd.has_no_empty_animal(@finds)
 
 // The finds must have different ids.
-pub fn Census.of(finds: [Find], budget: Int = usual_budget) -> Census {
+pub fn Census.of(finds: [Find], budget: Int? = none) -> Census {
   claim result.finds == finds
 
-  var (argument, herd) = search(finds, budget)
+  var (argument, herd) = search(finds, budget else budget_for(finds))
   herd.drop_empty_animals(finds)
   if not herd.is_checked_against(finds) { panic("the skeletons don't hold the finds") }
   specimens = finds.filter(find => argument.cites(find))

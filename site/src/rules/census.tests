@@ -46,6 +46,13 @@ test "the budget isn't spent on sizes that no other fragment could have" {
   expect_the_fewest(finds)
 }
 
+test "eight pieces of sacrum that take a long search are counted" {
+  expect_the_fewest(sacrum_pieces([
+    (2, 4, 7, 8), (5, 5, 7, 8), (4, 4, 6, 7), (4, 5, 2, 24), (4, 5, 7, 11), (4, 5, 8, 10),
+    (5, 5, 10, 10), (4, 5, 7, 10),
+  ]))
+}
+
 // Returns false if the search gave up.
 fn expect_bounds_on_the_fewest(finds: [Find]) -> Bool {
   (census, fewest) = (Census.of(finds), fewest_by_trying_everything(finds))

@@ -116,19 +116,11 @@ test "a search that gave up doesn't say that its count is enough" {
     == "The closest fit that was found takes 2 skeletons, so the fewest may be as high as that."
 }
 
-test "the search can give up on only eight fragments, and then the page says so" {
-  rows = [
-    (1, 3, 7, 8), (4, 4, 7, 8), (3, 3, 6, 7), (3, 4, 2, 24), (3, 4, 7, 11), (3, 4, 8, 10),
-    (4, 4, 10, 10), (3, 4, 7, 10),
-  ]
-  tab = open_with(List.filled_by(rows.size, i => {
-    (first, last, low, high) = rows[i]
-    confirmed("S{i}", piece(:sacrum, :midline, first, last, low: low, high: high))
-  }))
-
-  expect headline(tab) == "At least 6 animals" and tab.count(css(".herd .animal")) == 6
+test "the search can give up on only 15 fragments, and then the page says so" {
+  tab = open_with(jumble(4300, 15, [:sacrum]).map(find => confirmed("S{find.id}", find.fragment)))
+  expect headline(tab) == "At least 9 animals" and tab.count(css(".herd .animal")) == 9
   expect tab.texts(css(".sufficiency"))
-    == ["The closest fit that was found takes 7 skeletons, so the fewest may be as high as that."]
+    == ["The closest fit that was found takes 11 skeletons, so the fewest may be as high as that."]
   tab.click("Skeletons")
-  expect tab.count(css(".mount")) == 7
+  expect tab.count(css(".mount")) == 11
 }
