@@ -128,7 +128,8 @@ test "when the search has given up, room in a spare skeleton doesn't hide a rise
   finds = jumble(314, 14, [:sacrum])
   var entries = finds.map(find => Entry { number: "{find.id}", status: :confirmed(find.fragment) })
   entries.push(Entry { number: "W", note: "Sacrum, fourth sacral", width: 109 })
-  (census, waiting) = (Census.of(finds), queue_of(entries)[0])
+  census = Census.of(finds, budget: 0)
+  waiting = queue_for(entries, census)[0]
   entries[waiting.id].status = :confirmed(waiting.suggestions[0].fragment)
   expect not census.is_exact() and Census.of(finds_in(entries)).count > census.count
   expect waiting.prospect == :would_raise
