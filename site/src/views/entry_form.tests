@@ -107,3 +107,131 @@ test "whatever another tab does meanwhile, a correction changes just what was ty
     expect first.value(field) == "205"
   }
 }
+
+// A is confirmed as offered, at 7–9 m, and B is on the bench.
+fn open_beside_a_femur(width: Width) -> BrowserTab {
+  tab = open_with([
+    Entry { number: "A", note: "Left femur, head", width: 210 },
+    Entry { number: "B", note: "Left tibia, cnemial crest", width },
+  ])
+
+  tab.click("Confirm")
+  tab.click(css(".queued"))
+  tab
+}
+
+fn open_b(tab: BrowserTab) {
+  tab.click("Catalog")
+  tab.click(css("td .link", text: "B"))
+}
+
+fn confirm_b(tab: BrowserTab) {
+  tab.click("Confirm")
+  open_b(tab)
+}
+
+fn correct_width(tab: BrowserTab, width: Str) {
+  tab.click("Edit entry")
+  tab.type("Greatest width, in mm", width)
+  tab.click("Save")
+}
+
+// The slider is in half meters.
+fn set_size(tab: BrowserTab, low: Int, high: Int) {
+  tab.type("Shortest", "{low}")
+  tab.type("Longest", "{high}")
+}
+
+// The form has nothing left to save, so this is also the size that's confirmed.
+fn confirmed_size(tab: BrowserTab) -> Text {
+  expect tab.is_disabled("Save changes")
+  tab.texts(css(".size output, .size .source")).join(". ")
+}
+
+test "a mistyped width stops proving an animal once it's corrected, until that's undone" {
+  tab = open_beside_a_femur(120)
+  confirm_b(tab)
+  expect headline(tab) == "At least 2 animals"
+  correct_width(tab, "220")
+  expect headline(tab) == "At least 1 animal" and confirmed_size(tab) == "7–9 m. From its width."
+  expect tab.texts(css(".news")) == ["B is corrected. The count fell to 1 animal."]
+  if each("reload", "undo") == "reload" {
+    tab.reload()
+    open_b(tab)
+    expect headline(tab) == "At least 1 animal" and confirmed_size(tab) == "7–9 m. From its width."
+  } else {
+    tab.click("Undo")
+    expect tab.is_visible("120 mm wide") and confirmed_size(tab) == "3.5–5 m. From its width."
+    expect headline(tab) == "At least 2 animals"
+  }
+}
+
+test "a width that's blank or doesn't suit the bone gives any size, until it's corrected again" {
+  tab = open_beside_a_femur(120)
+  confirm_b(tab)
+  correct_width(tab, "")
+  expect confirmed_size(tab) == "any size. It wasn't measured."
+  expect headline(tab) == "At least 1 animal"
+  correct_width(tab, "22")
+  expect confirmed_size(tab) == "any size. Its width doesn't suit this bone."
+  expect tab.texts(css(".news")) == ["B is corrected."]
+  correct_width(tab, "120")
+  expect confirmed_size(tab) == "3.5–5 m. From its width."
+  expect tab.texts(css(".news")) == ["B is corrected. The count rose to 2 animals."]
+}
+
+test "a corrected width is read by the bone and portions that were confirmed, and not the note's" {
+  tab = open_beside_a_femur(40)
+  for button in ["Right", "midshaft"] { tab.click(button) }
+  confirm_b(tab)
+  expect headline(tab) == "At least 2 animals"
+  expect confirmed_size(tab) == "3.5–4.5 m. From its width."
+  tab.click("Edit entry")
+  tab.type("Field note", "Left ulna")
+  tab.type("Greatest width, in mm", "80")
+  tab.click("Save")
+  expect headline(tab) == "At least 1 animal" and confirmed_size(tab) == "7–9 m. From its width."
+  tab.click("Catalog")
+  expect tab.is_visible("Right tibia, midshaft")
+}
+
+test "a size that was set by hand outlasts a corrected width" {
+  tab = open_beside_a_femur(120)
+  set_size(tab, 6, 8)
+  confirm_b(tab)
+  correct_width(tab, "220")
+  expect headline(tab) == "At least 2 animals" and confirmed_size(tab) == "3–4 m. Set by hand."
+}
+
+test "a size that couldn't be told stays open when the width is corrected" {
+  tab = open_beside_a_femur(120)
+  tab.click("Can't tell")
+  confirm_b(tab)
+  correct_width(tab, "220")
+  expect confirmed_size(tab) == "any size. Set by hand."
+}
+
+test "a size that another tab has just set by hand outlasts a corrected width" {
+  first = open_beside_a_femur(120)
+  confirm_b(first)
+  first.click("Edit entry")
+  second = open_tab("/")
+  open_b(second)
+  set_size(second, 6, 8)
+  second.click("Save changes")
+  first.type("Greatest width, in mm", "220")
+  first.click("Save")
+  expect first.is_visible("220 mm wide") and confirmed_size(first) == "3–4 m. Set by hand."
+}
+
+test "a size follows a corrected width even if another tab has just corrected that too" {
+  first = open_beside_a_femur(120)
+  confirm_b(first)
+  first.click("Edit entry")
+  second = open_tab("/")
+  open_b(second)
+  correct_width(second, "100")
+  first.type("Greatest width, in mm", "220")
+  first.click("Save")
+  expect confirmed_size(second) == "7–9 m. From its width."
+}
