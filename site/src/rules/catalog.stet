@@ -1,7 +1,8 @@
 // A quarry's catalog: what the field crew wrote down, and what a paleontologist has confirmed.
 import json { Json }
 import unicode
-import ./fragment { Find, Fragment, have_different_ids }
+import ./fragment { Find, Fragment, any_length, have_different_ids }
+import ./sizing { lengths_for }
 
 // More than this would make the page slow to answer.
 pub const max_entries = 2000
@@ -18,6 +19,22 @@ pub data Entry {
   note: Text = "",
   width: Width? = none,
   status: Status = :waiting,
+}
+
+// The fragment at the size that this width gives. That's any size if it's blank, or doesn't suit.
+fn sized_by(fragment: Fragment, width: Width?) -> Fragment {
+  measured = if width is some(it) {
+    lengths_for(fragment.bone, fragment.portions, it)
+  } else {
+    none
+  }
+
+  Fragment { ..fragment, lengths: measured else any_length }
+}
+
+// Whether it's confirmed at just the size that its width gives. Any other size was set by hand.
+pub fn Entry.is_sized_by_width(self) -> Bool {
+  @status is :confirmed(fragment) and fragment == sized_by(fragment, @width)
 }
 
 pub type Catalog { pub name: Text, filed: Map<Text, Entry> }
@@ -139,19 +156,38 @@ pub fn Catalog.set_status(edit self, number: Str, status: Status) {
 
 // `seen` is the entry as it was when the person began to correct it.
 pub fn Catalog.correct(edit self, seen: Entry, note: Str, width: Width?) {
-  // The status stays, so a new note can't overrule what's confirmed, or set an entry aside. So does
-  // a field that the person left alone, which another tab may have changed since.
+  // A field that the person left alone stays, since another tab may have changed it.
   claim @differs_only_at(seen.number, old self)
-  claim @get(seen.number) == (old self).get(seen.number).map(entry => Entry {
-    ..entry,
-    note: if note == seen.note { entry.note } else { note },
-    width: if width == seen.width { entry.width } else { width },
-  })
+  claim @get(seen.number).map(entry => (entry.number, entry.note, entry.width))
+    == (old self).get(seen.number).map(
+      entry => (
+        entry.number,
+        if note == seen.note { entry.note } else { note },
+        if width == seen.width { entry.width } else { width },
+      )
+    )
+
+  claim if (old self).get(seen.number) is some(before) and @get(seen.number) is some(after) {
+    only_a_measured_size_follows(before, after)
+  }
 
   if edit @filed.get(key_of(seen.number)) is some(entry) {
     if note != seen.note { entry.note = note }
     if width != seen.width { entry.width = width }
   }
+}
+
+// A size that came from a width never outlasts that width. Nothing else about the status changes,
+// so a correction can't overrule a size that was set by hand, or set an entry aside.
+spec fn only_a_measured_size_follows(before: Entry, after: Entry) -> Bool {
+  if not before.is_sized_by_width() or after.width == before.width {
+    return after.status == before.status
+  }
+
+  after.is_sized_by_width()
+    and before.status is :confirmed(was)
+    and after.status is :confirmed(now)
+    and now == Fragment { ..was, lengths: now.lengths }
 }
 
 pub fn Catalog.remove(edit self, number: Str) {

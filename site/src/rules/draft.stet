@@ -25,6 +25,11 @@ pub fn Draft.of(entry: Entry) -> Draft {
     result == Draft { width: entry.width }
   }
 
+  // The form calls a size "Set by hand" just when a correction would leave it alone.
+  claim if entry.status is :confirmed(_) {
+    (result.judged_lengths is none) == entry.is_sized_by_width()
+  }
+
   var draft = Draft { width: entry.width }
   if entry.status is :confirmed(fragment) {
     draft.copy_from(fragment)
