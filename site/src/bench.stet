@@ -117,11 +117,12 @@ pub fn add(new: Entry) {
 // Returns false if the entry has gone, as it may have in another tab.
 pub fn correct(seen: Entry, note: Str, width: Width?) -> Bool {
   before = quarry.entry_for(seen.number) else return false
+  count_before = quarry.census.count
   quarry.correct(seen, note, width)
   after = quarry.entry_for(seen.number) else return false
   hand_on(@drafts.get(before) else Draft.of(after), after)
   @chosen = after.number
-  @news = "{after.number} is corrected."
+  @news = "{after.number} is corrected.{count_news(count_before, quarry.census.count)}"
   true
 }
 

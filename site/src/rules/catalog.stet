@@ -173,7 +173,13 @@ pub fn Catalog.correct(edit self, seen: Entry, note: Str, width: Width?) {
 
   if edit @filed.get(key_of(seen.number)) is some(entry) {
     if note != seen.note { entry.note = note }
-    if width != seen.width { entry.width = width }
+    if width != seen.width {
+      if entry.is_sized_by_width() and entry.status is :confirmed(fragment) {
+        entry.status = :confirmed(sized_by(fragment, width))
+      }
+
+      entry.width = width
+    }
   }
 }
 

@@ -95,11 +95,19 @@ test "whatever another tab does meanwhile, a correction changes just what was ty
   field = each("Field note", "Greatest width, in mm")
   first.click("Edit entry")
   first.type(field, "205")
-  carry_out(second, Meanwhile.all[each(0..Meanwhile.all.size)])
+  meanwhile = Meanwhile.all[each(0..Meanwhile.all.size)]
+  carry_out(second, meanwhile)
   theirs = saved_entry(second)
   first.click("Save")
   expect saved_entry(second) == theirs.map(it => {
-    if field == "Field note" { Entry { ..it, note: "205" } } else { Entry { ..it, width: 205 } }
+    if field == "Field note" {
+      Entry { ..it, note: "205" }
+    } else if meanwhile == :confirm {
+      // They confirmed the size that 210 mm gave, so it follows the width.
+      Entry { ..it, width: 205, status: :confirmed(piece(:femur, :unknown, 0, 0, low: 13)) }
+    } else {
+      Entry { ..it, width: 205 }
+    }
   })
 
   if theirs is none {
