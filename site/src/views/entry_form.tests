@@ -243,3 +243,12 @@ test "a size follows a corrected width even if another tab has just corrected th
   first.click("Save")
   expect confirmed_size(second) == "7–9 m. From its width."
 }
+
+test "the form doesn't hold on to a size that a correction has changed" {
+  tab = open_beside_a_femur(120)
+  set_size(tab, 6, 10)
+  set_size(tab, 7, 10)
+  confirm_b(tab)
+  correct_width(tab, "220")
+  expect confirmed_size(tab) == "7–9 m. From its width."
+}
