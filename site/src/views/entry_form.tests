@@ -3,6 +3,8 @@ import test_tabs { BrowserTab, css, open_tab, role }
 import ../pages { confirmed, headline, on_bench, open_with }
 import ../rules/catalog { Catalog }
 import ../rules/examples { piece }
+import ../rules/fragment { Lengths }
+import ../rules/wording { lengths_text }
 
 with test_tabs
 
@@ -251,4 +253,26 @@ test "the form doesn't hold on to a size that a correction has changed" {
   confirm_b(tab)
   correct_width(tab, "220")
   expect confirmed_size(tab) == "7–9 m. From its width."
+}
+
+// Widths for B, and the sizes that they give, worked out by hand.
+const widths_and_sizes: List<(Text, Text)> = [
+  ("120", "3.5–5 m"), ("", "any size"), ("220", "7–9 m"), ("95", "3–4 m"), ("22", "any size"),
+]
+
+test "however a size was chosen, the form shows what's confirmed after each correction" {
+  set_time_limit(120s)
+  tab = open_beside_a_femur(120)
+  (low, high) = each((7, 10), (6, 8), (2, 24), (14, 18), (5, 20))
+  set_size(tab, 4, 22)
+  set_size(tab, low, high)
+  confirm_b(tab)
+  var size = lengths_text(Lengths { low, high }), last_given = "3.5–5 m"
+  for (width, given) in widths_and_sizes {
+    correct_width(tab, width)
+    if size == last_given { size = given }
+    last_given = given
+    shown = confirmed_size(tab)
+    expect (shown.cut_text(". ").0, shown.ends_with("Set by hand.")) == (size[..], size != given)
+  }
 }
