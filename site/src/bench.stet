@@ -86,7 +86,7 @@ fn decide(status: Status, outcome: Str) {
 
 // Gives a form to the entry that its own has become.
 fn hand_on(form: Draft, changed: Entry) {
-  @drafts[changed] = Draft { ..form, width: changed.width }
+  @drafts[changed] = form.handed_to(changed)
   if @drafts.get(changed) == Draft.of(changed) { _ = @drafts.swap_remove(changed) }
 }
 

@@ -41,6 +41,22 @@ pub fn Draft.of(entry: Entry) -> Draft {
   draft
 }
 
+// The form for what its entry has become. A size that's now confirmed as just what the width gives
+// no longer counts as set by hand, since a correction would change it.
+pub fn Draft.handed_to(self, entry: Entry) -> Draft {
+  claim result.fragment() == Draft { ..self, width: entry.width }.fragment()
+
+  var next = Draft { ..self, width: entry.width }
+  if entry.is_sized_by_width()
+      and entry.status is :confirmed(fragment)
+      and (@bone, @portions, @judged_lengths)
+        == (some(fragment.bone), some(fragment.portions), some(fragment.lengths)) {
+    next.judged_lengths = none
+  }
+
+  next
+}
+
 fn Draft.copy_from(edit self, fragment: Fragment) {
   (@bone, @portions, @judged_lengths) = (fragment.bone, fragment.portions, none)
   if fragment.side != :midline { @side = fragment.side }
