@@ -1,5 +1,6 @@
 import test_tabs { BrowserTab, css, open_tab, role }
 import ../pages { confirmed, headline, marked_portions, on_bench, open_with }
+import ../rules/catalog_csv { read_catalog }
 import ../rules/examples { piece }
 
 with test_tabs
@@ -104,4 +105,46 @@ test "a number isn't new for an invisible space or a capital with an accent" {
   summary = tab.texts(css(".summary")).join("")
   tab.click("Add entries")
   expect headline(tab) == "At least 1 animal" and summary.contains("leave out 1 number")
+}
+
+const question = css("[role=alertdialog]")
+
+fn import_one_entry(tab: BrowserTab) {
+  pick(tab, "Import a catalog…")
+  drop_file(tab, "June.csv", "number,note\nJ-1,Left femur head\n")
+}
+
+fn progress(tab: BrowserTab) -> Text { tab.texts(css(".progress")).join("") }
+
+test "an import asks before it replaces a quarry, which can be downloaded there" {
+  tab = open_tab("/")
+  import_one_entry(tab)
+  tab.double_click("Replace quarry")
+  expect tab.texts(css("[role=alertdialog] p")) == [
+    "This replaces Cottonwood Wash (sample). To keep that, download it first.",
+    "22 of its 200 entries have been examined.",
+  ]
+
+  tab.click("Download as CSV")
+  download = tab.downloads()[0]
+  expect download.name == "Cottonwood Wash (sample).csv"
+  expect read_catalog("Cottonwood Wash (sample)", download.body.utf8_lossy()) == sample_catalog()
+  expect tab.is_visible(question) and tab.stored(:local, "catalog") is none
+  if each("decline", "agree") == "decline" {
+    tab.click(css("[role=alertdialog] button", text: "Cancel"))
+    tab.click("Add entries")
+    expect progress(tab) == "Cottonwood Wash (sample) · 22 of 201 fragments examined"
+  } else {
+    tab.click("Replace")
+    expect progress(tab) == "June · 0 of 1 fragment examined" and tab.count(css("dialog")) == 0
+    tab.click("Undo")
+    expect progress(tab) == "Cottonwood Wash (sample) · 22 of 200 fragments examined"
+  }
+}
+
+test "an import replaces a quarry that has no entries at once" {
+  tab = open_with([])
+  import_one_entry(tab)
+  tab.click("Replace quarry")
+  expect progress(tab) == "June · 0 of 1 fragment examined" and tab.count(css("dialog")) == 0
 }
