@@ -148,3 +148,46 @@ test "an import replaces a quarry that has no entries at once" {
   tab.click("Replace quarry")
   expect progress(tab) == "June · 0 of 1 fragment examined" and tab.count(css("dialog")) == 0
 }
+
+type Replacement = by_import | by_sample | by_new_quarry
+
+// Gets as far as the control that asks for this replacement, and returns its label.
+fn prepare(tab: BrowserTab, replacement: Replacement) -> Str {
+  if replacement == :by_import { import_one_entry(tab) } else { tab.click("Quarry") }
+  match replacement {
+    :by_import => "Replace quarry"
+    :by_sample => "Load the sample…"
+    :by_new_quarry => "Start a new quarry…"
+  }
+}
+
+fn warns_of(tab: BrowserTab, name: Str) -> Bool {
+  tab.texts(css("dialog p")).has("This replaces {name}. To keep that, download it first.")
+}
+
+// The window's shape decides which of a dialog's buttons the second click lands on.
+test "no double click replaces a quarry, or dismisses the warning that it would" {
+  set_time_limit(120s)
+  replacement = each(Replacement.by_import, :by_sample)
+  tab = open_with([Entry { number: "A" }])
+  (width, height) = each((360, 300), (360, 740), (1280, 800))
+  tab.resize(width, height)
+  saved = tab.stored(:local, "catalog")
+  tab.double_click(prepare(tab, replacement))
+  expect tab.stored(:local, "catalog") == saved and warns_of(tab, "Test pit")
+}
+
+test "every way to replace a quarry names the one that's saved now, and waits for a yes" {
+  set_time_limit(120s)
+  replacement = Replacement.all[each(0..Replacement.all.size)]
+  tab = open_with([Entry { number: "A" }])
+  tab.click(prepare(tab, replacement))
+  expect warns_of(tab, "Test pit")
+
+  // Another tab opens a different quarry meanwhile.
+  theirs = (tab.stored(:local, "catalog") else "").replace("Test pit", "Their pit")
+  tab.store(:local, "catalog", theirs)
+  expect warns_of(tab, "Their pit")
+  tab.press(each("enter", "escape"))
+  expect tab.stored(:local, "catalog") == theirs
+}
