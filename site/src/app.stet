@@ -1,5 +1,4 @@
 import icons { Icon }
-import widgets/dialog { ConfirmDialog }
 import widgets/tabs
 import widgets/tooltips { Tooltips }
 import ./bench { Screen }
@@ -31,7 +30,6 @@ view Page() {
     </div>
     if commands.shows_help { <Help/> }
     <QuarryDialogs/>
-    <ConfirmDialog/>
     <Cuts/>
     <Tooltips/>
   </div>

@@ -25,6 +25,7 @@ pub fn saved_text() -> Text { Storage.get(:local, storage_key) else "" }
 
 pub live name = @saved.value.name
 pub live entries = @saved.value.entries()
+pub live examined = @entries.count(entry => entry.status != :waiting)
 pub live census = Census.of(finds_in(@entries))
 pub live skeletons = skeletons_of(@census)
 pub live queue = queue_for(@entries, @census)

@@ -9,7 +9,6 @@ const scene_height = 8.0
 
 pub view Banner() {
   live count = quarry.census.count
-  live checked = quarry.entries.count(entry => entry.status != :waiting)
 
   <div class="scene">
     <div class="verdict">
@@ -21,7 +20,7 @@ pub view Banner() {
         }
       </p>
       <p class="progress">
-        "{quarry.name} · {@checked} of {quarry.entries.size.with_noun("fragment", "fragments")} examined"
+        "{quarry.name} · {quarry.examined} of {quarry.entries.size.with_noun("fragment", "fragments")} examined"
       </p>
     </div>
     <Herd skeletons={quarry.skeletons[..@count]}/>

@@ -5,6 +5,8 @@ import ../bench
 import ../quarry
 import ../rules/catalog { Catalog, max_entries }
 import ../rules/catalog_csv { read_catalog }
+import ./quarry_menu { download }
+import ./replace_question { ReplaceQuestion }
 
 // Any download has to fit. A browser keeps some five million characters, of up to three bytes each.
 const max_file_bytes = 16_000_000
@@ -13,6 +15,7 @@ type Reading = nothing_yet | refused(Text) | ready(Catalog)
 
 pub view ImportDialog(on.close) {
   var reading = Reading.nothing_yet
+  var asking_about: Catalog? = none
 
   action open_file(file: File) {
     restart if running
@@ -26,6 +29,11 @@ pub view ImportDialog(on.close) {
       return
     }
 
+    on.close()
+  }
+
+  fn replace_by(catalog: Catalog) {
+    bench.start_over(catalog)
     on.close()
   }
 
@@ -57,8 +65,7 @@ pub view ImportDialog(on.close) {
         <button
           class="primary"
           on.click={
-            bench.start_over(catalog)
-            on.close()
+            if quarry.entries.is_empty() { replace_by(catalog) } else { @asking_about = catalog }
           }
         >
           "Replace quarry"
@@ -66,7 +73,25 @@ pub view ImportDialog(on.close) {
       }
     </footer>
   </Dialog>
+  if @asking_about is some(catalog) {
+    <ReplaceQuestion
+      title="Replace this quarry with “{catalog.name}”?"
+      on.replace={replace_by(catalog)}
+      on.close={@asking_about = none}
+    >
+      <p>{examined_text(quarry.examined, quarry.entries.size)}</p>
+      <div><button on.click={download()}>"Download as CSV"</button></div>
+    </ReplaceQuestion>
+  }
 }
+
+fn examined_text(examined: Int, total: Int) -> Text {
+  verb = if examined == 1 or total == 1 { "has" } else { "have" }
+  "{examined.with_commas()} of its {total.with_noun("entry", "entries")} {verb} been examined."
+}
+
+expect examined_text(1, 2) == "1 of its 2 entries has been examined."
+expect examined_text(1500, 2000) == "1,500 of its 2,000 entries have been examined."
 
 fn read_file(file: File) -> Reading {
   if Files.size(file) > max_file_bytes {

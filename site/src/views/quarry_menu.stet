@@ -1,7 +1,7 @@
 // What can be done to the quarry as a whole.
 import browser
 import icons { Icon }
-import widgets/dialog { Dialog, confirm }
+import widgets/dialog { Dialog }
 import widgets/menus { Menu, MenuItem }
 import ../bench
 import ../quarry
@@ -10,9 +10,10 @@ import ../rules/catalog_csv { write_catalog }
 import ../rules/sample { sample_catalog }
 import ./entry_form { EntryForm }
 import ./import_dialog { ImportDialog }
+import ./replace_question { ReplaceQuestion, ReplacementWarning }
 
 // Their dialogs are drawn apart from the bench, which another tab can clear at any time.
-pub type Chore = adding | correcting(Entry) | importing | starting
+pub type Chore = adding | correcting(Entry) | importing | starting | loading_sample
 
 var chore: Chore? = none
 
@@ -25,7 +26,7 @@ pub view QuarryMenu() {
     <MenuItem on.click={begin(:importing)}>"Import a catalog…"</MenuItem>
     <MenuItem on.click={download()}>"Download as CSV"</MenuItem>
     <MenuItem on.click={begin(:starting)}>"Start a new quarry…"</MenuItem>
-    <MenuItem on.click={load_sample()}>"Load the sample…"</MenuItem>
+    <MenuItem on.click={begin(:loading_sample)}>"Load the sample…"</MenuItem>
   </Menu>
 }
 
@@ -37,6 +38,7 @@ pub view QuarryDialogs() {
     :correcting(entry) => <EntryForm key={entry.number} original={entry} on.close={@chore = none}/>
     :importing => <ImportDialog on.close={@chore = none}/>
     :starting => <NewQuarry on.close={@chore = none}/>
+    :loading_sample => <LoadSample on.close={@chore = none}/>
   }
 }
 
@@ -44,21 +46,15 @@ pub fn download() {
   Files.download(File([write_catalog(quarry.entries)], "{quarry.name}.csv"))
 }
 
-action load_sample() {
-  skip if running
-
-  if await confirm(
-    "Load the sample quarry?",
-    detail: replacement_warning(),
-    accept: "Replace",
-    is_destructive: true,
-  ) {
-    bench.start_over(sample_catalog())
-  }
-}
-
-fn replacement_warning() -> Text {
-  "This replaces {quarry.name}. To keep that, download it first."
+view LoadSample(on.close) {
+  <ReplaceQuestion
+    title="Load the sample quarry?"
+    on.replace={
+      bench.start_over(sample_catalog())
+      on.close()
+    }
+    on.close={on.close()}
+  />
 }
 
 view NewQuarry(on.close) {
@@ -73,7 +69,7 @@ view NewQuarry(on.close) {
     >
       <h2 id="new-title">"Start a new quarry"</h2>
       <label>"Its name" <input maxlength="60" value={edit @name}/></label>
-      <p class="muted">{replacement_warning()}</p>
+      <ReplacementWarning/>
       <footer>
         <button type="button" on.click={on.close()}>"Cancel"</button>
         <button class="primary" disabled={@name.is_blank()}>"Start"</button>

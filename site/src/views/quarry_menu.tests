@@ -170,7 +170,7 @@ test "no double click replaces a quarry, or dismisses the warning that it would"
   set_time_limit(120s)
   replacement = each(Replacement.by_import, :by_sample)
   tab = open_with([Entry { number: "A" }])
-  (width, height) = each((360, 300), (360, 740), (1280, 800))
+  (width, height) = each((360, 250), (360, 300), (1280, 800))
   tab.resize(width, height)
   saved = tab.stored(:local, "catalog")
   tab.double_click(prepare(tab, replacement))
@@ -190,4 +190,21 @@ test "every way to replace a quarry names the one that's saved now, and waits fo
   expect warns_of(tab, "Their pit")
   tab.press(each("enter", "escape"))
   expect tab.stored(:local, "catalog") == theirs
+}
+
+test "however the import's question is declined, nothing changes and the file is still ready" {
+  set_time_limit(120s)
+  tab = open_with(two_animals)
+  tab.resize(360, 250)
+  saved = tab.stored(:local, "catalog")
+  import_one_entry(tab)
+  tab.click("Replace quarry")
+  match each("escape", "enter", "double click") {
+    "double click" => tab.double_click(css("[role=alertdialog] button", text: "Cancel"))
+    key => tab.press(key)
+  }
+
+  expect tab.count(question) == 0 and tab.stored(:local, "catalog") == saved
+  tab.click("Add entries")
+  expect progress(tab) == "Test pit · 2 of 3 fragments examined"
 }
