@@ -1,5 +1,5 @@
 import test_tabs { BrowserTab, css }
-import ../pages { confirmed, headline, open_with }
+import ../pages { confirmed, headline, on_bench, open_with }
 import ../rules/catalog { Entry }
 import ../rules/examples { jumble, numbered, piece }
 import ../rules/model { fewest_by_trying_everything }
@@ -74,6 +74,28 @@ test "an open size is argued both ways" {
   expect headline(tab) == "At least 3 animals"
   expect tab.texts(css("summary"))
     == ["If its animal was 4 m or less: 3 animals", "If its animal was 4.5 m or more: 3 animals"]
+}
+
+test "a count whose cases all start folded still shows its specimens" {
+  tab = open_with([
+    confirmed("D1", piece(:dentary, :left, 4, 4, low: 9, high: 10)),
+    confirmed("D2", piece(:dentary, :left, 2, 4, low: 11, high: 13)),
+    confirmed("D3", piece(:dentary, :left, 3, 3, low: 11, high: 12)),
+    confirmed("D4", piece(:dentary, :left, 3, 4, low: 10, high: 12)),
+    confirmed("D5", piece(:dentary, :left, 3, 4, low: 9, high: 12)),
+  ])
+
+  expect headline(tab) == "At least 5 animals" and tab.is_visible("Why no fewer than 5")
+  expect tab.texts(css(".evidence .specimen")) == [
+    "D1 Left dentary 4.5–5 m",
+    "D2 Left dentary 5.5–6.5 m",
+    "D3 Left dentary 5.5–6 m",
+    "D4 Left dentary 5–6 m",
+    "D5 Left dentary 4.5–6 m",
+  ]
+
+  tab.click("D3 Left dentary 5.5–6 m")
+  expect on_bench(tab) == "D3"
 }
 
 // A case within a case starts closed.
