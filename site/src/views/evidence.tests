@@ -126,6 +126,28 @@ test "the specimens that are drawn need the count by themselves, and every scree
   expect tab.count(css(".mount")) == count and tab.count(css(".mount:has(.part)")) == count
 }
 
+test "however an argument goes, just its specimens are in sight, and each opens its entry" {
+  set_time_limit(120s)
+
+  // The last three have cases, which go one, two and four deep.
+  finds = jumble(each(0, 10, 42, 96), 12, [:pubis])
+  tab = open_with(finds.map(find => confirmed("F{find.id.zero_pad(2)}", find.fragment)))
+  numbers = Census.of(finds).specimens.map(find => "F{find.id.zero_pad(2)}")
+  expect Set.of(tab.texts(css(".specimen b"))) == Set.of(numbers)
+
+  // A case that's been folded stays so when the count changes, so folding can't hide any either.
+  open_case = ".evidence > details[open]"
+  for _ in 0..tab.count(css(open_case)) {
+    tab.click(css("{open_case}:not({open_case} ~ *) > summary"))
+  }
+
+  expect tab.texts(css(".specimen b")).sorted() == numbers
+  for number in numbers {
+    tab.click(css(".specimen:not(details *)", showing: number))
+    expect on_bench(tab) == number
+  }
+}
+
 test "a search that gave up doesn't say that its count is enough" {
   finds = numbered([
     piece(:femur, :left, 0, 0),
