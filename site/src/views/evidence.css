@@ -2,18 +2,18 @@
 .evidence h2 { font-size: 1.2rem; line-height: 2.4rem; }
 .evidence p { margin: 0; font-size: 0.87rem; }
 
-.group {
+.group, .cited {
   padding: 0.7rem 0.8rem 0.5rem;
   background: var(--sheet);
   border: 1px solid var(--border);
   border-radius: var(--radius);
 }
 
-.group h3 { display: flex; justify-content: space-between; align-items: baseline; font-size: 1.05rem; }
+:is(.group, .cited) h3 { display: flex; justify-content: space-between; align-items: baseline; font-size: 1.05rem; }
 .group h3 small { font: 0.85rem var(--font-sans); letter-spacing: 0; color: var(--muted-foreground); }
-.group .why { padding-top: 0.2rem; color: var(--muted-foreground); }
-.group ul { margin: 0.3rem 0 0; padding: 0; list-style: none; }
-.group li { margin: 0; }
+:is(.group, .cited) .why { padding-top: 0.2rem; color: var(--muted-foreground); }
+:is(.group, .cited) ul { margin: 0.3rem 0 0; padding: 0; list-style: none; }
+:is(.group, .cited) li { margin: 0; }
 
 .specimen {
   display: grid;

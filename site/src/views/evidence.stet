@@ -20,6 +20,7 @@ pub view Evidence() {
       </p>
     } else {
       <h2 id="evidence-title">"Why no fewer than {@census.count}"</h2>
+      if @census.exhibit.layout is not :cards(_) { <Cited specimens={@census.specimens}/> }
       <Reasoning exhibit={@census.exhibit}/>
       <p class="sufficiency">{sufficiency_text(@census)}</p>
     }
@@ -33,6 +34,17 @@ fn sufficiency_text(census: Census) -> Text {
   }
 
   "The closest fit that was found takes {skeletons}, so the fewest may be as high as that."
+}
+
+// Cases can be folded, so their specimens are also listed above them, as they were confirmed.
+view Cited(specimens: [Find]) {
+  <section class="cited">
+    <h3>{specimens.size.with_noun("specimen", "specimens")}</h3>
+    <p class="why">"Together, these prove the count. The cases below show how."</p>
+    <ul>
+      for find in specimens { <li><Specimen find={find}/></li> }
+    </ul>
+  </section>
 }
 
 view Reasoning(exhibit: Exhibit) {
@@ -85,7 +97,7 @@ view GroupCard(group: Group, count: Int, members: [Find]) {
   </section>
 }
 
-view Specimen(find: Find, marked: Span) {
+view Specimen(find: Find, marked: Span? = none) {
   live fragment = find.fragment
 
   <button class="plain specimen" on.click={bench.open(quarry.number_of(find.id))}>

@@ -61,7 +61,9 @@ test "an open side is argued both ways" {
   expect headline(tab) == "At least 2 animals"
   expect tab.has_text(css(".doubt"), "The side of B is open")
   expect tab.texts(css("summary")) == ["If it's a left: 2 animals", "If it's a right: 2 animals"]
-  expect tab.texts(css(".specimen b")) == ["A", "B", "B", "C", "D"]
+  expect tab.texts(css(".case .specimen b")) == ["A", "B", "B", "C", "D"]
+  expect tab.texts(css(".cited .kind"))
+    == ["Left femur", "Femur, side unknown", "Femur, side unknown", "Left femur"]
 }
 
 test "an open size is argued both ways" {
@@ -115,7 +117,7 @@ test "the specimens that are drawn need the count by themselves, and every scree
   tab = open_with(finds.map(find => confirmed("F{find.id.zero_pad(2)}", find.fragment)))
   open_every_case(tab, ".evidence")
   expect tab.count(css(".group")) == tab.count(css(".group:has(.specimen)"))
-  drawn = Set.of(tab.texts(css(".specimen b")))
+  drawn = Set.of(tab.texts(css(".group .specimen b")))
   specimens = finds.filter(find => drawn.has("F{find.id.zero_pad(2)}"))
   expect specimens == Census.of(finds).specimens
   count = fewest_by_trying_everything(specimens)
