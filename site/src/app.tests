@@ -12,6 +12,14 @@ test "a first visit shows the sample quarry" {
   expect tab.count(css(".herd .animal")) == 3
   expect on_bench(tab) == "CW-022"
   expect tab.texts(css("[data-prospect=would_raise] h3")) == ["Would raise the count 26"]
+  expect tab.texts(css(".why"))[0]
+    == "Both have the head of the right femur. No animal has that twice."
+}
+
+test "a full catalog's figures are written alike" {
+  set_time_limit(120s)
+  tab = open_with(List.filled_by(2000, i => Entry { number: "A{i}", status: :set_aside }))
+  expect tab.texts(css(".progress")) == ["Test pit · 2,000 of 2,000 fragments examined"]
 }
 
 test "only confirmed fragments are counted" {

@@ -2,6 +2,7 @@ import test_tabs { BrowserTab, css }
 import ../pages { confirmed, headline, on_bench, open_with }
 import ../rules/catalog { Entry }
 import ../rules/examples { jumble, numbered, piece }
+import ../rules/fragment { any_length }
 import ../rules/model { fewest_by_trying_everything }
 
 with test_tabs
@@ -18,7 +19,7 @@ test "overlaps and sizes are both shown, and a fragment that proves nothing isn'
   expect headline(tab) == "At least 3 animals"
   expect tab.texts(css(".group h3")) == ["2 animals 7–9.5 m", "1 animal 3.5–4.5 m"]
   expect tab.texts(css(".why"))
-    == ["These 2 all have the midshaft of the right femur. No animal has that twice."]
+    == ["Both have the midshaft of the right femur. No animal has that twice."]
   expect tab.texts(css(".specimen"))
     == ["A Right femur 7–9 m", "B Right femur 7.5–9.5 m", "young Tibia, side unknown 3.5–4.5 m"]
   expect tab.is_visible("No more are needed. Every confirmed fragment fits into 3 skeletons.")
@@ -35,6 +36,14 @@ test "three of unknown side are two animals" {
   expect tab.texts(css(".why")) == [
     "These 3 all have the olecranon of the ulna. Whatever their sides, an animal has at most two.",
   ]
+}
+
+test "two specimens both have a landmark, whether or not their sides are known" {
+  group = Group { bone: :ulna, landmark: :pair(0, 0), lengths: any_length }
+  expect explain(group, 2)
+    == "Both have the olecranon of the ulna. Whatever their sides, an animal has at most two."
+  expect explain(Group { ..group, landmark: :single(:left, 0) }, 3)
+    == "These 3 all have the olecranon of the left ulna. No animal has that twice."
 }
 
 test "a fragment that clashes on either side is a second animal" {
