@@ -20,7 +20,8 @@ pub view Banner() {
         }
       </p>
       <p class="progress">
-        "{quarry.name} · {quarry.examined} of {quarry.entries.size.with_noun("fragment", "fragments")} examined"
+        "{quarry.name} · {quarry.examined.with_commas()} of "
+        "{quarry.entries.size.with_noun("fragment", "fragments")} examined"
       </p>
     </div>
     <Herd skeletons={quarry.skeletons[..@count]}/>

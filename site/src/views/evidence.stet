@@ -117,9 +117,10 @@ fn lengths_covered(group: Group, members: [Find]) -> Lengths {
 
 fn explain(group: Group, times: Int) -> Text {
   bone = group.bone
+  subject = if times == 2 { "Both" } else { "These {times} all" }
   match group.landmark {
-    :single(side, portion) => "These {times} all have the {bone.portion_name(portion)} of the {bone_text(bone, side)}. No animal has that twice."
-    :pair(left, right) if left == right => "These {times} all have the {bone.portion_name(left)} of the {bone.label}. Whatever their sides, an animal has at most two."
+    :single(side, portion) => "{subject} have the {bone.portion_name(portion)} of the {bone_text(bone, side)}. No animal has that twice."
+    :pair(left, right) if left == right => "{subject} have the {bone.portion_name(left)} of the {bone.label}. Whatever their sides, an animal has at most two."
     :pair(left, right) => "Each of these {times} has the left {bone.portion_name(left)} or the right {bone.portion_name(right)}, whatever its side. An animal has only one of each."
   }
 }
