@@ -71,6 +71,13 @@ test "a counted bone is still suggested if it's the first that the note names" {
   expect suggested("Vertebra, second sacral", width: 255).map(it => it.bone) == [:sacrum]
 }
 
+test "the rule of the first bone has no exceptions" {
+  expect suggested("Dentary tooth", width: 85)[0].bone == :dentary
+  expect suggested("Foot claw", width: 52).map(it => it.bone) == [:ischium, :metatarsal]
+  expect suggested("Left foot, metatarsal II", width: 52)[0].bone == :metatarsal
+  expect uncounted_bone_in("Metatarsal 2 pieces") == "metatarsal II"
+}
+
 test "a tooth isn't a scapula for being like a blade, nor a caudal a sacrum for its dash" {
   note = each("Blade-like tooth, complete", "Vertebra – caudal, complete", "Tooth\nRow 3, complete")
   expect suggested(note, width: 100) == []
