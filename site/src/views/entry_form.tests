@@ -2,6 +2,7 @@ import json
 import test_tabs { BrowserTab, css, open_tab, role }
 import ../pages { confirmed, headline, on_bench, open_with }
 import ../rules/catalog { Catalog }
+import ../rules/catalog_csv { read_catalog, write_catalog }
 import ../rules/examples { piece }
 import ../rules/fragment { Lengths }
 import ../rules/wording { lengths_text }
@@ -275,4 +276,15 @@ test "however a size was chosen, the form shows what's confirmed after each corr
     shown = confirmed_size(tab)
     expect (shown.cut_text(". ").0, shown.ends_with("Set by hand.")) == (size[..], size != given)
   }
+}
+
+test "a size that its width doesn't give outlasts opening the quarry and correcting its note" {
+  tibia = piece(:tibia, :left, 0, 0, low: 7, high: 10)
+  entry = Entry { number: "B", note: "Left tibia", width: 220, status: :confirmed(tibia) }
+  tab = open_with(read_catalog("Imported", write_catalog([entry])).entries())
+  open_b(tab)
+  tab.click("Edit entry")
+  tab.type("Field note", "Left tibia, cnemial crest")
+  tab.click("Save")
+  expect confirmed_size(tab) == "3.5–5 m. Set by hand."
 }
