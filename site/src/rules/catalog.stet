@@ -2,6 +2,7 @@
 import json { Json }
 import unicode
 import ./fragment { Find, Fragment, any_length, have_different_ids }
+import ./genus { Genus }
 import ./sizing { lengths_for }
 
 // More than this would make the page slow to answer.
@@ -19,6 +20,7 @@ pub data Entry {
   note: Text = "",
   width: Width? = none,
   status: Status = :waiting,
+  genus: Genus? = none,
 }
 
 // The fragment at the size that this width gives. That's any size if it's blank, or doesn't suit.
@@ -158,10 +160,11 @@ pub fn Catalog.set_status(edit self, number: Str, status: Status) {
 pub fn Catalog.correct(edit self, seen: Entry, note: Str, width: Width?) {
   // A field that the person left alone stays, since another tab may have changed it.
   claim @differs_only_at(seen.number, old self)
-  claim @get(seen.number).map(entry => (entry.number, entry.note, entry.width))
+  claim @get(seen.number).map(entry => (entry.number, entry.genus, entry.note, entry.width))
     == (old self).get(seen.number).map(
       entry => (
         entry.number,
+        entry.genus,
         if note == seen.note { entry.note } else { note },
         if width == seen.width { entry.width } else { width },
       )

@@ -74,3 +74,11 @@ test "a catalog that was saved with two ways to write a number is still read" {
   catalog.remove("ö-1")
   expect catalog.entries() == [Entry { number: "Ö-1" }]
 }
+
+test "a catalog that was saved before there were genera is read, all undetermined" {
+  saved = `{"name":"Pit","filed":{"a":{"number":"A","note":"","width":210,"status":{"confirmed":`
+    + `{"bone":"femur","side":"left","portions":{"first":0,"last":4},"lengths":{"low":14,"high":18}}}}}}`
+  expect json.decode<Catalog>(saved).entries() == [
+    Entry { number: "A", width: 210, status: :confirmed(piece(:femur, :left, 0, 4)), genus: none },
+  ]
+}

@@ -3,12 +3,16 @@ import csv
 import ./bones { Bone, Portion, portion_count }
 import ./catalog { Catalog, Entry, Status, Width, max_entries, max_width }
 import ./fragment { Fragment, Length, Lengths, Side, Span, longest, shortest, untold_side }
+import ./genus { Genus, read_genus }
 import ./uncounted { uncounted_bone_in }
 
-const columns: List<Text> = [
+// Every download has had these. One from before there were genera has no others.
+const first_columns: List<Text> = [
   "number", "note", "width_mm", "status", "bone", "side", "first_portion", "last_portion",
   "min_length_m", "max_length_m",
 ]
+
+const columns: List<Text> = first_columns + ["genus"]
 
 // Excel needs this at the start, to read a file as UTF-8.
 const utf8_mark = "\u{feff}"
@@ -23,7 +27,8 @@ pub fn write_catalog(entries: [Entry]) -> Text {
   for entry in entries {
     var cells: List<Text> = [entry.number, entry.note, entry.width.map(width => "{width}") else ""]
     cells.append(status_cells(entry.status))
-    cells.grow_by(columns.size - cells.size, "")
+    cells.grow_by(first_columns.size - cells.size, "")
+    cells.push(entry.genus else "")
     out.write_row(cells)
   }
 
@@ -90,7 +95,7 @@ fn cell(row: csv.Reader, column: Str) -> Text {
 fn unmarked(written: Str, header: [Text]) -> Text {
   if not written.has('\'') { return written }
   plain = csv.unescape_formula(written)
-  is_a_download = columns.all(column => header.has(column))
+  is_a_download = first_columns.all(column => header.has(column))
   var out = csv.Writer.for_people(',', [if is_a_download { :words } else { :general }])
   out.write_cell(plain)
   if csv.rows(out.take_text(), ',') == [[written]] { plain } else { written }
@@ -105,7 +110,14 @@ fn read_entry(row: csv.Reader) -> Entry {
   }
 
   note = if status is :confirmed(_) { cell(row, "note") } else { note_with_guess(row) }
-  Entry { number: cell(row, "number"), note, width: read_width(row), status }
+  Entry { number: cell(row, "number"), note, width: read_width(row), status, genus: genus_in(row) }
+}
+
+fn genus_in(row: csv.Reader) -> Genus? {
+  written = cell(row, "genus")
+  read_genus(written) catch problem {
+    fail Unreadable { reason: "Row {row.row_number}: “{written}” is refused. {problem.reason}" }
+  }
 }
 
 // A bone that nobody has confirmed is only a field guess, so it joins the note. It goes first,

@@ -171,3 +171,37 @@ test "a download keeps its catalog numbers when a spreadsheet saves it" {
   expect entries_in(saved_by_a_spreadsheet(write_catalog(entries[..1]))) == entries[..1]
   expect entries_in(saved_by_a_spreadsheet(write_catalog(entries))) == entries
 }
+
+test "a genus is the last column, and reads back for an entry of any status" {
+  entries = [
+    Entry { number: "A", status: :confirmed(piece(:femur, :left, 0, 0)), genus: "Allosaurus" },
+    Entry { number: "W", status: :set_aside, genus: "Alosaurus" },
+    Entry { number: "X", genus: "True" },
+    Entry { number: "Y", note: "Torvosaurus left ulna" },
+  ]
+
+  written = write_catalog(entries)
+  expect csv.rows(written, ',').map(row => row[10..].join(","))
+    == ["genus", "Allosaurus", "Alosaurus", "True", ""]
+  expect entries_in(written) == entries
+}
+
+test "a download from before there were genera reads as it did" {
+  downloaded = read_catalog(
+    "Pit",
+    "\u{feff}number,note,width_mm,status,bone,side,first_portion,last_portion,min_length_m,"
+      + "max_length_m\r\n\"'007\",,,waiting,,,,,,\r\n",
+  )
+
+  expect downloaded.entries() == [Entry { number: "007" }]
+  var catalog = Catalog("Pit")
+  catalog.add(Entry { number: "007", genus: "Allosaurus" })
+  catalog.merge(downloaded)
+  expect catalog.entries() == [Entry { number: "007", genus: "Allosaurus" }]
+}
+
+expect entries_in("number,Genus\nA, ALLOSAURUS \nB,indet.\n")
+  == [Entry { number: "A", genus: "Allosaurus" }, Entry { number: "B" }]
+
+expect reason_for("number,genus\nA,Allosaurus\nB,Allosaurus/Torvosaurus\n")
+  == "Row 3: “Allosaurus/Torvosaurus” is refused. A genus is one word of 2 to 40 letters, from A to Z."

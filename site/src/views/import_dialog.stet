@@ -41,7 +41,8 @@ pub view ImportDialog(on.close) {
     <h2 id="import-title">"Import a catalog"</h2>
     <p>
       "Choose a CSV file with the columns " <code>"number"</code> ", " <code>"note"</code> " and "
-      <code>"width_mm"</code> ". A file that this page downloaded brings its identifications too."
+      <code>"width_mm"</code> ", and " <code>"genus"</code> " if you have it. "
+      "A file that this page downloaded brings its identifications too."
     </p>
     <DropZone class="empty" on.files={if value.first() is some(file) { open_file(file) }}>
       "Drop it here, or"

@@ -1,0 +1,34 @@
+// The name of a genus. Wherever one is optional, none means that it's undetermined.
+import unicode
+
+const fewest_letters = 2
+const most_letters = 40
+
+// Each genus has just one spelling, so two are the same genus only if they're equal.
+pub type Genus = Text where is_a_name(it)
+
+// `reason` is a sentence for the person who wrote the name.
+pub data BadName { reason: Text }
+
+fn is_a_name(text: Str) -> Bool {
+  fewest_letters <= text.size <= most_letters
+    and text[0] is 'A'..='Z'
+    and text.bytes[1..].all(letter => letter is 'a'..='z')
+    and not means_undetermined(text)
+}
+
+fn means_undetermined(text: Str) -> Bool {
+  text is "" | "Unknown" | "Undetermined" | "Indet" | "Indet."
+}
+
+pub fn read_genus(written: Str) -> Genus? fails BadName {
+  name = unicode.trim(written).lower_ascii()
+  spelled: Text = name.first_bytes(1).upper_ascii() + name[name.first_bytes(1).size..]
+  if means_undetermined(spelled) { return none }
+  if Genus.of(spelled) is some(genus) { return genus }
+  fail BadName {
+    reason: "A genus is one word of {fewest_letters} to {most_letters} letters, from A to Z.",
+  }
+}
+
+pub fn genus_text(genus: Genus?) -> Text { genus else "Undetermined" }
