@@ -30,7 +30,7 @@ pub fn Question.suppose(self, answer: Bool, fragment: Fragment) -> Fragment {
 
 fn Doubt.suppose_of(self, answer: Bool, find: Find) -> Find {
   if find.id != @id { return find }
-  Find { id: @id, fragment: @question.suppose(answer, find.fragment) }
+  Find { ..find, fragment: @question.suppose(answer, find.fragment) }
 }
 
 pub fn Doubt.suppose(self, answer: Bool, finds: [Find]) -> List<Find> {
@@ -78,7 +78,7 @@ pub spec fn true_answer(doubt: Doubt, herd: Herd) -> Bool {
   seat = herd.seats.get(doubt.id) else return true
   match doubt.question {
     :is_left => seat.side == :left
-    :is_at_most(limit) => (herd.animals.get(seat.animal) else 0) <= limit
+    :is_at_most(limit) => (herd.animals.get(seat.animal)?.length else 0) <= limit
   }
 }
 

@@ -2,6 +2,7 @@
 import random
 import ./bones { Bone, Portion }
 import ./fragment { Find, Fragment, Length, Lengths, Side, Span, untold_side }
+import ./genus { Genus }
 
 pub fn piece(
   bone: Bone,
@@ -16,6 +17,23 @@ pub fn piece(
 
 pub fn numbered(fragments: [Fragment]) -> List<Find> {
   List.filled_by(fragments.size, id => Find { id, fragment: fragments[id] })
+}
+
+// The names are in alphabetical order.
+pub fn nth_genus(n: Int) -> Genus {
+  letters = [n / 676, n / 26 % 26, n % 26].map(it => "{Char(u8(97 + it))}").join("")
+  Genus.of("G{letters}saurus") else panic("it's a name")
+}
+
+// Gives each find one of this many genera, or leaves it undetermined.
+pub fn with_genera(finds: [Find], seed: Int, genera: Int, undetermined_percent: Int = 40) -> List<Find> {
+  var rng = random.new(u64(seed) + 1_000_000), named = List<Find>()
+  for find in finds {
+    genus = nth_genus(rng.below(genera))
+    named.push(if rng.below(100) < undetermined_percent { find } else { Find { ..find, genus } })
+  }
+
+  named
 }
 
 // A fragment to generate. It has few bones and sizes, so that fragments often get in each other's

@@ -1,6 +1,7 @@
 // What's known about one identified fragment, and what's still open.
 import json { Json }
 import ./bones { Bone, Portion }
+import ./genus { Genus }
 
 // A bone that isn't one of a pair is on the midline.
 pub type Side = left | right | unknown | midline
@@ -25,8 +26,9 @@ pub Span is Json
 pub Lengths is Json
 pub Fragment is Json
 
-// An identified fragment, and the position of its entry in the catalog.
-pub data Find { key id: Int, fragment: Fragment }
+// An identified fragment, with its entry's genus and position in the catalog. Only an argument's
+// cases rule a genus out, for a find that's undetermined.
+pub data Find { key id: Int, fragment: Fragment, genus: Genus? = none, ruled_out: List<Genus> = [] }
 
 pub spec fn have_different_ids(finds: [Find]) -> Bool {
   every later in 0..finds.size {
@@ -69,4 +71,28 @@ pub fn could_be_one_bone(a: Fragment, b: Fragment) -> Bool {
   could_share_side = a.side == b.side or a.side == :unknown or b.side == :unknown
   could_share_size = a.lengths.overlaps(b.lengths)
   a.bone == b.bone and could_share_side and could_share_size and not a.portions.overlaps(b.portions)
+}
+
+// Whether it could be from an animal of this genus, where none is one that nobody has named.
+pub fn Find.allows(self, actual: Genus?) -> Bool {
+  if @genus is not none { return @genus == actual }
+  not (actual is some(genus) and @ruled_out.has(genus))
+}
+
+pub fn differ_in_genus(a: Find, b: Find) -> Bool {
+  if a.genus is not none {
+    not b.allows(a.genus)
+  } else {
+    b.genus is not none and not a.allows(b.genus)
+  }
+}
+
+// In the order that they first appear, so that what a genus is called can't steer a search.
+pub fn genera_of(finds: [Find]) -> List<Genus> {
+  var genera = Set<Genus>()
+  for find in finds {
+    if find.genus is some(genus) { genera.add(genus) }
+  }
+
+  genera.keys()
 }

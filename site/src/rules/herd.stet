@@ -2,23 +2,32 @@
 // `Herd.accounts_for`.
 import ./bones { Bone, Portion }
 import ./fragment { Find, Length, Side, Span }
+import ./genus { Genus }
 
 // Which animal a fragment came from, and which side of it.
 pub data Seat { animal: Int, side: Side }
 
-// One story of what died here: each animal's length, and each find's seat, by the find's id.
-pub data Herd { animals: List<Length>, seats: Map<Int, Seat> }
+// An animal has one genus, and none is one that nobody has named.
+pub data Animal { length: Length, genus: Genus? = none }
+
+pub fn Animal.suits(self, find: Find) -> Bool {
+  find.fragment.lengths.has(@length) and find.allows(@genus)
+}
+
+// One story of what died here: the animals, and each find's seat, by the find's id.
+pub data Herd { animals: List<Animal>, seats: Map<Int, Seat> }
 
 pub fn Herd.animal_of(self, find: Find) -> Int? { @seats.get(find.id)?.animal }
 
 pub fn Herd.side_of(self, find: Find) -> Side? { @seats.get(find.id)?.side }
 
-// Whether the find came from one of the animals, on a side and at a size that its record allows.
+// Whether the find came from one of the animals, on a side, at a size and of a genus that its
+// record allows.
 pub spec fn Herd.seats_fairly(self, find: Find) -> Bool {
   seat = @seats.get(find.id) else return false
   0 <= seat.animal < @animals.size
     and find.fragment.side.allows(seat.side)
-    and find.fragment.lengths.has(@animals[seat.animal])
+    and @animals[seat.animal].suits(find)
 }
 
 // Whether the find is this portion of this animal's bone.
@@ -85,8 +94,8 @@ pub fn Herd.is_checked_against(self, finds: [Find]) -> Bool {
 
     fragment = find.fragment
     seat = @seats.get(find.id) else return false
-    length = @animals.get(seat.animal) else return false
-    if not (fragment.side.allows(seat.side) and fragment.lengths.has(length)) { return false }
+    animal = @animals.get(seat.animal) else return false
+    if not (fragment.side.allows(seat.side) and animal.suits(find)) { return false }
     if not fill(edit filled, seat, fragment.bone, fragment.portions) { return false }
   }
 

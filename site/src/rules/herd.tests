@@ -3,7 +3,7 @@ import ./examples { numbered, piece }
 const finds = numbered([piece(:femur, :left, 0, 2), piece(:femur, :unknown, 2, 4)])
 
 fn one_animal(length: Length, second: Seat) -> Herd {
-  var herd = Herd { animals: [length], seats: Map() }
+  var herd = Herd { animals: [Animal { length }], seats: Map() }
   herd.seats[0] = Seat { animal: 0, side: :left }
   herd.seats[1] = second
   herd
@@ -26,9 +26,19 @@ test "a herd that leaves a find out is refused" {
 }
 
 test "an animal with no finds is dropped, and the others keep theirs" {
-  var herd = Herd { animals: [9, 15, 10, 16, 11], seats: Map() }
+  var herd = Herd { animals: [9, 15, 10, 16, 11].map(length => Animal { length }), seats: Map() }
   herd.seats[0] = Seat { animal: 3, side: :left }
   herd.seats[1] = Seat { animal: 1, side: :left }
   herd.drop_empty_animals(finds)
-  expect herd.animals == [15, 16] and finds.map(find => herd.animal_of(find)) == [1, 0]
+  expect herd.animals.map(it => it.length) == [15, 16]
+    and finds.map(find => herd.animal_of(find)) == [1, 0]
+}
+
+test "an animal holds finds of its own genus and undetermined ones, and no others" {
+  var herd = one_animal(16, Seat { animal: 0, side: :right })
+  named = Find { ..finds[0], genus: "Allosaurus" }
+  expect not herd.is_checked_against([named, finds[1]])
+  herd.animals[0].genus = "Allosaurus"
+  expect herd.is_checked_against([named, finds[1]])
+  expect not herd.is_checked_against([named, Find { ..finds[1], genus: "Ceratosaurus" }])
 }

@@ -1,10 +1,12 @@
 // A slow, plain model of the count, which uses none of the page's rules.
-import ./fragment { Find, Fragment, Side }
+import ./fragment { Find, Side }
 
-type Animal = List<(Fragment, Side)>
+type Animal = List<(Find, Side)>
 
-fn can_join(animal: Animal, new: Fragment, side: Side) -> Bool {
-  animal.all(((old_one, old_side)) => {
+fn can_join(animal: Animal, find: Find, side: Side) -> Bool {
+  animal.all(((old_find, old_side)) => {
+    if old_find.genus is some(a) and find.genus is some(b) and a != b { return false }
+    (old_one, new) = (old_find.fragment, find.fragment)
     sizes_meet = old_one.lengths.low <= new.lengths.high and new.lengths.low <= old_one.lengths.high
     are_apart =
       old_one.portions.last < new.portions.first or new.portions.last < old_one.portions.first
@@ -12,9 +14,9 @@ fn can_join(animal: Animal, new: Fragment, side: Side) -> Bool {
   })
 }
 
-fn can_share_out(fragments: [Fragment], edit animals: List<Animal>) -> Bool {
+fn can_share_out(fragments: [Find], edit animals: List<Animal>) -> Bool {
   next = fragments.first() else return true
-  sides: List<Side> = if next.side == :unknown { [:left, :right] } else { [next.side] }
+  sides: List<Side> = if next.fragment.side == :unknown { [:left, :right] } else { [next.fragment.side] }
   for i in 0..animals.size {
     for side in sides {
       if not can_join(animals[i], next, side) { continue }
@@ -31,9 +33,11 @@ fn can_share_out(fragments: [Fragment], edit animals: List<Animal>) -> Bool {
 
 // It tries every way to share out the fragments. Taking the smallest first only saves time.
 pub fn fewest_by_trying_everything(finds: [Find]) -> Int {
-  fragments = finds
-    .map(find => find.fragment)
-    .sorted_by(it => (it.lengths.high, it.portions.first - it.portions.last))
+  fragments = finds.sorted_by(find => {
+    it = find.fragment
+    (it.lengths.high, it.portions.first - it.portions.last)
+  })
+
   var count = 0
   loop {
     var animals = List.filled(count, Animal())

@@ -2,6 +2,7 @@
 // then picks the separate ranges that need the most between them.
 import ./bones { Bone, Portion, portion_count }
 import ./fragment { Find, Fragment, Length, Lengths, Side, longest, shortest }
+import ./herd { Animal }
 import ./tally { Group, Landmark, Tally, are_in_separate_sizes }
 
 part needs_proof
@@ -158,10 +159,13 @@ pub fn Needs.count_with(self, fragments: [Fragment]) -> Int {
 }
 
 // As few animals as will meet every need, each as large as it can be.
-pub fn Needs.animals(self) -> List<Length> {
+pub fn Needs.animals(self) -> List<Animal> {
   totals = @running_totals()
-  var animals = List<Length>()
-  for length in shortest..=longest { animals.grow_by(totals[length] - totals[length - 1], length) }
+  var animals = List<Animal>()
+  for length in shortest..=longest {
+    animals.grow_by(totals[length] - totals[length - 1], Animal { length })
+  }
+
   animals
 }
 

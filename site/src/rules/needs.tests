@@ -16,7 +16,7 @@ test "each size is counted by its own commonest part" {
 
   needs = Needs.of(finds)
   expect needs.count() == 5
-  expect needs.animals() == [7, 8, 12, 17, 18]
+  expect needs.animals().map(it => it.length) == [7, 8, 12, 17, 18]
   expect needs.tally(finds).count(finds) == 5
 }
 

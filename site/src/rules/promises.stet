@@ -4,9 +4,9 @@ import ./argument { Doubt, one_answer_is_true }
 import ./bones { Bone, Portion }
 import ./census { Census }
 import ./fragment {
-  Find, Fragment, Length, Side, any_length, could_be_one_bone, have_different_ids,
+  Find, Fragment, Side, any_length, could_be_one_bone, differ_in_genus, have_different_ids,
 }
-import ./herd { Herd, Seat }
+import ./herd { Animal, Herd, Seat }
 import ./second_look { second_looks }
 import ./tally { Group, Landmark, Tally }
 
@@ -63,17 +63,18 @@ fn group_around(fragment: Fragment) -> Group {
 }
 
 pub proof fn parts_of_one_bone_are_one_animal(a: Find, b: Find) {
-  require a.id != b.id, could_be_one_bone(a.fragment, b.fragment)
+  require a.id != b.id, could_be_one_bone(a.fragment, b.fragment), not differ_in_genus(a, b)
   claim if Census.of([a, b]) returns census { census.count <= 1 }
 
   told = if a.fragment.side == :unknown { b.fragment.side } else { a.fragment.side }
   seat = Seat { animal: 0, side: if told == :unknown { :left } else { told } }
   length = max(a.fragment.lengths.low, b.fragment.lengths.low)
-  if one_animal(length, seat, a.id, b.id) returns herd { prove herd.accounts_for([a, b]) }
+  genus = if a.genus is none { b.genus } else { a.genus }
+  if one_animal(Animal { length, genus }, seat, a.id, b.id) returns herd { prove herd.accounts_for([a, b]) }
 }
 
-fn one_animal(length: Length, seat: Seat, first_id: Int, second_id: Int) -> Herd {
-  var herd = Herd { animals: [length], seats: Map() }
+fn one_animal(animal: Animal, seat: Seat, first_id: Int, second_id: Int) -> Herd {
+  var herd = Herd { animals: [animal], seats: Map() }
   herd.seats[first_id] = seat
   herd.seats[second_id] = seat
   herd
@@ -87,7 +88,7 @@ pub proof fn telling_sets_only_the_side(finds: [Find], id: Int, is_left: Bool) {
   claim every i, find in finds {
     if find.id == id and find.fragment.side == :unknown {
       told[i] == Find {
-        id,
+        ..find,
         fragment: Fragment { ..find.fragment, side: if is_left { :left } else { :right } },
       }
     } else {

@@ -94,9 +94,9 @@ fn free_seat(herd: Herd, find: Find, side: Side, finds: [Find]) -> Seat? {
         and other.fragment.portions.overlaps(fragment.portions)
     )
     .map(other => herd.seats.get(other.id))
-  for animal, length in herd.animals {
+  for animal, it in herd.animals {
     seat = Seat { animal, side }
-    if fragment.lengths.has(length) and not taken.has(seat) { return seat }
+    if it.suits(find) and not taken.has(seat) { return seat }
   }
 
   none
@@ -109,7 +109,7 @@ fn search_afresh(finds: [Find], limit: Int, edit budget: Int) -> Herd? {
 
 spec fn is_free(herd: Herd, seat: Seat, find: Find, finds: [Find]) -> Bool {
   0 <= seat.animal < herd.animals.size
-    and find.fragment.lengths.has(herd.animals[seat.animal])
+    and herd.animals[seat.animal].suits(find)
     and every other in finds {
       every portion: Portion {
         not (find.fragment.portions.has(portion)

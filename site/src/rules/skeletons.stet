@@ -2,13 +2,14 @@
 import ./bones { Bone, Portion }
 import ./census { Census }
 import ./fragment { Find, Fragment, Lengths, Side, any_length }
+import ./genus { Genus }
 import ./herd { Herd, Seat }
 
 // `side` is where the find was put, which for a find of unknown side is only where it fits.
 pub data Part { find: Find, side: Side }
 
-// `lengths` are those that all of its parts allow.
-pub data Skeleton { lengths: Lengths = any_length, parts: List<Part> = [] }
+// `lengths` are those that all of its parts allow. `genus` is none if no part has one.
+pub data Skeleton { lengths: Lengths = any_length, genus: Genus? = none, parts: List<Part> = [] }
 
 // Each part is on a side and at a size that its record allows, and no portion is there twice.
 pub spec fn Skeleton.is_one_animal(self) -> Bool {
@@ -29,10 +30,17 @@ spec fn Part.is_at(self, side: Side, bone: Bone, portion: Portion) -> Bool {
   @side == side and @find.fragment.bone == bone and @find.fragment.portions.has(portion)
 }
 
+// No part is of another genus, and it has a genus only if one of its parts does.
+pub spec fn Skeleton.is_of_one_genus(self) -> Bool {
+  (every part in @parts { part.find.genus is none or part.find.genus == @genus })
+    and (@genus is none or any part in @parts { part.find.genus == @genus })
+}
+
 // The largest first.
 pub fn skeletons_of(census: Census) -> List<Skeleton> {
   claim result.size == census.herd.animals.size and census.count <= result.size
   claim every skeleton in result { not skeleton.parts.is_empty() and skeleton.is_one_animal() }
+  claim every skeleton in result { skeleton.is_of_one_genus() }
 
   // Every find is drawn, and nothing else is, and none is drawn twice.
   claim every find in census.finds {
@@ -53,10 +61,15 @@ pub fn skeletons_of(census: Census) -> List<Skeleton> {
     invariant skeletons.size == herd.animals.size
     invariant skeletons.sum(skeleton => skeleton.parts.size) == at
     invariant every animal, skeleton in skeletons { skeleton.draws(animal, herd, finds[..at]) }
+    invariant every animal, skeleton in skeletons {
+      skeleton.is_of_one_genus()
+        and (skeleton.genus is none or skeleton.genus == herd.animals[animal].genus)
+    }
 
     seat = herd.seats.get(find.id) else panic("every find has a seat")
     edit skeleton = skeletons[seat.animal]
     skeleton.parts.push(Part { find, side: seat.side })
+    if find.genus is not none { skeleton.genus = find.genus }
     skeleton.lengths = Lengths {
       low: max(skeleton.lengths.low, find.fragment.lengths.low),
       high: min(skeleton.lengths.high, find.fragment.lengths.high),

@@ -14,7 +14,7 @@ pub proof fn tally_is_a_minimum(tally: Tally, finds: [Find], herd: Herd) {
 proof fn groups_add_up(groups: [Group], finds: [Find], herd: Herd, limit: Int) {
   require herd.accounts_for(finds), are_in_separate_sizes(groups)
   require groups.is_empty() or groups[groups.size - 1].lengths.high < limit
-  claim groups.sum(group => group.count(finds)) <= herd.animals.count(length => length < limit)
+  claim groups.sum(group => group.count(finds)) <= herd.animals.count(it => it.length < limit)
 
   if groups.size > 0 {
     last = groups[groups.size - 1]
@@ -25,7 +25,7 @@ proof fn groups_add_up(groups: [Group], finds: [Find], herd: Herd, limit: Int) {
 
 proof fn group_is_a_minimum(group: Group, finds: [Find], herd: Herd) {
   require herd.accounts_for(finds)
-  claim group.count(finds) <= herd.animals.count(length => group.lengths.has(length))
+  claim group.count(finds) <= herd.animals.count(it => group.lengths.has(it.length))
 
   first_animals_hold_few(group, finds, herd, herd.animals.size)
 }
@@ -35,7 +35,7 @@ spec fn animal_of(herd: Herd, find: Find) -> Int { herd.seats.get(find.id)?.anim
 proof fn first_animals_hold_few(group: Group, finds: [Find], herd: Herd, n: Int) {
   require herd.accounts_for(finds), 0 <= n <= herd.animals.size
   claim finds.count(find => group.cites(find.fragment) and animal_of(herd, find) < n)
-    <= group.landmark.per_animal() * herd.animals[..n].count(length => group.lengths.has(length))
+    <= group.landmark.per_animal() * herd.animals[..n].count(it => group.lengths.has(it.length))
 
   if n > 0 {
     first_animals_hold_few(group, finds, herd, n - 1)
@@ -53,7 +53,7 @@ proof fn first_animals_hold_few(group: Group, finds: [Find], herd: Herd, n: Int)
 proof fn one_animal_holds_few(group: Group, finds: [Find], herd: Herd, animal: Int) {
   require herd.accounts_for(finds), 0 <= animal < herd.animals.size
   claim finds.count(find => group.cites(find.fragment) and animal_of(herd, find) == animal)
-    <= if group.lengths.has(herd.animals[animal]) { group.landmark.per_animal() } else { 0 }
+    <= if group.lengths.has(herd.animals[animal].length) { group.landmark.per_animal() } else { 0 }
 
   match group.landmark {
     :single(side, portion) => counts_cover(
