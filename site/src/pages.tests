@@ -3,6 +3,7 @@ import json
 import test_tabs { BrowserTab, css, open_blank_tab }
 import ./rules/catalog { Catalog, Entry }
 import ./rules/fragment { Fragment }
+import ./rules/genus { Genus }
 
 pub fn open_with(entries: [Entry]) -> BrowserTab {
   var catalog = Catalog("Test pit")
@@ -13,8 +14,8 @@ pub fn open_with(entries: [Entry]) -> BrowserTab {
   tab
 }
 
-pub fn confirmed(number: Str, fragment: Fragment) -> Entry {
-  Entry { number, status: :confirmed(fragment) }
+pub fn confirmed(number: Str, fragment: Fragment, genus: Genus? = none) -> Entry {
+  Entry { number, status: :confirmed(fragment), genus }
 }
 
 pub fn headline(tab: BrowserTab) -> Text { tab.texts(css(".count")).join("") }

@@ -1,6 +1,8 @@
 // An argument for a count. Where a tally isn't enough, it tries both answers to an open question
-// about one fragment, and keeps the lower count.
-import ./fragment { Find, Fragment, Length, Lengths }
+// about one fragment, and keeps the lower count. Counts add up if their specimens can't share an
+// animal.
+import ./fragment { Find, Fragment, Length, Lengths, are_apart }
+import ./genus { Genus }
 import ./herd { Herd }
 import ./tally { Group, Tally }
 import ./tally_proof { tally_is_a_minimum }
@@ -10,7 +12,29 @@ pub type Question = is_left | is_at_most(Length)
 // An open question about the find that has this id.
 pub data Doubt { id: Int, question: Question }
 
-pub type Argument = direct(Tally) | by_cases(doubt: Doubt, if_yes: Argument, if_no: Argument)
+pub type Selection = of_genus(Genus) | with_ids(Set<Int>)
+
+pub fn Selection.has(self, find: Find) -> Bool {
+  match self {
+    :of_genus(genus) => find.genus == genus
+    :with_ids(ids) => ids.has(find.id)
+  }
+}
+
+pub type Argument =
+  | direct(Tally)
+  | by_cases(doubt: Doubt, if_yes: Argument, if_no: Argument)
+  | among(selection: Selection, inner: Argument)
+  // It counts nothing if one of the first's specimens could share an animal with one of the
+  // second's.
+  | apart(first: Argument, second: Argument)
+
+// Halving keeps it shallow, even if every find is of a different genus.
+pub fn added_up(parts: [Argument]) -> Argument {
+  if parts.is_empty() { return :direct(Tally { groups: [] }) }
+  if parts.size == 1 { return parts[0] }
+  :apart(added_up(parts[..parts.size / 2]), added_up(parts[parts.size / 2..]))
+}
 
 // A question that the fragment's record already answers changes nothing.
 pub fn Question.suppose(self, answer: Bool, fragment: Fragment) -> Fragment {
@@ -63,6 +87,11 @@ pub fn Argument.count(self, finds: [Find]) -> Int {
 
       min(if_yes.count(yes_finds), if_no.count(no_finds))
     }
+    :among(selection, inner) => inner.count(finds.filter(find => selection.has(find)))
+    :apart(first, second) => {
+      (these, those) = (first.specimens(finds), second.specimens(finds))
+      if are_apart(these, those) { first.count(these) + second.count(those) } else { 0 }
+    }
   }
 }
 
@@ -71,8 +100,12 @@ pub fn Argument.cites(self, find: Find) -> Bool {
     :direct(tally) => tally.cites(find.fragment)
     :by_cases(doubt, if_yes, if_no) =>
       if_yes.cites(doubt.suppose_of(true, find)) or if_no.cites(doubt.suppose_of(false, find))
+    :among(selection, inner) => selection.has(find) and inner.cites(find)
+    :apart(first, second) => first.cites(find) or second.cites(find)
   }
 }
+
+pub fn Argument.specimens(self, finds: [Find]) -> List<Find> { finds.filter(find => @cites(find)) }
 
 pub spec fn true_answer(doubt: Doubt, herd: Herd) -> Bool {
   seat = herd.seats.get(doubt.id) else return true
@@ -107,6 +140,12 @@ pub proof fn only_the_cited_count(argument: Argument, these: [Find], those: [Fin
       a_case_cites_no_others(argument, doubt, false, if_no, those)
       only_the_cited_count(if_no, doubt.suppose(false, these), doubt.suppose(false, those))
     }
+    :among(selection, inner) => only_the_cited_count(
+      inner,
+      these.filter(find => selection.has(find)),
+      those.filter(find => selection.has(find)),
+    )
+    :apart(_, _) => {}
   }
 }
 

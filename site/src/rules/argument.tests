@@ -1,4 +1,4 @@
-import ./examples { numbered, piece }
+import ./examples { named, numbered, piece }
 import ./fragment { Side, any_length }
 import ./tally { Group }
 
@@ -33,4 +33,12 @@ test "a question about size cuts the range in two, and leaves nothing out" {
   expect Question.is_at_most(11).suppose(true, fragment).lengths == Lengths { low: 10, high: 11 }
   expect Question.is_at_most(11).suppose(false, fragment).lengths == Lengths { low: 12, high: 14 }
   expect Question.is_at_most(14).suppose(false, fragment) == fragment
+}
+
+test "two counts add up only if their specimens can't share an animal" {
+  sum = Argument.apart(heads_on(:left), heads_on(:right))
+  (left, right) = (piece(:femur, :left, 0, 0), piece(:femur, :right, 0, 0))
+  expect sum.count(named([("Allosaurus", left), ("Ceratosaurus", right)])) == 2
+  expect sum.count(named([("Allosaurus", left), (each("Allosaurus", ""), right)])) == 0
+  expect Argument.apart(heads_on(:left), heads_on(:left)).count(numbered([left])) == 0
 }

@@ -1,8 +1,9 @@
 // The count, with the specimens that prove that there were no fewer animals, and the skeletons that
 // show that no more are needed.
-import ./argument { Argument, only_the_cited_count }
+import ./argument { Argument, added_up, only_the_cited_count }
 import ./exhibit { Exhibit }
-import ./fragment { Find }
+import ./fragment { Find, genera_of }
+import ./genus { Genus }
 import ./herd { Herd }
 import ./needs { Needs }
 import ./packing { pack }
@@ -16,6 +17,10 @@ fn budget_for(finds: [Find]) -> Int {
   if finds.size <= 16 { 5 * usual_budget } else { usual_budget }
 }
 
+// The census of one genus's own finds.
+pub data Figure { key genus: Genus, census: Census }
+
+// `figures` has the most numerous genus first. A figure's own census has none.
 pub type Census {
   pub readonly finds: List<Find>,
   pub readonly count: Int,
@@ -23,6 +28,7 @@ pub type Census {
   pub readonly argument: Argument,
   pub readonly exhibit: Exhibit,
   pub readonly herd: Herd,
+  pub readonly figures: List<Figure>,
 }
   // No fewer animals account for the finds.
   claim every herd: Herd {
@@ -47,15 +53,45 @@ pub type Census {
 pub fn Census.of(finds: [Find], budget: Int? = none) -> Census {
   claim result.finds == finds
 
-  var (argument, herd) = search(finds, budget else budget_for(finds))
+  var figures = genera_of(finds).map(genus => Figure.of(genus, finds, budget))
+  var joined = Herd { animals: [], seats: Map() }
+  for figure in figures { joined.take_in(figure.census.herd) }
+  figures.sort_by(figure => (-figure.census.count, figure.genus[..]))
+  sum = added_up(
+    figures.map(figure => Argument.among(:of_genus(figure.genus), figure.census.argument))
+  )
+  (argument, herd) = if finds.all(find => find.genus is not none) {
+    (sum, joined)
+  } else {
+    search(finds, budget, sum)
+  }
+
+  checked(finds, argument, herd, figures)
+}
+
+fn Figure.of(genus: Genus, finds: [Find], budget: Int?) -> Figure {
+  own = finds.filter(find => find.genus == genus)
+  (argument, herd) = search(own, budget, added_up([]))
+  Figure { genus, census: checked(own, argument, herd, []) }
+}
+
+fn checked(
+  finds: [Find],
+  take argument: Argument,
+  take herd: Herd,
+  take figures: List<Figure>,
+) -> Census {
   herd.drop_empty_animals(finds)
   if not herd.is_checked_against(finds) { panic("the skeletons don't hold the finds") }
-  specimens = finds.filter(find => argument.cites(find))
+  specimens = argument.specimens(finds)
 
   proof only_the_cited_count(argument, finds, specimens)
   exhibit = Exhibit.of(argument, specimens)
-  Census { finds, count: argument.count(specimens), specimens, argument, exhibit, herd }
+  Census { finds, count: argument.count(specimens), specimens, argument, exhibit, herd, figures }
 }
+
+// How many animals the count has beyond the genera's own figures.
+pub fn Census.rest(self) -> Int { @count - @figures.sum(figure => figure.census.count) }
 
 // False only if the search ran out of budget. The fewest animals is then somewhere from the count
 // to the size of the herd.
@@ -71,13 +107,15 @@ pub fn Census.is_exact(self) -> Bool {
   @herd.animals.size == @count
 }
 
-fn search(finds: [Find], budget: Int) -> (Argument, Herd) {
+// `known` is kept unless a higher count is found.
+fn search(finds: [Find], budget: Int?, known: Argument) -> (Argument, Herd) {
   claim every tally: Tally { tally.count(finds) <= result.0.count(finds) }
 
   needs = Needs.of(finds)
-  var best = Argument.direct(needs.tally(finds)), remaining = budget
+  var best = Argument.direct(needs.tally(finds)), remaining = budget else budget_for(finds)
+  if known.count(finds) >= best.count(finds) { best = known }
   loop {
-    // The first argument is the strongest tally, and only a higher count replaces it.
+    // The first argument is as high as the strongest tally, and only a higher count replaces it.
     invariant every tally: Tally { tally.count(finds) <= best.count(finds) }
 
     match judge(finds, best.count(finds), edit remaining) {

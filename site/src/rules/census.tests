@@ -1,5 +1,5 @@
 import ./bones { Bone }
-import ./examples { Sketch, bone_bed, drawn, jumble, numbered, piece, tangle }
+import ./examples { Sketch, bone_bed, drawn, jumble, named, numbered, piece, tangle, with_genera }
 import ./fragment { Fragment, Side, Span, could_be_one_bone }
 import ./model { fewest_by_trying_everything }
 
@@ -146,4 +146,45 @@ test "every quarry of up to eight sideless pieces, in two portions and two sizes
   }
 
   expect_the_fewest_with_any(kinds, [])
+}
+
+const head = piece(:femur, :left, 0, 0)
+
+fn figures_of(census: Census) -> List<Text> {
+  census.figures.map(figure => "{figure.genus} {figure.census.count}")
+}
+
+test "two ends of a femur are two animals only if their genera differ" {
+  (genus, count) = each(("", 1), ("Allosaurus", 1), ("Ceratosaurus", 2))
+  finds = named([("Allosaurus", head), (genus, piece(:femur, :left, 4, 4))])
+  expect Census.of(finds).count == count
+  expect_the_fewest(finds)
+}
+
+test "the genera are listed with the most first, and then alphabetically" {
+  census =
+    Census.of(named(["Yi", "Torvosaurus", "Ceratosaurus", "Torvosaurus", ""].map(it => (it, head))))
+  expect figures_of(census) == ["Torvosaurus 2", "Ceratosaurus 1", "Yi 1"]
+  expect census.count == 5 and census.rest() == 1
+  expect Census.of(numbered([head])).figures.is_empty()
+}
+
+test "the count has each figure in it, even if the search gives up, and no more if all are named" {
+  set_time_limit(120s)
+  budget: Int? = each(0, none)
+  for seed in 0..300 {
+    finds = with_genera(jumble(seed, 14, [:pubis]), seed, 2, undetermined_percent: seed % 2 * 20)
+    census = Census.of(finds, budget: budget)
+    expect census.rest() >= 0
+    if finds.all(find => find.genus is not none) { expect census.rest() == 0 }
+    for figure in census.figures {
+      (own, fewest) =
+        (figure.census, fewest_by_trying_everything(finds.filter(it => it.genus == figure.genus)))
+      expect own.count
+        <= fewest_by_trying_everything(own.specimens)
+        <= fewest
+        <= own.herd.animals.size
+      expect own.specimens.all(it => it.genus == figure.genus)
+    }
+  }
 }

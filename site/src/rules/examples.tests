@@ -19,6 +19,11 @@ pub fn numbered(fragments: [Fragment]) -> List<Find> {
   List.filled_by(fragments.size, id => Find { id, fragment: fragments[id] })
 }
 
+// A blank is undetermined.
+pub fn named(rows: [(Str, Fragment)]) -> List<Find> {
+  List.filled_by(rows.size, id => Find { id, fragment: rows[id].1, genus: Genus.of(rows[id].0) })
+}
+
 // The names are in alphabetical order.
 pub fn nth_genus(n: Int) -> Genus {
   letters = [n / 676, n / 26 % 26, n % 26].map(it => "{Char(u8(97 + it))}").join("")
@@ -27,13 +32,13 @@ pub fn nth_genus(n: Int) -> Genus {
 
 // Gives each find one of this many genera, or leaves it undetermined.
 pub fn with_genera(finds: [Find], seed: Int, genera: Int, undetermined_percent: Int = 40) -> List<Find> {
-  var rng = random.new(u64(seed) + 1_000_000), named = List<Find>()
+  var rng = random.new(u64(seed) + 1_000_000), given = List<Find>()
   for find in finds {
     genus = nth_genus(rng.below(genera))
-    named.push(if rng.below(100) < undetermined_percent { find } else { Find { ..find, genus } })
+    given.push(if rng.below(100) < undetermined_percent { find } else { Find { ..find, genus } })
   }
 
-  named
+  given
 }
 
 // A fragment to generate. It has few bones and sizes, so that fragments often get in each other's

@@ -1,6 +1,6 @@
 // An argument with its specimens laid out, just as "Why no fewer" draws it.
 import ./argument { Argument, Doubt }
-import ./fragment { Find }
+import ./fragment { Find, are_apart }
 import ./tally { Group, Tally, are_in_separate_sizes }
 
 // One group's specimens. Within a case, a specimen has the side or size that's being supposed.
@@ -14,14 +14,23 @@ pub type Card {
   claim @count == @members.size.ceil_div(@group.landmark.per_animal())
 
 // The cards go from the smallest animals to the largest.
-pub type Layout = cards(List<Card>) | cases(doubt: Doubt, if_yes: Exhibit, if_no: Exhibit)
+pub type Layout =
+  | cards(List<Card>)
+  | cases(doubt: Doubt, if_yes: Exhibit, if_no: Exhibit)
+  | apart(first: Section, second: Section)
+
+// One of the counts that are added up, and the specimens that it's made from.
+pub data Section { specimens: List<Find>, exhibit: Exhibit }
 
 pub type Exhibit { pub readonly count: Int, pub readonly layout: Layout }
   // The figures that are drawn lead to the count.
   claim @count == match @layout {
     :cards(cards) => cards.sum(card => card.count)
     :cases(_, if_yes, if_no) => min(if_yes.count, if_no.count)
+    :apart(first, second) => first.exhibit.count + second.exhibit.count
   }
+  // No animal could have specimens from two sections.
+  claim if @layout is :apart(first, second) { are_apart(first.specimens, second.specimens) }
   // No animal is the right size for two cards.
   claim if @layout is :cards(cards) { are_in_separate_sizes(cards.map(card => card.group)) }
 
@@ -32,7 +41,21 @@ pub spec fn Exhibit.shows(self, id: Int) -> Bool {
       any member in card.members { member.id == id }
     }
     :cases(_, if_yes, if_no) => if_yes.shows(id) or if_no.shows(id)
+    :apart(first, second) => first.exhibit.shows(id) or second.exhibit.shows(id)
   }
+}
+
+pub fn Exhibit.has_cases(self) -> Bool {
+  match @layout {
+    :cards(_) => false
+    :cases(_, _, _) => true
+    :apart(first, second) => first.exhibit.has_cases() or second.exhibit.has_cases()
+  }
+}
+
+// The section itself, or else all those that it's the sum of.
+pub fn Section.parts(self) -> List<Section> {
+  if @exhibit.layout is :apart(first, second) { first.parts() + second.parts() } else { [self] }
 }
 
 // Whether the argument cites a find that has this id.
@@ -50,6 +73,14 @@ pub fn Exhibit.of(argument: Argument, finds: [Find]) -> Exhibit {
       yes = Exhibit.of(if_yes, doubt.suppose(true, finds))
       no = Exhibit.of(if_no, doubt.suppose(false, finds))
       Exhibit { count: min(yes.count, no.count), layout: :cases(doubt, yes, no) }
+    }
+    :among(selection, inner) => Exhibit.of(inner, finds.filter(find => selection.has(find)))
+    :apart(first, second) => {
+      (these, those) = (first.specimens(finds), second.specimens(finds))
+      if not are_apart(these, those) { panic("two sections could share an animal") }
+      one = Section { specimens: these, exhibit: Exhibit.of(first, these) }
+      other = Section { specimens: those, exhibit: Exhibit.of(second, those) }
+      Exhibit { count: one.exhibit.count + other.exhibit.count, layout: :apart(one, other) }
     }
   }
 }

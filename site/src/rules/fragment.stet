@@ -87,6 +87,23 @@ pub fn differ_in_genus(a: Find, b: Find) -> Bool {
   }
 }
 
+// Why two finds can't be from one animal.
+pub type Clash = genus | size | portion
+
+pub fn clash_between(a: Find, b: Find) -> Clash? {
+  (one, other) = (a.fragment, b.fragment)
+  if a.id == b.id { return none }
+  if differ_in_genus(a, b) { return :genus }
+  if not one.lengths.overlaps(other.lengths) { return :size }
+  is_one_bone = one.bone == other.bone and one.side == other.side and one.side != :unknown
+  if is_one_bone and one.portions.overlaps(other.portions) { :portion } else { none }
+}
+
+// Whether no animal could have one of these and one of those.
+pub fn are_apart(these: [Find], those: [Find]) -> Bool {
+  these.all(a => those.all(b => clash_between(a, b) is not none))
+}
+
 // In the order that they first appear, so that what a genus is called can't steer a search.
 pub fn genera_of(finds: [Find]) -> List<Genus> {
   var genera = Set<Genus>()

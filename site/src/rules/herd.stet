@@ -65,6 +65,12 @@ pub fn Herd.drop_empty_animals(edit self, finds: [Find]) {
   }
 }
 
+// Takes in another herd, whose finds have other ids.
+pub fn Herd.take_in(edit self, other: Herd) {
+  for id, seat in other.seats { @seats[id] = Seat { ..seat, animal: @animals.size + seat.animal } }
+  @animals.extend(other.animals)
+}
+
 fn Herd.first_empty_animal(self, finds: [Find]) -> Int? {
   claim if result is none { @has_no_empty_animal(finds) }
 

@@ -18,7 +18,7 @@
 .specimen {
   display: grid;
   grid-template-columns: 5.6rem minmax(0, 1fr) auto;
-  grid-template-areas: "bone number length" "bone kind kind";
+  grid-template-areas: "bone number length" "bone genus genus" "bone kind kind";
   align-items: center;
   gap: 0 0.7rem;
   width: 100%;
@@ -31,6 +31,7 @@
 .specimen:hover { background: var(--wash); }
 .specimen :global(.bone) { grid-area: bone; }
 .specimen small { color: var(--muted-foreground); }
+.specimen .genus { grid-area: genus; font-style: italic; color: inherit; }
 .kind { grid-area: kind; }
 .length { grid-area: length; }
 .plus { text-align: center; font-style: italic; color: var(--muted-foreground); }
@@ -39,3 +40,6 @@
 .case { margin: 0; padding: 0 0 0 0.6rem; border: 0; border-inline-start: 2px solid var(--primary); border-radius: 0; }
 .case > summary { padding: 0.25rem 0; font-weight: 600; }
 .case > :not(summary) { margin-top: 0.5rem; }
+
+.apart { display: grid; gap: 0.4rem; padding-inline-start: 0.6rem; border-inline-start: 2px solid var(--ghost-line); }
+.apart > h3 { font-size: 1rem; overflow-wrap: anywhere; }

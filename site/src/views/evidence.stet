@@ -3,8 +3,8 @@ import ../bench
 import ../quarry
 import ../rules/argument { Doubt }
 import ../rules/census { Census }
-import ../rules/exhibit { Card, Exhibit }
-import ../rules/fragment { Find, Fragment, Lengths, Span }
+import ../rules/exhibit { Card, Exhibit, Section }
+import ../rules/fragment { Clash, Find, Fragment, Lengths, Span, clash_between }
 import ../rules/tally { Group, Landmark }
 import ../rules/wording { animals_text, bone_text, fragment_title, lengths_text, meters }
 import ./bone_picture { BonePicture }
@@ -20,7 +20,7 @@ pub view Evidence() {
       </p>
     } else {
       <h2 id="evidence-title">"Why no fewer than {@census.count}"</h2>
-      if @census.exhibit.layout is not :cards(_) { <Cited specimens={@census.specimens}/> }
+      if @census.exhibit.has_cases() { <Cited specimens={@census.specimens}/> }
       <Reasoning exhibit={@census.exhibit}/>
       <p class="sufficiency">{sufficiency_text(@census)}</p>
     }
@@ -58,7 +58,47 @@ view Reasoning(exhibit: Exhibit) {
       <Case title={case_title(doubt, true)} exhibit={if_yes}/>
       <Case title={case_title(doubt, false)} exhibit={if_no}/>
     }
+    :apart(first, second) => <Sections sections={first.parts() + second.parts()}/>
   }
+}
+
+view Sections(sections: [Section]) {
+  for i, section in sections key i {
+    if i > 0 { <p class="plus">{why_apart(section, sections[..i])}</p> }
+    <section class="apart">
+      <h3>{section_title(section.specimens)}</h3>
+      <Reasoning exhibit={section.exhibit}/>
+    </section>
+  }
+}
+
+fn section_title(specimens: [Find]) -> Text {
+  shared = specimens.first()?.genus
+  if shared is some(genus) and specimens.all(find => find.genus == genus) {
+    genus
+  } else {
+    "Any genus"
+  }
+}
+
+table clash_text(clash: Clash) -> Str {
+  :genus   => "their genera differ"
+  :size    => "their sizes don't meet"
+  :portion => "they have the same portion of a bone"
+}
+
+fn why_apart(section: Section, above: [Section]) -> Text {
+  var is_reason = List.filled(Clash.all.size, false)
+  for earlier in above {
+    for a in earlier.specimens {
+      for b in section.specimens {
+        is_reason[Int(clash_between(a, b) else panic("sections are apart"))] = true
+      }
+    }
+  }
+
+  reasons = Clash.all.filter(clash => is_reason[Int(clash)]).map(clash_text)
+  "plus more, which can't be any of those: {reasons.join(", or ")}"
 }
 
 fn case_title(doubt: Doubt, answer: Bool) -> Text {
@@ -103,6 +143,7 @@ view Specimen(find: Find, marked: Span? = none) {
   <button class="plain specimen" on.click={bench.open(quarry.number_of(find.id))}>
     <BonePicture bone={@fragment.bone} portions={@fragment.portions} marked={marked}/>
     <b>{quarry.number_of(find.id)} " "</b>
+    if find.genus is some(genus) { <small class="genus">"{genus} "</small> }
     <small class="kind">"{fragment_title(@fragment)} "</small>
     <small class="length">{lengths_text(@fragment.lengths)}</small>
   </button>

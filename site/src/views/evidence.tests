@@ -179,3 +179,27 @@ test "the search can give up on only 15 fragments, and then the page says so" {
   tab.click("Skeletons")
   expect tab.count(css(".mount")) == 11
 }
+
+test "a difference of genus is given as the reason, and each specimen has its genus" {
+  tab = open_with([
+    confirmed("A", piece(:femur, :left, 0, 0), genus: "Allosaurus"),
+    confirmed("B", piece(:femur, :left, 4, 4), genus: "Ceratosaurus"),
+  ])
+
+  expect tab.is_visible("Why no fewer than 2")
+  expect tab.texts(css(".specimen"))
+    == ["A Allosaurus Left femur 7–9 m", "B Ceratosaurus Left femur 7–9 m"]
+  expect tab.texts(css(".plus")) == ["plus more, which can't be any of those: their genera differ"]
+}
+
+test "if one genus is argued by cases, every specimen is listed above them" {
+  tab = open_with([
+    confirmed("small", piece(:femur, :left, 0, 0, low: 6, high: 8), genus: "Yi"),
+    confirmed("either", piece(:femur, :left, 0, 1, low: 6, high: 11), genus: "Yi"),
+    confirmed("large", piece(:femur, :left, 1, 1, low: 9, high: 11), genus: "Yi"),
+    confirmed("other", piece(:ulna, :left, 1, 1, low: 6, high: 11), genus: "Mei"),
+  ])
+
+  expect headline(tab) == "At least 4 animals" and tab.texts(css(".apart > h3")) == ["Yi", "Mei"]
+  expect tab.texts(css(".cited b")) == ["small", "either", "large", "other"]
+}
