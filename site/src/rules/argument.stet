@@ -52,7 +52,7 @@ pub fn Question.suppose(self, answer: Bool, fragment: Fragment) -> Fragment {
   }
 }
 
-fn Doubt.suppose_of(self, answer: Bool, find: Find) -> Find {
+pub fn Doubt.suppose_of(self, answer: Bool, find: Find) -> Find {
   if find.id != @id { return find }
   Find { ..find, fragment: @question.suppose(answer, find.fragment) }
 }

@@ -4,7 +4,8 @@ import ./argument { Argument, added_up, only_the_cited_count }
 import ./exhibit { Exhibit }
 import ./fragment { Find, genera_of }
 import ./genus { Genus }
-import ./herd { Herd }
+import ./herd { Animal, Herd, Seat }
+import ./mixed_needs { MixedNeeds }
 import ./needs { Needs }
 import ./packing { pack }
 import ./search { judge }
@@ -54,7 +55,7 @@ pub fn Census.of(finds: [Find], budget: Int? = none) -> Census {
   claim result.finds == finds
 
   var figures = genera_of(finds).map(genus => Figure.of(genus, finds, budget))
-  var joined = Herd { animals: [], seats: Map() }
+  var joined = no_herd()
   for figure in figures { joined.take_in(figure.census.herd) }
   figures.sort_by(figure => (-figure.census.count, figure.genus[..]))
   sum = added_up(
@@ -63,7 +64,7 @@ pub fn Census.of(finds: [Find], budget: Int? = none) -> Census {
   (argument, herd) = if finds.all(find => find.genus is not none) {
     (sum, joined)
   } else {
-    search(finds, budget, sum)
+    search(finds, budget, sum, joined)
   }
 
   checked(finds, argument, herd, figures)
@@ -71,7 +72,7 @@ pub fn Census.of(finds: [Find], budget: Int? = none) -> Census {
 
 fn Figure.of(genus: Genus, finds: [Find], budget: Int?) -> Figure {
   own = finds.filter(find => find.genus == genus)
-  (argument, herd) = search(own, budget, added_up([]))
+  (argument, herd) = search(own, budget, added_up([]), no_herd())
   Figure { genus, census: checked(own, argument, herd, []) }
 }
 
@@ -107,24 +108,40 @@ pub fn Census.is_exact(self) -> Bool {
   @herd.animals.size == @count
 }
 
-// `known` is kept unless a higher count is found.
-fn search(finds: [Find], budget: Int?, known: Argument) -> (Argument, Herd) {
+fn no_herd() -> Herd { Herd { animals: [], seats: Map() } }
+
+// `known` and `named` are what the genera gave by themselves. Each is kept unless it's bettered.
+fn search(finds: [Find], budget: Int?, known: Argument, named: Herd) -> (Argument, Herd) {
   claim every tally: Tally { tally.count(finds) <= result.0.count(finds) }
 
   needs = Needs.of(finds)
   var best = Argument.direct(needs.tally(finds)), remaining = budget else budget_for(finds)
   if known.count(finds) >= best.count(finds) { best = known }
+  mixed = MixedNeeds.of(finds)
+  grown = if named.animals.is_empty() {
+    none
+  } else {
+    some(packed(finds, named.animals + mixed.animals_beyond(named.animals), named.seats))
+  }
+
   loop {
     // The first argument is as high as the strongest tally, and only a higher count replaces it.
     invariant every tally: Tally { tally.count(finds) <= best.count(finds) }
 
-    match judge(finds, best.count(finds), edit remaining) {
+    count = best.count(finds)
+    if grown is some(herd) and herd.animals.size <= count { return (best, herd) }
+    match judge(finds, count, edit remaining) {
       :enough(herd) => return (best, herd)
       :too_few(argument) => best = argument
       :undecided => break
     }
   }
 
-  :packed(herd) = pack(finds, needs.animals(), Int.max_value()) else panic("there's no limit")
-  (best, herd)
+  fresh = packed(finds, mixed.animals(), Map())
+  (best, if grown is some(herd) and herd.animals.size <= fresh.animals.size { herd } else { fresh })
+}
+
+fn packed(finds: [Find], animals: [Animal], seats: Map<Int, Seat>) -> Herd {
+  :packed(herd) = pack(finds, animals, Int.max_value(), seats: seats) else panic("there's no limit")
+  herd
 }

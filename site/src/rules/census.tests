@@ -188,3 +188,13 @@ test "the count has each figure in it, even if the search gives up, and no more 
     }
   }
 }
+
+test "a mixed bone bed is never counted as more than were buried, or fewer than its genera need" {
+  set_time_limit(120s)
+  (buried, size, genera) = each((3, 40, 2), (12, 200, 5), (12, 500, 5), (40, 2000, 20))
+  for seed in 0..2000 / size {
+    census = Census.of(bone_bed(seed, buried, size, genera: genera))
+    expect census.figures.size == genera and census.rest() >= 0
+    expect buried / 2 <= census.count <= buried
+  }
+}

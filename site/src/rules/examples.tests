@@ -84,10 +84,10 @@ pub fn jumble(seed: Int, size: Int, bones: [Bone]) -> List<Find> {
 }
 
 // Some of the pieces that whole animals broke into. A third have lost their side, and a tenth
-// their size.
-pub fn bone_bed(seed: Int, animals: Int, size: Int) -> List<Find> {
-  var rng = random.new(u64(seed)), fragments = List<Fragment>()
-  for _ in 0..animals {
+// their size. If there are genera, the animals take them in turn.
+pub fn bone_bed(seed: Int, animals: Int, size: Int, genera: Int = 0, undetermined_percent: Int = 40) -> List<Find> {
+  var rng = random.new(u64(seed)), fragments = List<(Fragment, Genus?)>()
+  for animal in 0..animals {
     length = 6 + rng.below(14)
     for bone in Bone.all {
       for side in Side.all.filter(it => untold_side(bone).allows(it)) {
@@ -101,7 +101,9 @@ pub fn bone_bed(seed: Int, animals: Int, size: Int) -> List<Find> {
             (length - rng.below(4), length + rng.below(4))
           }
 
-          fragments.push(piece(bone, recorded, first, last, low: low, high: high))
+          is_named = genera > 0 and rng.below(100) >= undetermined_percent
+          genus = if is_named { some(nth_genus(animal % genera)) } else { none }
+          fragments.push((piece(bone, recorded, first, last, low: low, high: high), genus))
           first = last + 1
         }
       }
@@ -109,5 +111,5 @@ pub fn bone_bed(seed: Int, animals: Int, size: Int) -> List<Find> {
   }
 
   rng.shuffle(edit fragments)
-  numbered(fragments[..min(size, fragments.size)])
+  List.filled_by(min(size, fragments.size), id => Find { id, fragment: fragments[id].0, genus: fragments[id].1 })
 }

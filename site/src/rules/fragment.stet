@@ -113,3 +113,13 @@ pub fn genera_of(finds: [Find]) -> List<Genus> {
 
   genera.keys()
 }
+
+// The finds of each genus, in that order too.
+pub fn split_by_genus(finds: [Find]) -> Map<Genus, List<Find>> {
+  var members = Map<Genus, List<Find>>()
+  for find in finds {
+    if find.genus is some(genus) { members.get_or_insert(genus, []).push(find) }
+  }
+
+  members
+}

@@ -124,7 +124,7 @@ fn landmarks_on(fragment: Fragment) -> List<Int> {
   positions
 }
 
-fn Needs.within(self, low: Int, high: Int) -> Int { @counts[low * row_size + high] }
+pub fn Needs.within(self, low: Int, high: Int) -> Int { @counts[low * row_size + high] }
 
 // For each length, how many animals there must be of that length or less.
 fn Needs.running_totals(self) -> List<Int> {
@@ -150,12 +150,12 @@ fn Needs.running_totals(self) -> List<Int> {
 
 pub fn Needs.count(self) -> Int { @running_totals()[longest] }
 
-// What the count would be if one bone had these fragments, which must include those that it had
+// What the needs would be if one bone had these fragments, which must include those that it had
 // before, or more exact versions of them.
-pub fn Needs.count_with(self, fragments: [Fragment]) -> Int {
+pub fn Needs.with_bone(self, fragments: [Fragment]) -> Needs {
   var needs = copy self
   needs.add_bone(fragments)
-  needs.count()
+  needs
 }
 
 // As few animals as will meet every need, each as large as it can be.

@@ -42,5 +42,5 @@ test "adding a fragment to a table is the same as starting again" (
 ) {
   more = drawn(sketches + [extra])
   fragments = fragments_of(extra.fragment().bone, more)
-  expect Needs.of(drawn(sketches)).count_with(fragments) == Needs.of(more).count()
+  expect Needs.of(drawn(sketches)).with_bone(fragments).count() == Needs.of(more).count()
 }

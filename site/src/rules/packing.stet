@@ -16,10 +16,18 @@ data Guest { find: Find, side: Side, weight: Int }
 // `likely` only steers finds toward a skeleton. It's the guests that decide its length and genus.
 data Skeleton { likely: Animal, guests: List<Guest> = [] }
 
-// It starts with these animals, and adds others as it needs them, up to `limit`.
-pub fn pack(finds: [Find], animals: [Animal], limit: Int) -> Packing {
+// It starts with these animals, and adds others as it needs them, up to `limit`. A find that has
+// one of the `seats` starts there.
+pub fn pack(finds: [Find], animals: [Animal], limit: Int, seats: Map<Int, Seat> = Map()) -> Packing {
   var skeletons = animals.map(likely => Skeleton { likely })
-  var waiting = finds.map(find => Guest { find, side: find.fragment.side, weight: 1 })
+  var waiting = List<Guest>()
+  for find in finds {
+    if seats.get(find.id) is some(seat) {
+      skeletons[seat.animal].guests.push(Guest { find, side: seat.side, weight: 1 })
+    } else {
+      waiting.push(Guest { find, side: find.fragment.side, weight: 1 })
+    }
+  }
 
   // The last in the list sits first, so known genera, known sides and small animals get the first
   // choice.

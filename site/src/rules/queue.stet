@@ -95,7 +95,7 @@ fn Outlook.prospect_of(self, suggestions: [Suggestion]) -> Prospect {
 }
 
 fn Outlook.tally_with(self, fragment: Fragment) -> Int {
-  @needs.count_with(fragments_of(fragment.bone, @finds) + [fragment])
+  @needs.with_bone(fragments_of(fragment.bone, @finds) + [fragment]).count()
 }
 
 // If the search gave up, there are skeletons to spare, so a fragment can fit one and still raise

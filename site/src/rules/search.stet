@@ -3,7 +3,7 @@
 import ./argument { Argument, Doubt, Question }
 import ./fragment { Find, Fragment, Length, longest, shortest }
 import ./herd { Herd }
-import ./needs { Needs, fragments_of }
+import ./mixed_needs { MixedNeeds }
 import ./packing { pack }
 
 const finds_to_question = 6
@@ -14,8 +14,12 @@ pub type Verdict = enough(Herd) | too_few(Argument) | undecided
 pub fn judge(finds: [Find], limit: Int, edit budget: Int) -> Verdict {
   claim if result is :too_few(argument) { argument.count(finds) > limit }
 
-  needs = Needs.of(finds)
-  if needs.count() > limit { return :too_few(:direct(needs.tally(finds))) }
+  needs = MixedNeeds.of(finds)
+  if needs.count() > limit {
+    tallied = needs.argument(finds)
+    if tallied.count(finds) > limit { return :too_few(tallied) }
+  }
+
   crowded = match pack(finds, needs.animals(), limit) {
     :packed(herd) => return :enough(herd)
     :stuck(order) => order
@@ -41,7 +45,7 @@ pub fn judge(finds: [Find], limit: Int, edit budget: Int) -> Verdict {
 }
 
 // The question that has the most answers which are ruled out at once, which keeps arguments short.
-fn best_doubt(crowded: [Find], needs: Needs, limit: Int) -> Doubt? {
+fn best_doubt(crowded: [Find], needs: MixedNeeds, limit: Int) -> Doubt? {
   lengths = lengths_worth_trying(crowded)
   doubtful = crowded.filter(find => not questions_about(find.fragment, lengths).is_empty())
   var best: Doubt? = none, fewest_left = 3
@@ -63,12 +67,10 @@ pub fn answers_within(
   find: Find,
   question: Question,
   finds: [Find],
-  needs: Needs,
+  needs: MixedNeeds,
 ) -> Int {
-  others = fragments_of(find.fragment.bone, finds.filter(other => other.id != find.id))
-  [true, false].count(answer => {
-    needs.count_with(copy others + [question.suppose(answer, find.fragment)]) <= limit
-  })
+  doubt = Doubt { id: find.id, question }
+  [true, false].count(answer => needs.count_with(doubt.suppose_of(answer, find), finds) <= limit)
 }
 
 // An animal of any other length could hold no more than one of these does. Each is where a range

@@ -5,7 +5,7 @@ import ./bones { Bone, Portion }
 import ./census { Census, usual_budget }
 import ./fragment { Find, Side, have_different_ids }
 import ./herd { Herd, Seat }
-import ./needs { Needs }
+import ./mixed_needs { MixedNeeds }
 import ./packing { repack }
 import ./search { answers_within, judge }
 
@@ -36,7 +36,7 @@ pub fn second_looks(census: Census) -> List<Find> {
   }
 
   finds = census.finds
-  needs = Needs.of(finds)
+  needs = MixedNeeds.of(finds)
   var herd = copy census.herd, budget = usual_budget, listed = List<Find>()
   for at, find in finds {
     invariant herd.animals.size <= census.herd.animals.size
