@@ -7,7 +7,7 @@ import ./herd { Herd }
 import ./tally { Group, Tally }
 import ./tally_proof { tally_is_a_minimum }
 
-pub type Question = is_left | is_at_most(Length)
+pub type Question = is_left | is_at_most(Length) | is_of(Genus)
 
 // An open question about the find that has this id.
 pub data Doubt { id: Int, question: Question }
@@ -54,6 +54,14 @@ pub fn Question.suppose(self, answer: Bool, fragment: Fragment) -> Fragment {
 
 pub fn Doubt.suppose_of(self, answer: Bool, find: Find) -> Find {
   if find.id != @id { return find }
+  if @question is :is_of(genus) and find.genus is none and find.allows(genus) {
+    return if answer {
+      Find { ..find, genus }
+    } else {
+      Find { ..find, ruled_out: find.ruled_out + [genus] }
+    }
+  }
+
   Find { ..find, fragment: @question.suppose(answer, find.fragment) }
 }
 
@@ -112,6 +120,7 @@ pub spec fn true_answer(doubt: Doubt, herd: Herd) -> Bool {
   match doubt.question {
     :is_left => seat.side == :left
     :is_at_most(limit) => (herd.animals.get(seat.animal)?.length else 0) <= limit
+    :is_of(genus) => herd.animals.get(seat.animal)?.genus == genus
   }
 }
 

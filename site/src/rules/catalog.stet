@@ -209,14 +209,19 @@ pub fn Catalog.remove(edit self, number: Str) {
 // Only what's been confirmed is counted, and each such entry is counted once.
 pub fn finds_in(entries: [Entry]) -> List<Find> {
   claim every find in result { entries.get(find.id)?.status == :confirmed(find.fragment) }
-  claim every find in result { find.genus == entries[find.id].genus and find.ruled_out.is_empty() }
+  claim every find in result {
+    find.genus == entries[find.id].genus and find.ruled_out.is_empty()
+  }
+
   claim every i in 1..result.size { result[i - 1].id < result[i].id }
   claim have_different_ids(result)
   claim result.size == entries.count(entry => entry.status is :confirmed(_))
 
   var finds = List<Find>()
   for id, entry in entries {
-    if entry.status is :confirmed(fragment) { finds.push(Find { id, fragment, genus: entry.genus }) }
+    if entry.status is :confirmed(fragment) {
+      finds.push(Find { id, fragment, genus: entry.genus })
+    }
   }
 
   finds

@@ -1,5 +1,7 @@
 import ./bones { Bone }
-import ./examples { Sketch, bone_bed, drawn, jumble, named, numbered, piece, tangle, with_genera }
+import ./examples {
+  Sketch, bone_bed, drawn, jumble, named, nth_genus, numbered, piece, tangle, with_genera,
+}
 import ./fragment { Fragment, Side, Span, could_be_one_bone }
 import ./model { fewest_by_trying_everything }
 
@@ -197,4 +199,52 @@ test "a mixed bone bed is never counted as more than were buried, or fewer than 
     expect census.figures.size == genera and census.rest() >= 0
     expect buried / 2 <= census.count <= buried
   }
+}
+
+test "an undetermined fragment that repeats one genus, and is too large for another, is a third" {
+  (low, count) = each((14, 3), (8, 2))
+  finds = named([
+    ("Allosaurus", piece(:femur, :left, 0, 0, low: 8)),
+    ("Ceratosaurus", piece(:tibia, :left, 0, 4, low: 6, high: 8)),
+    ("", piece(:femur, :left, 0, 0, low: low)),
+  ])
+
+  census = Census.of(finds)
+  expect census.count == count and census.rest() == count - 2 and not census.exhibit.has_cases()
+  expect_the_fewest(finds)
+}
+
+test "eleven whole femurs fit none of five genera that each have one piece" {
+  pieces = List.filled_by(5, at => Find {
+    id: 11 + at,
+    fragment: piece(:femur, :left, at, at),
+    genus: nth_genus(at),
+  })
+
+  census = Census.of(numbered(List.filled(11, piece(:femur, :left, 0, 4))) + pieces)
+  expect census.count == 16 and census.is_exact()
+}
+
+test "with genera, the count is the true fewest" (sketches: List<Sketch>, seed: u8) {
+  expect_the_fewest(with_genera(drawn(sketches[..min(sketches.size, 8)]), seed, 3))
+}
+
+test "crowded quarries of up to 16 are counted as reliably when they have genera" {
+  set_time_limit(120s)
+  bones: List<Bone> = each([:sacrum], [:pubis], [:sacrum, :pubis])
+  var given_up = 0
+  for seed in 0..1000 {
+    finds =
+      with_genera(jumble(seed, 7 + seed % 10, bones), seed, 1 + seed % 7, undetermined_percent: 55)
+    if not expect_bounds_on_the_fewest(finds) { given_up += 1 }
+  }
+
+  expect given_up <= 1
+}
+
+test "an undetermined fragment gives the lowest of the counts for each genus" (seed: u8) {
+  others = with_genera(tangle(seed, 8), seed, 3)
+  open = Find { id: 8, fragment: piece(:femur, :left, 1, 2, low: 11, high: 13) }
+  counts = [0, 1, 2, 3].map(n => Census.of(others + [Find { ..open, genus: nth_genus(n) }]).count)
+  expect Census.of(others + [open]).count == counts.min()
 }

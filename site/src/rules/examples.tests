@@ -31,7 +31,12 @@ pub fn nth_genus(n: Int) -> Genus {
 }
 
 // Gives each find one of this many genera, or leaves it undetermined.
-pub fn with_genera(finds: [Find], seed: Int, genera: Int, undetermined_percent: Int = 40) -> List<Find> {
+pub fn with_genera(
+  finds: [Find],
+  seed: Int,
+  genera: Int,
+  undetermined_percent: Int = 40,
+) -> List<Find> {
   var rng = random.new(u64(seed) + 1_000_000), given = List<Find>()
   for find in finds {
     genus = nth_genus(rng.below(genera))
@@ -85,7 +90,13 @@ pub fn jumble(seed: Int, size: Int, bones: [Bone]) -> List<Find> {
 
 // Some of the pieces that whole animals broke into. A third have lost their side, and a tenth
 // their size. If there are genera, the animals take them in turn.
-pub fn bone_bed(seed: Int, animals: Int, size: Int, genera: Int = 0, undetermined_percent: Int = 40) -> List<Find> {
+pub fn bone_bed(
+  seed: Int,
+  animals: Int,
+  size: Int,
+  genera: Int = 0,
+  undetermined_percent: Int = 40,
+) -> List<Find> {
   var rng = random.new(u64(seed)), fragments = List<(Fragment, Genus?)>()
   for animal in 0..animals {
     length = 6 + rng.below(14)
@@ -111,5 +122,9 @@ pub fn bone_bed(seed: Int, animals: Int, size: Int, genera: Int = 0, undetermine
   }
 
   rng.shuffle(edit fragments)
-  List.filled_by(min(size, fragments.size), id => Find { id, fragment: fragments[id].0, genus: fragments[id].1 })
+  List.filled_by(min(size, fragments.size), id => Find {
+    id,
+    fragment: fragments[id].0,
+    genus: fragments[id].1,
+  })
 }

@@ -67,7 +67,10 @@ pub fn Herd.drop_empty_animals(edit self, finds: [Find]) {
 
 // Takes in another herd, whose finds have other ids.
 pub fn Herd.take_in(edit self, other: Herd) {
-  for id, seat in other.seats { @seats[id] = Seat { ..seat, animal: @animals.size + seat.animal } }
+  for id, seat in other.seats {
+    @seats[id] = Seat { ..seat, animal: @animals.size + seat.animal }
+  }
+
   @animals.extend(other.animals)
 }
 

@@ -16,7 +16,12 @@ fn can_join(animal: Animal, find: Find, side: Side) -> Bool {
 
 fn can_share_out(fragments: [Find], edit animals: List<Animal>) -> Bool {
   next = fragments.first() else return true
-  sides: List<Side> = if next.fragment.side == :unknown { [:left, :right] } else { [next.fragment.side] }
+  sides: List<Side> = if next.fragment.side == :unknown {
+    [:left, :right]
+  } else {
+    [next.fragment.side]
+  }
+
   for i in 0..animals.size {
     for side in sides {
       if not can_join(animals[i], next, side) { continue }

@@ -18,7 +18,12 @@ data Skeleton { likely: Animal, guests: List<Guest> = [] }
 
 // It starts with these animals, and adds others as it needs them, up to `limit`. A find that has
 // one of the `seats` starts there.
-pub fn pack(finds: [Find], animals: [Animal], limit: Int, seats: Map<Int, Seat> = Map()) -> Packing {
+pub fn pack(
+  finds: [Find],
+  animals: [Animal],
+  limit: Int,
+  seats: Map<Int, Seat> = Map(),
+) -> Packing {
   var skeletons = animals.map(likely => Skeleton { likely })
   var waiting = List<Guest>()
   for find in finds {

@@ -70,7 +70,9 @@ pub proof fn parts_of_one_bone_are_one_animal(a: Find, b: Find) {
   seat = Seat { animal: 0, side: if told == :unknown { :left } else { told } }
   length = max(a.fragment.lengths.low, b.fragment.lengths.low)
   genus = if a.genus is none { b.genus } else { a.genus }
-  if one_animal(Animal { length, genus }, seat, a.id, b.id) returns herd { prove herd.accounts_for([a, b]) }
+  if one_animal(Animal { length, genus }, seat, a.id, b.id) returns herd {
+    prove herd.accounts_for([a, b])
+  }
 }
 
 fn one_animal(animal: Animal, seat: Seat, first_id: Int, second_id: Int) -> Herd {

@@ -1,12 +1,15 @@
 // Decides whether some number of animals is enough, by supposing answers to open questions until
 // the finds either fit or plainly can't. That's as hard as coloring a graph, so it has a budget.
 import ./argument { Argument, Doubt, Question }
-import ./fragment { Find, Fragment, Length, longest, shortest }
+import ./fragment { Find, Fragment, Length, genera_of, longest, shortest }
+import ./genus { Genus }
 import ./herd { Herd }
+import ./lineup { argument_from, lineup_of }
 import ./mixed_needs { MixedNeeds }
 import ./packing { pack }
 
 const finds_to_question = 6
+const genera_to_ask_about = 6
 
 pub type Verdict = enough(Herd) | too_few(Argument) | undecided
 
@@ -23,6 +26,11 @@ pub fn judge(finds: [Find], limit: Int, edit budget: Int) -> Verdict {
   crowded = match pack(finds, needs.animals(), limit) {
     :packed(herd) => return :enough(herd)
     :stuck(order) => order
+  }
+
+  if rival_genera(finds).size > 0 and lineup_of(limit + 1, crowded) is some(lineup) {
+    lined_up = argument_from(lineup)
+    if lined_up.count(finds) > limit { return :too_few(lined_up) }
   }
 
   if budget <= 0 { return :undecided }
@@ -47,10 +55,11 @@ pub fn judge(finds: [Find], limit: Int, edit budget: Int) -> Verdict {
 // The question that has the most answers which are ruled out at once, which keeps arguments short.
 fn best_doubt(crowded: [Find], needs: MixedNeeds, limit: Int) -> Doubt? {
   lengths = lengths_worth_trying(crowded)
-  doubtful = crowded.filter(find => not questions_about(find.fragment, lengths).is_empty())
+  genera = rival_genera(crowded)
+  doubtful = crowded.filter(find => not questions_about(find, lengths, genera).is_empty())
   var best: Doubt? = none, fewest_left = 3
   for find in doubtful[..min(doubtful.size, finds_to_question)] {
-    for question in questions_about(find.fragment, lengths) {
+    for question in questions_about(find, lengths, genera) {
       answers_left = answers_within(limit, find, question, crowded, needs)
       if answers_left < fewest_left {
         (best, fewest_left) = (Doubt { id: find.id, question }, answers_left)
@@ -70,7 +79,17 @@ pub fn answers_within(
   needs: MixedNeeds,
 ) -> Int {
   doubt = Doubt { id: find.id, question }
-  [true, false].count(answer => needs.count_with(doubt.suppose_of(answer, find), finds) <= limit)
+  [true, false].count(answer => {
+    needs.count_with(doubt.suppose_of(answer, find), finds) <= limit
+      and (rival_genera(finds).is_empty()
+        or lineup_of(limit + 1, doubt.suppose(answer, finds)) is none)
+  })
+}
+
+// One genus alone tells no animals apart.
+fn rival_genera(finds: [Find]) -> List<Genus> {
+  genera = genera_of(finds)
+  if genera.size > 1 { genera } else { [] }
 }
 
 // An animal of any other length could hold no more than one of these does. Each is where a range
@@ -88,12 +107,19 @@ fn lengths_worth_trying(finds: [Find]) -> List<Length> {
   lengths
 }
 
-// The side comes first, and then the sizes from the middle of those that it could have outward.
-fn questions_about(fragment: Fragment, lengths: [Length]) -> List<Question> {
+// The side comes first, and then the sizes from the middle of those that it could have outward,
+// and then the genera.
+fn questions_about(find: Find, lengths: [Length], genera: [Genus]) -> List<Question> {
+  fragment = find.fragment
   var questions = List<Question>()
   if fragment.side == :unknown { questions.push(:is_left) }
   possible = lengths.filter(length => fragment.lengths.has(length))
   cuts = List.filled_by(possible.size - 1, i => i).sorted_by(i => (2 * i + 2 - possible.size).abs())
   for cut in cuts { questions.push(:is_at_most(possible[cut])) }
+  if find.genus is none {
+    open = genera.filter(genus => find.allows(genus))
+    for genus in open[..min(open.size, genera_to_ask_about)] { questions.push(:is_of(genus)) }
+  }
+
   questions
 }

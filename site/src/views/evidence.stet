@@ -1,7 +1,7 @@
 // The specimens that prove the count, and the argument that they make.
 import ../bench
 import ../quarry
-import ../rules/argument { Doubt }
+import ../rules/argument { Doubt, Question }
 import ../rules/census { Census }
 import ../rules/exhibit { Card, Exhibit, Section }
 import ../rules/fragment { Clash, Find, Fragment, Lengths, Span, clash_between }
@@ -52,7 +52,7 @@ view Reasoning(exhibit: Exhibit) {
     :cards(cards) => <Cards cards={cards}/>
     :cases(doubt, if_yes, if_no) => {
       <p class="doubt">
-        "The {if doubt.question == :is_left { "side" } else { "size" }} of {quarry.number_of(doubt.id)} "
+        "The {topic_of(doubt.question)} of {quarry.number_of(doubt.id)} "
         "is open, so both cases are tried, and the lower count stands."
       </p>
       <Case title={case_title(doubt, true)} exhibit={if_yes}/>
@@ -101,16 +101,23 @@ fn why_apart(section: Section, above: [Section]) -> Text {
   "plus more, which can't be any of those: {reasons.join(", or ")}"
 }
 
+table topic_of(question: Question) -> Str {
+  :is_left       => "side"
+  :is_at_most(_) => "size"
+  :is_of(_)      => "genus"
+}
+
 fn case_title(doubt: Doubt, answer: Bool) -> Text {
   match doubt.question {
     :is_left => if answer { "If it's a left" } else { "If it's a right" }
     :is_at_most(limit) if answer => "If its animal was {meters(limit)} m or less"
     :is_at_most(limit) => "If its animal was {meters(limit + 1)} m or more"
+    :is_of(genus) => if answer { "If it's {genus}" } else { "If it isn't {genus}" }
   }
 }
 
 view Case(title: Str, exhibit: Exhibit) {
-  <details class="case" open={exhibit.layout is :cards(_)}>
+  <details class="case" open={not exhibit.has_cases()}>
     <summary>"{title}: {animals_text(exhibit.count)}"</summary>
     <Reasoning exhibit={exhibit}/>
   </details>
@@ -143,7 +150,11 @@ view Specimen(find: Find, marked: Span? = none) {
   <button class="plain specimen" on.click={bench.open(quarry.number_of(find.id))}>
     <BonePicture bone={@fragment.bone} portions={@fragment.portions} marked={marked}/>
     <b>{quarry.number_of(find.id)} " "</b>
-    if find.genus is some(genus) { <small class="genus">"{genus} "</small> }
+    if find.genus is some(genus) {
+      <small class="genus">"{genus} "</small>
+    } else if not find.ruled_out.is_empty() {
+      <small class="genus">"Not {find.ruled_out.join(" or ")} "</small>
+    }
     <small class="kind">"{fragment_title(@fragment)} "</small>
     <small class="length">{lengths_text(@fragment.lengths)}</small>
   </button>

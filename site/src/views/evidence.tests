@@ -203,3 +203,34 @@ test "if one genus is argued by cases, every specimen is listed above them" {
   expect headline(tab) == "At least 4 animals" and tab.texts(css(".apart > h3")) == ["Yi", "Mei"]
   expect tab.texts(css(".cited b")) == ["small", "either", "large", "other"]
 }
+
+test "specimens that are apart for several reasons are all in sight, with those reasons" {
+  tab = open_with([
+    confirmed("A", piece(:femur, :left, 0, 0, low: 8), genus: "Allosaurus"),
+    confirmed("C", piece(:tibia, :left, 0, 4, low: 6, high: 8), genus: "Ceratosaurus"),
+    confirmed("U", piece(:femur, :left, 0, 0)),
+  ])
+
+  expect headline(tab) == "At least 3 animals" and tab.texts(css(".specimen b")) == ["A", "C", "U"]
+  expect tab.texts(css(".apart > h3")) == ["Allosaurus", "Ceratosaurus", "Any genus"]
+  expect tab.texts(css(".plus")).map(it => "{it.cut(':').1 else ""}")
+    == [" their genera differ", " their sizes don't meet, or they have the same portion of a bone"]
+}
+
+test "an open genus is argued both ways" {
+  tab = open_with([
+    confirmed("A", piece(:femur, :left, 0, 0), genus: "Allosaurus"),
+    confirmed("U", piece(:femur, :left, 0, 1)),
+    confirmed("V", piece(:femur, :left, 1, 2)),
+    confirmed("W", piece(:femur, :left, 2, 3)),
+    confirmed("C", piece(:femur, :left, 3, 3), genus: "Ceratosaurus"),
+  ])
+
+  expect headline(tab) == "At least 3 animals"
+  expect tab.texts(css(".cited b")) == ["A", "U", "V", "W", "C"]
+  expect tab.has_text(css(".doubt"), "The genus of V is open")
+  expect tab.texts(css("summary"))
+    == ["If it's Allosaurus: 3 animals", "If it isn't Allosaurus: 3 animals"]
+  expect tab.count(css(".case .specimen")) == 6
+    and tab.count(css(".case .genus", showing: "Not ")) == 1
+}
