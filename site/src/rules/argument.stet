@@ -1,7 +1,7 @@
 // An argument for a count. Where a tally isn't enough, it tries both answers to an open question
 // about one fragment, and keeps the lower count. Counts add up if their specimens can't share an
 // animal.
-import ./fragment { Find, Fragment, Length, Lengths, are_apart }
+import ./fragment { Find, Fragment, Length, Lengths, are_apart, need_a_side_each }
 import ./genus { Genus }
 import ./herd { Herd }
 import ./tally { Group, Tally }
@@ -28,6 +28,12 @@ pub type Argument =
   // It counts nothing if one of the first's specimens could share an animal with one of the
   // second's.
   | apart(first: Argument, second: Argument)
+  // Half as many animals as finds. It counts nothing if two of them could share a side of one.
+  | a_side_each
+
+pub fn Argument.only_about(take self, finds: [Find]) -> Argument {
+  :among(:with_ids(Set.of(finds.map(find => find.id))), self)
+}
 
 // Halving keeps it shallow, even if every find is of a different genus.
 pub fn added_up(parts: [Argument]) -> Argument {
@@ -100,6 +106,7 @@ pub fn Argument.count(self, finds: [Find]) -> Int {
       (these, those) = (first.specimens(finds), second.specimens(finds))
       if are_apart(these, those) { first.count(these) + second.count(those) } else { 0 }
     }
+    :a_side_each => if need_a_side_each(finds) { (finds.size + 1) / 2 } else { 0 }
   }
 }
 
@@ -110,6 +117,7 @@ pub fn Argument.cites(self, find: Find) -> Bool {
       if_yes.cites(doubt.suppose_of(true, find)) or if_no.cites(doubt.suppose_of(false, find))
     :among(selection, inner) => selection.has(find) and inner.cites(find)
     :apart(first, second) => first.cites(find) or second.cites(find)
+    :a_side_each => true
   }
 }
 
@@ -154,7 +162,7 @@ pub proof fn only_the_cited_count(argument: Argument, these: [Find], those: [Fin
       these.filter(find => selection.has(find)),
       those.filter(find => selection.has(find)),
     )
-    :apart(_, _) => {}
+    :apart(_, _) | :a_side_each => {}
   }
 }
 

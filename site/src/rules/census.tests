@@ -248,3 +248,32 @@ test "an undetermined fragment gives the lowest of the counts for each genus" (s
   counts = [0, 1, 2, 3].map(n => Census.of(others + [Find { ..open, genus: nth_genus(n) }]).count)
   expect Census.of(others + [open]).count == counts.min()
 }
+
+test "sideless pieces are counted two to an animal, whatever mix of genera and overlaps parts them" {
+  ends = [0, 0, 0, 4, 4, 4]
+  pieces = List.filled_by(6, at => {
+    Find {
+      id: 9 + at,
+      fragment: piece(:femur, :unknown, ends[at], ends[at]),
+      genus: nth_genus(at / 3),
+    }
+  })
+
+  census = Census.of(numbered(List.filled(9, piece(:femur, :unknown, 0, 4))) + pieces)
+  expect census.count == 8 and census.is_exact()
+}
+
+test "quarries of up to 16 sideless pieces of one bone are counted as reliably" {
+  set_time_limit(120s)
+  var given_up = 0
+  for seed in 0..1000 {
+    sideless = jumble(seed, 7 + seed % 10, [:femur]).map(find => {
+      piece(:femur, :unknown, find.fragment.portions.first, find.fragment.portions.last)
+    })
+
+    finds = with_genera(numbered(sideless), seed, 2 + seed % 4, undetermined_percent: 55)
+    if not Census.of(finds).is_exact() { given_up += 1 }
+  }
+
+  expect given_up <= 1
+}

@@ -1,6 +1,6 @@
 // An argument with its specimens laid out, just as "Why no fewer" draws it.
 import ./argument { Argument, Doubt }
-import ./fragment { Find, are_apart }
+import ./fragment { Find, are_apart, need_a_side_each }
 import ./tally { Group, Tally, are_in_separate_sizes }
 
 // One group's specimens. Within a case, a specimen has the side or size that's being supposed.
@@ -18,6 +18,7 @@ pub type Layout =
   | cards(List<Card>)
   | cases(doubt: Doubt, if_yes: Exhibit, if_no: Exhibit)
   | apart(first: Section, second: Section)
+  | a_side_each(members: List<Find>)
 
 // One of the counts that are added up, and the specimens that it's made from.
 pub data Section { specimens: List<Find>, exhibit: Exhibit }
@@ -28,7 +29,9 @@ pub type Exhibit { pub readonly count: Int, pub readonly layout: Layout }
     :cards(cards) => cards.sum(card => card.count)
     :cases(_, if_yes, if_no) => min(if_yes.count, if_no.count)
     :apart(first, second) => first.exhibit.count + second.exhibit.count
+    :a_side_each(members) => members.size.ceil_div(2)
   }
+  claim if @layout is :a_side_each(members) { need_a_side_each(members) }
   // No animal could have specimens from two sections.
   claim if @layout is :apart(first, second) { are_apart(first.specimens, second.specimens) }
   // No animal is the right size for two cards.
@@ -42,12 +45,13 @@ pub spec fn Exhibit.shows(self, id: Int) -> Bool {
     }
     :cases(_, if_yes, if_no) => if_yes.shows(id) or if_no.shows(id)
     :apart(first, second) => first.exhibit.shows(id) or second.exhibit.shows(id)
+    :a_side_each(members) => any member in members { member.id == id }
   }
 }
 
 pub fn Exhibit.has_cases(self) -> Bool {
   match @layout {
-    :cards(_) => false
+    :cards(_) | :a_side_each(_) => false
     :cases(_, _, _) => true
     :apart(first, second) => first.exhibit.has_cases() or second.exhibit.has_cases()
   }
@@ -81,6 +85,10 @@ pub fn Exhibit.of(argument: Argument, finds: [Find]) -> Exhibit {
       one = Section { specimens: these, exhibit: Exhibit.of(first, these) }
       other = Section { specimens: those, exhibit: Exhibit.of(second, those) }
       Exhibit { count: one.exhibit.count + other.exhibit.count, layout: :apart(one, other) }
+    }
+    :a_side_each => {
+      if not need_a_side_each(finds) { panic("two specimens could share a side") }
+      Exhibit { count: finds.size.ceil_div(2), layout: :a_side_each(finds) }
     }
   }
 }

@@ -104,6 +104,23 @@ pub fn are_apart(these: [Find], those: [Find]) -> Bool {
   these.all(a => those.all(b => clash_between(a, b) is not none))
 }
 
+// Whether two pieces of paired bones could both be from the left of one animal, or both the right.
+pub fn could_share_a_side(a: Find, b: Find) -> Bool {
+  (one, other) = (a.fragment, b.fragment)
+  (one.side == other.side or one.side == :unknown or other.side == :unknown)
+    and not differ_in_genus(a, b)
+    and one.lengths.overlaps(other.lengths)
+    and not (one.bone == other.bone and one.portions.overlaps(other.portions))
+}
+
+// Whether each needs a left or a right side to itself, so that an animal has at most two of them.
+pub fn need_a_side_each(finds: [Find]) -> Bool {
+  every later in 0..finds.size {
+    finds[later].fragment.side != :midline
+      and every earlier in 0..later { not could_share_a_side(finds[earlier], finds[later]) }
+  }
+}
+
 // In the order that they first appear, so that what a genus is called can't steer a search.
 pub fn genera_of(finds: [Find]) -> List<Genus> {
   var genera = Set<Genus>()

@@ -2,20 +2,32 @@
 // different ways, as when an undetermined fragment repeats one genus's portion and is too large for
 // another.
 import ./argument { Argument, added_up }
-import ./fragment { Find, any_length, clash_between, split_by_genus }
+import ./fragment { Find, any_length, clash_between, could_share_a_side, split_by_genus }
 import ./tally { Group, Tally }
 
 // Only this many finds are looked at. A set of them is a bit for each position.
 const most_finds = 48
 
-// At least `size` of the first finds, or none if there aren't so many.
-pub fn lineup_of(size: Int, finds: [Find]) -> List<Find>? {
+// An argument that the finds need more than `limit` animals, if the first few have a lineup that
+// shows it. Where sides are unknown, it may take one that's twice as long, in which no two could
+// share a side.
+pub fn line_up(finds: [Find], limit: Int) -> Argument? {
+  if lineup_of(limit + 1, finds, (a, b) => clash_between(a, b) is not none) is some(lineup) {
+    return argument_from(lineup)
+  }
+
+  paired = finds.filter(find => find.fragment.side != :midline)
+  lineup = try lineup_of(2 * limit + 1, paired, (a, b) => not could_share_a_side(a, b))
+  Argument.a_side_each.only_about(lineup)
+}
+
+fn lineup_of(size: Int, finds: [Find], clash: fn(Find, Find) -> Bool) -> List<Find>? {
   count = min(finds.size, most_finds)
   if count < size { return none }
   var clashes = List.filled(count, u64(0))
   for a in 0..count {
     for b in 0..a {
-      if clash_between(finds[a], finds[b]) is none { continue }
+      if not clash(finds[a], finds[b]) { continue }
       clashes[a] |= bit(b)
       clashes[b] |= bit(a)
     }
@@ -66,7 +78,7 @@ fn unavoidable(size: Int, candidates: u64, clashes: [u64]) -> List<Int> {
 }
 
 // Those of one genus go together, and share a card if they repeat a portion.
-pub fn argument_from(lineup: [Find]) -> Argument {
+fn argument_from(lineup: [Find]) -> Argument {
   var parts = List<Argument>()
   for _, members in split_by_genus(lineup) { parts.append(cards_of(members)) }
   parts.append(cards_of(lineup.filter(find => find.genus is none)))
@@ -90,9 +102,8 @@ fn cards_of(lineup: [Find]) -> List<Argument> {
 
     members =
       left.filter(find => if is_sideless { find.id == first } else { group.cites(find.fragment) })
-    ids = Set.of(members.map(find => find.id))
-    left.retain(find => not ids.has(find.id))
-    cards.push(:among(:with_ids(ids), :direct(Tally { groups: [group] })))
+    left.retain(find => not members.has(find))
+    cards.push(Argument.direct(Tally { groups: [group] }).only_about(members))
   }
 
   cards

@@ -50,6 +50,9 @@ fn running_totals(pooled: Needs, summed: [Int]) -> List<Int> {
   totals
 }
 
+// One genus alone tells no animals apart.
+pub fn MixedNeeds.is_mixed(self) -> Bool { @own.size > 1 }
+
 pub fn MixedNeeds.count(self) -> Int { running_totals(@pooled, @summed)[longest] }
 
 // What the count would be with `find`, which is new, or a more exact version of one of the finds.
@@ -92,7 +95,7 @@ pub fn MixedNeeds.argument(self, finds: [Find]) -> Argument {
 }
 
 fn tally_among(finds: [Find]) -> Argument {
-  :among(:with_ids(Set.of(finds.map(find => find.id))), :direct(Needs.of(finds).tally(finds)))
+  Argument.direct(Needs.of(finds).tally(finds)).only_about(finds)
 }
 
 // The animals that a packing should start with, which are no more than the count.

@@ -4,7 +4,7 @@ import ./argument { Argument, Doubt, Question }
 import ./fragment { Find, Fragment, Length, genera_of, longest, shortest }
 import ./genus { Genus }
 import ./herd { Herd }
-import ./lineup { argument_from, lineup_of }
+import ./lineup { line_up }
 import ./mixed_needs { MixedNeeds }
 import ./packing { pack }
 
@@ -28,9 +28,8 @@ pub fn judge(finds: [Find], limit: Int, edit budget: Int) -> Verdict {
     :stuck(order) => order
   }
 
-  if rival_genera(finds).size > 0 and lineup_of(limit + 1, crowded) is some(lineup) {
-    lined_up = argument_from(lineup)
-    if lined_up.count(finds) > limit { return :too_few(lined_up) }
+  if needs.is_mixed() and line_up(crowded, limit) is some(lineup) and lineup.count(finds) > limit {
+    return :too_few(lineup)
   }
 
   if budget <= 0 { return :undecided }
@@ -55,7 +54,7 @@ pub fn judge(finds: [Find], limit: Int, edit budget: Int) -> Verdict {
 // The question that has the most answers which are ruled out at once, which keeps arguments short.
 fn best_doubt(crowded: [Find], needs: MixedNeeds, limit: Int) -> Doubt? {
   lengths = lengths_worth_trying(crowded)
-  genera = rival_genera(crowded)
+  genera: List<Genus> = if needs.is_mixed() { genera_of(crowded) } else { [] }
   doubtful = crowded.filter(find => not questions_about(find, lengths, genera).is_empty())
   var best: Doubt? = none, fewest_left = 3
   for find in doubtful[..min(doubtful.size, finds_to_question)] {
@@ -70,7 +69,7 @@ fn best_doubt(crowded: [Find], needs: MixedNeeds, limit: Int) -> Doubt? {
   best
 }
 
-// How many of the question's two answers would keep the best tally within `limit`.
+// How many of the question's two answers would keep the tallies and lineups within `limit`.
 pub fn answers_within(
   limit: Int,
   find: Find,
@@ -81,15 +80,8 @@ pub fn answers_within(
   doubt = Doubt { id: find.id, question }
   [true, false].count(answer => {
     needs.count_with(doubt.suppose_of(answer, find), finds) <= limit
-      and (rival_genera(finds).is_empty()
-        or lineup_of(limit + 1, doubt.suppose(answer, finds)) is none)
+      and not (needs.is_mixed() and line_up(doubt.suppose(answer, finds), limit) is not none)
   })
-}
-
-// One genus alone tells no animals apart.
-fn rival_genera(finds: [Find]) -> List<Genus> {
-  genera = genera_of(finds)
-  if genera.size > 1 { genera } else { [] }
 }
 
 // An animal of any other length could hold no more than one of these does. Each is where a range

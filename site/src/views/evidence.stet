@@ -59,6 +59,7 @@ view Reasoning(exhibit: Exhibit) {
       <Case title={case_title(doubt, false)} exhibit={if_no}/>
     }
     :apart(first, second) => <Sections sections={first.parts() + second.parts()}/>
+    :a_side_each(members) => <SidesCard count={exhibit.count} members={members}/>
   }
 }
 
@@ -87,18 +88,21 @@ table clash_text(clash: Clash) -> Str {
   :portion => "they have the same portion of a bone"
 }
 
+fn clashes_text(clashes: Set<Clash>) -> Text {
+  Clash.all.filter(clash => clashes.has(clash)).map(clash_text).join(", or ")
+}
+
 fn why_apart(section: Section, above: [Section]) -> Text {
-  var is_reason = List.filled(Clash.all.size, false)
+  var clashes = Set<Clash>()
   for earlier in above {
     for a in earlier.specimens {
       for b in section.specimens {
-        is_reason[Int(clash_between(a, b) else panic("sections are apart"))] = true
+        clashes.add(clash_between(a, b) else panic("sections are apart"))
       }
     }
   }
 
-  reasons = Clash.all.filter(clash => is_reason[Int(clash)]).map(clash_text)
-  "plus more, which can't be any of those: {reasons.join(", or ")}"
+  "plus more, which can't be any of those: {clashes_text(clashes)}"
 }
 
 table topic_of(question: Question) -> Str {
@@ -142,6 +146,37 @@ view GroupCard(group: Group, count: Int, members: [Find]) {
       }
     </ul>
   </section>
+}
+
+view SidesCard(count: Int, members: [Find]) {
+  <section class="group">
+    <h3>{animals_text(count)}</h3>
+    <p class="why">
+      "No two of these {members.size} could be from the same side of one animal: {why_sides_differ(members)}. "
+      "An animal has only two sides."
+    </p>
+    <ul>
+      for find in members { <li><Specimen find={find}/></li> }
+    </ul>
+  </section>
+}
+
+// Two that have no clash would repeat a portion on one side, unless they're a left and a right.
+fn why_sides_differ(members: [Find]) -> Text {
+  var clashes = Set<Clash>(), has_opposites = false
+  for at, a in members {
+    for b in members[..at] {
+      if clash_between(a, b) is some(clash) {
+        clashes.add(clash)
+      } else if (a.fragment.side, b.fragment.side) is (:left, :right) | (:right, :left) {
+        has_opposites = true
+      } else {
+        clashes.add(:portion)
+      }
+    }
+  }
+
+  "{clashes_text(clashes)}{if has_opposites { ", or they're a left and a right" } else { "" }}"
 }
 
 view Specimen(find: Find, marked: Span? = none) {

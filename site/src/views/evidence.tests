@@ -234,3 +234,20 @@ test "an open genus is argued both ways" {
   expect tab.count(css(".case .specimen")) == 6
     and tab.count(css(".case .genus", showing: "Not ")) == 1
 }
+
+test "sideless specimens that each need a side say why" {
+  tab = open_with([
+    confirmed("A", piece(:femur, :unknown, 0, 0), genus: "Allosaurus"),
+    confirmed("C", piece(:femur, :unknown, 4, 4), genus: "Ceratosaurus"),
+    confirmed("U", piece(:femur, :unknown, 0, 4)),
+    confirmed("V", piece(:femur, :left, 0, 4)),
+    confirmed("W", piece(:femur, :right, 0, 4)),
+  ])
+
+  expect headline(tab) == "At least 3 animals" and tab.texts(css(".group h3")) == ["3 animals"]
+  expect tab.texts(css(".specimen b")) == ["A", "C", "U", "V", "W"]
+  expect tab.texts(css(".why")) == [
+    "No two of these 5 could be from the same side of one animal: their genera differ, or they have "
+      + "the same portion of a bone, or they're a left and a right. An animal has only two sides.",
+  ]
+}
