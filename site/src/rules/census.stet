@@ -94,6 +94,18 @@ fn checked(
 // How many animals the count has beyond the genera's own figures.
 pub fn Census.rest(self) -> Int { @count - @figures.sum(figure => figure.census.count) }
 
+// Whether a tally shows that the count would rise with `find`, which is new, or a more exact version
+// of one of the finds. `needs` are those of the finds.
+pub fn Census.is_raised_by(self, find: Find, needs: MixedNeeds) -> Bool {
+  // The other genera keep their figures, which may be higher than any tally.
+  if find.genus is some(genus) {
+    figure = @figures.first_where(it => it.genus == genus)?.census.count else 0
+    if needs.own_with(find, genus, @finds).count() > figure + @rest() { return true }
+  }
+
+  needs.count_with(find, @finds) > @count
+}
+
 // False only if the search ran out of budget. The fewest animals is then somewhere from the count
 // to the size of the herd.
 pub fn Census.is_exact(self) -> Bool {

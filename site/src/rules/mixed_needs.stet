@@ -2,7 +2,7 @@
 // finds do when they're pooled, or as its genera do between them, whichever is more. With no genus,
 // that's just the strongest tally.
 import ./argument { Argument, added_up }
-import ./fragment { Find, Lengths, longest, shortest, split_by_genus }
+import ./fragment { Find, Fragment, Lengths, longest, shortest, split_by_genus }
 import ./genus { Genus }
 import ./herd { Animal }
 import ./needs { Needs }
@@ -57,16 +57,28 @@ pub fn MixedNeeds.count(self) -> Int { running_totals(@pooled, @summed)[longest]
 
 // What the count would be with `find`, which is new, or a more exact version of one of the finds.
 pub fn MixedNeeds.count_with(self, find: Find, finds: [Find]) -> Int {
-  bone = find.fragment.bone
-  rivals = finds.filter(other => other.fragment.bone == bone and other.id != find.id) + [find]
-  pooled = @pooled.with_bone(rivals.map(it => it.fragment))
+  pooled = @pooled.with_bone(bone_with(find, finds, _ => true))
   genus = find.genus else return running_totals(pooled, @summed)[longest]
-  before = @own.get(genus) else Needs.of([])
-  after = before.with_bone(rivals.filter(it => it.genus == genus).map(it => it.fragment))
   var summed = copy @summed
-  add_tallies(edit summed, before, -1)
-  add_tallies(edit summed, after, 1)
+  if @own.get(genus) is some(before) { add_tallies(edit summed, before, -1) }
+  add_tallies(edit summed, @own_with(find, genus, finds), 1)
   running_totals(pooled, summed)[longest]
+}
+
+// The same for the needs of just the find's genus.
+pub fn MixedNeeds.own_with(self, find: Find, genus: Genus, finds: [Find]) -> Needs {
+  (@own.get(genus) else Needs.of([])).with_bone(bone_with(find, finds, it => it.genus == genus))
+}
+
+fn bone_with(find: Find, finds: [Find], is_wanted: fn(Find) -> Bool) -> List<Fragment> {
+  var fragments: List<Fragment> = [find.fragment]
+  for other in finds {
+    if other.fragment.bone == find.fragment.bone and other.id != find.id and is_wanted(other) {
+      fragments.push(other.fragment)
+    }
+  }
+
+  fragments
 }
 
 // `finds` are those that the needs were made from.

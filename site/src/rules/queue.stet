@@ -1,11 +1,11 @@
 // Decides which entries to ask about first. It only orders the questions, and counts nothing.
+import ./argument { Argument }
 import ./catalog { Entry }
 import ./census { Census }
 import ./fragment { Find, Fragment, Side, any_length }
-import ./needs { Needs, fragments_of }
+import ./mixed_needs { MixedNeeds }
 import ./skeletons { Skeleton, skeletons_of }
 import ./suggestions { Suggestion, suggestions_for }
-import ./tally { Tally }
 import ./uncounted { uncounted_bone_in }
 
 // What confirming an entry might do to the count, in the order that they're asked about.
@@ -16,12 +16,10 @@ pub data Waiting { key id: Int, suggestions: List<Suggestion>, prospect: Prospec
 
 // `hoped_for` is the tally that the first suggestions would give, if it's higher than the count.
 data Outlook {
-  finds: [Find],
-  count: Int,
-  is_exact: Bool,
-  needs: Needs,
+  census: read Census,
+  needs: MixedNeeds,
   skeletons: List<Skeleton>,
-  hoped_for: Tally?,
+  hoped_for: Argument?,
 }
 
 // `census` is that of these entries.
@@ -61,53 +59,55 @@ pub fn queue_for(entries: [Entry], census: Census) -> List<Waiting> {
     queue.push(Waiting { id, suggestions: suggestions_for(entry), prospect: :unclear })
   }
 
-  finds = census.finds
   outlook = Outlook {
-    finds,
-    count: census.count,
-    is_exact: census.is_exact(),
-    needs: Needs.of(finds),
+    census,
+    needs: MixedNeeds.of(census.finds),
     skeletons: skeletons_of(census),
-    hoped_for: hoped_for_tally(queue, finds, census.count),
+    hoped_for: hoped_for_tally(queue, entries, census),
   }
 
-  for edit waiting in queue { waiting.prospect = outlook.prospect_of(waiting.suggestions) }
+  for edit waiting in queue { waiting.prospect = outlook.prospect_of(waiting, entries) }
   queue.sorted_by(waiting => Int(waiting.prospect))
 }
 
-fn hoped_for_tally(queue: [Waiting], finds: [Find], count: Int) -> Tally? {
-  all = finds + queue.filter_map(waiting => {
-    Find { id: waiting.id, fragment: (try waiting.suggestions.first()).fragment }
-  })
-
-  needs = Needs.of(all)
-  if needs.count() > count { needs.tally(all) } else { none }
+// The suggested fragment, with its entry's genus.
+fn Waiting.reading(self, suggestion: Suggestion, entries: [Entry]) -> Find {
+  Find { id: @id, fragment: suggestion.fragment, genus: entries[@id].genus }
 }
 
-fn Outlook.prospect_of(self, suggestions: [Suggestion]) -> Prospect {
-  best = suggestions.first() else return :unclear
-  first = best.fragment
+fn hoped_for_tally(queue: [Waiting], entries: [Entry], census: Census) -> Argument? {
+  all = census.finds + queue.filter_map(it => it.reading(try it.suggestions.first(), entries))
+  needs = MixedNeeds.of(all)
+  if needs.count() > census.count { needs.argument(all) } else { none }
+}
+
+fn Outlook.prospect_of(self, waiting: Waiting, entries: [Entry]) -> Prospect {
+  best = waiting.suggestions.first() else return :unclear
+  first = waiting.reading(best, entries)
   is_firm = not best.are_portions_guessed
-  if is_firm and not @has_room_for(first) and @tally_with(first) > @count { return :would_raise }
-  if suggestions.any(it => not @has_room_on_any_side(it.fragment)) { return :could_raise }
-  if @hoped_for is some(tally) and tally.cites(first) { return :with_others }
-  if first.lengths == any_length { :unclear } else { :fits }
-}
+  if is_firm and not @has_room_for(first) and @census.is_raised_by(first, @needs) {
+    return :would_raise
+  }
 
-fn Outlook.tally_with(self, fragment: Fragment) -> Int {
-  @needs.with_bone(fragments_of(fragment.bone, @finds) + [fragment]).count()
+  if waiting.suggestions.any(it => not @has_room_on_any_side(waiting.reading(it, entries))) {
+    return :could_raise
+  }
+
+  if @hoped_for is some(tally) and tally.cites(first) { return :with_others }
+  if first.fragment.lengths == any_length { :unclear } else { :fits }
 }
 
 // If the search gave up, there are skeletons to spare, so a fragment can fit one and still raise
 // the count.
-fn Outlook.has_room_for(self, fragment: Fragment) -> Bool {
-  @skeletons.any(skeleton => skeleton.has_room_for(fragment))
-    and (@is_exact or @tally_with(fragment) <= @count)
+fn Outlook.has_room_for(self, find: Find) -> Bool {
+  @skeletons.any(skeleton => skeleton.has_room_for(find))
+    and (@census.is_exact() or not @census.is_raised_by(find, @needs))
 }
 
 // A paleontologist may be able to tell a side that the field crew couldn't.
-fn Outlook.has_room_on_any_side(self, fragment: Fragment) -> Bool {
-  Side.all.all(
-    side => not fragment.side.allows(side) or @has_room_for(Fragment { ..fragment, side })
-  )
+fn Outlook.has_room_on_any_side(self, find: Find) -> Bool {
+  Side.all.all(side => {
+    not find.fragment.side.allows(side)
+      or @has_room_for(Find { ..copy find, fragment: Fragment { ..find.fragment, side } })
+  })
 }

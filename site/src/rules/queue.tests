@@ -1,6 +1,6 @@
 import random
 import ./catalog { Width, finds_in }
-import ./examples { jumble, numbered, piece }
+import ./examples { jumble, nth_genus, numbered, piece, with_genera }
 import ./model { fewest_by_trying_everything }
 import ./sample { sample_catalog }
 
@@ -155,4 +155,60 @@ test "whatever could raise the count is asked about first, even if the search ha
   }
 
   expect rises >= 100
+}
+
+test "a waiting entry goes by its own genus, and not by its note" {
+  entries = [
+    Entry { number: "A", status: :confirmed(piece(:femur, :left, 0, 0)), genus: "Allosaurus" },
+    Entry { number: "X", note: "Torvosaurus left ulna, olecranon", width: 85 },
+    Entry { number: "Y", note: "Left ulna, wrist end", width: 58, genus: "Allosaurus" },
+    Entry { number: "V", note: "Piece of a right pubis", genus: "Torvosaurus" },
+    Entry { number: "W", note: "Right tibia, cnemial crest", width: 220, genus: "Torvosaurus" },
+  ]
+
+  queue = queue_of(entries).map(it => (entries[it.id].number, it.prospect))
+  expect queue[..2] == [("W", :would_raise), ("V", :could_raise)]
+  expect queue.has(("X", :fits))
+}
+
+test "a genus that's argued by cases doesn't hide another's rise" {
+  chain = [(Side.left, 0, 0), (:unknown, 0, 1), (:unknown, 1, 2), (:left, 2, 2)]
+  var entries = chain.map(((side, first, last)) => {
+    Entry {
+      number: "{first}{last}",
+      status: :confirmed(piece(:femur, side, first, last)),
+      genus: "Yi",
+    }
+  })
+
+  entries.push(Entry { number: "W", note: "Right tibia, cnemial crest", width: 220, genus: "Mei" })
+  expect queue_of(entries).map(it => it.prospect) == [:would_raise]
+}
+
+test "with genera too, whatever could raise the fewest is asked about before whatever couldn't" {
+  set_time_limit(120s)
+  var seen = Set<Prospect>()
+  for seed in 0..400 {
+    finds = with_genera(jumble(seed, seed % 9, [:pubis, :pubis, :ischium]), seed, 2)
+    var entries = with_four_waiting(finds, seed)
+    for find in finds { entries[find.id].genus = find.genus }
+    for n in 0..3 { entries[finds.size + n].genus = nth_genus(n) }
+    fewest = fewest_by_trying_everything(finds)
+    for waiting in queue_of(entries) {
+      seen.add(waiting.prospect)
+      (id, genus) = (waiting.id, entries[waiting.id].genus)
+      if readings_of(waiting).any(
+        fragment => fewest_by_trying_everything(finds + [Find { id, fragment, genus }]) > fewest
+      ) {
+        expect waiting.prospect is :would_raise | :could_raise
+      }
+
+      if waiting.prospect == :would_raise {
+        first = Find { id, fragment: waiting.suggestions[0].fragment, genus }
+        expect fewest_by_trying_everything(finds + [first]) == fewest + 1
+      }
+    }
+  }
+
+  expect seen.size == Prospect.all.size
 }

@@ -70,7 +70,7 @@ fn best_doubt(crowded: [Find], needs: MixedNeeds, limit: Int) -> Doubt? {
 }
 
 // How many of the question's two answers would keep the tallies and lineups within `limit`.
-pub fn answers_within(
+fn answers_within(
   limit: Int,
   find: Find,
   question: Question,

@@ -7,7 +7,7 @@ import ./fragment { Find, Side, have_different_ids }
 import ./herd { Herd, Seat }
 import ./mixed_needs { MixedNeeds }
 import ./packing { repack }
-import ./search { answers_within, judge }
+import ./search { judge }
 
 // A search afresh seldom finds a fit that moving the others didn't, and is slow on many finds.
 const most_finds_to_search = 50
@@ -51,8 +51,13 @@ pub fn second_looks(census: Census) -> List<Find> {
 
     // If the search gave up, there are skeletons to spare, so a find can fit and still raise the
     // count.
-    raises_the_tally =
-      not census.is_exact() and answers_within(census.count, find, :is_left, finds, needs) < 2
+    raises_the_tally = not census.is_exact() and [true, false].any(is_left => {
+      census.is_raised_by(
+        Doubt { id: find.id, question: :is_left }.suppose_of(is_left, find),
+        needs,
+      )
+    })
+
     if raises_the_tally or not cross_over(edit herd, find, finds, edit budget) { listed.push(find) }
   }
 

@@ -1,11 +1,11 @@
 import ./bones { Bone }
-import ./examples { bone_bed, jumble, numbered, piece }
+import ./examples { bone_bed, jumble, named, numbered, piece, with_genera }
 import ./fragment { Fragment }
 import ./model { fewest_by_trying_everything }
 
 fn with_side(finds: [Find], id: Int, side: Side) -> List<Find> {
   finds.map(it => if it.id == id {
-    Find { id, fragment: Fragment { ..it.fragment, side } }
+    Find { ..it, fragment: Fragment { ..it.fragment, side } }
   } else {
     it
   })
@@ -90,4 +90,50 @@ test "a search that gave up still lists a side that would raise its count" {
 
   census = Census.of(finds, budget: 0)
   expect not census.is_exact() and second_looks(census).map(it => it.id) == [1, 2]
+}
+
+test "a head of unknown side is listed only if it can't join another genus's animal" {
+  genus = each("Allosaurus", "")
+  finds = named([
+    ("Allosaurus", piece(:femur, :left, 0, 0)),
+    ("Ceratosaurus", piece(:tibia, :left, 0, 4)),
+    (genus, piece(:femur, :unknown, 0, 0)),
+  ])
+
+  expect Census.of(finds).count == 2
+  expect listed_ids(finds) == if genus == "" { [] } else { [2] }
+}
+
+test "with genera too, just those whose side could raise the fewest are listed" {
+  set_time_limit(120s)
+  bones: List<Bone> = each([:pubis], [:pubis, :femur, :sacrum])
+  var listed = 0
+  for seed in 0..1000 {
+    finds = with_genera(jumble(seed, 4 + seed % 9, bones), seed, 2 + seed % 2)
+    expected = listed_by_the_model(finds)
+    expect second_looks(Census.of(finds)) == expected
+    listed += expected.size
+  }
+
+  expect listed >= 100
+}
+
+test "in a mixed bone bed of 200, just those whose side would raise the count are listed" {
+  set_time_limit(120s)
+  var listed = 0
+  for seed in 0..10 {
+    finds = bone_bed(seed, 12, 200, genera: 5, undetermined_percent: seed * 9)
+    census = Census.of(finds)
+    expected = finds.filter(find => {
+      find.fragment.side == :unknown
+        and [Side.left, :right].any(
+          side => Census.of(with_side(finds, find.id, side)).count > census.count
+        )
+    })
+
+    expect second_looks(census) == expected
+    listed += expected.size
+  }
+
+  expect listed >= 10
 }

@@ -124,8 +124,10 @@ proof fn drawn_from_a_herd(skeleton: Skeleton, animal: Int, herd: Herd, finds: [
   }
 }
 
-// Whether the fragment could be added without moving anything.
-pub fn Skeleton.has_room_for(self, fragment: Fragment) -> Bool {
+// Whether the find could be added without moving anything.
+pub fn Skeleton.has_room_for(self, find: Find) -> Bool {
+  if @genus is not none and not find.allows(@genus) { return false }
+  fragment = find.fragment
   @lengths.overlaps(fragment.lengths) and Side.all.any(side => {
     fragment.side.allows(side) and not @parts.any(part => part.is_in_the_way(fragment, side))
   })
