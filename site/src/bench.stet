@@ -1,6 +1,6 @@
 // Which entry is being examined, and what's been filled in for it.
 import ./quarry
-import ./rules/catalog { Catalog, Entry, Status, Width, finds_in }
+import ./rules/catalog { Catalog, Entry, Width, finds_in }
 import ./rules/census { Census }
 import ./rules/draft { Draft }
 import ./rules/wording { animals_text }
@@ -36,17 +36,18 @@ live next_entry = quarry.queue
 
 pub live entry: Entry? = if @chosen_entry is none { @next_entry } else { @chosen_entry }
 pub live draft: Draft? = @entry.map(it => @drafts.get(it) else Draft.of(it))
-pub live fragment = @draft?.fragment()
 
-// What the count would be if the draft were confirmed.
-pub live forecast: Int? = if @entry is some(entry) and @fragment is some(fragment) {
-  count_if(entry.number, :confirmed(fragment))
+// What the entry, and the count, would be if the draft were confirmed.
+live proposed: Entry? = if @entry is some(entry) and @draft is some(draft) {
+  draft.confirming(entry)
 } else {
   none
 }
 
-fn count_if(number: Str, status: Status) -> Int {
-  entries = quarry.entries.map(it => if it.number == number { Entry { ..it, status } } else { it })
+pub live forecast: Int? = @proposed.map(count_with)
+
+fn count_with(changed: Entry) -> Int {
+  entries = quarry.entries.map(it => if it.number == changed.number { changed } else { it })
   Census.of(finds_in(entries)).count
 }
 
@@ -65,22 +66,28 @@ pub fn edit_draft(change: fn(edit Draft)) {
   @chosen = shown.number
 }
 
-pub live can_confirm = @fragment is some(fragment) and @entry?.status != :confirmed(fragment)
+pub live can_confirm = @proposed is not none and @proposed != @entry
 
 pub fn confirm() {
-  if @can_confirm and @fragment is some(fragment) { decide(:confirmed(fragment), "is confirmed") }
+  if @can_confirm and @proposed is some(changed) and changed.status is :confirmed(fragment) {
+    decide("is confirmed", number => quarry.confirm(number, fragment, changed.genus))
+  }
 }
 
-pub fn set_aside() { decide(:set_aside, "is set aside") }
+pub fn set_aside() {
+  decide("is set aside", number => quarry.set_status(number, :set_aside))
+}
 
-pub fn return_to_queue() { decide(:waiting, "is back in the queue") }
+pub fn return_to_queue() {
+  decide("is back in the queue", number => quarry.set_status(number, :waiting))
+}
 
-fn decide(status: Status, outcome: Str) {
+fn decide(outcome: Str, save: fn(Str)) {
   (some(shown), some(form)) = (@entry, @draft) else return
   before = quarry.census.count
-  quarry.set_status(shown.number, status)
+  save(shown.number)
   move_on(shown)
-  hand_on(form, Entry { ..shown, status })
+  if quarry.entry_for(shown.number) is some(changed) { hand_on(form, changed) }
   @news = "{shown.number} {outcome}.{count_news(before, quarry.census.count)}"
 }
 

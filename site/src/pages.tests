@@ -25,3 +25,8 @@ pub fn on_bench(tab: BrowserTab) -> Text { tab.texts(css(".bench h2")).join("") 
 pub fn marked_portions(tab: BrowserTab) -> List<Text> {
   tab.texts(css(".portion[aria-pressed=true]"))
 }
+
+pub fn offered_genera(tab: BrowserTab) -> List<Text> {
+  tab.press_in("Genus", "down")
+  tab.texts(css("[role=option]"))
+}

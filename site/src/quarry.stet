@@ -1,8 +1,10 @@
 // The catalog, which is saved in the browser, and all that follows from it.
 import storage
 import extra/undo { History }
-import ./rules/catalog { Catalog, Entry, Status, Width, finds_in }
+import ./rules/catalog { Catalog, Entry, Status, Width, finds_in, genera_in }
 import ./rules/census { Census }
+import ./rules/fragment { Fragment }
+import ./rules/genus { Genus }
 import ./rules/queue { queue_for }
 import ./rules/sample { sample_catalog }
 import ./rules/second_look { second_looks }
@@ -26,6 +28,7 @@ pub fn saved_text() -> Text { Storage.get(:local, storage_key) else "" }
 pub live name = @saved.value.name
 pub live entries = @saved.value.entries()
 pub live examined = @entries.count(entry => entry.status != :waiting)
+pub live genera = genera_in(@entries)
 pub live census = Census.of(finds_in(@entries))
 pub live skeletons = skeletons_of(@census)
 pub live queue = queue_for(@entries, @census)
@@ -52,6 +55,10 @@ fn change<E>(about: Text?, make_change: pure fn(edit Catalog) fails E) fails E {
 
 pub fn set_status(number: Str, status: Status) {
   change(number, catalog => catalog.set_status(number, status))
+}
+
+pub fn confirm(number: Str, fragment: Fragment, genus: Genus?) {
+  change(number, catalog => catalog.confirm(number, fragment, genus))
 }
 
 pub fn add(entry: Entry) { change(none, catalog => catalog.add(entry)) }

@@ -148,12 +148,19 @@ spec fn Catalog.differs_only_at(self, number: Str, before: Catalog) -> Bool {
   }
 }
 
-// This and the two below do nothing if the entry has gone, as it may have in another tab.
+// This and the three below do nothing if the entry has gone, as it may have in another tab.
 pub fn Catalog.set_status(edit self, number: Str, status: Status) {
   claim @differs_only_at(number, old self)
   claim @get(number) == (old self).get(number).map(entry => Entry { ..entry, status })
 
   if edit @filed.get(key_of(number)) is some(entry) { entry.status = status }
+}
+
+pub fn Catalog.confirm(edit self, number: Str, fragment: Fragment, genus: Genus?) {
+  claim @differs_only_at(number, old self)
+  claim @get(number) == (old self).get(number).map(entry => Entry { ..entry, status: :confirmed(fragment), genus })
+
+  if edit @filed.get(key_of(number)) is some(entry) { (entry.status, entry.genus) = (:confirmed(fragment), genus) }
 }
 
 // `seen` is the entry as it was when the person began to correct it.
@@ -204,6 +211,11 @@ pub fn Catalog.remove(edit self, number: Str) {
 
   unwanted = key_of(number)
   @filed.retain((key, _) => key != unwanted)
+}
+
+// Every genus that an entry has, whatever its status, in alphabetical order.
+pub fn genera_in(entries: [Entry]) -> List<Genus> {
+  Set.of(entries.filter_map(entry => entry.genus)).keys().sorted()
 }
 
 // Only what's been confirmed is counted, and each such entry is counted once.

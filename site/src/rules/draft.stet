@@ -2,18 +2,21 @@
 import ./bones { Bone, Portion }
 import ./catalog { Entry, Width }
 import ./fragment { Fragment, Lengths, Side, Span, any_length }
+import ./genus { Genus, read_genus }
 import ./sizing { lengths_for }
 import ./suggestions { Suggestion, suggestions_for }
 import ./uncounted { uncounted_bone_in }
 
 // The size follows the entry's width until someone sets `judged_lengths`. `side` is kept while a
-// midline bone is chosen, in case that was a slip.
+// midline bone is chosen, in case that was a slip. `genus` is as it was typed, so it may be
+// refused.
 pub data Draft {
   width: Width?,
   bone: Bone? = none,
   side: Side = :unknown,
   portions: Span? = none,
   judged_lengths: Lengths? = none,
+  genus: Text = "",
 } where side != :midline
 
 // It starts from what's confirmed, or else from the first suggestion.
@@ -22,15 +25,18 @@ pub fn Draft.of(entry: Entry) -> Draft {
   claim if entry.status is :confirmed(fragment) {
     result.fragment() == fragment
   } else if uncounted_bone_in(entry.note) returns some(_) {
-    result == Draft { width: entry.width }
+    result == Draft { width: entry.width, genus: result.genus }
   }
+
+  // The genus is the entry's own, whatever its note says.
+  claim if entry.genus is some(genus) { result.genus == genus } else { result.genus.is_empty() }
 
   // The form calls a size "Set by hand" just when a correction would leave it alone.
   claim if entry.status is :confirmed(_) {
     (result.judged_lengths is none) == entry.is_sized_by_width()
   }
 
-  var draft = Draft { width: entry.width }
+  var draft = Draft { width: entry.width, genus: entry.genus else "" }
   if entry.status is :confirmed(fragment) {
     draft.copy_from(fragment)
     if draft.lengths() != fragment.lengths { draft.judged_lengths = fragment.lengths }
@@ -54,7 +60,26 @@ pub fn Draft.handed_to(self, entry: Entry) -> Draft {
     next.judged_lengths = none
   }
 
+  if @names(entry.genus) { next.genus = entry.genus else "" }
   next
+}
+
+// Whether what's typed is this genus, in any spelling.
+pub fn Draft.names(self, genus: Genus?) -> Bool {
+  typed = read_genus(@genus) catch _ { return false }
+  typed == genus
+}
+
+// Why the genus that's typed is refused, if it is.
+pub fn Draft.genus_problem(self) -> Text? {
+  _ = read_genus(@genus) catch problem { return problem.reason }
+  none
+}
+
+// The entry as it would be if this were confirmed, or none if it can't be yet.
+pub fn Draft.confirming(self, entry: Entry) -> Entry? {
+  genus = read_genus(@genus) catch _ { return none }
+  Entry { ..entry, status: :confirmed(try @fragment()), genus }
 }
 
 fn Draft.copy_from(edit self, fragment: Fragment) {

@@ -81,7 +81,7 @@ view Decision(entry: Entry, draft: Draft) {
       if @is_confirmed { "Save changes" } else { "Confirm" }
     </button>
     <p class="forecast" class.rises={(bench.forecast else 0) > quarry.census.count}>
-      if bench.can_confirm or bench.fragment is none {
+      if bench.can_confirm or bench.forecast is none {
         {forecast_text(draft, bench.forecast, quarry.census.count)}
       }
     </p>
@@ -107,6 +107,7 @@ view Decision(entry: Entry, draft: Draft) {
 }
 
 fn forecast_text(draft: Draft, forecast: Int?, count: Int) -> Text {
+  if draft.genus_problem() is not none { return "Correct the genus first." }
   after = forecast
     else return if draft.bone is none { "Choose a bone first." } else { "Mark a portion first." }
   if after == count { return "The count would stay at {count}." }

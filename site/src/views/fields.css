@@ -9,3 +9,9 @@
 .size output { font-weight: 700; }
 .size small { display: flex; flex-wrap: wrap; align-items: baseline; gap: 0 0.5rem; font-weight: 400; color: var(--muted-foreground); }
 .size small button { font-size: inherit; }
+
+.genus { flex: 1 1 100%; display: flex; flex-wrap: wrap; align-items: center; gap: 0.2rem 0.7rem; }
+.genus label { margin: 0; font: inherit; }
+.genus :global(input) { flex: 1 1 9rem; width: auto; min-width: 0; max-width: 14rem; margin: 0; }
+.genus small { flex: 1 1 14rem; font-weight: 400; color: var(--muted-foreground); }
+.genus small.refused { font-weight: 600; color: var(--primary-text); }

@@ -1,9 +1,13 @@
 // The fields for a fragment's bone, side and size.
+import widgets/combobox { Combobox }
+import widgets/floating { Placement }
 import widgets/range_slider { Range, Slider }
 import ../bench
+import ../quarry
 import ../rules/bones { Bone }
 import ../rules/draft { Draft }
 import ../rules/fragment { Lengths, Side, any_length, longest, shortest }
+import ../rules/genus { Genus, genus_text }
 import ../rules/wording { capitalized, lengths_text }
 
 pub view Fields(draft: Draft) {
@@ -19,7 +23,42 @@ pub view Fields(draft: Draft) {
     </label>
     <SideField draft={draft}/>
     <SizeField draft={draft}/>
+    <GenusField draft={draft}/>
   </div>
+}
+
+// Its list opens upward, where it can't come between the pointer and Confirm.
+view GenusField(draft: Draft) {
+  live problem = draft.genus_problem()
+
+  <div class="field genus">
+    <label for="genus">"Genus"</label>
+    <Combobox
+      id="genus"
+      placeholder="Undetermined"
+      spellcheck="false"
+      aria-describedby="genus-hint"
+      aria-invalid={@problem is not none}
+      placement={Placement { side: :top }}
+      text={draft.genus}
+      options={genera_to_offer(draft, quarry.genera)}
+      on.input={bench.edit_draft(it => it.genus = copy value)}
+      on.pick={bench.edit_draft(it => it.genus = value else "")}
+    >
+      view row(genus) { {genus_text(genus)} }
+    </Combobox>
+    <small id="genus-hint" class.refused={@problem is not none}>
+      {@problem else "Choose one, type a new one, or leave it blank."}
+    </small>
+  </div>
+}
+
+// Part of a name narrows the choice, and a whole one doesn't, so that it can be changed.
+fn genera_to_offer(draft: Draft, genera: [Genus]) -> List<Genus?> {
+  all: List<Genus?> = [none] + genera.map(genus => some(genus))
+  if all.any(genus => draft.names(genus)) { return all }
+  typed = draft.genus.trim().lower_ascii()
+  all.filter(genus => genus_text(genus).lower_ascii().starts_with(typed))
 }
 
 view SideField(draft: Draft) {
