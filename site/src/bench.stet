@@ -3,6 +3,7 @@ import ./quarry
 import ./rules/catalog { Catalog, Entry, Width, finds_in }
 import ./rules/census { Census }
 import ./rules/draft { Draft }
+import ./rules/genus { Genus }
 import ./rules/wording { animals_text }
 
 pub table Screen | label: Str {
@@ -16,6 +17,10 @@ pub var screen = Screen.identify
 // The number of an entry that the person picked, which is shown in place of the queue's next.
 var chosen: Text? = none
 var skipped: List<Text> = []
+
+// The genus whose evidence is shown in place of the whole count's, for as long as it's listed.
+var chosen_genus: Genus? = none
+pub live figure = quarry.census.figures.first_where(it => it.genus == @chosen_genus)
 
 // The forms that have been filled in by hand. Each version of an entry has its own, for Undo.
 var drafts = Map<Entry, Draft>()
@@ -56,6 +61,12 @@ pub fn show(next: Screen) { @screen = next }
 pub fn open(number: Str) {
   (@screen, @chosen) = (:identify, number)
   Window.focus("bench")
+}
+
+// On a narrow screen the evidence is far below the list, so this goes there.
+pub fn show_evidence(genus: Genus?) {
+  @chosen_genus = genus
+  Window.focus("evidence-title")
 }
 
 pub fn edit_draft(change: fn(edit Draft)) {
@@ -148,7 +159,7 @@ pub fn merge(catalog: Catalog) {
 
 pub fn start_over(catalog: Catalog) {
   quarry.replace_with(catalog)
-  (@screen, @chosen, @skipped) = (:identify, none, [])
+  (@screen, @chosen, @chosen_genus, @skipped) = (:identify, none, none, [])
   @drafts.clear()
   @news = "Opened {catalog.name}."
 }

@@ -30,3 +30,5 @@ pub fn offered_genera(tab: BrowserTab) -> List<Text> {
   tab.press_in("Genus", "down")
   tab.texts(css("[role=option]"))
 }
+
+pub fn listed_genera(tab: BrowserTab) -> List<Text> { tab.texts(css(".figures li")) }

@@ -15,6 +15,28 @@
 .animal { fill: #21150f; transition: translate 0.6s, scale 0.6s; animation: arrive 0.8s; }
 .animal:nth-child(even) { fill: #4d2a1c; }
 
+/* The genera lie in the ground that the herd walks on. */
+.figures {
+  display: flex;
+  flex-wrap: wrap;
+  align-items: baseline;
+  gap: 0.3rem 0.4rem;
+  max-height: 60dvh;
+  margin: 0 calc(-1 * var(--gutter));
+  padding: 0.55rem var(--gutter) 0.2rem;
+  overflow-y: auto;
+  list-style: none;
+  background: #21150f;
+}
+
+.figures li { min-width: 0; margin: 0; }
+.figures button { padding: 0.15rem 0.65rem; color: inherit; text-align: start; white-space: normal; overflow-wrap: anywhere; border: 1px solid #ffffff44; border-radius: 1rem; }
+.figures button:hover { background: #ffffff22; }
+.figures b { color: var(--amber); }
+.figures button[aria-pressed="true"] { color: #21150f; background: var(--amber); }
+.figures [aria-pressed="true"] b { color: inherit; }
+.rest { padding-inline: 0.4rem; }
+
 @keyframes arrive { from { opacity: 0; } }
 @media (prefers-reduced-motion: reduce) { .animal { transition: none; } }
 

@@ -1,5 +1,6 @@
-// The top of the page, which has the count and a herd of that many.
+// The top of the page, which has the count, a herd of that many, and each genus's figure.
 import ../art/dinosaur { body_height, body_length, body_parts }
+import ../bench
 import ../quarry
 import ../rules/skeletons { Skeleton }
 
@@ -26,6 +27,27 @@ pub view Banner() {
     </div>
     <Herd skeletons={quarry.skeletons[..@count]}/>
   </div>
+  if not quarry.census.figures.is_empty() { <Figures/> }
+}
+
+view Figures() {
+  live rest = quarry.census.rest()
+
+  <ul class="figures" aria-label="The fewest animals of each genus">
+    for figure in quarry.census.figures {
+      is_shown = bench.figure?.genus == figure.genus
+      <li>
+        <button
+          class="plain"
+          aria-pressed={is_shown}
+          on.click={bench.show_evidence(if is_shown { none } else { figure.genus })}
+        >
+          <i>{figure.genus}</i> " " <b>"{figure.census.count}"</b>
+        </button>
+      </li>
+    }
+    if @rest > 0 { <li class="rest">"{@rest} more of any genus"</li> }
+  </ul>
 }
 
 fn drawn_length(skeleton: Skeleton) -> F64 {

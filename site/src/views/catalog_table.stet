@@ -4,14 +4,24 @@ import extra/data_table { DataTable, column }
 import ../bench
 import ../quarry
 import ../rules/catalog { Entry }
+import ../rules/genus { genus_text }
 import ../rules/wording { fragment_title, lengths_text, portions_text }
 
-data Row { number: Text, note: Text, identified: Text = "", length: Text = "", status: Text }
+data Row {
+  number: Text,
+  note: Text,
+  genus: Text,
+  identified: Text = "",
+  length: Text = "",
+  status: Text,
+}
+
 Row is fields.Fields
 
 const columns = [
   column("number", "Number"),
   column("note", "Field note"),
+  column("genus", "Genus", filter: true),
   column("identified", "Identified as"),
   column("length", "Animal's length", sortable: false),
   column("status", "Status", filter: true),
@@ -31,7 +41,9 @@ pub view CatalogTable() {
           "status" => <span class="badge" class.primary={row.status == proves_the_count}>
             {row.status}
           </span>
-          "note" | "identified" => <span class="prose">{@table.cell_text(row, field)}</span>
+          "note" | "genus" | "identified" => <span class="prose">
+            {@table.cell_text(row, field)}
+          </span>
           else => "{@table.cell_text(row, field)}"
         }
       }
@@ -42,13 +54,14 @@ pub view CatalogTable() {
 const proves_the_count = "Proves the count"
 
 fn row_of(entry: Entry, is_specimen: Bool) -> Row {
-  (number, note) = (entry.number, entry.note)
+  (number, note, genus) = (entry.number, entry.note, genus_text(entry.genus))
   match entry.status {
-    :waiting => Row { number, note, status: "Waiting" }
-    :set_aside => Row { number, note, status: "Set aside" }
+    :waiting => Row { number, note, genus, status: "Waiting" }
+    :set_aside => Row { number, note, genus, status: "Set aside" }
     :confirmed(fragment) => Row {
       number,
       note,
+      genus,
       identified: "{fragment_title(fragment)}, {portions_text(fragment.bone, fragment.portions)}",
       length: lengths_text(fragment.lengths),
       status: if is_specimen { proves_the_count } else { "Confirmed" },

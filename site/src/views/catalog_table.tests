@@ -23,3 +23,18 @@ test "the table says what each entry is and does, and a search finds one to open
   tab.click("Requeue")
   expect tab.texts(css(".queued b")) == ["W", "S"]
 }
+
+test "the table has each entry's genus, whatever its status, and a search finds it" {
+  tab = open_with([
+    Entry { number: "W", genus: "Torvosaurus" },
+    confirmed("A", piece(:femur, :left, 0, 4), genus: "Allosaurus"),
+    Entry { number: "S", status: :set_aside, genus: "Torvosaurus" },
+    Entry { number: "X" },
+  ])
+
+  tab.click("Catalog")
+  expect tab.texts(css("td:nth-child(3) .prose"))
+    == ["Torvosaurus", "Allosaurus", "Torvosaurus", "Undetermined"]
+  tab.type(css("input[type=search]"), "torvo")
+  expect becomes_true(2s, () => tab.texts(css("td .link")) == ["W", "S"])
+}

@@ -1,6 +1,6 @@
 .evidence { display: grid; gap: 0.5rem; align-content: start; }
-.evidence h2 { font-size: 1.2rem; line-height: 2.4rem; }
-.evidence p { margin: 0; font-size: 0.87rem; }
+.evidence h2 { font-size: 1.2rem; line-height: 1.4rem; padding-block: 0.5rem; overflow-wrap: anywhere; outline: none; }
+.evidence p { margin: 0; font-size: 0.87rem; overflow-wrap: anywhere; }
 
 .group, .cited {
   padding: 0.7rem 0.8rem 0.5rem;
@@ -38,7 +38,7 @@
 .sufficiency { padding-top: 0.3rem; color: var(--muted-foreground); }
 
 .case { margin: 0; padding: 0 0 0 0.6rem; border: 0; border-inline-start: 2px solid var(--primary); border-radius: 0; }
-.case > summary { padding: 0.25rem 0; font-weight: 600; }
+.case > summary { padding: 0.25rem 0; font-weight: 600; overflow-wrap: anywhere; }
 .case > :not(summary) { margin-top: 0.5rem; }
 
 .apart { display: grid; gap: 0.4rem; padding-inline-start: 0.6rem; border-inline-start: 2px solid var(--ghost-line); }

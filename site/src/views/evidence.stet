@@ -2,38 +2,56 @@
 import ../bench
 import ../quarry
 import ../rules/argument { Doubt, Question }
-import ../rules/census { Census }
+import ../rules/census { Census, Figure }
 import ../rules/exhibit { Card, Exhibit, Section }
 import ../rules/fragment { Clash, Find, Fragment, Lengths, Span, clash_between }
+import ../rules/genus { Genus }
 import ../rules/tally { Group, Landmark }
 import ../rules/wording { animals_text, bone_text, fragment_title, lengths_text, meters }
 import ./bone_picture { BonePicture }
 
 pub view Evidence() {
-  live census = quarry.census
+  live genus = bench.figure?.genus
+  live census = bench.figure?.census else quarry.census
 
   <aside class="evidence" aria-labelledby="evidence-title">
+    <h2 id="evidence-title" tabindex="-1">
+      if @census.count == 0 { "The evidence" } else { "Why no fewer than {@census.count}" }
+      if @genus is some(genus) { " " <i>{genus}</i> }
+    </h2>
+    if @genus is not none {
+      <p>
+        <button class="link" on.click={bench.show_evidence(none)}>"Back to the whole count"</button>
+      </p>
+    }
     if @census.count == 0 {
-      <h2 id="evidence-title">"The evidence"</h2>
       <p class="muted">
         "Confirm a fragment, and the specimens that prove the count will show here."
       </p>
     } else {
-      <h2 id="evidence-title">"Why no fewer than {@census.count}"</h2>
       if @census.exhibit.has_cases() { <Cited specimens={@census.specimens}/> }
       <Reasoning exhibit={@census.exhibit}/>
-      <p class="sufficiency">{sufficiency_text(@census)}</p>
+      <p class="sufficiency">{sufficiency_text(@census, genus: @genus)}</p>
+      for figure in @census.figures {
+        if not figure.census.is_exact() { <p class="sufficiency">{shortfall_text(figure)}</p> }
+      }
     }
   </aside>
 }
 
-fn sufficiency_text(census: Census) -> Text {
+fn sufficiency_text(census: Census, genus: Genus? = none) -> Text {
   skeletons = census.herd.animals.size.with_noun("skeleton", "skeletons")
   if census.is_exact() {
-    return "No more are needed. Every confirmed fragment fits into {skeletons}."
+    whose = genus.map(it => " of {it}") else ""
+    return "No more are needed. Every confirmed fragment{whose} fits into {skeletons}."
   }
 
   "The closest fit that was found takes {skeletons}, so the fewest may be as high as that."
+}
+
+// The search can give up on a genus, even when the whole count is exact.
+fn shortfall_text(figure: Figure) -> Text {
+  "The figure for {figure.genus} may be as high as {figure.census.herd.animals.size}."
 }
 
 // Cases can be folded, so their specimens are also listed above them, as they were confirmed.

@@ -14,6 +14,7 @@
 
 .mount { padding: 0.7rem 1rem; color: #f3e8d6; background: #251d19; border: 1px solid var(--border); border-radius: var(--radius); }
 .mount header { display: flex; justify-content: space-between; align-items: baseline; }
+.genus { font-style: italic; color: var(--amber); overflow-wrap: anywhere; }
 .mount small, figcaption { font: 0.85rem var(--font-sans); color: #c9b9a4; }
 .mount .link { font-size: 0.87rem; color: var(--amber); text-align: start; white-space: normal; }
 

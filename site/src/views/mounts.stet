@@ -5,6 +5,7 @@ import ../bench
 import ../quarry
 import ../rules/bones { Bone }
 import ../rules/fragment { Side }
+import ../rules/genus { genus_text }
 import ../rules/skeletons { Part, Skeleton }
 import ../rules/wording { capitalized, fragment_title, lengths_text, portions_text }
 import ./banner { Silhouette }
@@ -34,7 +35,13 @@ view Mount(number: Int, skeleton: Skeleton) {
 
   <section class="mount">
     <header>
-      <h3>"Animal {number} " <small>{lengths_text(skeleton.lengths)}</small></h3>
+      <h3>
+        "Animal {number} "
+        if not quarry.census.figures.is_empty() {
+          <span class="genus">"{genus_text(skeleton.genus)} "</span>
+        }
+        <small>{lengths_text(skeleton.lengths)}</small>
+      </h3>
       <button class="link" aria-expanded={@is_listed} on.click={@is_listed = not @is_listed}>
         {skeleton.parts.size.with_noun("fragment", "fragments")}
       </button>
