@@ -3,7 +3,7 @@ import ./quarry
 import ./rules/catalog { Catalog, Entry, Width, finds_in }
 import ./rules/census { Census }
 import ./rules/draft { Draft }
-import ./rules/genus { Genus }
+import ./rules/genus { Genus, genus_text }
 import ./rules/wording { animals_text }
 
 pub table Screen | label: Str {
@@ -149,6 +149,27 @@ pub fn remove(number: Str) {
   quarry.remove(number)
   @chosen = none
   @news = "{number} is removed.{count_news(before, quarry.census.count)}"
+}
+
+pub fn rename_genus(from: Genus, to: Genus?) {
+  if to == from {
+    @news = "{from} keeps its name."
+    return
+  }
+
+  before = quarry.census.count
+  for renamed in quarry.entries.filter(it => it.genus == from) {
+    changed = Entry { ..renamed, genus: to }
+    if @drafts.get(renamed) is some(form) {
+      hand_on(if form.names(from) { Draft { ..form, genus: to else "" } } else { form }, changed)
+    } else {
+      // The entry may have been just like this before, with another genus typed in its form.
+      _ = @drafts.swap_remove(changed)
+    }
+  }
+
+  quarry.rename_genus(from, to)
+  @news = "{from} is now {genus_text(to)}.{count_news(before, quarry.census.count)}"
 }
 
 pub fn merge(catalog: Catalog) {

@@ -206,6 +206,17 @@ spec fn only_a_measured_size_follows(before: Entry, after: Entry) -> Bool {
     and now == Fragment { ..was, lengths: now.lengths }
 }
 
+pub fn Catalog.rename_genus(edit self, from: Genus, to: Genus?) {
+  // Every entry that had the genus gets the new one, whatever its status, and nothing else changes.
+  claim every number: Text {
+    @get(number) == (old self).get(number).map(entry => if entry.genus == from { Entry { ..entry, genus: to } } else { entry })
+  }
+
+  for _, edit entry in @filed {
+    if entry.genus == from { entry.genus = to }
+  }
+}
+
 pub fn Catalog.remove(edit self, number: Str) {
   claim @differs_only_at(number, old self) and @get(number) is none
 

@@ -10,10 +10,11 @@ import ../rules/catalog_csv { write_catalog }
 import ../rules/sample { sample_catalog }
 import ./entry_form { EntryForm }
 import ./import_dialog { ImportDialog }
+import ./rename_dialog { RenameDialog }
 import ./replace_question { ReplaceQuestion, ReplacementWarning }
 
 // Their dialogs are drawn apart from the bench, which another tab can clear at any time.
-pub type Chore = adding | correcting(Entry) | importing | starting | loading_sample
+pub type Chore = adding | correcting(Entry) | renaming | importing | starting | loading_sample
 
 var chore: Chore? = none
 
@@ -23,6 +24,7 @@ pub view QuarryMenu() {
   <Menu class="ghost">
     view label() { "Quarry" <Icon name={icons.chevron_down}/> }
     <MenuItem on.click={begin(:adding)}>"Add a fragment…"</MenuItem>
+    <MenuItem disabled={quarry.genera.is_empty()} on.click={begin(:renaming)}>"Rename a genus…"</MenuItem>
     <MenuItem on.click={begin(:importing)}>"Import a catalog…"</MenuItem>
     <MenuItem on.click={download()}>"Download as CSV"</MenuItem>
     <MenuItem on.click={begin(:starting)}>"Start a new quarry…"</MenuItem>
@@ -36,6 +38,7 @@ pub view QuarryDialogs() {
   match current {
     :adding => <EntryForm key="new" original={none} on.close={@chore = none}/>
     :correcting(entry) => <EntryForm key={entry.number} original={entry} on.close={@chore = none}/>
+    :renaming => <RenameDialog on.close={@chore = none}/>
     :importing => <ImportDialog on.close={@chore = none}/>
     :starting => <NewQuarry on.close={@chore = none}/>
     :loading_sample => <LoadSample on.close={@chore = none}/>
