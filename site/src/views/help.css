@@ -6,5 +6,7 @@
 .lessons p { margin: 0.2rem 0 0; font-size: 0.9rem; }
 .mirrored { scale: 1 -1; }
 .young { scale: 0.5; }
+.other-genus { --fossil: #8fb58a; }
+.undetermined { --fossil: #bdb7ad; }
 .keys { display: grid; grid-template-columns: repeat(auto-fill, minmax(12.5rem, 1fr)); gap: 0 2rem; font-size: 0.87rem; }
 .help h2, .lessons h3 { margin: 0; }

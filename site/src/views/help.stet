@@ -46,10 +46,30 @@ pub view Help() {
         <BonePicture bone={:tibia} portions={whole_bone}/>
         <div class="young"><BonePicture bone={:femur} portions={whole_bone}/></div>
       </Lesson>
+      <Lesson
+        title="Two genera: two"
+        text="An animal has one genus, so fragments of two genera never share a skeleton."
+      >
+        <BonePicture bone={:femur} portions={top_end}/>
+        <div class="other-genus"><BonePicture bone={:femur} portions={bottom_end}/></div>
+      </Lesson>
+      <Lesson
+        title="Undetermined: any"
+        text="It can join an animal of any genus that has room, and proves another only if none has."
+      >
+        <div class="other-genus"><BonePicture bone={:tibia} portions={whole_bone}/></div>
+        <div class="undetermined"><BonePicture bone={:femur} portions={top_end}/></div>
+      </Lesson>
     </div>
+    <p>
+      "Each genus below the count has the fewest animals that its own fragments need. Choose one to "
+      "see its specimens. “1 more of any genus” is an animal that undetermined fragments prove beyond "
+      "those. Every name counts as a genus of its own, so mend a misspelling from the Quarry menu."
+    </p>
     <p class="muted">
       "Sizes are estimated from a fragment's width, give or take 12%, using the rough proportions of "
-      "an 8 m theropod. Set them by hand for a real study. Everything is saved in this browser only."
+      "an 8 m theropod, whatever the genus. Set them by hand for a real study. Everything is saved in "
+      "this browser only."
     </p>
     <h3>"Keys"</h3>
     <shortcuts.Sheet class="keys" commands={commands.all}/>
