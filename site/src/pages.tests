@@ -27,7 +27,7 @@ pub fn marked_portions(tab: BrowserTab) -> List<Text> {
 }
 
 pub fn offered_genera(tab: BrowserTab) -> List<Text> {
-  tab.press_in("Genus", "down")
+  tab.click("Genus")
   tab.texts(css("[role=option]"))
 }
 

@@ -1,4 +1,5 @@
 .prose { display: block; white-space: normal; overflow-wrap: anywhere; }
+.genus { display: block; max-width: 11rem; white-space: normal; overflow-wrap: break-word; }
 
 .catalog {
   --background: var(--sheet);

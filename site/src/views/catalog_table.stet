@@ -41,9 +41,8 @@ pub view CatalogTable() {
           "status" => <span class="badge" class.primary={row.status == proves_the_count}>
             {row.status}
           </span>
-          "note" | "genus" | "identified" => <span class="prose">
-            {@table.cell_text(row, field)}
-          </span>
+          "genus" => <span class="genus">{row.genus}</span>
+          "note" | "identified" => <span class="prose">{@table.cell_text(row, field)}</span>
           else => "{@table.cell_text(row, field)}"
         }
       }

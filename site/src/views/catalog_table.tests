@@ -33,8 +33,7 @@ test "the table has each entry's genus, whatever its status, and a search finds 
   ])
 
   tab.click("Catalog")
-  expect tab.texts(css("td:nth-child(3) .prose"))
-    == ["Torvosaurus", "Allosaurus", "Torvosaurus", "Undetermined"]
+  expect tab.texts(css("td .genus")) == ["Torvosaurus", "Allosaurus", "Torvosaurus", "Undetermined"]
   tab.type(css("input[type=search]"), "torvo")
   expect becomes_true(2s, () => tab.texts(css("td .link")) == ["W", "S"])
 }

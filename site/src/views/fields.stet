@@ -40,6 +40,7 @@ view GenusField(draft: Draft) {
       aria-describedby="genus-hint"
       aria-invalid={@problem is not none}
       placement={Placement { side: :top }}
+      no_options=""
       text={draft.genus}
       options={genera_to_offer(draft, quarry.genera)}
       on.input={bench.edit_draft(it => it.genus = copy value)}
