@@ -3,7 +3,7 @@ import ./quarry
 import ./rules/catalog { Catalog, Entry, Width, finds_in }
 import ./rules/census { Census }
 import ./rules/draft { Draft }
-import ./rules/genus { Genus, genus_text }
+import ./rules/genus { Genus, genus_text, unused_genus }
 import ./rules/wording { animals_text }
 
 pub table Screen | label: Str {
@@ -42,14 +42,23 @@ live next_entry = quarry.queue
 pub live entry: Entry? = if @chosen_entry is none { @next_entry } else { @chosen_entry }
 pub live draft: Draft? = @entry.map(it => @drafts.get(it) else Draft.of(it))
 
-// What the entry, and the count, would be if the draft were confirmed.
+// What the entry would be if the draft were confirmed.
 live proposed: Entry? = if @entry is some(entry) and @draft is some(draft) {
   draft.confirming(entry)
 } else {
   none
 }
 
-pub live forecast: Int? = @proposed.map(count_with)
+
+// Every new name gives the same count. So one stands in for them all, and a large quarry isn't
+// counted again for each letter that's typed.
+live trial: Entry? = @proposed.map(it => {
+  is_new = it.genus is some(genus) and not quarry.genera.has(genus)
+  if is_new { Entry { ..it, genus: unused_genus(quarry.genera) } } else { it }
+})
+
+// What the count would then be.
+pub live forecast: Int? = @trial.map(count_with)
 
 fn count_with(changed: Entry) -> Int {
   entries = quarry.entries.map(it => if it.number == changed.number { changed } else { it })

@@ -94,8 +94,8 @@ fn checked(
 // How many animals the count has beyond the genera's own figures.
 pub fn Census.rest(self) -> Int { @count - @figures.sum(figure => figure.census.count) }
 
-// Whether a tally shows that the count would rise with `find`, which is new, or a more exact version
-// of one of the finds. `needs` are those of the finds.
+// Whether a tally shows that the count would rise with `find`, which is new, or a more exact
+// version of one of the finds. `needs` are those of the finds.
 pub fn Census.is_raised_by(self, find: Find, needs: MixedNeeds) -> Bool {
   // The other genera keep their figures, which may be higher than any tally.
   if find.genus is some(genus) {

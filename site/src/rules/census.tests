@@ -277,3 +277,14 @@ test "quarries of up to 16 sideless pieces of one bone are counted as reliably" 
 
   expect given_up <= 1
 }
+
+test "what the genera are called changes no count, even if the search gives up" {
+  set_time_limit(120s)
+  budget = each(0, 2)
+  for seed in 0..300 {
+    finds = with_genera(jumble(seed, 16, [:pubis]), seed, 3, undetermined_percent: 60)
+    renamed =
+      finds.map(it => if it.genus == nth_genus(0) { Find { ..it, genus: "Yi" } } else { it })
+    expect Census.of(renamed, budget: budget).count == Census.of(finds, budget: budget).count
+  }
+}

@@ -31,4 +31,14 @@ pub fn read_genus(written: Str) -> Genus? fails BadName {
   }
 }
 
+// Some name that isn't one of these.
+pub fn unused_genus(taken: [Genus]) -> Genus {
+  var n = 0
+  loop {
+    name = "Nov{"{n}".bytes.map(digit => "{Char(digit - '0' + 'a')}").join("")}"
+    if Genus.of(name) is some(genus) and not taken.has(genus) { return genus }
+    n += 1
+  }
+}
+
 pub fn genus_text(genus: Genus?) -> Text { genus else "Undetermined" }

@@ -34,3 +34,5 @@ test "whatever is taken reads back the same as it's shown" (written: Text) {
   genus = read_genus(written) catch _ { return }
   expect read_genus(genus_text(genus)) == genus
 }
+
+expect unused_genus([]) == "Nova" and unused_genus(["Nova", "Novb", "Yi"]) == "Novc"
