@@ -49,7 +49,6 @@ live proposed: Entry? = if @entry is some(entry) and @draft is some(draft) {
   none
 }
 
-
 // Every new name gives the same count. So one stands in for them all, and a large quarry isn't
 // counted again for each letter that's typed.
 live trial: Entry? = @proposed.map(it => {

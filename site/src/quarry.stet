@@ -69,7 +69,9 @@ pub fn correct(seen: Entry, note: Str, width: Width?) {
 
 pub fn remove(number: Str) { change(number, catalog => catalog.remove(number)) }
 
-pub fn rename_genus(from: Genus, to: Genus?) { change(none, catalog => catalog.rename_genus(from, to)) }
+pub fn rename_genus(from: Genus, to: Genus?) {
+  change(none, catalog => catalog.rename_genus(from, to))
+}
 
 pub fn merge(other: Catalog) { change(none, catalog => catalog.merge(other)) }
 

@@ -1,11 +1,15 @@
 // An argument for a count. Where a tally isn't enough, it tries both answers to an open question
 // about one fragment, and keeps the lower count. Counts add up if their specimens can't share an
 // animal.
+import ./apart_proof {
+  a_herd_accounts_for_fewer, an_animal_has_two_sides, those_apart_need_other_animals,
+}
+import ./catalog { max_entries }
 import ./fragment { Find, Fragment, Length, Lengths, are_apart, need_a_side_each }
 import ./genus { Genus }
 import ./herd { Herd }
 import ./tally { Group, Tally }
-import ./tally_proof { tally_is_a_minimum }
+import ./tally_proof { a_tally_counts_no_find_twice, tally_is_a_minimum }
 
 pub type Question = is_left | is_at_most(Length) | is_of(Genus)
 
@@ -20,6 +24,8 @@ pub fn Selection.has(self, find: Find) -> Bool {
     :with_ids(ids) => ids.has(find.id)
   }
 }
+
+pub fn Selection.among(self, finds: [Find]) -> List<Find> { finds.filter(find => @has(find)) }
 
 pub type Argument =
   | direct(Tally)
@@ -61,10 +67,11 @@ pub fn Question.suppose(self, answer: Bool, fragment: Fragment) -> Fragment {
 pub fn Doubt.suppose_of(self, answer: Bool, find: Find) -> Find {
   if find.id != @id { return find }
   if @question is :is_of(genus) and find.genus is none and find.allows(genus) {
-    return if answer {
-      Find { ..find, genus }
-    } else {
-      Find { ..find, ruled_out: find.ruled_out + [genus] }
+    if answer { return Find { ..find, genus } }
+
+    // No catalog has more genera than entries, so this is true whenever there's one to rule out.
+    if find.ruled_out.size < max_entries {
+      return Find { ..find, ruled_out: find.ruled_out + [genus] }
     }
   }
 
@@ -76,19 +83,22 @@ pub fn Doubt.suppose(self, answer: Bool, finds: [Find]) -> List<Find> {
 }
 
 pub fn Argument.count(self, finds: [Find]) -> Int {
+  claim 0 <= result <= finds.size
+
   // Any argument at all is sound, so the code that searches for a good one needs no proof.
   claim every herd: Herd {
-    if herd.accounts_for(finds) { result <= herd.animals.size }
+    if herd.accounts_for(finds) { result <= herd.animals_holding(finds) <= herd.animals.size }
   }
 
   match self {
     :direct(tally) => {
       prove every herd: Herd {
-        if herd.accounts_for(finds) { tally.count(finds) <= herd.animals.size }
+        if herd.accounts_for(finds) { tally.count(finds) <= herd.animals_holding(finds) }
       } by {
         if herd.accounts_for(finds) { tally_is_a_minimum(tally, finds, herd) }
       }
 
+      proof a_tally_counts_no_find_twice(tally.groups, finds, 100)
       tally.count(finds)
     }
     :by_cases(doubt, if_yes, if_no) => {
@@ -99,14 +109,60 @@ pub fn Argument.count(self, finds: [Find]) -> Int {
         if herd.accounts_for(finds) { one_answer_is_true(doubt, finds, herd) }
       }
 
+      prove every herd: Herd {
+        herd.animals_holding(yes_finds)
+          == herd.animals_holding(finds)
+          == herd.animals_holding(no_finds)
+      }
+
       min(if_yes.count(yes_finds), if_no.count(no_finds))
     }
-    :among(selection, inner) => inner.count(finds.filter(find => selection.has(find)))
+    :among(selection, inner) => {
+      chosen = selection.among(finds)
+      prove every herd: Herd {
+        if herd.accounts_for(finds) {
+          herd.accounts_for(chosen) and herd.animals_holding(chosen) <= herd.animals_holding(finds)
+        }
+      } by {
+        if herd.accounts_for(finds) {
+          a_herd_accounts_for_fewer(herd, finds, find => selection.has(find))
+        }
+      }
+
+      inner.count(chosen)
+    }
     :apart(first, second) => {
       (these, those) = (first.specimens(finds), second.specimens(finds))
-      if are_apart(these, those) { first.count(these) + second.count(those) } else { 0 }
+      if not are_apart(these, those) { return 0 }
+      prove every herd: Herd {
+        if herd.accounts_for(finds) {
+          herd.accounts_for(these)
+            and herd.accounts_for(those)
+            and herd.animals_holding(these) + herd.animals_holding(those)
+              <= herd.animals_holding(finds)
+        }
+      } by {
+        if herd.accounts_for(finds) {
+          a_herd_accounts_for_fewer(herd, finds, find => first.cites(find))
+          a_herd_accounts_for_fewer(herd, finds, find => second.cites(find))
+          those_apart_need_other_animals(herd, finds, these, those)
+        }
+      }
+
+      prove every find in finds { not (first.cites(find) and second.cites(find)) }
+      prove these.size + those.size <= finds.size
+      first.count(these) + second.count(those)
     }
-    :a_side_each => if need_a_side_each(finds) { (finds.size + 1) / 2 } else { 0 }
+    :a_side_each => {
+      if not need_a_side_each(finds) { return 0 }
+      prove every herd: Herd {
+        if herd.accounts_for(finds) { finds.size <= 2 * herd.animals_holding(finds) }
+      } by {
+        if herd.accounts_for(finds) { an_animal_has_two_sides(herd, finds) }
+      }
+
+      (finds.size + 1) / 2
+    }
   }
 }
 
@@ -157,13 +213,49 @@ pub proof fn only_the_cited_count(argument: Argument, these: [Find], those: [Fin
       a_case_cites_no_others(argument, doubt, false, if_no, those)
       only_the_cited_count(if_no, doubt.suppose(false, these), doubt.suppose(false, those))
     }
-    :among(selection, inner) => only_the_cited_count(
-      inner,
-      these.filter(find => selection.has(find)),
-      those.filter(find => selection.has(find)),
-    )
-    :apart(_, _) | :a_side_each => {}
+    :among(selection, inner) => {
+      a_selection_cites_no_others(argument, selection, inner, these)
+      a_selection_cites_no_others(argument, selection, inner, those)
+      only_the_cited_count(inner, selection.among(these), selection.among(those))
+    }
+    :apart(first, second) => {
+      a_part_cites_no_others(argument, first, these)
+      a_part_cites_no_others(argument, first, those)
+      a_part_cites_no_others(argument, second, these)
+      a_part_cites_no_others(argument, second, those)
+    }
+    :a_side_each => {
+      prove argument.specimens(these) == these and argument.specimens(those) == those
+    }
   }
+}
+
+proof fn a_selection_cites_no_others(
+  whole: Argument,
+  selection: Selection,
+  inner: Argument,
+  finds: [Find],
+) {
+  require every find in finds {
+    whole.cites(find) == (selection.has(find) and inner.cites(find))
+  }
+
+  claim selection.among(finds).filter(find => inner.cites(find))
+    == finds.filter(find => whole.cites(find))
+
+  if finds.size > 0 {
+    a_selection_cites_no_others(whole, selection, inner, finds[..finds.size - 1])
+  }
+}
+
+proof fn a_part_cites_no_others(whole: Argument, part: Argument, finds: [Find]) {
+  require every find in finds {
+    if part.cites(find) { whole.cites(find) }
+  }
+
+  claim part.specimens(finds) == part.specimens(whole.specimens(finds))
+
+  if finds.size > 0 { a_part_cites_no_others(whole, part, finds[..finds.size - 1]) }
 }
 
 proof fn a_group_cites_no_others(tally: Tally, group: Group, finds: [Find]) {

@@ -158,9 +158,12 @@ pub fn Catalog.set_status(edit self, number: Str, status: Status) {
 
 pub fn Catalog.confirm(edit self, number: Str, fragment: Fragment, genus: Genus?) {
   claim @differs_only_at(number, old self)
-  claim @get(number) == (old self).get(number).map(entry => Entry { ..entry, status: :confirmed(fragment), genus })
+  claim @get(number)
+    == (old self).get(number).map(entry => Entry { ..entry, status: :confirmed(fragment), genus })
 
-  if edit @filed.get(key_of(number)) is some(entry) { (entry.status, entry.genus) = (:confirmed(fragment), genus) }
+  if edit @filed.get(key_of(number)) is some(entry) {
+    (entry.status, entry.genus) = (:confirmed(fragment), genus)
+  }
 }
 
 // `seen` is the entry as it was when the person began to correct it.
@@ -209,7 +212,8 @@ spec fn only_a_measured_size_follows(before: Entry, after: Entry) -> Bool {
 pub fn Catalog.rename_genus(edit self, from: Genus, to: Genus?) {
   // Every entry that had the genus gets the new one, whatever its status, and nothing else changes.
   claim every number: Text {
-    @get(number) == (old self).get(number).map(entry => if entry.genus == from { Entry { ..entry, genus: to } } else { entry })
+    @get(number) == (old self).get(number)
+      .map(entry => if entry.genus == from { Entry { ..entry, genus: to } } else { entry })
   }
 
   for _, edit entry in @filed {

@@ -2,14 +2,17 @@
 // show that no more are needed.
 import ./argument { Argument, added_up, only_the_cited_count }
 import ./exhibit { Exhibit }
-import ./fragment { Find, genera_of }
+import ./fragment { Find, are_apart, differ_in_genus, genera_of }
 import ./genus { Genus }
 import ./herd { Animal, Herd, Seat }
 import ./mixed_needs { MixedNeeds }
 import ./needs { Needs }
 import ./packing { pack }
 import ./search { judge }
-import ./tally { Tally }
+import ./tally { Group, Tally }
+import ./tally_proof { counts_cover }
+
+part census_proof
 
 pub const usual_budget = 40
 
@@ -31,6 +34,7 @@ pub type Census {
   pub readonly herd: Herd,
   pub readonly figures: List<Figure>,
 }
+  claim @count == @argument.count(@finds)
   // No fewer animals account for the finds.
   claim every herd: Herd {
     if herd.accounts_for(@finds) { @count <= herd.animals.size }
@@ -54,14 +58,36 @@ pub type Census {
 pub fn Census.of(finds: [Find], budget: Int? = none) -> Census {
   claim result.finds == finds
 
+  // Each genus that has a find is listed once, and its figure is the census of just its own finds.
+  claim are_figures_of(result.figures, finds)
+  claim every find in finds {
+    find.genus is none or any figure in result.figures { find.genus == figure.genus }
+  }
+
+  claim every i in 1..result.figures.size {
+    (above, below) = (result.figures[i - 1], result.figures[i])
+    above.census.count > below.census.count
+      or (above.census.count == below.census.count and above.genus < below.genus)
+  }
+
+  // The count has all the figures in it, and no more unless a find is undetermined.
+  claim result.count >= result.figures.sum(figure => figure.census.count)
+  claim if every find in finds { find.genus is not none } {
+    result.count == result.figures.sum(figure => figure.census.count)
+  }
+
   var figures = genera_of(finds).map(genus => Figure.of(genus, finds, budget))
   var joined = no_herd()
   for figure in figures { joined.take_in(figure.census.herd) }
   figures.sort_by(figure => (-figure.census.count, figure.genus[..]))
-  sum = added_up(
-    figures.map(figure => Argument.among(:of_genus(figure.genus), figure.census.argument))
-  )
+  sum = added_up(figures.map(figure => figure.argument()))
+  proof figures_add_up(figures, finds)
   (argument, herd) = if finds.all(find => find.genus is not none) {
+    prove every tally: Tally { tally.count(finds) <= sum.count(finds) } by {
+      figures_cover_a_tally(tally, figures, finds)
+      prove finds.filter(find => is_listed(find, figures)) == finds
+    }
+
     (sum, joined)
   } else {
     search(finds, budget, sum, joined)
@@ -71,10 +97,14 @@ pub fn Census.of(finds: [Find], budget: Int? = none) -> Census {
 }
 
 fn Figure.of(genus: Genus, finds: [Find], budget: Int?) -> Figure {
+  claim result.genus == genus and result.census.finds == finds.filter(find => find.genus == genus)
+
   own = finds.filter(find => find.genus == genus)
   (argument, herd) = search(own, budget, added_up([]), no_herd())
   Figure { genus, census: checked(own, argument, herd, []) }
 }
+
+fn Figure.argument(self) -> Argument { :among(:of_genus(@genus), @census.argument) }
 
 fn checked(
   finds: [Find],
@@ -82,6 +112,11 @@ fn checked(
   take herd: Herd,
   take figures: List<Figure>,
 ) -> Census {
+  proved require every tally: Tally { tally.count(finds) <= argument.count(finds) }
+  claim result.finds == finds
+    and result.figures == figures
+    and result.count == argument.count(finds)
+
   herd.drop_empty_animals(finds)
   if not herd.is_checked_against(finds) { panic("the skeletons don't hold the finds") }
   specimens = argument.specimens(finds)
@@ -125,6 +160,7 @@ fn no_herd() -> Herd { Herd { animals: [], seats: Map() } }
 // `known` and `named` are what the genera gave by themselves. Each is kept unless it's bettered.
 fn search(finds: [Find], budget: Int?, known: Argument, named: Herd) -> (Argument, Herd) {
   claim every tally: Tally { tally.count(finds) <= result.0.count(finds) }
+  claim known.count(finds) <= result.0.count(finds)
 
   needs = Needs.of(finds)
   var best = Argument.direct(needs.tally(finds)), remaining = budget else budget_for(finds)
@@ -139,6 +175,7 @@ fn search(finds: [Find], budget: Int?, known: Argument, named: Herd) -> (Argumen
   loop {
     // The first argument is as high as the strongest tally, and only a higher count replaces it.
     invariant every tally: Tally { tally.count(finds) <= best.count(finds) }
+    invariant known.count(finds) <= best.count(finds)
 
     count = best.count(finds)
     if grown is some(herd) and herd.animals.size <= count { return (best, herd) }

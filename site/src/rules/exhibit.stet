@@ -78,7 +78,7 @@ pub fn Exhibit.of(argument: Argument, finds: [Find]) -> Exhibit {
       no = Exhibit.of(if_no, doubt.suppose(false, finds))
       Exhibit { count: min(yes.count, no.count), layout: :cases(doubt, yes, no) }
     }
-    :among(selection, inner) => Exhibit.of(inner, finds.filter(find => selection.has(find)))
+    :among(selection, inner) => Exhibit.of(inner, selection.among(finds))
     :apart(first, second) => {
       (these, those) = (first.specimens(finds), second.specimens(finds))
       if not are_apart(these, those) { panic("two sections could share an animal") }

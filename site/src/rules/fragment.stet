@@ -92,8 +92,8 @@ pub type Clash = genus | size | portion
 
 pub fn clash_between(a: Find, b: Find) -> Clash? {
   (one, other) = (a.fragment, b.fragment)
-  if a.id == b.id { return none }
   if differ_in_genus(a, b) { return :genus }
+  if a.id == b.id { return none }
   if not one.lengths.overlaps(other.lengths) { return :size }
   is_one_bone = one.bone == other.bone and one.side == other.side and one.side != :unknown
   if is_one_bone and one.portions.overlaps(other.portions) { :portion } else { none }
@@ -123,6 +123,18 @@ pub fn need_a_side_each(finds: [Find]) -> Bool {
 
 // In the order that they first appear, so that what a genus is called can't steer a search.
 pub fn genera_of(finds: [Find]) -> List<Genus> {
+  claim every find in finds {
+    find.genus is none or any genus in result { find.genus == genus }
+  }
+
+  claim every genus in result {
+    any find in finds { find.genus == genus }
+  }
+
+  claim every later in 0..result.size {
+    every earlier in 0..later { result[earlier] != result[later] }
+  }
+
   var genera = Set<Genus>()
   for find in finds {
     if find.genus is some(genus) { genera.add(genus) }

@@ -47,6 +47,17 @@ pub spec fn Herd.accounts_for(self, finds: [Find]) -> Bool {
   are_seated and are_apart
 }
 
+pub spec fn Herd.holds_any(self, animal: Int, finds: [Find]) -> Bool {
+  any find in finds { @animal_of(find) == animal }
+}
+
+// How many of the animals have one of these finds.
+pub spec fn Herd.animals_holding(self, finds: [Find]) -> Int {
+  claim 0 <= result <= @animals.size
+
+  range_list(0, @animals.size).count(animal => @holds_any(animal, finds))
+}
+
 // Whether each of the animals was given one of the finds.
 pub spec fn Herd.has_no_empty_animal(self, finds: [Find]) -> Bool {
   every animal in 0..@animals.size {

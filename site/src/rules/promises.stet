@@ -6,8 +6,10 @@ import ./census { Census }
 import ./fragment {
   Find, Fragment, Side, any_length, could_be_one_bone, differ_in_genus, have_different_ids,
 }
+import ./genus { Genus }
 import ./herd { Animal, Herd, Seat }
 import ./second_look { second_looks }
+import ./skeletons { skeletons_of }
 import ./tally { Group, Landmark, Tally }
 
 pub proof fn overlapping_portions_are_separate_animals(
@@ -110,6 +112,35 @@ pub proof fn no_side_is_assumed(finds: [Find], id: Int, is_left: Bool, herd: Her
 
   prove every i, find in finds { herd.seats_fairly(told[i]) and herd.seats_fairly(find) }
   prove herd.accounts_for(finds)
+}
+
+// Whatever genus an undetermined fragment turns out to be, any herd that then accounts for the
+// finds is at least as large as the count that was made before.
+pub proof fn no_genus_is_assumed(finds: [Find], id: Int, genus: Genus, herd: Herd) {
+  spec told = finds.map(find => if find.id == id and find.allows(genus) {
+    Find { ..find, genus }
+  } else {
+    find
+  })
+
+  require herd.accounts_for(told)
+
+  claim if Census.of(finds) returns census { census.count <= herd.animals.size }
+
+  prove every i, find in finds { herd.seats_fairly(told[i]) and herd.seats_fairly(find) }
+  prove herd.accounts_for(finds)
+}
+
+pub proof fn no_skeleton_has_two_genera(census: Census) {
+  claim if skeletons_of(census) returns skeletons {
+    every skeleton in skeletons {
+      every a in skeleton.parts {
+        every b in skeleton.parts {
+          a.find.genus is none or b.find.genus is none or a.find.genus == b.find.genus
+        }
+      }
+    }
+  }
 }
 
 // If the count is exact, telling the side of a fragment that isn't worth a second look can't raise

@@ -5,16 +5,40 @@ import ./tally { Group, Tally, are_in_separate_sizes }
 
 pub proof fn tally_is_a_minimum(tally: Tally, finds: [Find], herd: Herd) {
   require herd.accounts_for(finds)
-  claim tally.count(finds) <= herd.animals.size
+  claim tally.count(finds) <= herd.animals_holding(finds)
 
   groups_add_up(tally.groups, finds, herd, 100)
+}
+
+pub proof fn a_tally_counts_no_find_twice(groups: [Group], finds: [Find], limit: Int) {
+  require are_in_separate_sizes(groups)
+  require groups.is_empty() or groups[groups.size - 1].lengths.high < limit
+  claim 0
+    <= groups.sum(group => group.count(finds))
+    <= finds.count(find => find.fragment.lengths.high < limit)
+
+  if groups.size > 0 {
+    a_tally_counts_no_find_twice(
+      groups[..groups.size - 1],
+      finds,
+      groups[groups.size - 1].lengths.low,
+    )
+  }
+}
+
+// How many of the first `n` animals have one of the finds, and are from `low` to `high` in length.
+spec fn holders(herd: Herd, finds: [Find], n: Int, low: Int, high: Int) -> Int {
+  range_list(0, n).count(animal => {
+    herd.holds_any(animal, finds) and low <= (herd.animals.get(animal)?.length else 0) <= high
+  })
 }
 
 // Groups that end below `limit` count no more animals than the herd has below it.
 proof fn groups_add_up(groups: [Group], finds: [Find], herd: Herd, limit: Int) {
   require herd.accounts_for(finds), are_in_separate_sizes(groups)
   require groups.is_empty() or groups[groups.size - 1].lengths.high < limit
-  claim groups.sum(group => group.count(finds)) <= herd.animals.count(it => it.length < limit)
+  claim groups.sum(group => group.count(finds))
+    <= holders(herd, finds, herd.animals.size, 0, limit - 1)
 
   if groups.size > 0 {
     last = groups[groups.size - 1]
@@ -25,7 +49,8 @@ proof fn groups_add_up(groups: [Group], finds: [Find], herd: Herd, limit: Int) {
 
 proof fn group_is_a_minimum(group: Group, finds: [Find], herd: Herd) {
   require herd.accounts_for(finds)
-  claim group.count(finds) <= herd.animals.count(it => group.lengths.has(it.length))
+  claim group.count(finds)
+    <= holders(herd, finds, herd.animals.size, group.lengths.low, group.lengths.high)
 
   first_animals_hold_few(group, finds, herd, herd.animals.size)
 }
@@ -35,7 +60,7 @@ spec fn animal_of(herd: Herd, find: Find) -> Int { herd.seats.get(find.id)?.anim
 proof fn first_animals_hold_few(group: Group, finds: [Find], herd: Herd, n: Int) {
   require herd.accounts_for(finds), 0 <= n <= herd.animals.size
   claim finds.count(find => group.cites(find.fragment) and animal_of(herd, find) < n)
-    <= group.landmark.per_animal() * herd.animals[..n].count(it => group.lengths.has(it.length))
+    <= group.landmark.per_animal() * holders(herd, finds, n, group.lengths.low, group.lengths.high)
 
   if n > 0 {
     first_animals_hold_few(group, finds, herd, n - 1)
@@ -53,7 +78,11 @@ proof fn first_animals_hold_few(group: Group, finds: [Find], herd: Herd, n: Int)
 proof fn one_animal_holds_few(group: Group, finds: [Find], herd: Herd, animal: Int) {
   require herd.accounts_for(finds), 0 <= animal < herd.animals.size
   claim finds.count(find => group.cites(find.fragment) and animal_of(herd, find) == animal)
-    <= if group.lengths.has(herd.animals[animal].length) { group.landmark.per_animal() } else { 0 }
+    <= if herd.holds_any(animal, finds) and group.lengths.has(herd.animals[animal].length) {
+      group.landmark.per_animal()
+    } else {
+      0
+    }
 
   match group.landmark {
     :single(side, portion) => counts_cover(
@@ -71,7 +100,12 @@ proof fn one_animal_holds_few(group: Group, finds: [Find], herd: Herd, animal: I
   }
 }
 
-proof fn counts_cover<T: Exact>(xs: [T], whole: fn(T) -> Bool, a: fn(T) -> Bool, b: fn(T) -> Bool) {
+pub proof fn counts_cover<T: Exact>(
+  xs: [T],
+  whole: fn(T) -> Bool,
+  a: fn(T) -> Bool,
+  b: fn(T) -> Bool,
+) {
   require every x in xs {
     if whole(x) { a(x) or b(x) }
   }

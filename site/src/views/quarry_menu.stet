@@ -24,7 +24,9 @@ pub view QuarryMenu() {
   <Menu class="ghost">
     view label() { "Quarry" <Icon name={icons.chevron_down}/> }
     <MenuItem on.click={begin(:adding)}>"Add a fragment…"</MenuItem>
-    <MenuItem disabled={quarry.genera.is_empty()} on.click={begin(:renaming)}>"Rename a genus…"</MenuItem>
+    <MenuItem disabled={quarry.genera.is_empty()} on.click={begin(:renaming)}>
+      "Rename a genus…"
+    </MenuItem>
     <MenuItem on.click={begin(:importing)}>"Import a catalog…"</MenuItem>
     <MenuItem on.click={download()}>"Download as CSV"</MenuItem>
     <MenuItem on.click={begin(:starting)}>"Start a new quarry…"</MenuItem>
