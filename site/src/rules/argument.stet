@@ -224,9 +224,7 @@ pub proof fn only_the_cited_count(argument: Argument, these: [Find], those: [Fin
       a_part_cites_no_others(argument, second, these)
       a_part_cites_no_others(argument, second, those)
     }
-    :a_side_each => {
-      prove argument.specimens(these) == these and argument.specimens(those) == those
-    }
+    :a_side_each => {}
   }
 }
 

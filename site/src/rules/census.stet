@@ -10,7 +10,6 @@ import ./needs { Needs }
 import ./packing { pack }
 import ./search { judge }
 import ./tally { Group, Tally }
-import ./tally_proof { counts_cover }
 
 part census_proof
 

@@ -99,11 +99,4 @@ proof fn a_group_splits(
 
   claim group.count(finds.filter(whole))
     <= group.count(finds.filter(a)) + group.count(finds.filter(b))
-
-  counts_cover(
-    finds,
-    find => whole(find) and group.cites(find.fragment),
-    find => a(find) and group.cites(find.fragment),
-    find => b(find) and group.cites(find.fragment),
-  )
 }
