@@ -117,11 +117,13 @@ pub proof fn no_side_is_assumed(finds: [Find], id: Int, is_left: Bool, herd: Her
 // Whatever genus an undetermined fragment turns out to be, any herd that then accounts for the
 // finds is at least as large as the count that was made before.
 pub proof fn no_genus_is_assumed(finds: [Find], id: Int, genus: Genus, herd: Herd) {
-  spec told = finds.map(find => if find.id == id and find.allows(genus) {
-    Find { ..find, genus }
-  } else {
-    find
-  })
+  spec told = finds.map(
+    find => if find.id == id and find.genus is none and find.ruled_out.is_empty() {
+      Find { ..find, genus }
+    } else {
+      find
+    }
+  )
 
   require herd.accounts_for(told)
 
