@@ -132,8 +132,7 @@ fn fill(edit filled: Set<(Seat, Bone, Portion)>, seat: Seat, bone: Bone, portion
   }
 
   for portion in portions.first..=portions.last {
-    if filled.has((seat, bone, portion)) { return false }
-    filled.add((seat, bone, portion))
+    if not filled.add((seat, bone, portion)) { return false }
   }
 
   true

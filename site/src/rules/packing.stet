@@ -11,7 +11,14 @@ const genus_cost = longest - 1
 // When it's stuck, it gives all the finds, the most troublesome first.
 pub type Packing = packed(Herd) | stuck(List<Find>)
 
-data Guest { find: Find, side: Side, weight: Int }
+// `at` is its position in the finds. It has a copy of just what a fight needs, which keeps it
+// quick.
+data Guest { at: Int, fragment: Fragment, minds_genus: Bool, side: Side, weight: Int = 1 }
+
+fn Guest.of(at: Int, find: Find, side: Side) -> Guest {
+  minds_genus = find.genus is not none or not find.ruled_out.is_empty()
+  Guest { at, fragment: find.fragment, minds_genus, side }
+}
 
 // `likely` only steers finds toward a skeleton. It's the guests that decide its length and genus.
 data Skeleton { likely: Animal, guests: List<Guest> = [] }
@@ -26,11 +33,11 @@ pub fn pack(
 ) -> Packing {
   var skeletons = animals.map(likely => Skeleton { likely })
   var waiting = List<Guest>()
-  for find in finds {
+  for at, find in finds {
     if seats.get(find.id) is some(seat) {
-      skeletons[seat.animal].guests.push(Guest { find, side: seat.side, weight: 1 })
+      skeletons[seat.animal].guests.push(Guest.of(at, find, seat.side))
     } else {
-      waiting.push(Guest { find, side: find.fragment.side, weight: 1 })
+      waiting.push(Guest.of(at, find, find.fragment.side))
     }
   }
 
@@ -38,20 +45,20 @@ pub fn pack(
   // choice.
   waiting.sort_by(
     guest => (
-      guest.find.genus is not none,
+      finds[guest.at].genus is not none,
       guest.side != :unknown,
-      -guest.find.fragment.lengths.high,
+      -guest.fragment.lengths.high,
     )
   )
-  while not seat_everyone(edit skeletons, edit waiting) {
-    if skeletons.size >= limit { return :stuck(troublemakers(skeletons, waiting)) }
-    next = waiting[waiting.size - 1].find
+  while not seat_everyone(edit skeletons, edit waiting, finds) {
+    if skeletons.size >= limit { return :stuck(troublemakers(skeletons, waiting, finds)) }
+    next = finds[waiting[waiting.size - 1].at]
     skeletons.push(Skeleton {
       likely: Animal { length: next.fragment.lengths.high, genus: next.genus },
     })
   }
 
-  :packed(herd_of(skeletons))
+  :packed(herd_of(skeletons, finds))
 }
 
 // Fits the finds into as many animals as the herd has, starting from its seats. That's much quicker
@@ -59,9 +66,9 @@ pub fn pack(
 pub fn repack(herd: Herd, finds: [Find]) -> Herd? {
   var skeletons = herd.animals.map(likely => Skeleton { likely })
   var waiting = List<Guest>()
-  for find in finds {
+  for at, find in finds {
     seat = herd.seats.get(find.id) else panic("every find has a seat")
-    guest = Guest { find, side: seat.side, weight: 1 }
+    guest = Guest.of(at, find, seat.side)
     if find.fragment.side.allows(seat.side) {
       skeletons[seat.animal].guests.push(guest)
     } else {
@@ -69,19 +76,19 @@ pub fn repack(herd: Herd, finds: [Find]) -> Herd? {
     }
   }
 
-  if seat_everyone(edit skeletons, edit waiting) { herd_of(skeletons) } else { none }
+  if seat_everyone(edit skeletons, edit waiting, finds) { herd_of(skeletons, finds) } else { none }
 }
 
 // Gives up after a fair number of fights, and leaves those that have no seat in `waiting`.
-fn seat_everyone(edit skeletons: List<Skeleton>, edit waiting: List<Guest>) -> Bool {
+fn seat_everyone(edit skeletons: List<Skeleton>, edit waiting: List<Guest>, finds: [Find]) -> Bool {
   var fights = 0
   while fights < max_fights and not waiting.is_empty() {
-    seat = cheapest_seat(skeletons, waiting[waiting.size - 1].find) else return false
+    seat = cheapest_seat(skeletons, waiting[waiting.size - 1], finds) else return false
     var guest = waiting.remove(waiting.size - 1)
     edit guests = skeletons[seat.animal].guests
-    rivals = guests.filter(other => other.blocks(guest.find, seat.side))
+    rivals = guests.filter(other => other.blocks(guest, seat.side, finds))
     if not rivals.is_empty() {
-      guests.retain(other => not other.blocks(guest.find, seat.side))
+      guests.retain(other => not other.blocks(guest, seat.side, finds))
       waiting.append(rivals)
       guest.weight += 1
       fights += 1
@@ -93,25 +100,27 @@ fn seat_everyone(edit skeletons: List<Skeleton>, edit waiting: List<Guest>) -> B
   waiting.is_empty()
 }
 
-fn Guest.blocks(self, find: Find, side: Side) -> Bool {
-  (own, fragment) = (@find.fragment, find.fragment)
+fn Guest.blocks(self, other: Guest, side: Side, finds: [Find]) -> Bool {
+  (own, fragment) = (@fragment, other.fragment)
   not own.lengths.overlaps(fragment.lengths)
     or (own.bone == fragment.bone and @side == side and own.portions.overlaps(fragment.portions))
-    or differ_in_genus(@find, find)
+    or (other.minds_genus and @minds_genus and differ_in_genus(finds[@at], finds[other.at]))
 }
 
-fn cheapest_seat(skeletons: [Skeleton], find: Find) -> Seat? {
+fn cheapest_seat(skeletons: [Skeleton], new: Guest, finds: [Find]) -> Seat? {
+  genus = finds[new.at].genus
   var best: Seat? = none, lowest = Int.max_value()
   for animal, skeleton in skeletons {
     for side in [Side.left, :right, :midline] {
-      if not find.fragment.side.allows(side) { continue }
-      var cost = size_cost(find.fragment, skeleton.likely.length)
-      if find.genus is not none and find.genus != skeleton.likely.genus { cost += genus_cost }
+      if not new.fragment.side.allows(side) { continue }
+      var cost = size_cost(new.fragment, skeleton.likely.length)
+      if genus is not none and genus != skeleton.likely.genus { cost += genus_cost }
       for guest in skeleton.guests {
         if cost >= lowest { break }
-        if guest.blocks(find, side) { cost += eviction_cost * guest.weight }
+        if guest.blocks(new, side, finds) { cost += eviction_cost * guest.weight }
       }
 
+      if cost == 0 { return Seat { animal, side } }
       if cost < lowest { (best, lowest) = (Seat { animal, side }, cost) }
     }
   }
@@ -124,19 +133,19 @@ fn size_cost(fragment: Fragment, likely_length: Length) -> Int {
   if fragment.lengths.has(likely_length) { fragment.lengths.high - likely_length } else { longest }
 }
 
-fn troublemakers(skeletons: [Skeleton], waiting: [Guest]) -> List<Find> {
+fn troublemakers(skeletons: [Skeleton], waiting: [Guest], finds: [Find]) -> List<Find> {
   guests = skeletons.flat_map(skeleton => skeleton.guests) + waiting
-  guests.sorted_by(guest => -guest.weight).map(guest => guest.find)
+  guests.sorted_by(guest => -guest.weight).map(guest => finds[guest.at])
 }
 
-fn herd_of(skeletons: [Skeleton]) -> Herd {
+fn herd_of(skeletons: [Skeleton], finds: [Find]) -> Herd {
   var herd = Herd { animals: [], seats: Map() }
   for animal, skeleton in skeletons {
-    length = skeleton.guests.map(guest => guest.find.fragment.lengths.high).min()
-    genus = skeleton.guests.first_where(guest => guest.find.genus is not none)?.find.genus
+    length = skeleton.guests.map(guest => guest.fragment.lengths.high).min()
+    genus = skeleton.guests.filter_map(guest => finds[guest.at].genus).first()
     herd.animals.push(Animal { length: length else skeleton.likely.length, genus })
     for guest in skeleton.guests {
-      herd.seats[guest.find.id] = Seat { animal, side: guest.side }
+      herd.seats[finds[guest.at].id] = Seat { animal, side: guest.side }
     }
   }
 

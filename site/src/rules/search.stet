@@ -60,6 +60,7 @@ fn best_doubt(crowded: [Find], needs: MixedNeeds, limit: Int) -> Doubt? {
   for find in doubtful[..min(doubtful.size, finds_to_question)] {
     for question in questions_about(find, lengths, genera) {
       answers_left = answers_within(limit, find, question, crowded, needs)
+      if answers_left == 0 { return Doubt { id: find.id, question } }
       if answers_left < fewest_left {
         (best, fewest_left) = (Doubt { id: find.id, question }, answers_left)
       }
