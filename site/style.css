@@ -52,7 +52,7 @@ h1, h2, h3 { font-family: var(--font-heading); letter-spacing: 0; }
 .news { flex: 1; margin: 0 0.5rem; font-size: 0.87rem; text-align: end; color: var(--muted-foreground); }
 
 @media (max-width: 760px) {
-  .screen-bar [role="tablist"] { flex: 1; }
+  .screen-bar [role="tablist"] { flex: 1 0 auto; gap: 0.7rem; }
   .news { order: 1; flex-basis: 100%; margin: 0; text-align: start; }
   .title-bar { margin-bottom: 0.6rem; }
   .title-bar > button { padding-inline: 0.5rem; font-size: 0.87rem; }

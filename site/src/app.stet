@@ -6,6 +6,7 @@ import ./commands
 import ./quarry
 import ./views/banner { Banner }
 import ./views/bone_picture { Cuts }
+import ./views/bone_table { BoneTable }
 import ./views/catalog_table { CatalogTable }
 import ./views/evidence { Evidence }
 import ./views/help { Help }
@@ -72,6 +73,7 @@ view Screens() {
         :identify => <Identify/>
         :skeletons => <Mounts/>
         :catalog => <CatalogTable/>
+        :bones => <BoneTable/>
       }
     </tabs.Panel>
   </main>

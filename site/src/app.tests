@@ -41,7 +41,7 @@ test "an empty catalog has no animals" {
 test "every screen fits a phone" {
   tab = open_tab("/")
   tab.resize(360, 740)
-  for screen in ["Skeletons", "Catalog", "Identify"] {
+  for screen in ["Skeletons", "Catalog", "Bones", "Identify"] {
     tab.click(screen)
     expect not tab.overflows_horizontally(css("html"))
   }

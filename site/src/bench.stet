@@ -10,6 +10,7 @@ pub table Screen | label: Str {
   identify       | "Identify"
   skeletons      | "Skeletons"
   catalog        | "Catalog"
+  bones          | "Bones"
 }
 
 pub var screen = Screen.identify

@@ -122,7 +122,7 @@ test "the longest name fits a phone on every screen" {
   )
   tab.resize(360, 740)
   tab.click(css(".figures button", showing: "Www"))
-  for screen in ["Skeletons", "Catalog", "Identify"] {
+  for screen in ["Skeletons", "Catalog", "Bones", "Identify"] {
     tab.click(screen)
     expect not tab.overflows_horizontally(css("html"))
       and not tab.overflows_horizontally(css(".figures"))

@@ -1,0 +1,70 @@
+// The table of what was found of each bone, for the whole quarry or the chosen genus.
+import fields
+import extra/data_table { column }
+import ../bench
+import ../quarry
+import ../rules/bone_rows { BoneRow, Counts, rows_by_bone, total_of }
+import ../rules/wording { capitalized }
+
+data Line { name: Text, left: Text, right: Text, unknown: Text, all: Text, animals: Text = "" }
+
+Line is fields.Fields
+
+const columns = [
+  column("name", "Bone", sortable: false),
+  column("left", "Left", sortable: false, numeric: true),
+  column("right", "Right", sortable: false, numeric: true),
+  column("unknown", "Side unknown", sortable: false, numeric: true),
+  column("all", "All", sortable: false, numeric: true),
+  column("animals", "Animals", sortable: false, numeric: true),
+]
+
+pub view BoneTable() {
+  live rows = rows_by_bone(bench.figure?.census.finds else quarry.census.finds)
+
+  <div class="bones">
+    <h2>
+      "Bones of "
+      if bench.figure?.genus is some(genus) { <i>{genus}</i> } else { "the whole quarry" }
+    </h2>
+    if @rows.is_empty() {
+      <p class="empty">"Nothing is confirmed yet. Confirm a fragment to start the table."</p>
+    } else {
+      <Lines rows={@rows}/>
+      <p class="method">
+        "Animals is the larger of Left and Right, once each entry of unknown side has been put with "
+        "whichever has fewer. For the sacrum it's All. Size and genus play no part in it."
+      </p>
+      <p class="method">
+        "The one exception: two entries that could be parts of one bone, by all that's recorded of "
+        "them, never count as two animals."
+      </p>
+    }
+  </div>
+}
+
+view Lines(rows: [BoneRow]) {
+  live lines = rows.map(line_for) + [line_of("Total", total_of(rows))]
+  live table = data_table.table(@lines, line => line.name, columns)
+
+  <data_table.Table table={@table} label="Table by bone" cards={false}/>
+}
+
+fn line_for(row: BoneRow) -> Line {
+  line = Line {
+    ..line_of(capitalized(row.bone.label), row.counts()),
+    animals: row.animals().with_commas(),
+  }
+
+  if row.bone.is_paired { line } else { Line { ..line, left: "–", right: "–", unknown: "–" } }
+}
+
+fn line_of(name: Str, counts: Counts) -> Line {
+  Line {
+    name,
+    left: counts.left.with_commas(),
+    right: counts.right.with_commas(),
+    unknown: counts.unknown.with_commas(),
+    all: counts.all.with_commas(),
+  }
+}
