@@ -58,6 +58,11 @@ h1, h2, h3 { font-family: var(--font-heading); letter-spacing: 0; }
   .title-bar > button { padding-inline: 0.5rem; font-size: 0.87rem; }
 }
 
+@media (max-width: 350px) {
+  .screen-bar [role="tablist"] { gap: 0.5rem; }
+  .screen-bar [role="tab"] { font-size: 0.85rem; }
+}
+
 @media (max-width: 1100px) {
   .workspace { grid-template-columns: minmax(0, 1fr); }
 }

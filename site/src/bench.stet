@@ -1,5 +1,6 @@
 // Which entry is being examined, and what's been filled in for it.
 import ./quarry
+import ./rules/bones { Bone }
 import ./rules/catalog { Catalog, Entry, Width, finds_in }
 import ./rules/census { Census }
 import ./rules/draft { Draft }
@@ -22,6 +23,9 @@ var skipped: List<Text> = []
 // The genus whose evidence is shown in place of the whole count's, for as long as it's listed.
 var chosen_genus: Genus? = none
 pub live figure = quarry.census.figures.first_where(it => it.genus == @chosen_genus)
+
+// The bone whose entries are listed below the table by bone, while it has a row there.
+pub var chosen_bone: Bone? = none
 
 // The forms that have been filled in by hand. Each version of an entry has its own, for Undo.
 var drafts = Map<Entry, Draft>()
@@ -76,6 +80,11 @@ pub fn open(number: Str) {
 pub fn show_evidence(genus: Genus?) {
   @chosen_genus = genus
   Window.focus("evidence-title")
+}
+
+pub fn choose_bone(bone: Bone) {
+  @chosen_bone = bone
+  Window.focus("bone-entries")
 }
 
 pub fn edit_draft(change: fn(edit Draft)) {
@@ -189,7 +198,7 @@ pub fn merge(catalog: Catalog) {
 
 pub fn start_over(catalog: Catalog) {
   quarry.replace_with(catalog)
-  (@screen, @chosen, @chosen_genus, @skipped) = (:identify, none, none, [])
+  (@screen, @chosen, @chosen_genus, @chosen_bone, @skipped) = (:identify, none, none, none, [])
   @drafts.clear()
   @news = "Opened {catalog.name}."
 }

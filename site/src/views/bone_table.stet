@@ -4,9 +4,20 @@ import extra/data_table { column }
 import ../bench
 import ../quarry
 import ../rules/bone_rows { BoneRow, Counts, rows_by_bone, total_of }
+import ../rules/bones { Bone }
 import ../rules/wording { capitalized }
+import ./evidence { Specimen }
 
-data Line { name: Text, left: Text, right: Text, unknown: Text, all: Text, animals: Text = "" }
+// The total has no bone.
+data Line {
+  bone: Bone? = none,
+  name: Text,
+  left: Text,
+  right: Text,
+  unknown: Text,
+  all: Text,
+  animals: Text = "",
+}
 
 Line is fields.Fields
 
@@ -37,8 +48,9 @@ pub view BoneTable() {
       </p>
       <p class="method">
         "The one exception: two entries that could be parts of one bone, by all that's recorded of "
-        "them, never count as two animals."
+        "them, never count as two animals. Choose a bone to see its entries."
       </p>
+      if @rows.first_where(it => it.bone == bench.chosen_bone) is some(row) { <Entries row={row}/> }
     }
   </div>
 }
@@ -47,12 +59,47 @@ view Lines(rows: [BoneRow]) {
   live lines = rows.map(line_for) + [line_of("Total", total_of(rows))]
   live table = data_table.table(@lines, line => line.name, columns)
 
-  <data_table.Table table={@table} label="Table by bone" cards={false}/>
+  <data_table.Table table={@table} label="Table by bone" cards={false}>
+    view cell(line, field) {
+      if field == "name" and line.bone is some(bone) {
+        <button
+          class="link"
+          aria-current={bench.chosen_bone == bone}
+          on.click={bench.choose_bone(bone)}
+        >
+          {line.name}
+        </button>
+      } else {
+        "{@table.cell_text(line, field)}"
+      }
+    }
+  </data_table.Table>
+}
+
+view Entries(row: BoneRow) {
+  <section class="bone-entries">
+    <h3 id="bone-entries" tabindex="-1">
+      "{capitalized(row.bone.label)}: {row.finds.size.with_noun("entry", "entries")}"
+    </h3>
+    <ul>
+      for find in row.finds row_height 44 {
+        <li>
+          <Specimen find={find}/>
+          if row.counted_for(find) is some(other) {
+            <p class="left-out">
+              "Left out of Animals, since it could be one bone with {quarry.number_of(other.id)}."
+            </p>
+          }
+        </li>
+      }
+    </ul>
+  </section>
 }
 
 fn line_for(row: BoneRow) -> Line {
   line = Line {
     ..line_of(capitalized(row.bone.label), row.counts()),
+    bone: row.bone,
     animals: row.animals().with_commas(),
   }
 

@@ -1,5 +1,5 @@
-import test_tabs { BrowserTab, css, open_tab }
-import ../pages { confirmed, headline, open_with }
+import test_tabs { BrowserTab, becomes_true, css, open_tab }
+import ../pages { confirmed, headline, on_bench, open_with }
 import ../rules/catalog { Entry }
 import ../rules/examples { nth_genus, piece }
 import ../rules/fragment { Fragment, Side }
@@ -27,6 +27,8 @@ fn table_of(tab: BrowserTab) -> List<Text> {
   tab.texts(css(".bones td")).chunks(6).map(cells => cells.join("|"))
 }
 
+fn listed(tab: BrowserTab) -> List<Text> { tab.texts(css(".bone-entries b")) }
+
 const femurs_and_tibias =
   entries_of([right_tibia, left_femur, right_femur, left_femur, right_tibia, left_femur])
 
@@ -35,6 +37,40 @@ test "each bone has a row, and the total leaves Animals blank" {
   expect tab.texts(css("[role=tab]")) == ["Identify", "Skeletons", "Catalog", "Bones"]
   expect tab.texts(css(".bones th")) == ["Bone", "Left", "Right", "Side unknown", "All", "Animals"]
   expect table_of(tab) == ["Femur|3|1|0|4|3", "Tibia|0|2|0|2|2", "Total|3|3|0|6|"]
+}
+
+test "a bone lists its entries, and one of them can be corrected at the bench" {
+  tab = open_bones(femurs_and_tibias)
+  expect listed(tab).is_empty()
+  tab.click("Femur")
+  expect listed(tab) == ["A2", "A3", "A4", "A6"] and tab.is_focused(css("#bone-entries"))
+  expect tab.count(css(".left-out")) == 0
+  tab.click(css(".bone-entries button", showing: "A4"))
+  expect on_bench(tab) == "A4"
+  tab.press("r")
+  tab.click("Save changes")
+  tab.click("Bones")
+  expect table_of(tab)[0] == "Femur|2|2|0|4|2"
+  expect tab.texts(css(".bone-entries .kind"))
+    == ["Left femur", "Right femur", "Right femur", "Left femur"]
+  tab.click("Undo")
+  expect table_of(tab)[0] == "Femur|3|1|0|4|3"
+  tab.click("Tibia")
+  expect listed(tab) == ["A1", "A5"]
+}
+
+test "a bone's list is in the catalog's order, and goes when its row does" {
+  tab = open_bones([
+    confirmed("Z", left_femur),
+    Entry { number: "S", note: "Left femur", status: :set_aside },
+    confirmed("B", piece(:femur, :unknown, 0, 4, low: 6, high: 8)),
+    confirmed("T", right_tibia, genus: "Yi"),
+  ])
+
+  tab.click("Femur")
+  expect listed(tab) == ["Z", "B"]
+  tab.click("Yi 1")
+  expect table_of(tab)[0] == "Tibia|0|1|0|1|1" and tab.count(css(".bone-entries")) == 0
 }
 
 test "an entry of unknown side goes with whichever side has fewer" {
@@ -77,6 +113,10 @@ test "two entries that could be parts of one bone aren't two animals" {
   tab = open_bones(entries_of([head, piece(:femur, :left, 4, 4)]))
   expect table_of(tab)[0] == "Femur|2|0|0|2|1" and headline(tab) == "At least 1 animal"
   expect tab.has_text(css(".bones"), "never count as two animals")
+  tab.click("Femur")
+  expect listed(tab) == ["A1", "A2"]
+  expect tab.texts(css("li:has(> .left-out) b")) == ["A2"]
+  expect tab.is_visible("Left out of Animals, since it could be one bone with A1.")
 }
 
 const mixed_femurs = [
@@ -92,7 +132,10 @@ test "while a genus is chosen, the table has just its entries" {
   tab.click("Allosaurus 2")
   expect tab.texts(css(".bones h2")) == ["Bones of Allosaurus"]
   expect table_of(tab) == ["Femur|2|0|0|2|2", "Total|2|0|0|2|"]
+  tab.click("Femur")
+  expect listed(tab) == ["A1", "A2"]
   tab.click("Back to the whole count")
+  expect listed(tab) == ["A1", "C", "U", "A2"]
   expect tab.texts(css(".bones h2")) == ["Bones of the whole quarry"]
   expect table_of(tab) == ["Femur|3|1|0|4|3", "Total|3|1|0|4|"]
 }
@@ -126,8 +169,21 @@ test "2,000 entries have commas, and on a phone every column and screen is in si
     expect not tab.overflows_horizontally(css("html"))
     expect not tab.overflows_horizontally(css("[role=tablist]"))
     expect not tab.overflows_horizontally(css(".bones :has(> table)"))
+    expect tab.bounding_box("Undo").y == tab.bounding_box("Redo").y
     headers = tab.bounding_boxes(css(".bones th"))
     expect headers.size == 6
       and headers.all(box => box.x >= 0.0 and box.width > 20.0 and box.x + box.width <= F64(width))
   }
+}
+
+test "a long list can be scrolled to its end" {
+  set_time_limit(120s)
+  tab = open_bones(entries_of(List.filled_by(200, i => piece(:femur, :left, i % 5, i % 5))))
+  expect table_of(tab)[0] == "Femur|200|0|0|200|40"
+  tab.click("Femur")
+  expect tab.is_visible("Femur: 200 entries") and listed(tab)[..2] == ["A1", "A2"]
+  tab.scroll_by(css("#bone-entries"), 0.0, 9000.0)
+  expect becomes_true(10s, () => listed(tab).last() == "A200")
+  tab.click(css(".bone-entries button", showing: "A200"))
+  expect on_bench(tab) == "A200"
 }

@@ -197,7 +197,7 @@ fn why_sides_differ(members: [Find]) -> Text {
   "{clashes_text(clashes)}{if has_opposites { ", or they're a left and a right" } else { "" }}"
 }
 
-view Specimen(find: Find, marked: Span? = none) {
+pub view Specimen(find: Find, marked: Span? = none) {
   live fragment = find.fragment
 
   <button class="plain specimen" on.click={bench.open(quarry.number_of(find.id))}>
