@@ -36,7 +36,7 @@ proof fn a_clash_means_two_animals(herd: Herd, finds: [Find], a: Find, b: Find) 
   }
 }
 
-proof fn sharing_a_seat_is_possible(herd: Herd, finds: [Find], i: Int, j: Int) {
+pub proof fn sharing_a_seat_is_possible(herd: Herd, finds: [Find], i: Int, j: Int) {
   require herd.accounts_for(finds), 0 <= i < finds.size, 0 <= j < finds.size, i != j
   claim if herd.seats.get(finds[i].id) == herd.seats.get(finds[j].id) {
     could_share_a_side(finds[i], finds[j])

@@ -243,6 +243,9 @@ pub fn finds_in(entries: [Entry]) -> List<Find> {
   claim every i in 1..result.size { result[i - 1].id < result[i].id }
   claim have_different_ids(result)
   claim result.size == entries.count(entry => entry.status is :confirmed(_))
+  claim every id, entry in entries {
+    result.count(find => find.id == id) == Int(entry.status is :confirmed(_))
+  }
 
   var finds = List<Find>()
   for id, entry in entries {
