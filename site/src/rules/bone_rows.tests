@@ -102,3 +102,15 @@ test "Animals is the ticket's sum unless two finds could be one bone, and never 
     }
   }
 }
+
+test "a portion that's repeated always counts, whatever is left out" {
+  (size, genera) = (each(6, 20, 80), each(1, 3))
+  for seed in 0..20 {
+    for row in rows_by_bone(with_genera(jumble(seed, size, [:femur, :sacrum]), seed, genera)) {
+      for portion in 0..5 {
+        sharing = row.finds.filter(find => find.fragment.portions.has(portion))
+        expect sharing.is_empty() or row.animals() >= as_published(sharing)
+      }
+    }
+  }
+}
