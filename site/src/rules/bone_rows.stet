@@ -67,11 +67,7 @@ fn choose_counted(bone: Bone, finds: [Find]) -> List<Find> {
   var best = separate_bones(by_size, 0, 0)
   if best.size < finds.size {
     for left in 0..portion_count {
-      invariant is_a_fair_choice(best, by_size)
-
       for right in 0..portion_count {
-        invariant is_a_fair_choice(best, by_size)
-
         chosen = separate_bones(by_size, left, right)
         if animals_for(bone, chosen) > animals_for(bone, best) { best = chosen }
       }

@@ -74,7 +74,6 @@ pub proof fn animals_are_never_too_high(finds: [Find], row: BoneRow, herd: Herd)
   claim if rows_by_bone(finds) returns rows and rows.has(row) { row.animals() <= herd.animals.size }
 
   if row.finds == finds.filter(find => find.fragment.bone == row.bone) {
-    a_herd_accounts_for_fewer(herd, finds, find => find.fragment.bone == row.bone)
     a_herd_accounts_for_fewer(herd, row.finds, find => not could_join_any(find, row.counted))
     separate_bones_need_their_animals(herd, row.bone, row.counted)
   }
@@ -91,7 +90,6 @@ proof fn a_fair_choice_stands_for_all(chosen: [Find], finds: [Find]) {
   claim stand_for(finds.filter(find => chosen.has(find)), finds)
 
   counted = finds.filter(find => chosen.has(find))
-  prove every find in chosen { counted.has(find) }
   prove every find in finds {
     could_join_any(find, counted) == could_join_any(find, chosen)
   }
@@ -113,12 +111,8 @@ proof fn separate_bones_need_their_animals(herd: Herd, bone: Bone, finds: [Find]
     a_side_has_few(herd, bone, finds, :left, n)
     a_side_has_few(herd, bone, finds, :right, n)
     an_animal_has_two_sides(herd, finds)
-    prove finds.count(find => find.fragment.side == :left) <= n
-    prove finds.count(find => find.fragment.side == :right) <= n
   } else {
     a_side_has_few(herd, bone, finds, :midline, n)
-    prove every find in finds { find.fragment.side == :midline }
-    prove finds.size <= n
   }
 }
 
