@@ -11,13 +11,13 @@
 .bones h2 { font-size: 1.2rem; overflow-wrap: anywhere; }
 .method { margin: 0; font-size: 0.87rem; color: var(--muted-foreground); }
 
-.bones :global(:is(th, td)) { background: none; }
+.bones :global(:is(th, tr:not(:hover, :has([aria-current="true"])) > td)) { background: none; }
 
 /* The last row is the total. */
 .bones :global(tbody tr:last-child) { font-weight: 600; }
 
 .bones .link { font-size: inherit; text-align: start; white-space: normal; }
-.bones :global(tr:has([aria-current="true"])) { background: var(--wash); }
+.bones :global(tr:has([aria-current="true"])) { --row-background: var(--wash); }
 
 .bone-entries { max-width: 32rem; }
 .bone-entries h3 { padding-block: 0.5rem; font-size: 1.05rem; outline: none; }
