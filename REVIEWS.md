@@ -114,3 +114,83 @@ I saw each of these. Most are gaps that README.md or a claim already names.
     each Confirm froze the page for 6 to 14 seconds. README.md mentions only the opening. Beds with all
     twelve bones took under 3 seconds. The search gave up on 6 of my 12 large quarries, 1 or 2 short of
     the skeletons, and said so.
+
+## 2027-01-09, a second review, at 6690591
+
+The code is as it was for the review above, so I looked where that one didn't. In Chromium I tried
+set-aside forms, keys under menus and dialogs, the genus field, the slider, the catalog's filters, 28
+more odd CSV files, 20 more notes, a killed browser, two tabs saving at once, phones, and dark and
+high-contrast themes. In mixed beds of up to 2,000 entries, and with 2,000 notes of 1,100 characters,
+each Confirm took under 2 seconds. Outside the page I counted about 500,000 random quarries of 8 to
+160 finds, most with genera, and none panicked or failed its check. I didn't compare those with a
+model.
+
+I saw no count that was too high for what had been confirmed. Bugs 1 to 3 are in what the bench puts
+up to be confirmed, and each can add an animal.
+
+### Bugs, worst first
+
+For 1 to 3, start from the two-row file in the review above, with A1 confirmed.
+
+**1. Just looking at a set-aside entry wipes what was filled in by hand.** Set A2's side to Right, and
+set it aside. Open it from the catalog, where it still has Right, and press Close. Open it again.
+- Right answer: Right, and 1 animal once confirmed. README.md says "What you fill in by hand stays when
+  its entry is corrected, requeued or set aside". Nothing was changed, and there was no reload.
+- Seen: the note's Left, with no message, and Confirm gives "At least 2 animals". It's the same if A2
+  had been confirmed as a right before it was set aside.
+- Undo loses it too. In place of Close, press Requeue or Confirm, and then Undo: A2 is set aside again,
+  but as a Left.
+
+**2. A "no" that isn't about a portion turns the fragment into the rest of the bone.** A2's note is
+"Left femur, condyles (field no. 12)", and its width is 200.
+- Right answer: just the condyles, and 1 animal, as without the field number. Nothing is said to be
+  gone.
+- Seen: every portion but the condyles, under "Would raise the count", and 2 animals once confirmed.
+  So too for "Left femur, condyles in jacket no. 4" and "Left femur, no matrix on condyles".
+
+**3. A femur's or tibia's "upper shaft" is filled in as its midshaft, and so gets too large a size.**
+A2's note is "Left femur, upper shaft", and its width is 135.
+- Right answer: the second portion at 7–9 m, or else no portion, and 1 animal. That's what "proximal
+  shaft" gets, and "upper shaft" is the page's own name for a pubis's second portion.
+- Seen: the midshaft at 9.5–12 m, and 2 animals once confirmed, from two pieces that could be one
+  bone. "Left tibia, upper shaft" at 120 mm gets 10.5–12 m in the same way.
+
+**4. In a high-contrast theme, the chosen suggestion can't be read.** Open any waiting entry that has a
+suggestion, with forced colors on. I used Chromium's emulation of them.
+- Right answer: its name is as readable as the rest.
+- Seen: the name is white on pale pink in the light theme, and black on dark brown in the dark one. So
+  is the current entry's number in the queue.
+
+### For the owner to decide
+
+I saw each of these. README.md names the gaps behind 1 to 5.
+
+1. **May a killed browser lose work without a word?** I confirmed 20 entries in about 50 seconds, waited
+   7 more, and killed it. It reopened with 2 confirmed, and "At least 2 animals" in place of 7. Killed
+   within seconds of an import, it reopened on the quarry from before.
+2. **May confirming a fragment lower the count?** With 15 pieces of femur, the page said 6 and "No more
+   are needed". Confirming a 16th gave "The count fell to 5 animals", though it did say that the fewest
+   may be 6. That's rare: the search gave up on 465 of 240,000 crowded mixed quarries of 12 to 81
+   pieces.
+3. **Should part of a genus's name be taken as a new genus?** Beside a left femur's head of Allosaurus,
+   type "allo" for its condyles. The list offers just Allosaurus, but Enter doesn't pick it. Confirm
+   then gives 2 animals, "Allo 1" and "Allosaurus 1". Nothing had said that the name was new.
+4. **Should the width allow for a portion that's less than half there?** A femur breaks through its
+   head. One piece is the head, 210 mm wide. The other is the fourth trochanter to midshaft, and is
+   190 mm wide at the stump of the head. Measured and marked just as the page says, they're 7–9 m and
+   9.5–12 m, so one bone is 2 animals. "Left femur, shaft" at 135 mm and "Left femur, chip of head" at
+   80 mm also add an animal by size.
+5. **Should numbers that look the same be caught?** Delete the `width_mm` column of a download that has
+   `007`, and add it back to its quarry: `'007` is new, and one femur is 2 animals. `CW 1` written with
+   a space, two spaces and a no-break space is 3 animals, all shown as "CW 1".
+6. **Should a note's "or" be left for you to settle?** "Left femur, proximal or distal end" is filled in
+   as the whole bone, and "Left femur or tibia, proximal end" as a femur. Each adds an animal beside A1.
+7. **Should an import say when it drops identifications?** A file with `bone`, `side`, portions and
+   lengths, but no `status`, keeps only "left femur" as a note. A set-aside row loses them too.
+8. **Should Undo bring back a replaced quarry's forms?** After "Load the sample" and Undo, a set-aside
+   entry that I'd changed to Right was the note's Left.
+9. **Should the catalog's "Confirmed" filter have the specimens?** In the sample it lists 19 of the 22
+   confirmed entries. The other three are only under "Proves the count".
+10. **Does it matter that two tabs can lose a save?** When both confirmed at the same instant, each said
+    "is confirmed" and only one was kept, 6 times in 6. A tenth of a second apart, none was lost, so
+    one person is unlikely to meet it.
