@@ -1,3 +1,5 @@
+import ./bones { Portion }
+
 fn femur_portions(text: Str) -> (Int, Int)? {
   FieldNote(text).portions_of(:femur).map(span => (Int(span.first), Int(span.last)))
 }
@@ -106,3 +108,90 @@ expect femur_portions("Complete except for the condyles") == (0, 3)
 expect femur_portions("Femur\nhead missing\ncrushed") == (1, 4)
 expect femur_portions("Head with no cracks") == (0, 0)
 expect femur_portions("Head, not crushed, label lost in transit") == (0, 0)
+
+// Every wording that README.md lists, written out for one bone.
+fn listed_wordings(bone: Bone) -> Map<Text, Span> {
+  var names: List<(Text, Portion)> = [
+    ("proximal end", 0), ("proximal shaft", 1), ("distal shaft", 3), ("distal end", 4),
+  ]
+
+  for portion in 0..portion_count { names.push((bone.portion_name(portion), portion)) }
+  var listed = Map<Text, Span>()
+  listed["complete"] = Span { first: 0, last: 4 }
+  listed["proximal half"] = Span { first: 0, last: 1 }
+  listed["distal half"] = Span { first: 3, last: 4 }
+  for (name, at) in names {
+    listed[name] = Span { first: at, last: at }
+    for (other, to) in names {
+      run = Span { first: min(at, to), last: max(at, to) }
+      if at != to { listed["{name} to {other}"] = run }
+      if (at - to).abs() == 1 { listed["{name} and {other}"] = run }
+    }
+
+    if at is 0 | 4 {
+      rest = if at == 0 { Span { first: 1, last: 4 } } else { Span { first: 0, last: 3 } }
+      for loss in [
+        "{name} missing",
+        "missing the {name}",
+        "lacks the {name}",
+        "lacking the {name}",
+      ] {
+        listed[loss] = rest
+      }
+    }
+  }
+
+  listed
+}
+
+fn expect_portions(note: Str, bone: Bone, portions: Span?) {
+  expect (note, FieldNote(note).portions_of(bone)) == (note, portions)
+}
+
+test "every wording that's listed is read, whatever is said of other things" (bone: Bone) {
+  for wording, portions in listed_wordings(bone) {
+    for note in [
+      "Left {bone.label}, {wording}",
+      "{bone.label}? {wording.upper_ascii()}. Glued in the field.",
+      "{bone.label} (left): {wording}; bag no. 12",
+      "Crushed {bone.label}\n{wording}, under a complete tibia",
+    ] {
+      expect_portions(note, bone, portions)
+    }
+  }
+}
+
+// Some of these make up the listed wordings, and the rest are what a field crew might add.
+const loose_words: List<Text> = [
+  "to", "and", "missing", "missing the", "lacks the", "complete", "proximal half", "distal end",
+  "proximal", "anterior", "shaft", "upper shaft", "malleoli", "or", "no", "not", "minus", "nearly",
+  "chip of", "eroded away", "sheared", "(crushed)", "12", "60%", "½", "+",
+]
+
+test "no other wording gives a portion" (bone: Bone, first: u8) {
+  listed = listed_wordings(bone)
+  words = loose_words + [0, 1, 4].map(portion => "{bone.portion_name(portion)}")
+  start = words[first % words.size]
+  for wording in [start]
+      + words.flat_map(a => ["{start} {a}"] + words.map(b => "{start} {a} {b}")) {
+    expect_portions("Left {bone.label}, {wording}", bone, listed.get(wording))
+  }
+}
+
+test "a plain wording gives nothing if the note says more about portions" (
+  bone: Bone,
+  at: Portion,
+) {
+  more: List<Text> = [
+    bone.portion_name(at), "{bone.portion_name(at)} weathered", "{bone.portion_name(at)} missing",
+    "anterior face weathered", "both ends worn", "upper third sheared", "incomplete", "missing",
+    "mostly gone", "eroded away", "broken off", "not preserved", "a chip of the trochanter",
+  ]
+
+  for wording, _ in listed_wordings(bone) {
+    for remark in more {
+      expect_portions("Left {bone.label}, {wording}, {remark}", bone, none)
+      expect_portions("Left {bone.label}. {remark}; {wording}.", bone, none)
+    }
+  }
+}
