@@ -1,14 +1,15 @@
 // Reads what a field note says about a bone, its side and its portions.
 import ./bones { Bone, hints, portion_count }
 import ./fragment { Side, Span, untold_side }
+import ./plain_wordings { plain_portions, shared_portion }
 import ./uncounted { first_bone_among }
 
 // `all` is the clauses' words with a space on either side of each, so a search finds whole words.
-pub type FieldNote { clauses: List<List<Text>>, all: Text }
+pub type FieldNote { clauses: List<Clause>, all: Text }
 
-// These may come before what's lost or after it, as in "missing the head" and "head missing".
-const two_way_loss_words: List<Text> = ["missing", "lacking", "lost", "absent", "gone", "not"]
-const loss_words: List<Text> = two_way_loss_words + ["lacks", "without", "no", "except"]
+// `text` is the words, with a "#" for each digit or sign among them, as in "60% complete".
+data Clause { words: List<Text>, text: Text }
+
 const doubt_words: List<Text> = ["?", "possibly", "probably", "perhaps", "maybe", "likely", "not"]
 
 const more_doubts_of_side: List<Text> = [
@@ -22,23 +23,33 @@ const nearness_words: List<Text> = [
   "next", "by", "against", "behind", "among", "alongside", "across",
 ]
 
-// Longer phrases come first, since each one that's found is taken out of the note.
-const places: List<(Text, Int, Int)> = [
-  ("proximal half", 0, 1), ("anterior half", 0, 1), ("distal half", 3, 4), ("posterior half", 3, 4),
-  ("proximal shaft", 1, 1), ("distal shaft", 3, 3), ("proximal", 0, 0), ("anterior", 0, 0),
-  ("distal", 4, 4), ("posterior", 4, 4), ("shaft", 2, 2), ("middle", 2, 2), ("complete", 0, 4),
-  ("whole", 0, 4),
+// A clause that has one of these may be about the fragment's portions, whatever its bone.
+const portion_words: List<Text> = [
+  "proximal", "distal", "anterior", "posterior", "upper", "lower", "middle", "half", "complete",
+  "incomplete", "whole", "end", "shaft", "midshaft", "head", "neck", "crest", "trochanter",
+  "condyle", "malleolus", "malleoli", "process", "peduncle", "plate", "tip", "pit", "symphysis",
+  "glenoid", "olecranon", "acetabulum", "apron", "boot",
 ]
+
+// So may one that tells of a loss without naming what's lost, as in "head, broken off".
+const loss_words: List<Text> = [
+  "missing", "lacks", "lacking", "lost", "absent", "gone", "without", "except", "minus", "eroded",
+  "away", "off",
+]
+
+const loss_phrases: List<Text> = ["not preserved", "not present", "not found", "not collected"]
+
+const telling_words = Set.of(portion_words + portion_words.map(word => "{word}s") + loss_words)
 
 pub fn FieldNote.new(text: Str) -> FieldNote {
   clauses = own_clauses(text)
-  FieldNote { clauses, all: " {clauses.map(words => words.join(" ")).join(" , ")} " }
+  FieldNote { clauses, all: " {clauses.map(clause => clause.words.join(" ")).join(" , ")} " }
 }
 
-// Each clause's words, less any that are about a neighbor, such as "under a left tibia".
-fn own_clauses(text: Str) -> List<List<Text>> {
+// Each clause, less any words that are about a neighbor, such as "under a left tibia".
+fn own_clauses(text: Str) -> List<Clause> {
   with_commas = text.lower_ascii().replace(";", ",").replace(".", ",").replace("\n", ",")
-  var clauses = List<List<Text>>(), is_bone_named = false
+  var clauses = List<Clause>(), is_bone_named = false
   for clause in with_commas.split(',') {
     var words = words_of(clause)
 
@@ -49,7 +60,7 @@ fn own_clauses(text: Str) -> List<List<Text>> {
       if neighbor_among(words[start..]) is some(at) { words.truncate(start + at) }
     }
 
-    clauses.push(words)
+    clauses.push(Clause { words: words.filter(word => word != "#"), text: words.join(" ") })
   }
 
   clauses
@@ -65,7 +76,13 @@ fn neighbor_among(words: [Text]) -> Int? {
 fn words_of(clause: Str) -> List<Text> {
   var spaced = ""
   for c in clause.chars {
-    spaced.add(if c is 'a'..='z' { "{c}" } else if c == '?' { " ? " } else { " " })
+    match c {
+      'a'..='z' => spaced.push_char(c)
+      '?' => spaced.add(" ? ")
+      ' ' | '\t' | '\r' | '\u{a0}' | ':' | '(' | ')' | '[' | ']' | '-' | '–' | '—' =>
+        spaced.add(" ")
+      else => spaced.add(" # ")
+    }
   }
 
   spaced.words().list().map(word => "{word}")
@@ -90,14 +107,15 @@ pub fn FieldNote.named_bone(self) -> Bone? {
 pub fn FieldNote.side_of(self, bone: Bone) -> Side {
   if not bone.is_paired or @mentions("left") == @mentions("right") { return untold_side(bone) }
   side = if @mentions("left") { Side.left } else { :right }
-  is_the_bones = @leads_the_first_bone(side) or @clauses.any(words => goes_with(bone, side, words))
-  is_doubted = not @is_sure_of(side.name) or @clauses.any(words => casts_doubt_on(side, words))
+  is_the_bones = @leads_the_first_bone(side) or @clauses.any(it => goes_with(bone, side, it.words))
+  is_doubted = not @is_sure_of(side.name) or @clauses.any(it => casts_doubt_on(side, it.words))
   if is_the_bones and not is_doubted { side } else { :unknown }
 }
 
 // As in "left theropod femur", but not "left end of a femur".
 fn FieldNote.leads_the_first_bone(self, side: Side) -> Bool {
-  for words in @clauses {
+  for clause in @clauses {
+    words = clause.words
     end = first_bone_among(words) else continue
     at = words[..end].find(side.name) else return false
     return not words[at..end].any(word => word is "in" | "at" | "of" or nearness_words.has(word))
@@ -117,9 +135,14 @@ fn goes_with(bone: Bone, side: Side, words: [Text]) -> Bool {
 }
 
 fn describes(bone: Bone, word: Str) -> Bool {
-  portions = phrases_for(bone).map(((phrase, _, _)) => phrase).join(" ")
+  places = "proximal distal anterior posterior half shaft middle complete whole"
+  portions = "{portion_names_of(bone).join(" ")} {places}"
   known = " {bone.label.lower_ascii()} {hints(bone)} {portions} bone end fragment piece partial "
   known.contains(" {word} ")
+}
+
+fn portion_names_of(bone: Bone) -> List<Str> {
+  List.filled_by(portion_count, portion => bone.portion_name(portion))
 }
 
 // A doubt that has something else to go with, as in "probably crushed", isn't about the side.
@@ -136,46 +159,33 @@ fn is_a_hedge(word: Text) -> Bool {
   word != "?" and (doubt_words.has(word) or more_doubts_of_side.has(word))
 }
 
-// From the first portion that the note has to the last, less any that it says are lost. It's none
-// if the note doesn't say, or isn't clear.
+// It's none unless just one clause speaks of portions, and does so in a plain wording.
 pub fn FieldNote.portions_of(self, bone: Bone) -> Span? {
-  var present = List<Int>(), absent = List<Int>()
-  for words in @clauses {
-    (kept, lost) = try kept_and_lost(words, bone)
-    present.append(kept)
-    absent.append(lost)
-  }
-
-  if present.is_empty() and absent.is_empty() { return none }
-  var first: Int = present.min() else 0, last: Int = present.max() else portion_count - 1
-  while first <= last and absent.has(first) { first += 1 }
-  while first <= last and absent.has(last) { last -= 1 }
-  if first > last or absent.any(portion => first < portion < last) { return none }
-
-  Span { first, last }
+  [clause] = @clauses.filter(it => it.speaks_of_portions(bone)) else return none
+  if @portions_in(clause.text, bone) is some(portions) { return portions }
+  @portions_in(try @after_its_bone(clause), bone)
 }
 
-// A loss covers what follows it, as in "no head", or else its clause, as in "head lost". It's none
-// if the loss might go with either, as in "head lost in the field" and "head missing a chip".
-fn kept_and_lost(words: [Text], bone: Bone) -> (List<Int>, List<Int>)? {
-  at = words.find_where(word => loss_words.has(word)) else return (portions_in(words, bone), [])
-  (before, after) = (portions_in(words[..at], bone), portions_in(words[at..], bone))
-  if words[at + 1..] is [] | ["?"] { return ([], before) }
-  is_clear = before.is_empty() or after.any(portion => before.has(portion))
-  if is_clear or not two_way_loss_words.has(words[at]) { (before, after) } else { none }
+fn FieldNote.portions_in(self, wording: Str, bone: Bone) -> Span? {
+  if plain_portions(bone, wording) is some(portions) { return portions }
+  if @mentions(bone.name) { none } else { shared_portion(bone, wording) }
 }
 
-fn phrases_for(bone: Bone) -> List<(Text, Int, Int)> {
-  List.filled_by(portion_count, it => ("{bone.portion_name(it)}", it, it)) + places
+fn Clause.speaks_of_portions(self, bone: Bone) -> Bool {
+  spaced = " {@text} "
+  @words.any(word => telling_words.has(word))
+    or loss_phrases.any(phrase => spaced.contains(" {phrase} "))
+    or portion_names_of(bone).any(name => spaced.contains(" {name} "))
 }
 
-fn portions_in(words: [Text], bone: Bone) -> List<Int> {
-  var rest = " {words.join(" ")} ", found = List<Int>()
-  for (phrase, first, last) in phrases_for(bone) {
-    if not rest.contains(" {phrase} ") { continue }
-    rest = rest.replace(" {phrase} ", " , ")
-    for portion in first..=last { found.push(portion) }
-  }
-
-  found
+// The "head" of "left femur head". It has to be the note's own bone, unlike "femur, rib head", and
+// only a side may come before it, unlike "no femur head".
+fn FieldNote.after_its_bone(self, clause: Clause) -> Text? {
+  if @clauses.first_where(it => first_bone_among(it.words) is not none) != clause { return none }
+  words = clause.text.words().list().map(word => "{word}")
+  var at = try words.find_where(word => word is not "left" | "right" | "?")
+  if first_bone_among(words[at..]) != 0 { return none }
+  at += 1
+  while words[at..] is ["left" | "right" | "?" | "bone" | "iii", ..] { at += 1 }
+  words[at..].join(" ")
 }

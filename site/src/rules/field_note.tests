@@ -103,11 +103,23 @@ test "a portion that the note says is gone is never taken to be there" {
   }
 }
 
-expect femur_portions("Complete femur missing the head") == (1, 4)
-expect femur_portions("Complete except for the condyles") == (0, 3)
+expect femur_portions("Complete femur missing the head") is none
+expect femur_portions("Complete except for the condyles") is none
 expect femur_portions("Femur\nhead missing\ncrushed") == (1, 4)
-expect femur_portions("Head with no cracks") == (0, 0)
-expect femur_portions("Head, not crushed, label lost in transit") == (0, 0)
+expect femur_portions("Head with no cracks") is none
+expect femur_portions("Head, not crushed") == (0, 0)
+expect femur_portions("Head, not crushed, label lost in transit") is none
+expect femur_portions("Left femur head") == (0, 0)
+expect femur_portions("No femur head") is none
+expect femur_portions("Left femur, rib head") is none
+expect FieldNote("Left ischium, foot foot missing").portions_of(:ischium) is none
+
+// A pair of another bone's portions gives the one that this bone has, unless the note names it.
+expect FieldNote("Limb bone, midshaft to condyles").portions_of(:tibia)
+  == Span { first: 2, last: 2 }
+
+expect FieldNote("Tibia, midshaft to condyles").portions_of(:tibia) is none
+expect FieldNote("Limb bone, midshaft and crumbs").portions_of(:tibia) is none
 
 // Every wording that README.md lists, written out for one bone.
 fn listed_wordings(bone: Bone) -> Map<Text, Span> {
@@ -165,7 +177,7 @@ test "every wording that's listed is read, whatever is said of other things" (bo
 const loose_words: List<Text> = [
   "to", "and", "missing", "missing the", "lacks the", "complete", "proximal half", "distal end",
   "proximal", "anterior", "shaft", "upper shaft", "malleoli", "or", "no", "not", "minus", "nearly",
-  "chip of", "eroded away", "sheared", "(crushed)", "12", "60%", "½", "+",
+  "chip of", "eroded away", "sheared", "(crushed)", "12", "60%", "½", "+", "?", "rib",
 ]
 
 test "no other wording gives a portion" (bone: Bone, first: u8) {

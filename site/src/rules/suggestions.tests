@@ -10,7 +10,7 @@ test "a firm note has one suggestion, sized by its width" {
 }
 
 test "the same width is an adult's humerus or a young animal's femur" {
-  expect suggested("Limb bone with condyles", width: 110)
+  expect suggested("Limb bone, condyles", width: 110)
     == [piece(:humerus, :unknown, 4, 4), piece(:femur, :unknown, 4, 4, low: 7, high: 10)]
 }
 
