@@ -1,6 +1,6 @@
 import random
 import test_tabs { BrowserTab, css, role }
-import ./pages { confirmed, headline, marked_portions, on_bench, open_with }
+import ./pages { chosen_side, confirmed, headline, marked_portions, on_bench, open_with }
 import ./rules/examples { piece }
 
 with test_tabs
@@ -142,10 +142,6 @@ test "a side that the note doesn't give isn't filled in, to raise the count" {
 test "a femur that lost its head isn't filled in as a second head" {
   tab = open_with([known, noted("A", "Left femur, head lost in excavation")])
   expect tab.value("Bone") == "femur" and not marked_portions(tab).has("head")
-}
-
-fn chosen_side(tab: BrowserTab) -> Text {
-  tab.texts(css(".segmented [aria-pressed=true]")).join("")
 }
 
 test "correcting a width keeps what was filled in by hand, and the size follows it" {

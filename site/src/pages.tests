@@ -22,6 +22,10 @@ pub fn headline(tab: BrowserTab) -> Text { tab.texts(css(".count")).join("") }
 
 pub fn on_bench(tab: BrowserTab) -> Text { tab.texts(css(".bench h2")).join("") }
 
+pub fn chosen_side(tab: BrowserTab) -> Text {
+  tab.texts(css(".segmented [aria-pressed=true]")).join("")
+}
+
 pub fn marked_portions(tab: BrowserTab) -> List<Text> {
   tab.texts(css(".portion[aria-pressed=true]"))
 }

@@ -1,5 +1,5 @@
 import test_tabs { BrowserTab, css }
-import ../pages { confirmed, headline, marked_portions, open_with }
+import ../pages { chosen_side, confirmed, headline, marked_portions, open_with }
 import ../rules/examples { piece }
 
 with test_tabs
@@ -50,4 +50,24 @@ test "a plain wording has its portions marked" {
   )
 
   expect marked_portions(open_with_note(note)).join(", ") == portions
+}
+
+test "a side that's another bone's, or is doubted, is no second animal" {
+  note = each(
+    "Femur, head, pairs with left femur A1",
+    "Femur, head, found with a left femur",
+    "cf. left femur, head",
+    "Questionable left femur, head",
+  )
+
+  tab = open_with_note(note)
+  expect (tab.value("Bone"), chosen_side(tab)) == ("femur", "Unknown")
+  expect marked_portions(tab) == ["head"]
+  tab.click("Confirm")
+  expect tab.is_visible("A2 is confirmed.") and headline(tab) == "At least 1 animal"
+}
+
+test "a side that's plainly the bone's is filled in" {
+  expect chosen_side(open_with_note(each("Femur (left), head", "Crushed left femur, head")))
+    == "Left"
 }
