@@ -47,7 +47,10 @@ fn expect_side(pattern: Str, is_told: Bool) {
 
 test "a side is unknown however it's doubted" {
   doubts = [
-    "possibly", "possible", "probable", "perhaps", "presumably", "uncertain", "I think", "not",
+    "possibly", "possible", "poss.", "probably", "probable", "prob.", "perhaps", "maybe", "likely",
+    "presumably", "presumed", "apparently", "tentatively", "uncertain", "unsure", "unclear",
+    "unknown", "doubtful", "questionable", "cf.", "Cf", "I think", "guess", "may", "might", "could",
+    "not",
   ]
   for doubt in doubts {
     for pattern in [
@@ -75,6 +78,39 @@ test "a left or a right that isn't the bone's is no side" {
     expect_side("BONE, {aside}", false)
   }
 }
+
+test "a side that goes with a later mention of any bone is never this one's" (later: Bone) {
+  for name in ["BONE", later.label, "leg", "rib"] {
+    for link in [
+      ", pairs with", ", found with a", ". Smaller than the", ";", ", beside a", " like",
+    ] {
+      for mention in [
+        "SIDE {name}", "SIDE {name} A1", "SIDE distal {name}", "{name} (SIDE)", "{name}, SIDE",
+        "{name} A1, SIDE side", "{name}, crushed, SIDE",
+      ] {
+        expect_side("BONE{link} {mention}", false)
+        expect_side("Limb bone{link} {mention}", false)
+      }
+
+      expect_side("SIDE BONE{link} {name} A1", true)
+      expect_side("BONE, SIDE, crushed{link} {name} A1", true)
+    }
+  }
+}
+
+test "a portion that's named like a bone is no later mention" {
+  for bone in Bone.all.filter(it => it.is_paired) {
+    for portion in 0..portion_count {
+      name = bone.portion_name(portion)
+      for note in ["{bone.label}, {name}, left", "{name} of a left {bone.label}"] {
+        expect (note, FieldNote(note).side_of(bone)) == (note, :left)
+      }
+    }
+  }
+}
+
+expect FieldNote("Shoulder blade (left)").side_of(:scapula) == :left
+expect FieldNote("Left femur, head, cf. Allosaurus").side_of(:femur) == :left
 
 test "a side that's plainly the bone's is told" {
   for pattern in [
