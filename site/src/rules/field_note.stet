@@ -8,14 +8,14 @@ import ./uncounted { first_bone_among }
 pub type FieldNote { clauses: List<Clause>, all: Text }
 
 // `text` is the words, with a "#" for each digit or sign among them, as in "60% complete".
-data Clause { words: List<Text>, text: Text }
+data Clause { words: List<Text>, text: Text, had_a_neighbor: Bool }
 
 const doubt_words: List<Text> = ["?", "possibly", "probably", "perhaps", "maybe", "likely", "not"]
 
 const more_doubts_of_side: List<Text> = [
   "possible", "poss", "probable", "prob", "presumably", "presumed", "apparently", "tentatively",
   "uncertain", "unsure", "unclear", "unknown", "doubtful", "think", "guess", "may", "might",
-  "could",
+  "could", "cf", "questionable",
 ]
 
 const nearness_words: List<Text> = [
@@ -48,19 +48,28 @@ pub fn FieldNote.new(text: Str) -> FieldNote {
 
 // Each clause, less any words that are about a neighbor, such as "under a left tibia".
 fn own_clauses(text: Str) -> List<Clause> {
-  with_commas = text.lower_ascii().replace(";", ",").replace(".", ",").replace("\n", ",")
+  // The period in "cf. Allosaurus" would leave a doubt by itself, which is taken to be of the side.
+  with_commas =
+    text.lower_ascii().replace("cf.", "cf ").replace(";", ",").replace(".", ",").replace("\n", ",")
   var clauses = List<Clause>(), is_bone_named = false
   for clause in with_commas.split(',') {
-    var words = words_of(clause)
+    var words = words_of(clause), had_a_neighbor = false
 
     // A neighbor comes after the note's own bone, so "marks on a femur" has none.
     earliest = if is_bone_named { some(0) } else { first_bone_among(words) }
     if earliest is some(start) {
       is_bone_named = true
-      if neighbor_among(words[start..]) is some(at) { words.truncate(start + at) }
+      if neighbor_among(words[start..]) is some(at) {
+        words.truncate(start + at)
+        had_a_neighbor = true
+      }
     }
 
-    clauses.push(Clause { words: words.filter(word => word != "#"), text: words.join(" ") })
+    clauses.push(Clause {
+      words: words.filter(word => word != "#"),
+      text: words.join(" "),
+      had_a_neighbor,
+    })
   }
 
   clauses
@@ -107,7 +116,7 @@ pub fn FieldNote.named_bone(self) -> Bone? {
 pub fn FieldNote.side_of(self, bone: Bone) -> Side {
   if not bone.is_paired or @mentions("left") == @mentions("right") { return untold_side(bone) }
   side = if @mentions("left") { Side.left } else { :right }
-  is_the_bones = @leads_the_first_bone(side) or @clauses.any(it => goes_with(bone, side, it.words))
+  is_the_bones = @leads_the_first_bone(side) or @comes_before_a_later_bone(side, bone)
   is_doubted = not @is_sure_of(side.name) or @clauses.any(it => casts_doubt_on(side, it.words))
   if is_the_bones and not is_doubted { side } else { :unknown }
 }
@@ -122,6 +131,35 @@ fn FieldNote.leads_the_first_bone(self, side: Side) -> Bool {
   }
 
   false
+}
+
+// Whether the side goes with the bone before any bone is mentioned a second time. Past that, it
+// may be the other's, as in "femur, like femur A1, left".
+fn FieldNote.comes_before_a_later_bone(self, side: Side, bone: Bone) -> Bool {
+  var mentions = 0
+  for clause in @clauses {
+    mentions += clause.count_mentions(bone)
+    if mentions > 1 { return false }
+    if goes_with(bone, side, clause.words) { return true }
+    if clause.had_a_neighbor { return false }
+  }
+
+  false
+}
+
+// "Shoulder blade" is one mention of a bone, and a portion such as "hip plate" is none.
+fn Clause.count_mentions(self, bone: Bone) -> Int {
+  var rest = " {@text} "
+  for name in portion_names_of(bone) { rest = rest.replace(" {name} ", " # ") }
+  words = rest.words().list().map(word => "{word}")
+  var count = 0, was_a_name = false
+  for at in 0..words.size {
+    is_a_name = first_bone_among(words[at..min(at + 2, words.size)]) == 0
+    if is_a_name and not was_a_name { count += 1 }
+    was_a_name = is_a_name
+  }
+
+  count
 }
 
 // As in "femur (left)" or "left distal end", but not "little left" or "left side of the quarry".

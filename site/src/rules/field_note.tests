@@ -49,8 +49,8 @@ test "a side is unknown however it's doubted" {
   doubts = [
     "possibly", "possible", "poss.", "probably", "probable", "prob.", "perhaps", "maybe", "likely",
     "presumably", "presumed", "apparently", "tentatively", "uncertain", "unsure", "unclear",
-    "unknown", "doubtful", "questionable", "cf.", "Cf", "I think", "guess", "may", "might", "could",
-    "not",
+    "unknown", "doubtful", "questionable", "cf.", "Cf.", "I think", "guess", "may", "might",
+    "could", "not",
   ]
   for doubt in doubts {
     for pattern in [
