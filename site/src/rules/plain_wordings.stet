@@ -14,7 +14,11 @@ pub fn plain_portions(bone: Bone, wording: Str) -> Span? {
   if lost_in(wording) is some(name) { return all_but(try portion_called(bone, name)) }
   if pair_in(wording) is some((one, other, reach)) {
     (a, b) = (try portion_called(bone, one), try portion_called(bone, other))
-    return if 0 < (a - b).abs() <= reach { Span { first: min(a, b), last: max(a, b) } } else { none }
+    return if 0 < (a - b).abs() <= reach {
+      Span { first: min(a, b), last: max(a, b) }
+    } else {
+      none
+    }
   }
 
   portion_called(bone, wording).map(it => Span { first: it, last: it })
