@@ -1,5 +1,5 @@
 import test_tabs { css, open_tab, role }
-import ./pages { confirmed, headline, on_bench, open_with }
+import ./pages { confirmed, headline, listed_genera, on_bench, open_with }
 import ./rules/catalog { Entry }
 import ./rules/examples { piece }
 
@@ -72,4 +72,28 @@ test "a saved quarry that can't be read is reported, and can be downloaded" {
   expect tab.count(role(:alert)) == 1 and tab.has_text(role(:alert), "can't be read")
   tab.click("Download what was saved")
   expect tab.downloads()[0].body == damaged.bytes
+}
+
+// An entry as it was saved while any such word was taken for a genus.
+fn saved_femur(number: Str, portion: Int, genus: Str) -> Text {
+  `"KEY":{"number":"KEY","note":"","status":{"confirmed":{"bone":"femur","side":"left",`.replace(
+    "KEY",
+    number,
+  )
+    + `"portions":{"first":AT,"last":AT},"lengths":{"low":14,"high":18}}},"genus":"NAME"}`
+      .replace("AT", "{portion}")
+      .replace("NAME", genus)
+}
+
+test "a quarry that was saved with a word for an unknown genus opens with it undetermined" {
+  tab = open_with([])
+  word = each("Indeterminate", "Unidentified", "None", "Na")
+  filed = "{saved_femur("1", 0, "Allosaurus")},{saved_femur("2", 4, word)}"
+  tab.store(:local, "catalog", `{"name":"Pit","filed":{FILED}}`.replace("FILED", filed))
+  tab.reload()
+  expect tab.is_visible("Pit · 2 of 2 fragments examined")
+  expect headline(tab) == "At least 1 animal" and listed_genera(tab) == ["Allosaurus 1"]
+  tab.click("Catalog")
+  expect tab.texts(css("td .genus")) == ["Allosaurus", "Undetermined"]
+  expect tab.is_visible("Left femur, head") and tab.is_visible("Left femur, condyles")
 }

@@ -1,5 +1,5 @@
 import test_tabs { BrowserTab, css, open_tab, role }
-import ../pages { confirmed, headline, marked_portions, on_bench, open_with }
+import ../pages { confirmed, headline, listed_genera, marked_portions, on_bench, open_with }
 import ../rules/catalog_csv { read_catalog }
 import ../rules/examples { piece }
 
@@ -207,4 +207,19 @@ test "however the import's question is declined, nothing changes and the file is
   expect tab.count(question) == 0 and tab.stored(:local, "catalog") == saved
   tab.click("Add entries")
   expect progress(tab) == "Test pit · 2 of 3 fragments examined"
+}
+
+test "an imported word for an unknown genus is no second animal" {
+  tab = open_with([])
+  pick(tab, "Import a catalog…")
+  drop_file(
+    tab,
+    "June.csv",
+    "number,status,bone,side,first_portion,last_portion,min_length_m,max_length_m,genus\n"
+      + "A1,confirmed,femur,left,1,1,7,9,Allosaurus\n"
+      + "A2,confirmed,femur,left,5,5,7,9,{each("Indeterminate", "NA")}\n",
+  )
+
+  tab.click("Replace quarry")
+  expect headline(tab) == "At least 1 animal" and listed_genera(tab) == ["Allosaurus 1"]
 }
