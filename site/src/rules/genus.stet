@@ -42,3 +42,12 @@ pub fn unused_genus(taken: [Genus]) -> Genus {
 }
 
 pub fn genus_text(genus: Genus?) -> Text { genus else "Undetermined" }
+
+// However a genus was come by, typed, imported or saved, it's never a word for not knowing one.
+pub proof fn no_genus_says_it_is_unknown(genus: Genus) {
+  claim every word in [
+    "unknown", "undetermined", "indet", "indeterminate", "unidentified", "none", "na",
+  ] {
+    not genus.equals_no_case_ascii(word)
+  }
+}
