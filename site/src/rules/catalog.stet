@@ -45,8 +45,27 @@ pub type Catalog { pub name: Text, filed: Map<Text, Entry> }
   claim every key, entry in @filed { key == key_of(entry.number) }
 
 pub Status is Json
-pub Entry is Json
-pub Catalog is Json
+pub Catalog is Json { is_saved = true }
+
+pub Entry is Json {
+  version = 2
+
+  fn upgrade(take old: EntryV1) -> Entry {
+    EntryV1 { number, note, width, status, genus } = take old
+    Entry { number, note, width, status, genus: Genus.of(genus else "") }
+  }
+}
+
+// An entry as it was saved when words such as "Indeterminate" were taken for a genus.
+data EntryV1 {
+  key number: Text,
+  note: Text = "",
+  width: Width? = none,
+  status: Status = :waiting,
+  genus: Text? = none,
+}
+
+pub EntryV1 is Json
 
 pub type Refusal = no_number | number_taken | full
 

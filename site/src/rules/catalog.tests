@@ -1,5 +1,5 @@
 import json
-import ./examples { piece }
+import ./examples { Sketch, piece }
 
 fn catalog_of(numbers: [Str]) -> Catalog {
   var catalog = Catalog("Test pit")
@@ -81,4 +81,16 @@ test "a catalog that was saved before there were genera is read, all undetermine
   expect json.decode<Catalog>(saved).entries() == [
     Entry { number: "A", width: 210, status: :confirmed(piece(:femur, :left, 0, 4)), genus: none },
   ]
+}
+
+test "an entry that the last version saved keeps everything but a genus that names none" (
+  sketch: Sketch,
+  note: Text,
+  width: Width?,
+) {
+  status = each(Status.waiting, :set_aside, :confirmed(sketch.fragment()))
+  (saved, genus): (Text?, Genus?) = each((none, none), ("Nanosaurus", "Nanosaurus"), ("Na", none))
+  entry = json.encode(EntryV1 { number: "A", note, width, status, genus: saved })
+  expect json.decode<Catalog>(`{"name":"Pit","filed":{"a":` + entry + "}}").entries()
+    == [Entry { number: "A", note, width, status, genus }]
 }

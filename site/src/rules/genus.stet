@@ -18,7 +18,8 @@ fn is_a_name(text: Str) -> Bool {
 }
 
 fn means_undetermined(text: Str) -> Bool {
-  text is "" | "Unknown" | "Undetermined" | "Indet" | "Indet."
+  text is "" | "Unknown" | "Undetermined" | "Indet" | "Indet." | "Indeterminate" | "Unidentified"
+    | "None" | "Na"
 }
 
 pub fn read_genus(written: Str) -> Genus? fails BadName {

@@ -5,6 +5,7 @@ test "outer spaces and letter case don't matter" {
 
 test "a blank, or a word that says so, is undetermined" {
   expect read_genus(each("", "  ", "unknown", " UNDETERMINED", "Indet", "iNDET. ")) is none
+  expect read_genus(each("indeterminate", "UNIDENTIFIED", " none", "NA", "na")) is none
 }
 
 test "a name has 2 to 40 letters" {
