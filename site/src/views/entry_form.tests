@@ -1,5 +1,5 @@
 import json
-import test_tabs { BrowserTab, css, open_tab, role }
+import test_tabs { BrowserTab, css, open_tab, role, wait }
 import ../pages { confirmed, headline, on_bench, open_with }
 import ../rules/catalog { Catalog }
 import ../rules/catalog_csv { read_catalog, write_catalog }
@@ -287,4 +287,31 @@ test "a size that its width doesn't give outlasts opening the quarry and correct
   tab.type("Field note", "Left tibia, cnemial crest")
   tab.click("Save")
   expect confirmed_size(tab) == "3.5–5 m. Set by hand."
+}
+
+fn import_as_the_quarry(tab: BrowserTab, name: Str, entry: Entry) {
+  for button in ["Quarry", "Import a catalog…"] { tab.click(button) }
+  tab.add_file("{name}.csv", "text/csv", write_catalog([entry]).bytes)
+  tab.drop_files(css(".drop-zone"), ["{name}.csv"])
+  tab.click("Replace quarry")
+  if tab.count(role(:button, "Replace")) == 1 {
+    wait(1s)
+    tab.click("Replace")
+  }
+}
+
+const replaced = "Nothing was done. Another tab has replaced this entry, or its whole quarry."
+
+test "Edit doesn't reach into a quarry that has taken the place of its own" {
+  (first, second) = (open_with([]), open_tab("/"))
+  import_as_the_quarry(first, "north", Entry { number: "1", note: "Left femur, head" })
+  first.click("Edit entry")
+  tibia = Entry { ..confirmed("1", piece(:tibia, :left, 0, 4)), note: "Left tibia" }
+  import_as_the_quarry(second, "south", tibia)
+  south = second.stored(:local, "catalog")
+  first.type("Field note", "Right femur, head")
+  first.click(each("Remove", "Save"))
+  expect second.stored(:local, "catalog") == south and first.texts(role(:alert)) == [replaced]
+  expect headline(second) == "At least 1 animal"
+    and second.is_visible("south · 1 of 1 fragment examined")
 }
