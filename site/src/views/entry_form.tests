@@ -5,6 +5,7 @@ import ../rules/catalog { Catalog }
 import ../rules/catalog_csv { read_catalog, write_catalog }
 import ../rules/examples { piece }
 import ../rules/fragment { Lengths }
+import ../rules/sample { sample_catalog }
 import ../rules/wording { lengths_text }
 
 with test_tabs
@@ -314,4 +315,46 @@ test "Edit doesn't reach into a quarry that has taken the place of its own" {
   expect second.stored(:local, "catalog") == south and first.texts(role(:alert)) == [replaced]
   expect headline(second) == "At least 1 animal"
     and second.is_visible("south · 1 of 1 fragment examined")
+}
+
+type Swap = by_import | by_sample | by_hand
+
+// Puts a new entry where the sample's first in the queue was, alike in all that can be seen.
+fn swap_for_a_twin(tab: BrowserTab, swap: Swap, twin: Entry) {
+  match swap {
+    :by_import => import_as_the_quarry(tab, sample_catalog().name, twin)
+    :by_sample => carry_out(tab, :new_quarry)
+    :by_hand => {
+      carry_out(tab, :remove)
+      for button in ["Quarry", "Add a fragment…"] { tab.click(button) }
+      tab.type("Catalog number", twin.number)
+      tab.type("Field note", twin.note)
+      tab.type("Greatest width, in mm", twin.width.map(it => "{it}") else "")
+      tab.click("Save")
+    }
+  }
+}
+
+test "Edit changes only the entry that it was opened on, however like it another is" {
+  set_time_limit(120s)
+  first = open_tab("/")
+  if each("first visit", "loaded") == "loaded" { carry_out(first, :new_quarry) }
+  twin = sample_catalog().get(on_bench(first)) else panic("the sample is open")
+  first.click("Edit entry")
+  second = open_tab("/")
+  swap_for_a_twin(second, Swap.all[each(0..Swap.all.size)], twin)
+  theirs = second.stored(:local, "catalog")
+  first.type("Greatest width, in mm", "99")
+  for button in ["Save", "Remove"] {
+    first.click(button)
+    expect second.stored(:local, "catalog") == theirs and first.texts(role(:alert)) == [replaced]
+  }
+}
+
+test "Remove says so if another tab has already taken the entry out" {
+  (first, second) = (open_with([femur_head]), open_tab("/"))
+  first.click("Edit entry")
+  carry_out(second, :remove)
+  first.click("Remove")
+  expect first.texts(role(:alert)) == ["Another tab has taken this entry out of the catalog."]
 }
