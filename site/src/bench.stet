@@ -150,23 +150,22 @@ pub fn add(new: Entry) {
   @news = "{new.number} is added."
 }
 
-// Returns false if the entry has gone, as it may have in another tab.
-pub fn correct(seen: Entry, note: Str, width: Width?) -> Bool {
-  before = quarry.entry_for(seen.number) else return false
-  count_before = quarry.census.count
+pub fn correct(seen: Entry, note: Str, width: Width?) {
+  (before, count_before) = (quarry.entry_for(seen.number), quarry.census.count)
   quarry.correct(seen, note, width)
-  after = quarry.entry_for(seen.number) else return false
-  hand_on(@drafts.get(before) else Draft.of(after), after)
-  @chosen = after.number
-  @news = "{after.number} is corrected.{count_news(count_before, quarry.census.count)}"
-  true
+  if before is some(was) and quarry.entry_for(seen.number) is some(after) {
+    hand_on(@drafts.get(was) else Draft.of(after), after)
+  }
+
+  @chosen = seen.number
+  @news = "{seen.number} is corrected.{count_news(count_before, quarry.census.count)}"
 }
 
-pub fn remove(number: Str) {
+pub fn remove(seen: Entry) {
   before = quarry.census.count
-  quarry.remove(number)
+  quarry.remove(seen)
   @chosen = none
-  @news = "{number} is removed.{count_news(before, quarry.census.count)}"
+  @news = "{seen.number} is removed.{count_news(before, quarry.census.count)}"
 }
 
 pub fn rename_genus(from: Genus, to: Genus?) {

@@ -61,21 +61,33 @@ pub fn confirm(number: Str, fragment: Fragment, genus: Genus?) {
   change(number, catalog => catalog.confirm(number, fragment, genus))
 }
 
-pub fn add(entry: Entry) { change(none, catalog => catalog.add(entry)) }
+// Whatever comes into the quarry gets one. A counter would give the same one again after an Undo.
+fn new_stamp() -> Int { 1 + Random.below(1 << 48) }
+
+pub fn add(entry: Entry) {
+  new = Entry { ..entry, stamp: new_stamp() }
+  change(none, catalog => catalog.add(new))
+}
 
 pub fn correct(seen: Entry, note: Str, width: Width?) {
   change(seen.number, catalog => catalog.correct(seen, note, width))
 }
 
-pub fn remove(number: Str) { change(number, catalog => catalog.remove(number)) }
+pub fn remove(seen: Entry) { change(seen.number, catalog => catalog.remove(seen)) }
 
 pub fn rename_genus(from: Genus, to: Genus?) {
   change(none, catalog => catalog.rename_genus(from, to))
 }
 
-pub fn merge(other: Catalog) { change(none, catalog => catalog.merge(other)) }
+pub fn merge(other: Catalog) {
+  new = other.stamped(new_stamp())
+  change(none, catalog => catalog.merge(new))
+}
 
-pub fn replace_with(other: Catalog) { change(none, catalog => catalog = other) }
+pub fn replace_with(other: Catalog) {
+  new = other.stamped(new_stamp())
+  change(none, catalog => catalog = new)
+}
 
 // Returns the number of the entry that the undone change was about, if it was about just one.
 pub fn undo() -> Text? {

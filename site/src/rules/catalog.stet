@@ -14,13 +14,15 @@ pub type Width = Int where 1 <= it <= max_width
 
 pub type Status = waiting | confirmed(Fragment) | set_aside
 
-// `width` is the fragment's greatest width, across the length of the bone.
+// `width` is the fragment's greatest width, across the length of the bone. `stamp` is given when it
+// comes into the open quarry, and tells it from any other entry that has had its number.
 pub data Entry {
   key number: Text,
   note: Text = "",
   width: Width? = none,
   status: Status = :waiting,
   genus: Genus? = none,
+  stamp: Int = 0,
 }
 
 // The fragment at the size that this width gives. That's any size if it's blank, or doesn't suit.
@@ -69,6 +71,9 @@ pub EntryV1 is Json
 
 pub type Refusal = no_number | number_taken | full
 
+// Why an entry that someone was looking at is no longer in the catalog.
+pub type Gone = removed | replaced
+
 // A saved catalog is read only if its keys match this, so changing it would lose some.
 fn key_of(number: Str) -> Text { number.trim().lower_ascii() }
 
@@ -88,6 +93,24 @@ pub fn Catalog.entries(self) -> List<Entry> {
 }
 
 pub fn Catalog.get(self, number: Str) -> read Entry? { @filed.get(key_of(number)) }
+
+// Whether this very entry is here, however it's been changed since.
+spec fn Catalog.still_has(self, seen: Entry) -> Bool { @get(seen.number)?.stamp == seen.stamp }
+
+fn Catalog.look_for(self, seen: Entry) fails Gone {
+  entry = @get(seen.number) else fail Gone.removed
+  if entry.stamp != seen.stamp { fail Gone.replaced }
+}
+
+pub fn Catalog.stamped(take self, stamp: Int) -> Catalog {
+  claim result.name == @name
+  claim every number: Text {
+    result.get(number) == @get(number).map(entry => Entry { ..entry, stamp })
+  }
+
+  for _, edit entry in @filed { entry.stamp = stamp }
+  self
+}
 
 // Whether the number is here in any form, such as in capitals or with a no-break space after it.
 spec fn Catalog.has_number(self, number: Str) -> Bool {
@@ -167,7 +190,7 @@ spec fn Catalog.differs_only_at(self, number: Str, before: Catalog) -> Bool {
   }
 }
 
-// This and the three below do nothing if the entry has gone, as it may have in another tab.
+// This and the one below do nothing if the entry has gone, as it may have in another tab.
 pub fn Catalog.set_status(edit self, number: Str, status: Status) {
   claim @differs_only_at(number, old self)
   claim @get(number) == (old self).get(number).map(entry => Entry { ..entry, status })
@@ -186,23 +209,31 @@ pub fn Catalog.confirm(edit self, number: Str, fragment: Fragment, genus: Genus?
 }
 
 // `seen` is the entry as it was when the person began to correct it.
-pub fn Catalog.correct(edit self, seen: Entry, note: Str, width: Width?) {
+pub fn Catalog.correct(edit self, seen: Entry, note: Str, width: Width?) fails Gone {
+  // Only the entry that they saw is changed, and never another that has taken its number.
+  claim succeeds == (old self).still_has(seen)
+  claim if fails { identical(self, old self) }
+
   // A field that the person left alone stays, since another tab may have changed it.
   claim @differs_only_at(seen.number, old self)
-  claim @get(seen.number).map(entry => (entry.number, entry.genus, entry.note, entry.width))
-    == (old self).get(seen.number).map(
-      entry => (
-        entry.number,
-        entry.genus,
-        if note == seen.note { entry.note } else { note },
-        if width == seen.width { entry.width } else { width },
+  claim fails
+    or @get(seen.number)
+        .map(entry => (entry.number, entry.stamp, entry.genus, entry.note, entry.width))
+      == (old self).get(seen.number).map(
+        entry => (
+          entry.number,
+          entry.stamp,
+          entry.genus,
+          if note == seen.note { entry.note } else { note },
+          if width == seen.width { entry.width } else { width },
+        )
       )
-    )
 
   claim if (old self).get(seen.number) is some(before) and @get(seen.number) is some(after) {
     only_a_measured_size_follows(before, after)
   }
 
+  @look_for(seen)
   if edit @filed.get(key_of(seen.number)) is some(entry) {
     if note != seen.note { entry.note = note }
     if width != seen.width {
@@ -240,10 +271,13 @@ pub fn Catalog.rename_genus(edit self, from: Genus, to: Genus?) {
   }
 }
 
-pub fn Catalog.remove(edit self, number: Str) {
-  claim @differs_only_at(number, old self) and @get(number) is none
+pub fn Catalog.remove(edit self, seen: Entry) fails Gone {
+  claim succeeds == (old self).still_has(seen)
+  claim if fails { identical(self, old self) } else { @get(seen.number) is none }
+  claim @differs_only_at(seen.number, old self)
 
-  unwanted = key_of(number)
+  @look_for(seen)
+  unwanted = key_of(seen.number)
   @filed.retain((key, _) => key != unwanted)
 }
 

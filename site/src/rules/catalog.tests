@@ -19,7 +19,7 @@ test "only confirmed entries are finds" {
   catalog.set_status("A-3", :confirmed(femur))
   catalog.set_status("A-4", :confirmed(femur))
   expect finds_in(catalog.entries()) == [Find { id: 2, fragment: femur }]
-  catalog.remove("A-2")
+  catalog.remove(Entry { number: "A-2" })
   expect finds_in(catalog.entries()) == [Find { id: 1, fragment: femur }]
 }
 
@@ -71,7 +71,7 @@ test "no two ways to write one number are both added, one at a time or from anot
 test "a catalog that was saved with two ways to write a number is still read" {
   saved = json.encode(catalog_of(["1-1", "2-1"])).replace("1-1", "Ö-1").replace("2-1", "ö-1")
   var catalog = json.decode<Catalog>(saved)
-  catalog.remove("ö-1")
+  catalog.remove(Entry { number: "ö-1" })
   expect catalog.entries() == [Entry { number: "Ö-1" }]
 }
 

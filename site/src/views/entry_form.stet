@@ -1,7 +1,7 @@
 // The dialog that adds an entry to the catalog, or corrects what the field crew wrote.
 import widgets/dialog { AlertDialog }
 import ../bench
-import ../rules/catalog { Entry, Refusal, Width, max_entries, max_width }
+import ../rules/catalog { Entry, Gone, Refusal, Width, max_entries, max_width }
 
 // `original` is none for a new entry.
 pub view EntryForm(original: Entry?, on.close) {
@@ -18,8 +18,8 @@ pub view EntryForm(original: Entry?, on.close) {
     }
 
     if original is some(seen) {
-      if not bench.correct(seen, @note.trim(), measured) {
-        @problem = "Another tab has taken this entry out of the catalog."
+      bench.correct(seen, @note.trim(), measured) catch gone {
+        @problem = explain_loss(gone)
         return
       }
     } else {
@@ -28,6 +28,15 @@ pub view EntryForm(original: Entry?, on.close) {
         @problem = explain(refusal)
         return
       }
+    }
+
+    on.close()
+  }
+
+  fn remove(seen: Entry) {
+    bench.remove(seen) catch gone {
+      @problem = explain_loss(gone)
+      return
     }
 
     on.close()
@@ -51,17 +60,8 @@ pub view EntryForm(original: Entry?, on.close) {
       </small>
       if not @problem.is_empty() { <p class="alert danger" role="alert">{@problem}</p> }
       <footer>
-        if original is not none {
-          <button
-            type="button"
-            class="ghost danger"
-            on.click={
-              bench.remove(@number)
-              on.close()
-            }
-          >
-            "Remove"
-          </button>
+        if original is some(seen) {
+          <button type="button" class="ghost danger" on.click={remove(seen)}>"Remove"</button>
         }
         <button type="button" on.click={on.close()}>"Cancel"</button>
         <button class="primary">"Save"</button>
@@ -75,5 +75,12 @@ fn explain(refusal: Refusal) -> Text {
     :no_number => "Give the fragment a catalog number."
     :number_taken => "That number is already in the catalog."
     :full => "The catalog is full, at {max_entries} entries."
+  }
+}
+
+fn explain_loss(gone: Gone) -> Text {
+  match gone {
+    :removed => "Another tab has taken this entry out of the catalog."
+    :replaced => "Nothing was done. Another tab has replaced this entry, or its whole quarry."
   }
 }
