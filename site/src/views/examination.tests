@@ -1,4 +1,4 @@
-import test_tabs { BrowserTab, css }
+import test_tabs { BrowserTab, css, open_tab }
 import ../pages { chosen_side, confirmed, headline, marked_portions, open_with }
 import ../rules/examples { piece }
 
@@ -70,4 +70,65 @@ test "a side that's another bone's, or is doubted, is no second animal" {
 test "a side that's plainly the bone's is filled in" {
   expect chosen_side(open_with_note(each("Femur (left), head", "Crushed left femur, head")))
     == "Left"
+}
+
+fn correct(tab: BrowserTab, field: Str, text: Str) {
+  tab.click("Edit entry")
+  tab.type(field, text)
+  tab.click("Save")
+}
+
+fn open_a2(tab: BrowserTab) {
+  tab.click("Catalog")
+  tab.click(css("td .link", text: "A2"))
+}
+
+test "a form follows a corrected note, though a genus was typed" {
+  tab = open_with_note("Left femur, head")
+  tab.type("Genus", "Allosaurus")
+  correct(tab, "Field note", "Right femur, head")
+  expect (chosen_side(tab), tab.value("Genus")) == ("Right", "Allosaurus")
+  tab.click("Confirm")
+  expect tab.is_visible("A2 is confirmed.") and headline(tab) == "At least 1 animal"
+}
+
+test "a note that's corrected to a rib leaves only what was set by hand" {
+  tab = open_with_note("Left femur, head")
+  tab.type("Genus", "Allosaurus")
+  correct(tab, "Field note", "Rib")
+  expect (tab.value("Bone"), tab.value("Genus")) == ("", "Allosaurus")
+  expect tab.is_disabled("Confirm")
+  tab.type("Bone", "femur")
+  expect marked_portions(tab) == [] and tab.is_disabled("Confirm")
+}
+
+test "a side that was chosen stays, while the portions follow a corrected note" {
+  tab = open_with_note("Left femur, head")
+  side = each("Unknown", "Left")
+  tab.click(side)
+  correct(tab, "Field note", "Right femur, condyles")
+  expect chosen_side(tab) == side and marked_portions(tab) == ["condyles"]
+}
+
+test "a set-aside entry keeps its side through Close, and through Undo" {
+  tab = open_with_note("Left femur, head")
+  for button in ["Right", "Set aside"] { tab.click(button) }
+  open_a2(tab)
+  tab.click("Close")
+  open_a2(tab)
+  expect chosen_side(tab) == "Right"
+  for button in ["Requeue", "Confirm"] {
+    tab.click(button)
+    tab.click("Undo")
+    expect tab.texts(css(".entry .badge")) == ["Set aside"] and chosen_side(tab) == "Right"
+  }
+}
+
+test "a side that was chosen outlasts another tab's correction" {
+  (first, second) = (open_with_note("Left femur, head"), open_tab("/"))
+  first.click("Right")
+  correct(second, "Greatest width, in mm", "208")
+  expect chosen_side(first) == "Right" and first.texts(css("output")) == ["6.5–9 m"]
+  first.click("Confirm")
+  expect first.is_visible("A2 is confirmed.") and headline(first) == "At least 1 animal"
 }
