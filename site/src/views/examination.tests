@@ -1,5 +1,6 @@
-import test_tabs { BrowserTab, css, open_tab }
-import ../pages { chosen_side, confirmed, headline, marked_portions, open_with }
+import random
+import test_tabs { BrowserTab, css, open_tab, role }
+import ../pages { chosen_side, confirmed, headline, marked_portions, on_bench, open_with }
 import ../rules/examples { piece }
 
 with test_tabs
@@ -131,4 +132,122 @@ test "a side that was chosen outlasts another tab's correction" {
   expect chosen_side(first) == "Right" and first.texts(css("output")) == ["6.5–9 m"]
   first.click("Confirm")
   expect first.is_visible("A2 is confirmed.") and headline(first) == "At least 1 animal"
+}
+
+// The notes that the model's entry can have, and what each suggests.
+const readings: List<(Text, Text, Text, List<Int>)> = [
+  ("Left femur, head", "femur", "Left", [0]),
+  ("Right femur, condyles", "femur", "Right", [4]),
+  ("Tibia, proximal half", "tibia", "Unknown", [0, 1]),
+  ("Left tibia", "tibia", "Left", []),
+]
+
+// Fields of a form. In the model, one that's none hasn't been set.
+data Filled {
+  bone: Text? = none,
+  side: Text? = none,
+  portions: List<Int>? = none,
+  genus: Text? = none,
+}
+
+fn Filled.over(self, below: Filled) -> Filled {
+  Filled {
+    bone: if @bone is none { below.bone } else { @bone },
+    side: if @side is none { below.side } else { @side },
+    portions: if @portions is none { below.portions } else { @portions },
+    genus: if @genus is none { below.genus } else { @genus },
+  }
+}
+
+fn filled_in(tab: BrowserTab) -> Filled {
+  (names, marked) = (tab.texts(css(".portion")), marked_portions(tab))
+  Filled {
+    bone: tab.value("Bone"),
+    side: chosen_side(tab),
+    portions: marked.filter_map(name => names.find(name).map(at => Int(at))),
+    genus: tab.value("Genus"),
+  }
+}
+
+fn suggested_on(tab: BrowserTab) -> Filled {
+  note = tab.texts(css(".entry .note")).join("")
+  (_, bone, side, portions) =
+    readings.first_where(it => note == "“{it.0}”") else panic("it's listed")
+  Filled { bone, side, portions, genus: "" }
+}
+
+type Move =
+  | set_bone
+  | set_side
+  | mark
+  | pick
+  | type_genus
+  | note
+  | their_note
+  | their_width
+  | confirm
+  | decide
+  | close
+  | undo
+  | redo
+
+// Returns false if the button can't be pressed.
+fn press(tab: BrowserTab, labels: [Str]) -> Bool {
+  label = labels.first_where(it => tab.count(role(:button, it)) == 1) else return false
+  if tab.is_disabled(role(:button, label)) { return false }
+  tab.click(role(:button, label))
+  true
+}
+
+test "whatever happens, an unconfirmed form has what was set by hand, and else its note's" {
+  set_time_limit(180s)
+  (tab, other) =
+    (open_with([Entry { number: "A2", note: readings[0].0, width: 210 }]), open_tab("/"))
+  open_a2(other)
+  var rng = random.new(each(1, 2, 3)), by_hand = Filled {}, once_confirmed = Filled {}
+  for step in 0..40 {
+    move = Move.all[rng.below(Move.all.size)]
+    is_confirmed = tab.texts(css(".entry .badge")) == ["Confirmed"]
+    if is_confirmed and move is :set_bone | :set_side | :mark | :pick | :type_genus { continue }
+    match move {
+      :set_bone => {
+        by_hand.bone = if tab.value("Bone") == "femur" { "tibia" } else { "femur" }
+        tab.type("Bone", by_hand.bone else "")
+      }
+      :set_side => {
+        by_hand.side = ["Left", "Unknown", "Right"][rng.below(3)]
+        tab.click(by_hand.side else "")
+      }
+      :mark => {
+        tab.click(css(".portion:nth-child({1 + rng.below(5)})"))
+        by_hand.portions = filled_in(tab).portions
+      }
+      :pick => {
+        tab.click(css(".suggestion:first-child"))
+        by_hand = Filled { ..suggested_on(tab), genus: by_hand.genus }
+      }
+      :type_genus => {
+        by_hand.genus = ["Yi", "Mei"][rng.below(2)]
+        tab.type("Genus", by_hand.genus else "")
+        tab.press("escape")
+      }
+      :note => correct(tab, "Field note", readings[rng.below(4)].0)
+      :their_note => correct(other, "Field note", readings[rng.below(4)].0)
+      :their_width => correct(other, "Greatest width, in mm", "{150 + step}")
+      :confirm => if press(tab, ["Confirm"]) { by_hand = Filled {} }
+      :decide => if press(tab, ["Requeue", "Set aside"]) and is_confirmed { by_hand = Filled {} }
+      :close => _ = press(tab, ["Close", "Skip"])
+      :undo => _ = press(tab, ["Undo"])
+      :redo => _ = press(tab, ["Redo"])
+    }
+
+    if on_bench(tab) != "A2" { open_a2(tab) }
+    if tab.texts(css(".entry .badge")) == ["Confirmed"] {
+      expect (step, move, tab.is_disabled("Save changes")) == (step, move, true)
+      once_confirmed = filled_in(tab)
+    } else {
+      expected = by_hand.over(once_confirmed).over(suggested_on(tab))
+      expect (step, move, filled_in(tab)) == (step, move, expected)
+    }
+  }
 }
