@@ -135,6 +135,8 @@ test "the bench says which bone isn't counted, until the note is corrected" {
 test "a side that the note doesn't give isn't filled in, to raise the count" {
   note = each("Possibly a left femur, head", "Femur, only the head is left")
   tab = open_with([known, noted("A", note)])
+  if note.ends_with("is left") { tab.click("head") }
+  expect marked_portions(tab) == ["head"]
   tab.click("Confirm")
   expect headline(tab) == "At least 1 animal"
 }
