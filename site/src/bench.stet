@@ -1,9 +1,10 @@
 // Which entry is being examined, and what's been filled in for it.
 import ./quarry
-import ./rules/bones { Bone }
+import ./rules/bones { Bone, Portion }
 import ./rules/catalog { Catalog, Entry, Width, finds_in }
 import ./rules/census { Census }
 import ./rules/draft { Draft }
+import ./rules/form { Choices, Form, TypedGenus }
 import ./rules/genus { Genus, genus_text, unused_genus }
 import ./rules/wording { animals_text }
 
@@ -27,8 +28,23 @@ pub live figure = quarry.census.figures.first_where(it => it.genus == @chosen_ge
 // The bone whose entries are listed below the table by bone, while it has a row there.
 pub var chosen_bone: Bone? = none
 
-// The forms that have been filled in by hand. Each version of an entry has its own, for Undo.
-var drafts = Map<Entry, Draft>()
+// Each entry's form, by its number and stamp. A removed entry's is kept, for Undo.
+var forms = Map<(Text, Int), Form>()
+
+fn form_for(it: Entry) -> Form {
+  var form = @forms.get((it.number, it.stamp)) else Form(it)
+  form.follow(it)
+  form
+}
+
+fn keep(take form: Form) { @forms[(form.entry.number, form.entry.stamp)] = form }
+
+// A form has to see its entry while that's confirmed, even if it never comes to the bench then.
+task follow_entries {
+  restart on quarry.entries
+
+  for it in quarry.entries { keep(form_for(it)) }
+}
 
 // A sentence about what was done last, or at first about what to do.
 pub var news = if quarry.queue.is_empty() {
@@ -45,7 +61,7 @@ live next_entry = quarry.queue
   .map(waiting => quarry.entries[waiting.id])
 
 pub live entry: Entry? = if @chosen_entry is none { @next_entry } else { @chosen_entry }
-pub live draft: Draft? = @entry.map(it => @drafts.get(it) else Draft.of(it))
+pub live draft: Draft? = @entry.map(it => form_for(it).draft())
 
 // What the entry would be if the draft were confirmed.
 live proposed: Entry? = if @entry is some(entry) and @draft is some(draft) {
@@ -87,12 +103,23 @@ pub fn choose_bone(bone: Bone) {
   Window.focus("bone-entries")
 }
 
-pub fn edit_draft(change: fn(edit Draft)) {
-  (some(shown), some(before)) = (@entry, @draft) else return
-  var after = before
-  change(edit after)
-  @drafts[shown] = after
+pub fn choose(choices: Choices) {
+  shown = @entry else return
+  var form = form_for(shown)
+  form.choose(choices)
+  keep(form)
   @chosen = shown.number
+}
+
+pub fn toggle(portion: Portion) {
+  var changed = copy @draft else return
+  changed.toggle(portion)
+  choose(Choices { portions: some(changed.portions) })
+}
+
+pub fn type_genus(text: Str) {
+  shown = @entry else return
+  choose(Choices { genus: TypedGenus { text, own: shown.genus } })
 }
 
 pub live can_confirm = @proposed is not none and @proposed != @entry
@@ -112,18 +139,14 @@ pub fn return_to_queue() {
 }
 
 fn decide(outcome: Str, save: fn(Str)) {
-  (some(shown), some(form)) = (@entry, @draft) else return
+  shown = @entry else return
+  var form = form_for(shown)
   before = quarry.census.count
   save(shown.number)
+  if quarry.entry_for(shown.number) is some(changed) { form.decide(changed) }
+  keep(form)
   move_on(shown)
-  if quarry.entry_for(shown.number) is some(changed) { hand_on(form, changed) }
   @news = "{shown.number} {outcome}.{count_news(before, quarry.census.count)}"
-}
-
-// Gives a form to the entry that its own has become.
-fn hand_on(form: Draft, changed: Entry) {
-  @drafts[changed] = form.handed_to(changed)
-  if @drafts.get(changed) == Draft.of(changed) { _ = @drafts.swap_remove(changed) }
 }
 
 fn count_news(before: Int, after: Int) -> Text {
@@ -131,17 +154,19 @@ fn count_news(before: Int, after: Int) -> Text {
   " The count {if after > before { "rose" } else { "fell" }} to {animals_text(after)}."
 }
 
+// Closing a confirmed entry drops any changes to it that weren't saved.
 pub fn skip() {
   shown = @entry else return
+  var form = form_for(shown)
+  form.close()
+  keep(form)
   move_on(shown)
   if shown.status == :waiting { @skipped.push(shown.number) }
 }
 
-// Leaving an entry that was already decided drops any changes to it that weren't saved.
 fn move_on(shown: Entry) {
   @chosen = none
   @skipped.retain(number => number != shown.number)
-  if shown.status != :waiting { _ = @drafts.swap_remove(shown) }
 }
 
 pub fn add(new: Entry) {
@@ -151,14 +176,10 @@ pub fn add(new: Entry) {
 }
 
 pub fn correct(seen: Entry, note: Str, width: Width?) {
-  (before, count_before) = (quarry.entry_for(seen.number), quarry.census.count)
+  before = quarry.census.count
   quarry.correct(seen, note, width)
-  if before is some(was) and quarry.entry_for(seen.number) is some(after) {
-    hand_on(@drafts.get(was) else Draft.of(after), after)
-  }
-
   @chosen = seen.number
-  @news = "{seen.number} is corrected.{count_news(count_before, quarry.census.count)}"
+  @news = "{seen.number} is corrected.{count_news(before, quarry.census.count)}"
 }
 
 pub fn remove(seen: Entry) {
@@ -175,16 +196,6 @@ pub fn rename_genus(from: Genus, to: Genus?) {
   }
 
   before = quarry.census.count
-  for renamed in quarry.entries.filter(it => it.genus == from) {
-    changed = Entry { ..renamed, genus: to }
-    if @drafts.get(renamed) is some(form) {
-      hand_on(if form.names(from) { Draft { ..form, genus: to else "" } } else { form }, changed)
-    } else {
-      // The entry may have been just like this before, with another genus typed in its form.
-      _ = @drafts.swap_remove(changed)
-    }
-  }
-
   quarry.rename_genus(from, to)
   @news = "{from} is now {genus_text(to)}.{count_news(before, quarry.census.count)}"
 }
@@ -198,7 +209,7 @@ pub fn merge(catalog: Catalog) {
 pub fn start_over(catalog: Catalog) {
   quarry.replace_with(catalog)
   (@screen, @chosen, @chosen_genus, @chosen_bone, @skipped) = (:identify, none, none, none, [])
-  @drafts.clear()
+  @forms.clear()
   @news = "Opened {catalog.name}."
 }
 

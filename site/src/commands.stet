@@ -2,6 +2,7 @@
 import widgets/shortcuts { Command, Listener }
 import ./bench
 import ./rules/bones { Portion, portion_count }
+import ./rules/form { Choices }
 import ./rules/fragment { Side }
 
 pub type Action = confirm | skip | set_aside | choose(Side) | toggle(Portion) | undo | redo | help
@@ -42,8 +43,8 @@ pub fn run(action: Action) {
     :confirm => bench.confirm()
     :skip => bench.skip()
     :set_aside => bench.set_aside()
-    :choose(side) => bench.edit_draft(draft => draft.side = side)
-    :toggle(portion) => bench.edit_draft(draft => draft.toggle(portion))
+    :choose(side) => bench.choose(Choices { side })
+    :toggle(portion) => bench.toggle(portion)
     :undo => bench.undo()
     :redo => bench.redo()
     :help => @shows_help = true

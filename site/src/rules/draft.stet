@@ -2,7 +2,7 @@
 import ./bones { Bone, Portion }
 import ./catalog { Entry, Width }
 import ./fragment { Fragment, Lengths, Side, Span, any_length }
-import ./genus { Genus, read_genus }
+import ./genus { read_genus }
 import ./sizing { lengths_for }
 import ./suggestions { Suggestion, suggestions_for }
 import ./uncounted { uncounted_bone_in }
@@ -47,29 +47,6 @@ pub fn Draft.of(entry: Entry) -> Draft {
   draft
 }
 
-// The form for what its entry has become. A size that's now confirmed as just what the width gives
-// no longer counts as set by hand, since a correction would change it.
-pub fn Draft.handed_to(self, entry: Entry) -> Draft {
-  claim result.fragment() == Draft { ..self, width: entry.width }.fragment()
-
-  var next = Draft { ..self, width: entry.width }
-  if entry.is_sized_by_width()
-      and entry.status is :confirmed(fragment)
-      and (@bone, @portions, @judged_lengths)
-        == (some(fragment.bone), some(fragment.portions), some(fragment.lengths)) {
-    next.judged_lengths = none
-  }
-
-  if @names(entry.genus) { next.genus = entry.genus else "" }
-  next
-}
-
-// Whether what's typed is this genus, in any spelling.
-pub fn Draft.names(self, genus: Genus?) -> Bool {
-  typed = read_genus(@genus) catch _ { return false }
-  typed == genus
-}
-
 // Why the genus that's typed is refused, if it is.
 pub fn Draft.genus_problem(self) -> Text? {
   _ = read_genus(@genus) catch problem { return problem.reason }
@@ -88,7 +65,7 @@ fn Draft.copy_from(edit self, fragment: Fragment) {
 }
 
 // Portions that were only guessed are left for the person to mark.
-pub fn Draft.adopt(edit self, suggestion: Suggestion) {
+fn Draft.adopt(edit self, suggestion: Suggestion) {
   @copy_from(suggestion.fragment)
   @portions = suggestion.told_portions()
 }

@@ -32,6 +32,11 @@ pub fn read_genus(written: Str) -> Genus? fails BadName {
   }
 }
 
+pub fn is_spelling_of(written: Str, genus: Genus?) -> Bool {
+  meant = read_genus(written) catch _ { return false }
+  meant == genus
+}
+
 // Some name that isn't one of these.
 pub fn unused_genus(taken: [Genus]) -> Genus {
   var n = 0

@@ -251,3 +251,49 @@ test "whatever happens, an unconfirmed form has what was set by hand, and else i
     }
   }
 }
+
+test "a suggestion that was picked counts as set by hand" {
+  tab = open_with_note("Left femur, head")
+  tab.click(css(".suggestion"))
+  correct(tab, "Field note", "Right tibia, malleoli")
+  expect filled_in(tab) == Filled { bone: "femur", side: "Left", portions: [0], genus: "" }
+}
+
+test "what was once confirmed counts as set by hand, even if that was in another tab" {
+  (first, second) = (open_with_note("Left femur, head"), open_tab("/"))
+  for button in ["Right", "Confirm"] { second.click(button) }
+  open_a2(second)
+  second.click("Requeue")
+  correct(first, "Field note", "Tibia, malleoli")
+  expect filled_in(first) == Filled { bone: "femur", side: "Right", portions: [0], genus: "" }
+}
+
+test "closing a confirmed entry drops its unsaved changes" {
+  tab = open_with_note("Left femur, head")
+  tab.click("Confirm")
+  open_a2(tab)
+  for button in ["Right", "Close"] { tab.click(button) }
+  open_a2(tab)
+  expect chosen_side(tab) == "Left" and tab.is_disabled("Save changes")
+  tab.click("Requeue")
+  expect chosen_side(tab) == "Left"
+}
+
+test "a new entry doesn't get the form of one that had its number" {
+  (first, second) = (open_with_note("Left femur, head"), open_tab("/"))
+  first.click("Right")
+  tab = if each("this tab", "another") == "this tab" { first } else { second }
+  for button in ["Edit entry", "Remove", "Add a fragment"] { tab.click(button) }
+  tab.type("Catalog number", "A2")
+  tab.type("Field note", "Left femur, head")
+  tab.type("Greatest width, in mm", "210")
+  tab.click("Save")
+  expect on_bench(first) == "A2" and chosen_side(first) == "Left"
+}
+
+test "a form doesn't outlast another tab's replacing the quarry" {
+  (first, second) = (open_tab("/"), open_tab("/"))
+  first.click("Right")
+  for button in ["Quarry", "Load the sample…", "Replace"] { second.click(button) }
+  expect on_bench(first) == "CW-022" and chosen_side(first) == "Unknown"
+}

@@ -6,15 +6,16 @@ import ../bench
 import ../quarry
 import ../rules/bones { Bone }
 import ../rules/draft { Draft }
+import ../rules/form { Choices }
 import ../rules/fragment { Lengths, Side, any_length, longest, shortest }
-import ../rules/genus { Genus, genus_text }
+import ../rules/genus { Genus, genus_text, is_spelling_of }
 import ../rules/wording { capitalized, lengths_text }
 
 pub view Fields(draft: Draft) {
   <div class="fields">
     <label>
       "Bone"
-      <select value={draft.bone} on.change={bench.edit_draft(it => it.bone = value)}>
+      <select value={draft.bone} on.change={bench.choose(Choices { bone: value })}>
         if draft.bone is none { <option value="">"Choose…"</option> }
         for bone in Bone.all {
           <option value={bone.name}>{capitalized(bone.label)}</option>
@@ -43,8 +44,8 @@ view GenusField(draft: Draft) {
       no_options=""
       text={draft.genus}
       options={genera_to_offer(draft, quarry.genera)}
-      on.input={bench.edit_draft(it => it.genus = copy value)}
-      on.pick={bench.edit_draft(it => it.genus = value else "")}
+      on.input={bench.type_genus(value)}
+      on.pick={bench.type_genus(value else "")}
     >
       view row(genus) { {genus_text(genus)} }
     </Combobox>
@@ -57,7 +58,7 @@ view GenusField(draft: Draft) {
 // Part of a name narrows the choice, and a whole one doesn't, so that it can be changed.
 fn genera_to_offer(draft: Draft, genera: [Genus]) -> List<Genus?> {
   all: List<Genus?> = [none] + genera.map(genus => some(genus))
-  if all.any(genus => draft.names(genus)) { return all }
+  if all.any(genus => is_spelling_of(draft.genus, genus)) { return all }
   typed = draft.genus.trim().lower_ascii()
   all.filter(genus => genus_text(genus).lower_ascii().starts_with(typed))
 }
@@ -70,10 +71,7 @@ view SideField(draft: Draft) {
     } else {
       <div class="segmented" role="group" aria-labelledby="side-label">
         for side in [Side.left, :unknown, :right] {
-          <button
-            aria-pressed={draft.side == side}
-            on.click={bench.edit_draft(it => it.side = side)}
-          >
+          <button aria-pressed={draft.side == side} on.click={bench.choose(Choices { side })}>
             {capitalized(side.name)}
           </button>
         }
@@ -94,7 +92,7 @@ view SizeField(draft: Draft) {
     @range = Range { low: @lengths.low, high: @lengths.high }
   }
 
-  fn judge(judged: Lengths?) { bench.edit_draft(it => it.judged_lengths = judged) }
+  fn judge(judged: Lengths?) { bench.choose(Choices { judged_lengths: some(judged) }) }
 
   <div class="field size">
     <span>"Animal's length " <output>{lengths_text(@lengths)}</output></span>

@@ -3,6 +3,7 @@ import ../art/bone_shapes { outline_of }
 import ../art/dinosaur { placement_of }
 import ../bench
 import ../rules/bones { Bone, portion_count }
+import ../rules/form { Choices }
 import ../rules/fragment { Span, whole_bone }
 import ./banner { Silhouette }
 import ./bone_picture { BonePicture }
@@ -18,7 +19,7 @@ pub view Tray(bone: Bone?, portions: Span?) {
             <button
               class="plain portion"
               aria-pressed={portions?.has(portion) else false}
-              on.click={bench.edit_draft(draft => draft.toggle(portion))}
+              on.click={bench.toggle(portion)}
             >
               {chosen.portion_name(portion)}
             </button>
@@ -27,7 +28,7 @@ pub view Tray(bone: Bone?, portions: Span?) {
       </div>
       <p class="tray-hint">
         "Mark each portion of which more than half is there."
-        <button class="link" on.click={bench.edit_draft(draft => draft.portions = whole_bone)}>
+        <button class="link" on.click={bench.choose(Choices { portions: whole_bone })}>
           "Mark all"
         </button>
       </p>

@@ -1,0 +1,54 @@
+import ./examples { piece }
+
+const waiting = Entry { number: "A", note: "Left femur, head", width: 210 }
+const confirmed = Entry { ..waiting, status: :confirmed(piece(:femur, :left, 0, 0)) }
+
+fn Form.type_genus(edit self, text: Str) {
+  @choose(Choices { genus: TypedGenus { text, own: @entry.genus } })
+}
+
+test "a genus that was typed and confirmed comes back after two Undos, but not after a renaming" {
+  var form = Form(waiting)
+  form.type_genus("Yi")
+  form.decide(Entry { ..confirmed, genus: "Yi" })
+  form.decide(Entry { ..waiting, genus: "Yi" })
+  form.follow(waiting)
+  expect form.draft().genus == ""
+  form.follow(Entry { ..waiting, genus: "Yi" })
+  form.follow(Entry { ..confirmed, genus: "Yi" })
+  form.follow(waiting)
+  expect form.draft().genus == "Yi"
+}
+
+test "a typed genus follows a renaming only if it was the entry's own" {
+  (typed, renamed) = each(("alosaurus", "Allosaurus"), ("Allosaurus", "Allosaurus"), ("Yi", "Yi"))
+  var form = Form(Entry { ..waiting, genus: "Alosaurus" })
+  form.type_genus(typed)
+  form.follow(Entry { ..waiting, genus: "Allosaurus" })
+  expect form.draft().genus == renamed
+  form.follow(Entry { ..waiting, genus: "Alosaurus" })
+  expect form.draft().genus == typed
+}
+
+test "a side that was chosen outlasts another tab's confirming the entry and undoing that" {
+  var form = Form(waiting)
+  form.choose(Choices { side: :right })
+  form.follow(confirmed)
+  expect form.draft().side == :left
+  form.follow(waiting)
+  expect form.draft().side == :right
+}
+
+test "a size that was once confirmed from the width goes on following it" {
+  var form = Form(confirmed)
+  form.decide(waiting)
+  form.follow(Entry { ..waiting, width: 105 })
+  expect form.draft().fragment() == piece(:femur, :left, 0, 0, low: 7, high: 9)
+}
+
+test "portions that were all unmarked stay so when the note is corrected" {
+  var form = Form(waiting)
+  form.choose(Choices { portions: some(none) })
+  form.follow(Entry { ..waiting, note: "Left femur, complete" })
+  expect form.draft().portions is none
+}
