@@ -205,3 +205,14 @@ expect entries_in("number,Genus\nA, ALLOSAURUS \nB,indet.\n")
 
 expect reason_for("number,genus\nA,Allosaurus\nB,Allosaurus/Torvosaurus\n")
   == "Row 3: “Allosaurus/Torvosaurus” is refused. A genus is one word of 2 to 40 letters, from A to Z."
+
+fn sheet_with_width(written: Str) -> Text {
+  "number,note,width_mm\nA,Left pubis boot,\"{written}\"\n"
+}
+
+const unclear_width =
+  "Row 2: width_mm has three digits after a comma, which could be thousands or decimals."
+
+expect reason_for(sheet_with_width("1,200")) == unclear_width
+expect entries_in(sheet_with_width("1200"))[0].width == 1200
+expect entries_in(sheet_with_width("210,5"))[0].width == 211
