@@ -216,3 +216,25 @@ const unclear_width =
 expect reason_for(sheet_with_width("1,200")) == unclear_width
 expect entries_in(sheet_with_width("1200"))[0].width == 1200
 expect entries_in(sheet_with_width("210,5"))[0].width == 211
+
+test "a width is read as it was meant or refused, however it's written" (width: Width) {
+  grouped = width.with_commas()
+  for written in [
+    grouped,
+    "+{grouped}",
+    " {grouped} ",
+    "{grouped}e0",
+    "{grouped}.0",
+    "{width},000",
+  ] {
+    if written.has(',') {
+      expect (written, reason_for(sheet_with_width(written))) == (written, unclear_width)
+    } else {
+      expect entries_in(sheet_with_width(written))[0].width == width
+    }
+  }
+
+  for decimals in [",0", ",25", ",2500", ".250"] {
+    expect entries_in(sheet_with_width("{width}{decimals}"))[0].width == width
+  }
+}
