@@ -17,6 +17,8 @@ const columns: List<Text> = first_columns + ["genus"]
 // Excel needs this at the start, to read a file as UTF-8.
 const utf8_mark = "\u{feff}"
 
+const digits = ascii_set("0123456789")
+
 // `reason` is a sentence for the person who chose the file.
 pub data Unreadable { reason: Text }
 
@@ -131,7 +133,15 @@ fn note_with_guess(row: csv.Reader) -> Text {
 }
 
 fn read_width(row: csv.Reader) -> Width? {
-  if cell(row, "width_mm").is_empty() { return none }
+  written = cell(row, "width_mm")
+  if written.is_empty() { return none }
+  if written.cut(',').1 is some(rest) and rest.bytes.skip(0, digits) == 3 {
+    fail bad_row(
+      row,
+      "width_mm has three digits after a comma, which could be thousands or decimals",
+    )
+  }
+
   width = Width.of(read_number(row, "width_mm").round().to_int() else 0)
     else fail bad_row(row, "width_mm must be from 1 to {max_width}")
   width
