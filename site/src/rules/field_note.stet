@@ -28,13 +28,13 @@ const portion_words: List<Text> = [
   "proximal", "distal", "anterior", "posterior", "upper", "lower", "middle", "half", "complete",
   "incomplete", "whole", "end", "shaft", "midshaft", "head", "neck", "crest", "trochanter",
   "condyle", "malleolus", "malleoli", "process", "peduncle", "plate", "tip", "pit", "symphysis",
-  "glenoid", "olecranon", "acetabulum", "apron", "boot",
+  "glenoid", "olecranon", "acetabulum", "apron", "boot", "almost", "nearly", "chip",
 ]
 
 // So may one that tells of a loss without naming what's lost, as in "head, broken off".
 const loss_words: List<Text> = [
   "missing", "lacks", "lacking", "lost", "absent", "gone", "without", "except", "minus", "eroded",
-  "away", "off",
+  "destroyed", "removed", "away", "off",
 ]
 
 const loss_phrases: List<Text> = ["not preserved", "not present", "not found", "not collected"]

@@ -234,6 +234,7 @@ test "a plain wording gives nothing if the note says more about portions" (
     bone.portion_name(at), "{bone.portion_name(at)} weathered", "{bone.portion_name(at)} missing",
     "anterior face weathered", "both ends worn", "upper third sheared", "incomplete", "missing",
     "mostly gone", "eroded away", "broken off", "not preserved", "a chip of the trochanter",
+    "destroyed", "since removed", "almost", "or nearly so", "just a chip",
   ]
 
   for wording, _ in listed_wordings(bone) {
