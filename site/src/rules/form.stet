@@ -125,6 +125,7 @@ pub fn Form.follow(edit self, now: Entry) {
   claim @entry == now
   claim if (old self).is_confirmed() and not @is_confirmed() {
     @by_hand == (old @unsaved).over(old @by_hand)
+      and is_filled(@draft(), @by_hand, Draft { ..Draft.of(old @entry), width: now.width }, now)
   } else {
     self == Form { ..old self, entry: now }
   }
