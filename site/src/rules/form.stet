@@ -158,7 +158,13 @@ pub fn Form.decide(edit self, now: Entry) {
   }
 
   is_saved = now.status is :confirmed(_)
-  if is_saved or @is_confirmed() { @by_hand = Choices {} }
+  if @is_confirmed() {
+    @by_hand = Choices {}
+  } else if is_saved {
+    // Undo gets the rest back from the entry, which can't say that its width's size was chosen.
+    @by_hand = Choices { judged_lengths: @by_hand.judged_lengths }
+  }
+
   if is_saved { @unsaved = Choices {} }
   @follow(now)
 }

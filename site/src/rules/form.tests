@@ -46,6 +46,15 @@ test "a size that was once confirmed from the width goes on following it" {
   expect form.draft().fragment() == piece(:femur, :left, 0, 0, low: 7, high: 9)
 }
 
+test "a size that was set by hand is still so after Confirm and Undo, though the width gives it" {
+  var form = Form(waiting)
+  form.choose(Choices { judged_lengths: Lengths { low: 14, high: 18 } })
+  form.decide(confirmed)
+  form.follow(waiting)
+  form.follow(Entry { ..waiting, width: 105 })
+  expect form.draft().fragment() == piece(:femur, :left, 0, 0, low: 14, high: 18)
+}
+
 test "portions that were all unmarked stay so when the note is corrected" {
   var form = Form(waiting)
   form.choose(Choices { portions: some(none) })
