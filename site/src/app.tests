@@ -1,5 +1,5 @@
-import test_tabs { css, open_tab, role }
-import ./pages { confirmed, headline, listed_genera, on_bench, open_with }
+import test_tabs { css, open_tab, role, wait }
+import ./pages { confirmed, drop_file, headline, listed_genera, on_bench, open_with, pick }
 import ./rules/catalog { Entry }
 import ./rules/examples { piece }
 
@@ -14,6 +14,41 @@ test "a first visit shows the sample quarry" {
   expect tab.texts(css("[data-prospect=would_raise] h3")) == ["Would raise the count 26"]
   expect tab.texts(css(".why"))[0]
     == "Both have the head of the right femur. No animal has that twice."
+}
+
+const north_pit = """
+  number,note,width_mm
+  F1,"Left femur, head",210
+  F2,"Left femur, condyles",200
+  F3,"Left femur, head to midshaft",210
+  T1,"Right tibia, cnemial crest",110
+  """
+
+// README.md shows this, so change both together.
+test "a small file is counted, and the count comes with its specimens" {
+  tab = open_tab("/")
+  pick(tab, "Import a catalog…")
+  drop_file(tab, "north.csv", north_pit)
+  tab.click("Replace quarry")
+  wait(1s)
+  tab.click("Replace")
+  for (number, count) in [
+    ("F1", "1 animal"), ("F3", "2 animals"), ("T1", "3 animals"), ("F2", "3 animals"),
+  ] {
+    expect on_bench(tab) == number
+    tab.click("Confirm")
+    expect headline(tab) == "At least {count}"
+  }
+
+  expect tab.is_visible("Why no fewer than 3")
+  expect tab.texts(css(".group h3")) == ["2 animals 7–9 m", "1 animal 3.5–4.5 m"]
+  expect tab.texts(css(".specimen"))
+    == ["F1 Left femur 7–9 m", "F3 Left femur 7–9 m", "T1 Right tibia 3.5–4.5 m"]
+  expect tab.texts(css(".why, .plus, .sufficiency")) == [
+    "Both have the head of the left femur. No animal has that twice.",
+    "plus, too small to be any of those",
+    "No more are needed. Every confirmed fragment fits into 3 skeletons.",
+  ]
 }
 
 test "a full catalog's figures are written alike" {

@@ -1,7 +1,8 @@
 // Helpers for the page tests.
 import json
 import test_tabs { BrowserTab, css, open_blank_tab }
-import ./rules/catalog { Catalog, Entry }
+import ./rules/catalog { Catalog, Entry, Width }
+import ./rules/examples { piece }
 import ./rules/fragment { Fragment }
 import ./rules/genus { Genus }
 
@@ -17,6 +18,33 @@ pub fn open_with(entries: [Entry]) -> BrowserTab {
 pub fn confirmed(number: Str, fragment: Fragment, genus: Genus? = none) -> Entry {
   Entry { number, status: :confirmed(fragment), genus }
 }
+
+// A1 is confirmed as a left femur's head, at 7–9 m, and A2 is on the bench.
+pub fn open_with_note(note: Str, width: Width = 210) -> BrowserTab {
+  open_with([confirmed("A1", piece(:femur, :left, 0, 0)), Entry { number: "A2", note, width }])
+}
+
+pub fn open_from_catalog(tab: BrowserTab, number: Str) {
+  tab.click("Catalog")
+  tab.click(css("td .link", text: number))
+}
+
+pub fn pick(tab: BrowserTab, item: Str) {
+  tab.click("Quarry")
+  tab.click(item)
+}
+
+pub fn drop_file(tab: BrowserTab, name: Str, bytes: [u8]) {
+  tab.add_file(name, "text/csv", bytes)
+  tab.drop_files(css(".drop-zone"), [name])
+}
+
+pub fn load_the_sample(tab: BrowserTab) {
+  pick(tab, "Load the sample…")
+  tab.click("Replace")
+}
+
+pub fn progress(tab: BrowserTab) -> Text { tab.texts(css(".progress")).join("") }
 
 pub fn headline(tab: BrowserTab) -> Text { tab.texts(css(".count")).join("") }
 

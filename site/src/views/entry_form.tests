@@ -1,6 +1,8 @@
 import json
 import test_tabs { BrowserTab, css, open_tab, role, wait }
-import ../pages { confirmed, headline, on_bench, open_with }
+import ../pages {
+  confirmed, headline, load_the_sample, on_bench, open_with, open_with_note, pick, progress,
+}
 import ../rules/catalog { Catalog }
 import ../rules/catalog_csv { read_catalog, write_catalog }
 import ../rules/examples { piece }
@@ -357,4 +359,15 @@ test "Remove says so if another tab has already taken the entry out" {
   carry_out(second, :remove)
   first.click("Remove")
   expect first.texts(role(:alert)) == ["Another tab has taken this entry out of the catalog."]
+}
+
+test "a new entry goes into whichever quarry is open when it's saved" {
+  (first, second) = (open_with_note("Left femur, head"), open_tab("/"))
+  pick(first, "Add a fragment…")
+  first.type("Catalog number", "N1")
+  load_the_sample(second)
+  first.click("Save")
+  for tab in [first, second] {
+    expect progress(tab) == "Cottonwood Wash (sample) · 22 of 201 fragments examined"
+  }
 }

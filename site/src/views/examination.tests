@@ -1,14 +1,11 @@
 import random
 import test_tabs { BrowserTab, css, open_tab, role }
-import ../pages { chosen_side, confirmed, headline, marked_portions, on_bench, open_with }
-import ../rules/examples { piece }
+import ../pages {
+  chosen_side, drop_file, headline, load_the_sample, marked_portions, on_bench, open_from_catalog,
+  open_with, open_with_note, pick,
+}
 
 with test_tabs
-
-// A1 is a left femur's head, and A2 is on the bench.
-fn open_with_note(note: Str) -> BrowserTab {
-  open_with([confirmed("A1", piece(:femur, :left, 0, 0)), Entry { number: "A2", note, width: 210 }])
-}
 
 test "a note that doesn't give its portions plainly has none marked" {
   tab = open_with_note(
@@ -71,6 +68,47 @@ test "a side that's another bone's, or is doubted, is no second animal" {
 test "a side that's plainly the bone's is filled in" {
   expect chosen_side(open_with_note(each("Femur (left), head", "Crushed left femur, head")))
     == "Left"
+}
+
+test "a colon, a dash or a bracket may set a portion off, but nothing else may crowd it" {
+  (note, bone, portions) = each(
+    ("Left femur: head", "femur", "head"),
+    ("Left femur - head", "femur", "head"),
+    ("Left femur (head)", "femur", "head"),
+    ("Left femur, head-midshaft", "femur", ""),
+    ("Crushed left femur head", "femur", ""),
+    ("Left metatarsal III midshaft", "metatarsal", "midshaft"),
+  )
+
+  tab = open_with_note(note)
+  expect (tab.value("Bone"), chosen_side(tab)) == (bone, "Left")
+  expect marked_portions(tab).join(", ") == portions
+}
+
+test "a digit that's joined to a metatarsal says which it is" {
+  expect open_with_note("Left metatarsal2, midshaft").texts(css(".suggestions"))
+    == ["The note names a bone that this page doesn't count: metatarsal II."]
+}
+
+test "every word of doubt leaves the side open, and only some leave the bone open" {
+  (note, offered) = each(
+    ("Possibly femur, head", "Femur, side unknown; Humerus, side unknown"),
+    ("Presumably femur, head", "Femur, side unknown"),
+    ("Presumably left femur, head", "Femur, side unknown"),
+  )
+
+  expect open_with_note(note, width: 110).texts(css(".suggestion b")).join("; ") == offered
+}
+
+test "an imported row's bone goes before its note, whose side is then a later mention's" {
+  tab = open_with_note("Left femur, head")
+  pick(tab, "Import a catalog…")
+  drop_file(tab, "June.csv", "number,note,width_mm,bone,side\nC,\"Left femur, head\",210,femur,\n")
+  tab.click("Add entries")
+  open_from_catalog(tab, "C")
+  expect tab.texts(css(".entry .note")) == ["“femur, Left femur, head”"]
+  expect (tab.value("Bone"), chosen_side(tab)) == ("femur", "Unknown")
+  expect marked_portions(tab) == ["head"] and tab.texts(css("output")) == ["7–9 m"]
 }
 
 fn correct(tab: BrowserTab, field: Str, text: Str) {
@@ -296,4 +334,27 @@ test "a form doesn't outlast another tab's replacing the quarry" {
   first.click("Right")
   for button in ["Quarry", "Load the sample…", "Replace"] { second.click(button) }
   expect on_bench(first) == "CW-022" and chosen_side(first) == "Unknown"
+}
+
+test "a side outlasts choosing the sacrum, and the portions and size go with the next bone" {
+  tab = open_with_note("Left femur, head")
+  tab.click("Right")
+  for bone in ["sacrum", "tibia"] { tab.type("Bone", bone) }
+  expect (tab.value("Bone"), chosen_side(tab)) == ("tibia", "Right")
+  expect marked_portions(tab) == ["cnemial crest"]
+  expect tab.texts(css(".size output, .size .source")) == ["6.5–9 m", "From its width."]
+}
+
+test "Undo brings back a removed entry's form" {
+  tab = open_with_note("Left femur, head")
+  for button in ["Right", "Edit entry", "Remove", "Undo"] { tab.click(button) }
+  expect on_bench(tab) == "A2" and chosen_side(tab) == "Right"
+}
+
+test "Undo doesn't bring back a replaced quarry's forms" {
+  tab = open_with_note("Left femur, head")
+  tab.click("Right")
+  load_the_sample(tab)
+  tab.click("Undo")
+  expect on_bench(tab) == "A2" and chosen_side(tab) == "Left"
 }

@@ -1,21 +1,14 @@
 import test_tabs { BrowserTab, css, open_tab, role }
-import ../pages { confirmed, headline, listed_genera, marked_portions, on_bench, open_with }
+import ../pages {
+  confirmed, drop_file, headline, listed_genera, marked_portions, on_bench, open_with, pick,
+  progress,
+}
 import ../rules/catalog_csv { read_catalog }
 import ../rules/examples { piece }
 
 with test_tabs
 
 const two_animals = ["A", "B"].map(number => confirmed(number, piece(:femur, :left, 0, 1)))
-
-fn pick(tab: BrowserTab, item: Str) {
-  tab.click("Quarry")
-  tab.click(item)
-}
-
-fn drop_file(tab: BrowserTab, name: Str, bytes: [u8]) {
-  tab.add_file(name, "text/csv", bytes)
-  tab.drop_files(css(".drop-zone"), [name])
-}
 
 test "a bad file changes nothing, and a good one can be added without repeating a number" {
   tab = open_with(two_animals)
@@ -113,8 +106,6 @@ fn import_one_entry(tab: BrowserTab) {
   pick(tab, "Import a catalog…")
   drop_file(tab, "June.csv", "number,note\nJ-1,Left femur head\n")
 }
-
-fn progress(tab: BrowserTab) -> Text { tab.texts(css(".progress")).join("") }
 
 test "an import asks before it replaces a quarry, which can be downloaded there" {
   tab = open_tab("/")
