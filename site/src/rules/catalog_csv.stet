@@ -4,7 +4,7 @@ import ./bones { Bone, Portion, portion_count }
 import ./catalog { Catalog, Entry, Status, Width, max_entries, max_width }
 import ./fragment { Fragment, Length, Lengths, Side, Span, longest, shortest, untold_side }
 import ./genus { Genus, read_genus }
-import ./uncounted { uncounted_bone_in }
+import ./bone_names { uncounted_bone_in }
 
 // Every download has had these. One from before there were genera has no others.
 const first_columns: List<Text> = [

@@ -5,7 +5,7 @@ import ./fragment { Fragment, Lengths, Side, Span, any_length }
 import ./genus { read_genus }
 import ./sizing { lengths_for }
 import ./suggestions { Suggestion, suggestions_for }
-import ./uncounted { uncounted_bone_in }
+import ./bone_names { uncounted_bone_in }
 
 // The size follows the entry's width until someone sets `judged_lengths`. `side` is kept while a
 // midline bone is chosen, in case that was a slip. `genus` is as it was typed, so it may be

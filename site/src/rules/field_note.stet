@@ -1,8 +1,9 @@
 // Reads what a field note says about a bone, its side and its portions.
 import ./bones { Bone, hints, portion_count }
 import ./fragment { Side, Span, untold_side }
+import ./note_words { clauses_in, sign }
 import ./plain_wordings { plain_portions, shared_portion }
-import ./uncounted { first_bone_among }
+import ./bone_names { first_bone_among }
 
 // `all` is the clauses' words with a space on either side of each, so a search finds whole words.
 pub type FieldNote { clauses: List<Clause>, all: Text }
@@ -48,12 +49,9 @@ pub fn FieldNote.new(text: Str) -> FieldNote {
 
 // Each clause, less any words that are about a neighbor, such as "under a left tibia".
 fn own_clauses(text: Str) -> List<Clause> {
-  // The period in "cf. Allosaurus" would leave a doubt by itself, which is taken to be of the side.
-  with_commas =
-    text.lower_ascii().replace("cf.", "cf ").replace(";", ",").replace(".", ",").replace("\n", ",")
   var clauses = List<Clause>(), is_bone_named = false
-  for clause in with_commas.split(',') {
-    var words = words_of(clause), had_a_neighbor = false
+  for clause in take clauses_in(text) {
+    var words = clause, had_a_neighbor = false
 
     // A neighbor comes after the note's own bone, so "marks on a femur" has none.
     earliest = if is_bone_named { some(0) } else { first_bone_among(words) }
@@ -66,7 +64,7 @@ fn own_clauses(text: Str) -> List<Clause> {
     }
 
     clauses.push(Clause {
-      words: words.filter(word => word != "#"),
+      words: words.filter(word => word != sign),
       text: words.join(" "),
       had_a_neighbor,
     })
@@ -80,21 +78,6 @@ fn neighbor_among(words: [Text]) -> Int? {
   at = try words.find_where(word => nearness_words.has(word))
   if first_bone_among(words[at..]) is none { return none }
   if words[..at] is [.., "left" | "right"] { at - 1 } else { at }
-}
-
-fn words_of(clause: Str) -> List<Text> {
-  var spaced = ""
-  for c in clause.chars {
-    match c {
-      'a'..='z' => spaced.push_char(c)
-      '?' => spaced.add(" ? ")
-      ' ' | '\t' | '\r' | '\u{a0}' | ':' | '(' | ')' | '[' | ']' | '-' | '–' | '—' =>
-        spaced.add(" ")
-      else => spaced.add(" # ")
-    }
-  }
-
-  spaced.words().list().map(word => "{word}")
 }
 
 pub fn FieldNote.mentions(self, phrase: Str) -> Bool { @all.contains(" {phrase} ") }

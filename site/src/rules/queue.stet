@@ -6,7 +6,7 @@ import ./fragment { Find, Fragment, Side, any_length }
 import ./mixed_needs { MixedNeeds }
 import ./skeletons { Skeleton, skeletons_of }
 import ./suggestions { Suggestion, suggestions_for }
-import ./uncounted { uncounted_bone_in }
+import ./bone_names { uncounted_bone_in }
 
 // What confirming an entry might do to the count, in the order that they're asked about.
 pub type Prospect = would_raise | could_raise | with_others | unclear | fits

@@ -4,7 +4,7 @@ import ./catalog { Entry }
 import ./field_note { FieldNote }
 import ./fragment { Fragment, Span, any_length }
 import ./sizing { adult_length, lengths_for }
-import ./uncounted { uncounted_bone_in }
+import ./bone_names { uncounted_bone_in }
 
 const max_suggestions = 3
 const middle_portion = Span { first: 2, last: 2 }

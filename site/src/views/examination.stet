@@ -6,7 +6,7 @@ import ../rules/catalog { Entry }
 import ../rules/draft { Draft }
 import ../rules/form { Choices }
 import ../rules/suggestions { Suggestion, suggestions_for }
-import ../rules/uncounted { uncounted_bone_in }
+import ../rules/bone_names { uncounted_bone_in }
 import ../rules/wording { fragment_title, lengths_text }
 import ./bone_picture { BonePicture }
 import ./fields { Fields }

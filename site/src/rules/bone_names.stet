@@ -1,13 +1,15 @@
-// Finds whether a field note is about a bone that the page doesn't count. A note is about the first
-// bone that it names.
+// Finds the names of bones in a field note, whether or not the page counts them. A note is about
+// the first bone that it names.
 import ./bones { Bone, hints }
+import ./note_words { name_words_in }
 
 const uncounted_words: List<Text> = [
   "tooth", "rib", "gastralium", "chevron", "premaxilla", "coracoid", "radius", "metacarpal",
   "fibula", "astragalus", "phalanx", "claw", "ungual",
 ]
 
-const other_bone_words = Set.of(Bone.all.flat_map(bone => {
+// These include loose words, such as "jaw" and "limb".
+const counted_words = Set.of(Bone.all.flat_map(bone => {
   ["{bone.name}"] + hints(bone).words().list().map(hint => "{hint}")
 }))
 
@@ -18,10 +20,10 @@ table Metatarsal | numeral: Str | digit: Str | short: Str {
   fifth          | "v"          | "5"        | "5th"
 }
 
-// The bone's name, such as "rib" or "metatarsal II". It's none if the note is about another bone,
-// or names none.
+// The name of the bone that the note is about, such as "rib" or "metatarsal II", if that's one that
+// the page doesn't count.
 pub fn uncounted_bone_in(note: Str) -> Text? {
-  words = words_of(note)
+  words = name_words_in(note).map(word => singular(word))
   at = try first_bone_in_singulars(words)
   uncounted_name_at(words[at..])
 }
@@ -34,7 +36,9 @@ pub fn first_bone_among(words: [Text]) -> Int? {
 fn first_bone_in_singulars(words: [Text]) -> Int? {
   for at in 0..words.size {
     if words[at..] is ["tooth", "row" | "mark", ..] { continue }
-    if uncounted_name_at(words[at..]) is not none or starts_with_a_bone(words[at..]) { return at }
+    if uncounted_name_at(words[at..]) is not none or starts_with_a_counted_bone(words[at..]) {
+      return at
+    }
   }
 
   none
@@ -63,37 +67,13 @@ fn metatarsal_where(is_meant: fn(Metatarsal) -> Bool) -> Text? {
 }
 
 // A shape hints at some bones, but names none, as "flat rib" and "blade-like tooth" show.
-fn starts_with_a_bone(words: [Text]) -> Bool {
+fn starts_with_a_counted_bone(words: [Text]) -> Bool {
   match words {
     ["flat" | "long", next, ..] => next == "bone"
     ["blade", "like" | "shaped" | "of", ..] => false
-    [word, ..] => other_bone_words.has(word)
+    [word, ..] => counted_words.has(word)
     [] => false
   }
-}
-
-// Lowercase and singular, with one "," after each clause. Unlike a FieldNote's words, they include
-// numbers. Sides and question marks are left out, since they can come in the middle of a name.
-fn words_of(note: Str) -> List<Text> {
-  var spaced = "", previous: Char = ' '
-  for c in "{note.lower_ascii().replace("(?)", " ").replace(" - ", ",")},".chars {
-    if c.is_digit() and not previous.is_digit() { spaced.add(" ") }
-    match c {
-      'a'..='z' | '0'..='9' => spaced.push_char(c)
-      ',' | ';' | '.' | ':' | '(' | ')' | '[' | ']' | '–' | '—' | '\n' => spaced.add(" , ")
-      else => spaced.add(" ")
-    }
-
-    previous = c
-  }
-
-  var words = List<Text>()
-  for word in spaced.words() {
-    if word is "left" | "right" or (word == "," and words.last() == ",") { continue }
-    words.push(singular(word))
-  }
-
-  words
 }
 
 // This has to be right only for the words that are looked for above.
