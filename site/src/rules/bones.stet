@@ -23,7 +23,7 @@ pub table Bone | label: Str       | is_paired: Bool {
 
 pub Bone is Json
 
-table portion_names(bone: Bone) -> [Str; portion_count] {
+pub table Bone.portion_names(self) -> [Str; portion_count] {
   :maxilla    => ["snout end", "nasal process", "mid tooth row", "rear tooth row", "jugal process"]
   :dentary    => ["symphysis", "front tooth row", "mid tooth row", "rear tooth row", "rear plate"]
   :scapula    => ["glenoid", "neck", "lower blade", "upper blade", "blade tip"]
@@ -38,7 +38,7 @@ table portion_names(bone: Bone) -> [Str; portion_count] {
   :metatarsal => ["ankle end", "upper shaft", "midshaft", "lower shaft", "ligament pits"]
 }
 
-pub fn Bone.portion_name(self, portion: Portion) -> Str { portion_names(self)[portion] }
+pub fn Bone.portion_name(self, portion: Portion) -> Str { @portion_names()[portion] }
 
 // Looser words for a bone, separated by spaces.
 pub table hints(bone: Bone) -> Str {

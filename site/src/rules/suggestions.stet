@@ -3,6 +3,9 @@ import ./bones { Bone, hints, portion_count }
 import ./catalog { Entry }
 import ./field_note { FieldNote }
 import ./fragment { Fragment, Span, any_length }
+import ./note_doubts { first_sure_bone, is_sure_of }
+import ./note_portions { portions_in }
+import ./note_sides { side_in }
 import ./sizing { adult_length, lengths_for }
 import ./bone_names { uncounted_bone_in }
 
@@ -35,7 +38,7 @@ pub fn suggestions_for(entry: Entry) -> List<Suggestion> {
 
   best = scored.map(((points, _)) => points).max() else 0
   scored.retain(((points, _)) => 2 * points > best)
-  named = note.named_bone()
+  named = first_sure_bone(note)
   scored.sort_by(((points, suggestion)) => {
     (suggestion.fragment.bone != named, -points, distance_from_adult(suggestion.fragment))
   })
@@ -45,7 +48,7 @@ pub fn suggestions_for(entry: Entry) -> List<Suggestion> {
 }
 
 fn clues_to(bone: Bone, note: FieldNote) -> List<Clue> {
-  name_points = if note.is_sure_of(bone.name) { 12 } else { 2 }
+  name_points = if is_sure_of(note, bone.name) { 12 } else { 2 }
   var clues: List<Clue> = [Clue { words: bone.name, points: name_points }]
   for portion in 0..portion_count {
     clues.push(Clue { words: bone.portion_name(portion), points: 3 })
@@ -57,7 +60,7 @@ fn clues_to(bone: Bone, note: FieldNote) -> List<Clue> {
 
 // A width that's impossible for this bone rules it out, unless the note names the bone.
 fn suggest(bone: Bone, entry: Entry, note: FieldNote, clues: [Clue]) -> Suggestion? {
-  told = note.portions_of(bone)
+  told = portions_in(note, bone)
   portions = told else middle_portion
   estimate = if entry.width is some(width) {
     lengths_for(bone, portions, width)
@@ -70,7 +73,7 @@ fn suggest(bone: Bone, entry: Entry, note: FieldNote, clues: [Clue]) -> Suggesti
   // A size that rests on a guessed portion would be a guess too.
   lengths = if told is none { any_length } else { estimate else any_length }
   Suggestion {
-    fragment: Fragment { bone, side: note.side_of(bone), portions, lengths },
+    fragment: Fragment { bone, side: side_in(note, bone), portions, lengths },
     clues: clues.map(clue => clue.words),
     are_portions_guessed: told is none,
   }

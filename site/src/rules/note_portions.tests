@@ -1,7 +1,7 @@
-import ./bones { Portion }
+import ./bones { Portion, portion_count }
 
 fn femur_portions(text: Str) -> (Int, Int)? {
-  FieldNote(text).portions_of(:femur).map(span => (Int(span.first), Int(span.last)))
+  portions_in(FieldNote(text), :femur).map(span => (Int(span.first), Int(span.last)))
 }
 
 expect femur_portions("Head to midshaft") == (0, 2)
@@ -14,114 +14,6 @@ expect femur_portions("incomplete femur") is none
 expect femur_portions("head, no head") is none
 expect femur_portions("") is none
 
-expect FieldNote("LEFT femur").side_of(:femur) == :left
-expect FieldNote("femur (right)").side_of(:femur) == :right
-expect FieldNote("left sacrum").side_of(:sacrum) == :midline
-
-test "a side that isn't stated firmly is unknown" {
-  text = each(
-    "femur",
-    "left? femur",
-    "?right femur",
-    "probably left femur",
-    "left or right femur",
-    "femur, left in the jacket",
-    "femur, right next to the skull",
-    "upright femur",
-  )
-  expect FieldNote(text).side_of(:femur) == :unknown
-}
-
-// In these notes, SIDE and BONE stand for each side and each paired bone.
-fn expect_side(pattern: Str, is_told: Bool) {
-  for bone in Bone.all.filter(it => it.is_paired) {
-    for side in [Side.left, :right] {
-      for rest in ["", ", distal half", ". Probably crushed", "; age uncertain"] {
-        note = pattern.replace("SIDE", side.name).replace("BONE", bone.label) + rest
-        expected = if is_told { side } else { :unknown }
-        expect (note, FieldNote(note).side_of(bone)) == (note, expected)
-      }
-    }
-  }
-}
-
-test "a side is unknown however it's doubted" {
-  doubts = [
-    "possibly", "possible", "poss.", "probably", "probable", "prob.", "perhaps", "maybe", "likely",
-    "presumably", "presumed", "apparently", "tentatively", "uncertain", "unsure", "unclear",
-    "unknown", "doubtful", "questionable", "cf.", "Cf.", "I think", "guess", "may", "might",
-    "could", "not",
-  ]
-  for doubt in doubts {
-    for pattern in [
-      "{doubt} SIDE BONE",
-      "{doubt} a SIDE BONE",
-      "{doubt} part of the SIDE BONE",
-      "BONE, SIDE ({doubt})",
-      "SIDE BONE ({doubt})",
-      "SIDE BONE, side {doubt}",
-      "BONE, SIDE, {doubt}",
-    ] {
-      expect_side(pattern, false)
-    }
-  }
-
-  for pattern in ["SIDE(?) BONE", "? SIDE BONE", "SIDE BONE, side?"] { expect_side(pattern, false) }
-}
-
-test "a left or a right that isn't the bone's is no side" {
-  for aside in [
-    "only the head is left", "little left", "left unprepared", "broken at a right angle",
-    "SIDE side of the quarry", "from the SIDE bank", "to the SIDE", "SIDE edge worn",
-    "looks all right", "with a SIDE rib", "SIDE fibula in the same jacket",
-  ] {
-    expect_side("BONE, {aside}", false)
-  }
-}
-
-test "a side that goes with a later mention of any bone is never this one's" (later: Bone) {
-  for name in ["BONE", later.label, "leg", "rib"] {
-    for link in [
-      ", pairs with", ", found with a", ". Smaller than the", ";", ", beside a", " like",
-    ] {
-      for mention in [
-        "SIDE {name}", "SIDE {name} A1", "SIDE distal {name}", "{name} (SIDE)", "{name}, SIDE",
-        "{name} A1, SIDE side", "{name}, crushed, SIDE",
-      ] {
-        expect_side("BONE{link} {mention}", false)
-        expect_side("Limb bone{link} {mention}", false)
-      }
-
-      expect_side("SIDE BONE{link} {name} A1", true)
-      expect_side("BONE, SIDE, crushed{link} {name} A1", true)
-    }
-  }
-}
-
-test "a portion that's named like a bone is no later mention" {
-  for bone in Bone.all.filter(it => it.is_paired) {
-    for portion in 0..portion_count {
-      name = bone.portion_name(portion)
-      for note in ["{bone.label}, {name}, left", "{name} of a left {bone.label}"] {
-        expect (note, FieldNote(note).side_of(bone)) == (note, :left)
-      }
-    }
-  }
-}
-
-expect FieldNote("Shoulder blade (left)").side_of(:scapula) == :left
-expect FieldNote("Left femur, head, cf. Allosaurus").side_of(:femur) == :left
-
-test "a side that's plainly the bone's is told" {
-  for pattern in [
-    "SIDE BONE", "Crushed SIDE BONE", "Piece of a SIDE BONE", "SIDE distal BONE", "SIDE BONE?",
-    "BONE, SIDE", "BONE (SIDE)", "BONE: SIDE", "BONE fragment (SIDE)", "BONE, SIDE side",
-    "BONE, side: SIDE", "BONE, SIDE proximal end", "SIDE, BONE", "SIDE BONE, not crushed",
-  ] {
-    expect_side(pattern, true)
-  }
-}
-
 test "a portion that the note says is gone is never taken to be there" {
   for bone in Bone.all {
     for gone in 0..portion_count {
@@ -133,7 +25,7 @@ test "a portion that the note says is gone is never taken to be there" {
         "missing the {name}", "complete except for the {name}", "not complete",
       ] {
         note = "{bone.label}, {loss}"
-        expect (note, FieldNote(note).portions_of(bone)?.has(gone) else false) == (note, false)
+        expect (note, portions_in(FieldNote(note), bone)?.has(gone) else false) == (note, false)
       }
     }
   }
@@ -148,14 +40,14 @@ expect femur_portions("Head, not crushed, label lost in transit") is none
 expect femur_portions("Left femur head") == (0, 0)
 expect femur_portions("No femur head") is none
 expect femur_portions("Left femur, rib head") is none
-expect FieldNote("Left ischium, foot foot missing").portions_of(:ischium) is none
+expect portions_in(FieldNote("Left ischium, foot foot missing"), :ischium) is none
 
 // A pair of another bone's portions gives the one that this bone has, unless the note names it.
-expect FieldNote("Limb bone, midshaft to condyles").portions_of(:tibia)
+expect portions_in(FieldNote("Limb bone, midshaft to condyles"), :tibia)
   == Span { first: 2, last: 2 }
 
-expect FieldNote("Tibia, midshaft to condyles").portions_of(:tibia) is none
-expect FieldNote("Limb bone, midshaft and crumbs").portions_of(:tibia) is none
+expect portions_in(FieldNote("Tibia, midshaft to condyles"), :tibia) is none
+expect portions_in(FieldNote("Limb bone, midshaft and crumbs"), :tibia) is none
 
 // Every wording that README.md lists, written out for one bone.
 fn listed_wordings(bone: Bone) -> Map<Text, Span> {
@@ -193,7 +85,7 @@ fn listed_wordings(bone: Bone) -> Map<Text, Span> {
 }
 
 fn expect_portions(note: Str, bone: Bone, portions: Span?) {
-  expect (note, FieldNote(note).portions_of(bone)) == (note, portions)
+  expect (note, portions_in(FieldNote(note), bone)) == (note, portions)
 }
 
 test "every wording that's listed is read, whatever is said of other things" (bone: Bone) {
