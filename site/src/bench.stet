@@ -3,8 +3,9 @@ import ./quarry
 import ./rules/bones { Bone, Portion }
 import ./rules/catalog { Catalog, Entry, Width, finds_in }
 import ./rules/census { Census }
+import ./rules/choices { Choice }
 import ./rules/draft { Draft }
-import ./rules/form { Choices, Form, TypedGenus }
+import ./rules/form { Form }
 import ./rules/genus { Genus, genus_text, unused_genus }
 import ./rules/wording { animals_text }
 
@@ -103,10 +104,10 @@ pub fn choose_bone(bone: Bone) {
   Window.focus("bone-entries")
 }
 
-pub fn choose(choices: Choices) {
+pub fn choose(choice: Choice) {
   shown = @entry else return
   var form = form_for(shown)
-  form.choose(choices)
+  form.choose(choice)
   keep(form)
   @chosen = shown.number
 }
@@ -114,12 +115,7 @@ pub fn choose(choices: Choices) {
 pub fn toggle(portion: Portion) {
   var changed = copy @draft else return
   changed.toggle(portion)
-  choose(Choices { portions: some(changed.portions) })
-}
-
-pub fn type_genus(text: Str) {
-  shown = @entry else return
-  choose(Choices { genus: TypedGenus { text, own: shown.genus } })
+  choose(if changed.portions is some(portions) { :portions(portions) } else { :no_portions })
 }
 
 pub live can_confirm = @proposed is not none and @proposed != @entry

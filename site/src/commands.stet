@@ -2,7 +2,6 @@
 import widgets/shortcuts { Command, Listener }
 import ./bench
 import ./rules/bones { Portion, portion_count }
-import ./rules/form { Choices }
 import ./rules/fragment { Side }
 
 pub type Action = confirm | skip | set_aside | choose(Side) | toggle(Portion) | undo | redo | help
@@ -43,7 +42,7 @@ pub fn run(action: Action) {
     :confirm => bench.confirm()
     :skip => bench.skip()
     :set_aside => bench.set_aside()
-    :choose(side) => bench.choose(Choices { side })
+    :choose(side) => bench.choose(:side(side))
     :toggle(portion) => bench.toggle(portion)
     :undo => bench.undo()
     :redo => bench.redo()

@@ -1,10 +1,11 @@
 // An identification that's being filled in, and hasn't been confirmed.
 import ./bones { Bone, Portion }
 import ./catalog { Entry, Width }
+import ./choices { Choices, TypedGenus }
 import ./fragment { Fragment, Lengths, Side, Span, any_length }
 import ./genus { read_genus }
 import ./sizing { lengths_for }
-import ./suggestions { Suggestion, suggestions_for }
+import ./suggestions { suggestions_for }
 import ./bone_names { uncounted_bone_in }
 
 // The size follows the entry's width until someone sets `judged_lengths`. `side` is kept while a
@@ -38,10 +39,11 @@ pub fn Draft.of(entry: Entry) -> Draft {
 
   var draft = Draft { width: entry.width, genus: entry.genus else "" }
   if entry.status is :confirmed(fragment) {
-    draft.copy_from(fragment)
+    (draft.bone, draft.portions) = (fragment.bone, fragment.portions)
+    if fragment.side != :midline { draft.side = fragment.side }
     if draft.lengths() != fragment.lengths { draft.judged_lengths = fragment.lengths }
   } else if suggestions_for(entry).first() is some(first) {
-    draft.adopt(first)
+    draft.fill_in(Choices.suggested_by(first), entry)
   }
 
   draft
@@ -59,15 +61,23 @@ pub fn Draft.confirming(self, entry: Entry) -> Entry? {
   Entry { ..entry, status: :confirmed(try @fragment()), genus }
 }
 
-fn Draft.copy_from(edit self, fragment: Fragment) {
-  (@bone, @portions, @judged_lengths) = (fragment.bone, fragment.portions, none)
-  if fragment.side != :midline { @side = fragment.side }
+pub fn Draft.fill_in(edit self, choices: Choices, entry: Entry) {
+  if choices.bone is some(bone) { @bone = bone }
+  if choices.side is some(side) { @side = side }
+  if choices.portions is some(portions) { @portions = portions }
+  if choices.judged_lengths is some(lengths) { @judged_lengths = lengths }
+  if choices.genus is some(typed) and typed.applies_to(entry) { @genus = typed.text }
 }
 
-// Portions that were only guessed are left for the person to mark.
-fn Draft.adopt(edit self, suggestion: Suggestion) {
-  @copy_from(suggestion.fragment)
-  @portions = suggestion.told_portions()
+// Every field, as if it had been set on this entry's form.
+pub fn Draft.as_choices(self, entry: Entry) -> Choices {
+  Choices {
+    bone: @bone,
+    side: @side,
+    portions: some(@portions),
+    judged_lengths: some(@judged_lengths),
+    genus: TypedGenus { text: @genus, own: entry.genus },
+  }
 }
 
 // A portion beside the fragment is added, and one at its end is taken off. Any other starts afresh,

@@ -1,61 +1,17 @@
 // Keeps what's been set by hand for an entry apart from what its note suggests, so that each can
 // change without the other.
-import ./bones { Bone }
 import ./catalog { Entry }
+import ./choices { Choice, Choices }
 import ./draft { Draft }
-import ./fragment { Lengths, Side, Span }
-import ./genus { Genus, is_spelling_of }
-import ./suggestions { Suggestion }
+import ./genus { is_spelling_of }
 
-// Some of a Draft's fields. One that's none hasn't been set, and some(none) has been cleared.
-pub data Choices {
-  bone: Bone? = none,
-  side: Side? = none,
-  portions: Span?? = none,
-  judged_lengths: Lengths?? = none,
-  genus: TypedGenus? = none,
-} where side != :midline
-
-// `own` is the genus that the entry had then.
-pub data TypedGenus { text: Text, own: Genus? }
-
-// Typing an entry's own genus doesn't stop that from being renamed.
-fn TypedGenus.applies_to(self, entry: Entry) -> Bool {
-  entry.genus == @own or not is_spelling_of(@text, @own)
-}
-
-// A sacrum leaves the side alone, in case it was a slip.
-pub fn Choices.picking(suggestion: Suggestion) -> Choices {
-  fragment = suggestion.fragment
-  Choices {
-    bone: fragment.bone,
-    side: if fragment.side == :midline { none } else { fragment.side },
-    portions: some(suggestion.told_portions()),
-    judged_lengths: some(none),
-  }
-}
-
-// These, and whichever of the earlier ones they leave alone.
-fn Choices.over(self, earlier: Choices) -> Choices {
-  Choices {
-    bone: if @bone is none { earlier.bone } else { @bone },
-    side: if @side is none { earlier.side } else { @side },
-    portions: if @portions is none { earlier.portions } else { @portions },
-    judged_lengths: if @judged_lengths is none { earlier.judged_lengths } else { @judged_lengths },
-    genus: if @genus is none { earlier.genus } else { @genus },
-  }
-}
-
-fn Choices.fill_in(self, edit draft: Draft, entry: Entry) {
-  if @bone is some(bone) { draft.bone = bone }
-  if @side is some(side) { draft.side = side }
-  if @portions is some(portions) { draft.portions = portions }
-  if @judged_lengths is some(lengths) { draft.judged_lengths = lengths }
-  if @genus is some(typed) and typed.applies_to(entry) { draft.genus = typed.text }
-}
-
-// `entry` is as it was last seen. `unsaved` is set while that's confirmed, and `by_hand` while it
-// isn't.
+// `entry` is as it was last seen. The three sets of choices each last for a different time.
+//
+// While the entry is confirmed, the form shows that, with `unsaved` over it. Close drops those.
+//
+// While it isn't, the form shows its note's suggestion, with `once_confirmed` over that, and
+// `by_hand` on top. `once_confirmed` is replaced each time that the entry stops being confirmed.
+// `by_hand` isn't, so it outlasts another tab's confirming the entry and undoing that.
 pub type Form {
   pub readonly entry: Entry,
   once_confirmed: Choices = Choices {},
@@ -94,16 +50,40 @@ pub fn Form.draft(self) -> Draft {
 
   var draft = Draft.of(@entry)
   if @is_confirmed() {
-    @unsaved.fill_in(edit draft, @entry)
+    draft.fill_in(@unsaved, @entry)
   } else {
-    @once_confirmed.fill_in(edit draft, @entry)
-    @by_hand.fill_in(edit draft, @entry)
+    draft.fill_in(@once_confirmed, @entry)
+    draft.fill_in(@by_hand, @entry)
   }
 
   draft
 }
 
-pub fn Form.choose(edit self, choices: Choices) {
+pub fn Form.choose(edit self, choice: Choice) {
+  // A choice changes its own fields of the draft, and no others.
+  spec before = (old self).draft()
+  claim @entry == old @entry
+    and @draft() == match choice {
+      :bone(bone) => Draft { ..before, bone }
+      :side(side) => Draft { ..before, side }
+      :portions(portions) => Draft { ..before, portions }
+      :no_portions => Draft { ..before, portions: none }
+      :size(lengths) => Draft { ..before, judged_lengths: lengths }
+      :size_from_width => Draft { ..before, judged_lengths: none }
+      :genus(genus) => Draft { ..before, genus }
+      :suggestion(it) => Draft {
+        ..before,
+        bone: it.fragment.bone,
+        side: if it.fragment.bone.is_paired { it.fragment.side } else { before.side },
+        portions: it.told_portions(),
+        judged_lengths: none,
+      }
+    }
+
+  @set(Choices.of(choice, @entry))
+}
+
+fn Form.set(edit self, choices: Choices) {
   claim is_filled(@draft(), choices, (old self).draft(), @entry) and @entry == old @entry
 
   if @is_confirmed() {
@@ -131,15 +111,7 @@ pub fn Form.follow(edit self, now: Entry) {
   }
 
   if @is_confirmed() and now.status is not :confirmed(_) {
-    was = Draft.of(@entry)
-    @once_confirmed = Choices {
-      bone: was.bone,
-      side: was.side,
-      portions: some(was.portions),
-      judged_lengths: some(was.judged_lengths),
-      genus: TypedGenus { text: was.genus, own: now.genus },
-    }
-
+    @once_confirmed = Draft.of(@entry).as_choices(now)
     @by_hand = @unsaved.over(@by_hand)
     @unsaved = Choices {}
   }
@@ -157,14 +129,19 @@ pub fn Form.decide(edit self, now: Entry) {
     @draft() == (old self).draft()
   }
 
-  is_saved = now.status is :confirmed(_)
-  if @is_confirmed() {
-    @by_hand = Choices {}
-  } else if is_saved {
-    // Undo gets the rest back from the entry, which can't say that its width's size was chosen.
-    @by_hand = Choices { judged_lengths: @by_hand.judged_lengths }
+  match (@is_confirmed(), now.status is :confirmed(_)) {
+    // Confirm moves what was set by hand into the entry, where Undo will find it. A size is kept
+    // here too, since the entry can't say that it was chosen if its width gives the same one.
+    (false, true) => @by_hand = Choices { judged_lengths: @by_hand.judged_lengths }
+
+    // After "Save changes", the entry has all that was shown.
+    (true, true) => (@by_hand, @unsaved) = (Choices {}, Choices {})
+
+    // `follow` keeps what was confirmed and what was unsaved, and nothing older may hide those.
+    (true, false) => @by_hand = Choices {}
+
+    (false, false) => {}
   }
 
-  if is_saved { @unsaved = Choices {} }
   @follow(now)
 }

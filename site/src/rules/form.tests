@@ -1,15 +1,12 @@
 import ./examples { piece }
+import ./fragment { Lengths }
 
 const waiting = Entry { number: "A", note: "Left femur, head", width: 210 }
 const confirmed = Entry { ..waiting, status: :confirmed(piece(:femur, :left, 0, 0)) }
 
-fn Form.type_genus(edit self, text: Str) {
-  @choose(Choices { genus: TypedGenus { text, own: @entry.genus } })
-}
-
 test "a genus that was typed and confirmed comes back after two Undos, but not after a renaming" {
   var form = Form(waiting)
-  form.type_genus("Yi")
+  form.choose(:genus("Yi"))
   form.decide(Entry { ..confirmed, genus: "Yi" })
   form.decide(Entry { ..waiting, genus: "Yi" })
   form.follow(waiting)
@@ -23,7 +20,7 @@ test "a genus that was typed and confirmed comes back after two Undos, but not a
 test "a typed genus follows a renaming only if it was the entry's own" {
   (typed, renamed) = each(("alosaurus", "Allosaurus"), ("Allosaurus", "Allosaurus"), ("Yi", "Yi"))
   var form = Form(Entry { ..waiting, genus: "Alosaurus" })
-  form.type_genus(typed)
+  form.choose(:genus(typed))
   form.follow(Entry { ..waiting, genus: "Allosaurus" })
   expect form.draft().genus == renamed
   form.follow(Entry { ..waiting, genus: "Alosaurus" })
@@ -32,7 +29,7 @@ test "a typed genus follows a renaming only if it was the entry's own" {
 
 test "a side that was chosen outlasts another tab's confirming the entry and undoing that" {
   var form = Form(waiting)
-  form.choose(Choices { side: :right })
+  form.choose(:side(:right))
   form.follow(confirmed)
   expect form.draft().side == :left
   form.follow(waiting)
@@ -48,7 +45,7 @@ test "a size that was once confirmed from the width goes on following it" {
 
 test "a size that was set by hand is still so after Confirm and Undo, though the width gives it" {
   var form = Form(waiting)
-  form.choose(Choices { judged_lengths: Lengths { low: 14, high: 18 } })
+  form.choose(:size(Lengths { low: 14, high: 18 }))
   form.decide(confirmed)
   form.follow(waiting)
   form.follow(Entry { ..waiting, width: 105 })
@@ -57,7 +54,7 @@ test "a size that was set by hand is still so after Confirm and Undo, though the
 
 test "portions that were all unmarked stay so when the note is corrected" {
   var form = Form(waiting)
-  form.choose(Choices { portions: some(none) })
+  form.choose(:no_portions)
   form.follow(Entry { ..waiting, note: "Left femur, complete" })
   expect form.draft().portions is none
 }

@@ -4,7 +4,6 @@ import ../bench
 import ../quarry
 import ../rules/catalog { Entry }
 import ../rules/draft { Draft }
-import ../rules/form { Choices }
 import ../rules/suggestions { Suggestion, suggestions_for }
 import ../rules/bone_names { uncounted_bone_in }
 import ../rules/wording { fragment_title, lengths_text }
@@ -46,7 +45,7 @@ view Suggestions(entry: Entry, draft: Draft) {
       <button
         class="plain suggestion"
         aria-pressed={draft.bone == fragment.bone}
-        on.click={bench.choose(Choices.picking(suggestion))}
+        on.click={bench.choose(:suggestion(suggestion))}
       >
         <BonePicture bone={fragment.bone} portions={suggestion.told_portions()}/>
         <span><b>{fragment_title(fragment)}</b> " " <small>{reasons(suggestion)}</small></span>

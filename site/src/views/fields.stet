@@ -6,7 +6,6 @@ import ../bench
 import ../quarry
 import ../rules/bones { Bone }
 import ../rules/draft { Draft }
-import ../rules/form { Choices }
 import ../rules/fragment { Lengths, Side, any_length, longest, shortest }
 import ../rules/genus { Genus, genus_text, is_spelling_of }
 import ../rules/wording { capitalized, lengths_text }
@@ -15,7 +14,7 @@ pub view Fields(draft: Draft) {
   <div class="fields">
     <label>
       "Bone"
-      <select value={draft.bone} on.change={bench.choose(Choices { bone: value })}>
+      <select value={draft.bone} on.change={if value is some(bone) { bench.choose(:bone(bone)) }}>
         if draft.bone is none { <option value="">"Choose…"</option> }
         for bone in Bone.all {
           <option value={bone.name}>{capitalized(bone.label)}</option>
@@ -44,8 +43,8 @@ view GenusField(draft: Draft) {
       no_options=""
       text={draft.genus}
       options={genera_to_offer(draft, quarry.genera)}
-      on.input={bench.type_genus(value)}
-      on.pick={bench.type_genus(value else "")}
+      on.input={bench.choose(:genus(value))}
+      on.pick={bench.choose(:genus(value else ""))}
     >
       view row(genus) { {genus_text(genus)} }
     </Combobox>
@@ -71,7 +70,7 @@ view SideField(draft: Draft) {
     } else {
       <div class="segmented" role="group" aria-labelledby="side-label">
         for side in [Side.left, :unknown, :right] {
-          <button aria-pressed={draft.side == side} on.click={bench.choose(Choices { side })}>
+          <button aria-pressed={draft.side == side} on.click={bench.choose(:side(side))}>
             {capitalized(side.name)}
           </button>
         }
@@ -92,8 +91,6 @@ view SizeField(draft: Draft) {
     @range = Range { low: @lengths.low, high: @lengths.high }
   }
 
-  fn judge(judged: Lengths?) { bench.choose(Choices { judged_lengths: some(judged) }) }
-
   <div class="field size">
     <span>"Animal's length " <output>{lengths_text(@lengths)}</output></span>
     <Slider
@@ -103,15 +100,15 @@ view SizeField(draft: Draft) {
       min={shortest}
       max={longest}
       value={edit @range}
-      on.input={judge(Lengths { low: @range.low, high: @range.high })}
+      on.input={bench.choose(:size(Lengths { low: @range.low, high: @range.high }))}
     />
     <small>
       <span class="source">{size_source(draft)}</span>
       if draft.judged_lengths is not none and draft.measured_lengths() is not none {
-        <button class="link" on.click={judge(none)}>"Use its width"</button>
+        <button class="link" on.click={bench.choose(:size_from_width)}>"Use its width"</button>
       }
       if @lengths != any_length {
-        <button class="link" on.click={judge(any_length)}>"Can't tell"</button>
+        <button class="link" on.click={bench.choose(:size(any_length))}>"Can't tell"</button>
       }
     </small>
   </div>

@@ -3,7 +3,6 @@ import ../art/bone_shapes { outline_of }
 import ../art/dinosaur { placement_of }
 import ../bench
 import ../rules/bones { Bone, portion_count }
-import ../rules/form { Choices }
 import ../rules/fragment { Span, whole_bone }
 import ./banner { Silhouette }
 import ./bone_picture { BonePicture }
@@ -28,9 +27,7 @@ pub view Tray(bone: Bone?, portions: Span?) {
       </div>
       <p class="tray-hint">
         "Mark each portion of which more than half is there."
-        <button class="link" on.click={bench.choose(Choices { portions: whole_bone })}>
-          "Mark all"
-        </button>
+        <button class="link" on.click={bench.choose(:portions(whole_bone))}>"Mark all"</button>
       </p>
     } else {
       <p class="no-bone">"Choose a bone below to see its outline, or set this fragment aside."</p>
