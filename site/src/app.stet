@@ -1,9 +1,11 @@
 import icons { Icon }
 import widgets/tabs
 import widgets/tooltips { Tooltips }
-import ./bench { Screen }
+import ./changes
 import ./commands
+import ./news
 import ./quarry
+import ./screens { Screen }
 import ./views/banner { Banner }
 import ./views/bone_picture { Cuts }
 import ./views/bone_table { BoneTable }
@@ -43,18 +45,18 @@ view Screens() {
         id="screens"
         aria-label="Screens"
         items={Screen.all}
-        selected={bench.screen}
-        on.select={bench.show(value)}
+        selected={screens.current}
+        on.select={screens.show(value)}
       >
         view label(screen) { {screen.label} }
       </tabs.Tabs>
-      <p class="news" role="status">{bench.news}</p>
+      <p class="news" role="status">{news.line}</p>
       <button
         class="ghost icon"
         aria-label="Undo"
         data-tip="Undo"
         disabled={not quarry.can_undo}
-        on.click={bench.undo()}
+        on.click={changes.undo()}
       >
         <Icon name={icons.undo_2}/>
       </button>
@@ -63,13 +65,13 @@ view Screens() {
         aria-label="Redo"
         data-tip="Redo"
         disabled={not quarry.can_redo}
-        on.click={bench.redo()}
+        on.click={changes.redo()}
       >
         <Icon name={icons.redo_2}/>
       </button>
     </div>
     <tabs.Panel id="screens">
-      match bench.screen {
+      match screens.current {
         :identify => <Identify/>
         :skeletons => <Mounts/>
         :catalog => <CatalogTable/>

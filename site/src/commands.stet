@@ -1,8 +1,10 @@
 // The keyboard's shortcuts.
 import widgets/shortcuts { Command, Listener }
 import ./bench
+import ./changes
 import ./rules/bones { Portion, portion_count }
 import ./rules/fragment { Side }
+import ./screens
 
 pub type Action = confirm | skip | set_aside | choose(Side) | toggle(Portion) | undo | redo | help
 
@@ -33,7 +35,7 @@ pub var shows_help = false
 // A key that's held down would confirm one entry after another, so it acts only once.
 pub fn hear(key: KeyEvent) {
   if key.repeat { return }
-  available = if bench.screen == :identify { all } else { anywhere }
+  available = if screens.current == :identify { all } else { anywhere }
   if @listener.press(key, available) is some(action) { run(action) }
 }
 
@@ -44,8 +46,8 @@ pub fn run(action: Action) {
     :set_aside => bench.set_aside()
     :choose(side) => bench.choose(:side(side))
     :toggle(portion) => bench.toggle(portion)
-    :undo => bench.undo()
-    :redo => bench.redo()
+    :undo => changes.undo()
+    :redo => changes.redo()
     :help => @shows_help = true
   }
 }

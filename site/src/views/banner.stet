@@ -1,8 +1,8 @@
 // The top of the page, which has the count, a herd of that many, and each genus's figure.
 import ../art/dinosaur { body_height, body_length, body_parts }
-import ../bench
 import ../quarry
 import ../rules/skeletons { Skeleton }
+import ../screens
 
 // The herd is drawn in half meters, as lengths are.
 const min_scene_width = 54.0
@@ -35,12 +35,12 @@ view Figures() {
 
   <ul class="figures" aria-label="The fewest animals of each genus">
     for figure in quarry.census.figures {
-      is_shown = bench.figure?.genus == figure.genus
+      is_shown = screens.figure?.genus == figure.genus
       <li>
         <button
           class="plain"
           aria-pressed={is_shown}
-          on.click={bench.show_evidence(if is_shown { none } else { figure.genus })}
+          on.click={screens.show_evidence(if is_shown { none } else { figure.genus })}
         >
           <i>{figure.genus}</i> " " <b>"{figure.census.count}"</b>
         </button>

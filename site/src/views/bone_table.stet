@@ -1,11 +1,11 @@
 // The table of what was found of each bone, for the whole quarry or the chosen genus.
 import fields
 import extra/data_table { column }
-import ../bench
 import ../quarry
 import ../rules/bone_rows { BoneRow, Counts, rows_by_bone, total_of }
 import ../rules/bones { Bone }
 import ../rules/wording { capitalized }
+import ../screens
 import ./evidence { Specimen }
 
 // The total has no bone.
@@ -31,12 +31,12 @@ const columns = [
 ]
 
 pub view BoneTable() {
-  live rows = rows_by_bone(bench.figure?.census.finds else quarry.census.finds)
+  live rows = rows_by_bone(screens.figure?.census.finds else quarry.census.finds)
 
   <div class="bones">
     <h2>
       "Bones of "
-      if bench.figure?.genus is some(genus) { <i>{genus}</i> } else { "the whole quarry" }
+      if screens.figure?.genus is some(genus) { <i>{genus}</i> } else { "the whole quarry" }
     </h2>
     if @rows.is_empty() {
       <p class="empty">"Nothing is confirmed yet. Confirm a fragment to start the table."</p>
@@ -50,7 +50,9 @@ pub view BoneTable() {
         "The one exception: two entries that could be parts of one bone, by all that's recorded of "
         "them, never count as two animals. Choose a bone to see its entries."
       </p>
-      if @rows.first_where(it => it.bone == bench.chosen_bone) is some(row) { <Entries row={row}/> }
+      if @rows.first_where(it => it.bone == screens.chosen_bone) is some(row) {
+        <Entries row={row}/>
+      }
     }
   </div>
 }
@@ -64,8 +66,8 @@ view Lines(rows: [BoneRow]) {
       if field == "name" and line.bone is some(bone) {
         <button
           class="link"
-          aria-current={bench.chosen_bone == bone}
-          on.click={bench.choose_bone(bone)}
+          aria-current={screens.chosen_bone == bone}
+          on.click={screens.choose_bone(bone)}
         >
           {line.name}
         </button>

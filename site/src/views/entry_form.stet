@@ -1,6 +1,6 @@
 // The dialog that adds an entry to the catalog, or corrects what the field crew wrote.
 import widgets/dialog { AlertDialog }
-import ../bench
+import ../changes
 import ../rules/catalog { Entry, Gone, Refusal, Width, max_entries, max_width }
 
 // `original` is none for a new entry.
@@ -18,13 +18,13 @@ pub view EntryForm(original: Entry?, on.close) {
     }
 
     if original is some(seen) {
-      bench.correct(seen, @note.trim(), measured) catch gone {
+      changes.correct(seen, @note.trim(), measured) catch gone {
         @problem = explain_loss(gone)
         return
       }
     } else {
       entry = Entry { number: @number.trim(), note: @note.trim(), width: measured }
-      bench.add(entry) catch refusal {
+      changes.add(entry) catch refusal {
         @problem = explain(refusal)
         return
       }
@@ -34,7 +34,7 @@ pub view EntryForm(original: Entry?, on.close) {
   }
 
   fn remove(seen: Entry) {
-    bench.remove(seen) catch gone {
+    changes.remove(seen) catch gone {
       @problem = explain_loss(gone)
       return
     }

@@ -8,11 +8,12 @@ import ../rules/fragment { Clash, Find, Fragment, Lengths, Span, clash_between }
 import ../rules/genus { Genus }
 import ../rules/tally { Group, Landmark }
 import ../rules/wording { animals_text, bone_text, fragment_title, lengths_text, meters }
+import ../screens
 import ./bone_picture { BonePicture }
 
 pub view Evidence() {
-  live genus = bench.figure?.genus
-  live census = bench.figure?.census else quarry.census
+  live genus = screens.figure?.genus
+  live census = screens.figure?.census else quarry.census
 
   <aside class="evidence" aria-labelledby="evidence-title">
     <h2 id="evidence-title" tabindex="-1">
@@ -21,7 +22,9 @@ pub view Evidence() {
     </h2>
     if @genus is not none {
       <p>
-        <button class="link" on.click={bench.show_evidence(none)}>"Back to the whole count"</button>
+        <button class="link" on.click={screens.show_evidence(none)}>
+          "Back to the whole count"
+        </button>
       </p>
     }
     if @census.count == 0 {

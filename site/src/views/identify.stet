@@ -2,6 +2,7 @@
 import ../bench
 import ../quarry
 import ../rules/wording { animals_text }
+import ../screens
 import ./examination { Examination }
 import ./quarry_menu { begin, download }
 import ./queue_list { QueueList }
@@ -28,7 +29,7 @@ pub view Identify() {
             <p>"They prove at least {animals_text(quarry.census.count)}."</p>
           }
           <div class="row">
-            <button class="primary" on.click={bench.show(:skeletons)}>"See the skeletons"</button>
+            <button class="primary" on.click={screens.show(:skeletons)}>"See the skeletons"</button>
             <button on.click={download()}>"Download the catalog"</button>
             <button on.click={begin(:adding)}>"Add a fragment"</button>
           </div>

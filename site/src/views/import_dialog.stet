@@ -1,7 +1,7 @@
 // Reads a field crew's spreadsheet, and asks what to do with it before anything changes.
 import uploads { DropZone, FileButton }
 import widgets/dialog { Dialog }
-import ../bench
+import ../changes
 import ../quarry
 import ../rules/catalog { Catalog, max_entries }
 import ../rules/catalog_csv { read_catalog }
@@ -24,7 +24,7 @@ pub view ImportDialog(on.close) {
   }
 
   fn add_all(catalog: Catalog) {
-    bench.merge(catalog) catch _ {
+    changes.merge(catalog) catch _ {
       @reading = :refused("Together, they'd have more than {max_entries} entries.")
       return
     }
@@ -33,7 +33,7 @@ pub view ImportDialog(on.close) {
   }
 
   fn replace_by(catalog: Catalog) {
-    bench.start_over(catalog)
+    changes.start_over(catalog)
     on.close()
   }
 

@@ -3,7 +3,7 @@ import browser
 import icons { Icon }
 import widgets/dialog { Dialog }
 import widgets/menus { Menu, MenuItem }
-import ../bench
+import ../changes
 import ../quarry
 import ../rules/catalog { Catalog, Entry }
 import ../rules/catalog_csv { write_catalog }
@@ -55,7 +55,7 @@ view LoadSample(on.close) {
   <ReplaceQuestion
     title="Load the sample quarry?"
     on.replace={
-      bench.start_over(sample_catalog())
+      changes.start_over(sample_catalog())
       on.close()
     }
     on.close={on.close()}
@@ -68,7 +68,7 @@ view NewQuarry(on.close) {
   <Dialog aria-labelledby="new-title" on.close={on.close()}>
     <form
       on.submit={
-        bench.start_over(Catalog(@name.trim()))
+        changes.start_over(Catalog(@name.trim()))
         on.close()
       }
     >

@@ -1,6 +1,6 @@
 // The dialog that renames a genus on every entry that has it.
 import widgets/dialog { Dialog }
-import ../bench
+import ../changes
 import ../quarry
 import ../rules/genus { Genus, read_genus }
 
@@ -20,7 +20,7 @@ pub view RenameDialog(on.close) {
       return
     }
 
-    bench.rename_genus(genus, to)
+    changes.rename_genus(genus, to)
     on.close()
   }
 
