@@ -8,7 +8,7 @@ import ../quarry
 import ../rules/catalog { Catalog, Entry }
 import ../rules/catalog_csv { write_catalog }
 import ../rules/sample { sample_catalog }
-import ./entry_form { EntryForm }
+import ./entry_dialog { EntryDialog }
 import ./import_dialog { ImportDialog }
 import ./rename_dialog { RenameDialog }
 import ./replace_question { ReplaceQuestion, ReplacementWarning }
@@ -38,8 +38,12 @@ pub view QuarryDialogs() {
   current = @chore else return
 
   match current {
-    :adding => <EntryForm key="new" original={none} on.close={@chore = none}/>
-    :correcting(entry) => <EntryForm key={entry.number} original={entry} on.close={@chore = none}/>
+    :adding => <EntryDialog key="new" original={none} on.close={@chore = none}/>
+    :correcting(entry) => <EntryDialog
+      key={entry.number}
+      original={entry}
+      on.close={@chore = none}
+    />
     :renaming => <RenameDialog on.close={@chore = none}/>
     :importing => <ImportDialog on.close={@chore = none}/>
     :starting => <NewQuarry on.close={@chore = none}/>

@@ -4,7 +4,7 @@ import ../changes
 import ../rules/catalog { Entry, Gone, Refusal, Width, max_entries, max_width }
 
 // `original` is none for a new entry.
-pub view EntryForm(original: Entry?, on.close) {
+pub view EntryDialog(original: Entry?, on.close) {
   var number: Text = original?.number else ""
   var note: Text = original?.note else ""
   var width = (original?.width).map(it => "{it}") else ""
