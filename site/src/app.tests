@@ -1,5 +1,5 @@
-import test_tabs { css, open_tab, role, wait }
-import ./pages { confirmed, drop_file, headline, listed_genera, on_bench, open_with, pick }
+import test_tabs { css, open_tab, role }
+import ./pages { confirmed, headline, import_as_the_quarry, listed_genera, on_bench, open_with }
 import ./rules/catalog { Entry }
 import ./rules/examples { piece }
 
@@ -27,11 +27,7 @@ const north_pit = """
 // README.md shows this, so change both together.
 test "a small file is counted, and the count comes with its specimens" {
   tab = open_tab("/")
-  pick(tab, "Import a catalog…")
-  drop_file(tab, "north.csv", north_pit)
-  tab.click("Replace quarry")
-  wait(1s)
-  tab.click("Replace")
+  import_as_the_quarry(tab, "north", north_pit)
   for (number, count) in [
     ("F1", "1 animal"), ("F3", "2 animals"), ("T1", "3 animals"), ("F2", "3 animals"),
   ] {

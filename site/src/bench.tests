@@ -1,6 +1,9 @@
 import random
 import test_tabs { BrowserTab, css, role }
-import ./pages { chosen_side, confirmed, headline, marked_portions, on_bench, open_with }
+import ./pages {
+  chosen_side, confirmed, correct, headline, marked_portions, on_bench, open_from_catalog,
+  open_with,
+}
 import ./rules/examples { piece }
 
 with test_tabs
@@ -126,9 +129,7 @@ test "the bench says which bone isn't counted, until the note is corrected" {
   tab.click("Skip")
   expect tab.texts(css(".suggestions")) == ["The note doesn't suggest a bone."]
   tab.click("Skip")
-  tab.click("Edit entry")
-  tab.type("Field note", "Left femur, head, under a rib")
-  tab.click("Save")
+  correct(tab, note: "Left femur, head, under a rib")
   expect tab.texts(css(".suggestion b")) == ["Left femur"] and tab.count(css(".suggestions p")) == 0
 }
 
@@ -149,9 +150,7 @@ test "a femur that lost its head isn't filled in as a second head" {
 test "correcting a width keeps what was filled in by hand, and the size follows it" {
   tab = open_with([known, noted("A", "Left femur, head")])
   tab.click("Unknown")
-  tab.click("Edit entry")
-  tab.type("Greatest width, in mm", "205")
-  tab.click("Save")
+  correct(tab, width: "205")
   expect chosen_side(tab) == "Unknown" and tab.texts(css("output")) == ["6.5–9 m"]
   expect tab.is_visible("The count would stay at 1.")
 }
@@ -175,19 +174,13 @@ fn take_detour(tab: BrowserTab, detour: Detour, step: Int) {
     :set_aside => ["Set aside"]
     :requeue => ["Requeue"]
     :skip => ["Skip"]
-    :correct_note | :correct_width => {
-      tab.click("Edit entry")
-      if detour == :correct_note { tab.type("Field note", "Left femur, head, bag {step}") }
-      if detour == :correct_width { tab.type("Greatest width, in mm", "{150 + step}") }
-      tab.click("Save")
-      return
-    }
+    :correct_note => return correct(tab, note: "Left femur, head, bag {step}")
+    :correct_width => return correct(tab, width: "{150 + step}")
   }
 
   offered = tab.texts(css(".decision button:enabled"))
   if buttons.first_where(it => offered.has(it)) is some(button) { tab.click(role(:button, button)) }
-  tab.click("Catalog")
-  tab.click(css("td .link"))
+  open_from_catalog(tab, "A")
 }
 
 test "whatever is done to an entry, its form is as it was last filled in" {

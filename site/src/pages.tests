@@ -1,6 +1,6 @@
 // Helpers for the page tests.
 import json
-import test_tabs { BrowserTab, css, open_blank_tab }
+import test_tabs { BrowserTab, css, open_blank_tab, role, wait }
 import ./rules/catalog { Catalog, Entry, Width }
 import ./rules/examples { piece }
 import ./rules/fragment { Fragment }
@@ -29,6 +29,14 @@ pub fn open_from_catalog(tab: BrowserTab, number: Str) {
   tab.click(css("td .link", text: number))
 }
 
+// Opens Edit on the bench's entry, types just the fields that are given, and saves.
+pub fn correct(tab: BrowserTab, note: Str? = none, width: Str? = none) {
+  tab.click("Edit entry")
+  if note is some(text) { tab.type("Field note", text) }
+  if width is some(text) { tab.type("Greatest width, in mm", text) }
+  tab.click("Save")
+}
+
 pub fn pick(tab: BrowserTab, item: Str) {
   tab.click("Quarry")
   tab.click(item)
@@ -37,6 +45,21 @@ pub fn pick(tab: BrowserTab, item: Str) {
 pub fn drop_file(tab: BrowserTab, name: Str, bytes: [u8]) {
   tab.add_file(name, "text/csv", bytes)
   tab.drop_files(css(".drop-zone"), [name])
+}
+
+pub fn offer_file(tab: BrowserTab, name: Str, bytes: [u8]) {
+  pick(tab, "Import a catalog…")
+  drop_file(tab, name, bytes)
+}
+
+// A press that came too soon after "Replace quarry" would be taken for half of a double click.
+pub fn import_as_the_quarry(tab: BrowserTab, name: Str, sheet: Str) {
+  offer_file(tab, "{name}.csv", sheet)
+  tab.click("Replace quarry")
+  if tab.count(role(:button, "Replace")) == 1 {
+    wait(1s)
+    tab.click("Replace")
+  }
 }
 
 pub fn load_the_sample(tab: BrowserTab) {

@@ -1,7 +1,8 @@
 import json
-import test_tabs { BrowserTab, css, open_tab, role, wait }
+import test_tabs { BrowserTab, css, open_tab, role }
 import ../pages {
-  confirmed, headline, load_the_sample, on_bench, open_with, open_with_note, pick, progress,
+  confirmed, correct, headline, import_as_the_quarry, load_the_sample, on_bench, open_from_catalog,
+  open_with, open_with_note, pick, progress,
 }
 import ../rules/catalog { Catalog }
 import ../rules/catalog_csv { read_catalog, write_catalog }
@@ -79,15 +80,10 @@ fn carry_out(tab: BrowserTab, meanwhile: Meanwhile) {
   match meanwhile {
     :confirm => tab.click("Confirm")
     :set_aside => tab.click("Set aside")
-    :new_note | :new_width | :remove => {
-      tab.click("Edit entry")
-      if meanwhile == :new_note { tab.type("Field note", "Theirs") }
-      if meanwhile == :new_width { tab.type("Greatest width, in mm", "99") }
-      tab.click(if meanwhile == :remove { "Remove" } else { "Save" })
-    }
-    :new_quarry => {
-      for button in ["Quarry", "Load the sample…", "Replace"] { tab.click(button) }
-    }
+    :new_note => correct(tab, note: "Theirs")
+    :new_width => correct(tab, width: "99")
+    :remove => for button in ["Edit entry", "Remove"] { tab.click(button) }
+    :new_quarry => load_the_sample(tab)
   }
 }
 
@@ -134,20 +130,9 @@ fn open_beside_a_femur(width: Width) -> BrowserTab {
   tab
 }
 
-fn open_b(tab: BrowserTab) {
-  tab.click("Catalog")
-  tab.click(css("td .link", text: "B"))
-}
-
 fn confirm_b(tab: BrowserTab) {
   tab.click("Confirm")
-  open_b(tab)
-}
-
-fn correct_width(tab: BrowserTab, width: Str) {
-  tab.click("Edit entry")
-  tab.type("Greatest width, in mm", width)
-  tab.click("Save")
+  open_from_catalog(tab, "B")
 }
 
 // The slider is in half meters.
@@ -166,12 +151,12 @@ test "a mistyped width stops proving an animal once it's corrected, until that's
   tab = open_beside_a_femur(120)
   confirm_b(tab)
   expect headline(tab) == "At least 2 animals"
-  correct_width(tab, "220")
+  correct(tab, width: "220")
   expect headline(tab) == "At least 1 animal" and confirmed_size(tab) == "7–9 m. From its width."
   expect tab.texts(css(".news")) == ["B is corrected. The count fell to 1 animal."]
   if each("reload", "undo") == "reload" {
     tab.reload()
-    open_b(tab)
+    open_from_catalog(tab, "B")
     expect headline(tab) == "At least 1 animal" and confirmed_size(tab) == "7–9 m. From its width."
   } else {
     tab.click("Undo")
@@ -183,13 +168,13 @@ test "a mistyped width stops proving an animal once it's corrected, until that's
 test "a width that's blank or doesn't suit the bone gives any size, until it's corrected again" {
   tab = open_beside_a_femur(120)
   confirm_b(tab)
-  correct_width(tab, "")
+  correct(tab, width: "")
   expect confirmed_size(tab) == "any size. It wasn't measured."
   expect headline(tab) == "At least 1 animal"
-  correct_width(tab, "22")
+  correct(tab, width: "22")
   expect confirmed_size(tab) == "any size. Its width doesn't suit this bone."
   expect tab.texts(css(".news")) == ["B is corrected."]
-  correct_width(tab, "120")
+  correct(tab, width: "120")
   expect confirmed_size(tab) == "3.5–5 m. From its width."
   expect tab.texts(css(".news")) == ["B is corrected. The count rose to 2 animals."]
 }
@@ -200,10 +185,7 @@ test "a corrected width is read by the bone and portions that were confirmed, an
   confirm_b(tab)
   expect headline(tab) == "At least 2 animals"
   expect confirmed_size(tab) == "3.5–4.5 m. From its width."
-  tab.click("Edit entry")
-  tab.type("Field note", "Left ulna")
-  tab.type("Greatest width, in mm", "80")
-  tab.click("Save")
+  correct(tab, note: "Left ulna", width: "80")
   expect headline(tab) == "At least 1 animal" and confirmed_size(tab) == "7–9 m. From its width."
   tab.click("Catalog")
   expect tab.is_visible("Right tibia, midshaft")
@@ -213,7 +195,7 @@ test "a size that was set by hand outlasts a corrected width" {
   tab = open_beside_a_femur(120)
   set_size(tab, 6, 8)
   confirm_b(tab)
-  correct_width(tab, "220")
+  correct(tab, width: "220")
   expect headline(tab) == "At least 2 animals" and confirmed_size(tab) == "3–4 m. Set by hand."
 }
 
@@ -221,7 +203,7 @@ test "a size that couldn't be told stays open when the width is corrected" {
   tab = open_beside_a_femur(120)
   tab.click("Can't tell")
   confirm_b(tab)
-  correct_width(tab, "220")
+  correct(tab, width: "220")
   expect confirmed_size(tab) == "any size. Set by hand."
 }
 
@@ -230,7 +212,7 @@ test "a size that another tab has just set by hand outlasts a corrected width" {
   confirm_b(first)
   first.click("Edit entry")
   second = open_tab("/")
-  open_b(second)
+  open_from_catalog(second, "B")
   set_size(second, 6, 8)
   second.click("Save changes")
   first.type("Greatest width, in mm", "220")
@@ -243,8 +225,8 @@ test "a size follows a corrected width even if another tab has just corrected th
   confirm_b(first)
   first.click("Edit entry")
   second = open_tab("/")
-  open_b(second)
-  correct_width(second, "100")
+  open_from_catalog(second, "B")
+  correct(second, width: "100")
   first.type("Greatest width, in mm", "220")
   first.click("Save")
   expect confirmed_size(second) == "7–9 m. From its width."
@@ -255,7 +237,7 @@ test "the form doesn't hold on to a size that a correction has changed" {
   set_size(tab, 6, 10)
   set_size(tab, 7, 10)
   confirm_b(tab)
-  correct_width(tab, "220")
+  correct(tab, width: "220")
   expect confirmed_size(tab) == "7–9 m. From its width."
 }
 
@@ -273,7 +255,7 @@ test "however a size was chosen, the form shows what's confirmed after each corr
   confirm_b(tab)
   var size = lengths_text(Lengths { low, high }), last_given = "3.5–5 m"
   for (width, given) in widths_and_sizes {
-    correct_width(tab, width)
+    correct(tab, width: width)
     if size == last_given { size = given }
     last_given = given
     shown = confirmed_size(tab)
@@ -285,32 +267,21 @@ test "a size that its width doesn't give outlasts opening the quarry and correct
   tibia = piece(:tibia, :left, 0, 0, low: 7, high: 10)
   entry = Entry { number: "B", note: "Left tibia", width: 220, status: :confirmed(tibia) }
   tab = open_with(read_catalog("Imported", write_catalog([entry])).entries())
-  open_b(tab)
-  tab.click("Edit entry")
-  tab.type("Field note", "Left tibia, cnemial crest")
-  tab.click("Save")
+  open_from_catalog(tab, "B")
+  correct(tab, note: "Left tibia, cnemial crest")
   expect confirmed_size(tab) == "3.5–5 m. Set by hand."
-}
-
-fn import_as_the_quarry(tab: BrowserTab, name: Str, entry: Entry) {
-  for button in ["Quarry", "Import a catalog…"] { tab.click(button) }
-  tab.add_file("{name}.csv", "text/csv", write_catalog([entry]).bytes)
-  tab.drop_files(css(".drop-zone"), ["{name}.csv"])
-  tab.click("Replace quarry")
-  if tab.count(role(:button, "Replace")) == 1 {
-    wait(1s)
-    tab.click("Replace")
-  }
 }
 
 const replaced = "Nothing was done. Another tab has replaced this entry, or its whole quarry."
 
 test "Edit doesn't reach into a quarry that has taken the place of its own" {
   (first, second) = (open_with([]), open_tab("/"))
-  import_as_the_quarry(first, "north", Entry { number: "1", note: "Left femur, head" })
+  import_as_the_quarry(first, "north", write_catalog([
+    Entry { number: "1", note: "Left femur, head" },
+  ]))
   first.click("Edit entry")
   tibia = Entry { ..confirmed("1", piece(:tibia, :left, 0, 4)), note: "Left tibia" }
-  import_as_the_quarry(second, "south", tibia)
+  import_as_the_quarry(second, "south", write_catalog([tibia]))
   south = second.stored(:local, "catalog")
   first.type("Field note", "Right femur, head")
   first.click(each("Remove", "Save"))
@@ -324,11 +295,11 @@ type Swap = by_import | by_sample | by_hand
 // Puts a new entry where the sample's first in the queue was, alike in all that can be seen.
 fn swap_for_a_twin(tab: BrowserTab, swap: Swap, twin: Entry) {
   match swap {
-    :by_import => import_as_the_quarry(tab, sample_catalog().name, twin)
-    :by_sample => carry_out(tab, :new_quarry)
+    :by_import => import_as_the_quarry(tab, sample_catalog().name, write_catalog([twin]))
+    :by_sample => load_the_sample(tab)
     :by_hand => {
       carry_out(tab, :remove)
-      for button in ["Quarry", "Add a fragment…"] { tab.click(button) }
+      pick(tab, "Add a fragment…")
       tab.type("Catalog number", twin.number)
       tab.type("Field note", twin.note)
       tab.type("Greatest width, in mm", twin.width.map(it => "{it}") else "")
@@ -340,7 +311,7 @@ fn swap_for_a_twin(tab: BrowserTab, swap: Swap, twin: Entry) {
 test "Edit changes only the entry that it was opened on, however like it another is" {
   set_time_limit(120s)
   first = open_tab("/")
-  if each("first visit", "loaded") == "loaded" { carry_out(first, :new_quarry) }
+  if each("first visit", "loaded") == "loaded" { load_the_sample(first) }
   twin = sample_catalog().get(on_bench(first)) else panic("the sample is open")
   first.click("Edit entry")
   second = open_tab("/")

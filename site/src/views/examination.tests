@@ -1,8 +1,8 @@
 import random
 import test_tabs { BrowserTab, css, open_tab, role }
 import ../pages {
-  chosen_side, drop_file, headline, load_the_sample, marked_portions, on_bench, open_from_catalog,
-  open_with, open_with_note, pick,
+  chosen_side, correct, headline, load_the_sample, marked_portions, offer_file, on_bench,
+  open_from_catalog, open_with, open_with_note,
 }
 
 with test_tabs
@@ -27,9 +27,7 @@ test "a note that doesn't give its portions plainly has none marked" {
 
 test "a femur whose head has eroded away is no second animal, once its condyles are marked" {
   tab = open_with_note("Left femur, head eroded away")
-  tab.click("Edit entry")
-  tab.type("Greatest width, in mm", "200")
-  tab.click("Save")
+  correct(tab, width: "200")
   expect marked_portions(tab) == []
   tab.click("condyles")
   expect tab.texts(css("output")) == ["7–9 m"]
@@ -102,8 +100,7 @@ test "every word of doubt leaves the side open, and only some leave the bone ope
 
 test "an imported row's bone goes before its note, whose side is then a later mention's" {
   tab = open_with_note("Left femur, head")
-  pick(tab, "Import a catalog…")
-  drop_file(tab, "June.csv", "number,note,width_mm,bone,side\nC,\"Left femur, head\",210,femur,\n")
+  offer_file(tab, "June.csv", "number,note,width_mm,bone,side\nC,\"Left femur, head\",210,femur,\n")
   tab.click("Add entries")
   open_from_catalog(tab, "C")
   expect tab.texts(css(".entry .note")) == ["“femur, Left femur, head”"]
@@ -111,21 +108,10 @@ test "an imported row's bone goes before its note, whose side is then a later me
   expect marked_portions(tab) == ["head"] and tab.texts(css("output")) == ["7–9 m"]
 }
 
-fn correct(tab: BrowserTab, field: Str, text: Str) {
-  tab.click("Edit entry")
-  tab.type(field, text)
-  tab.click("Save")
-}
-
-fn open_a2(tab: BrowserTab) {
-  tab.click("Catalog")
-  tab.click(css("td .link", text: "A2"))
-}
-
 test "a form follows a corrected note, though a genus was typed" {
   tab = open_with_note("Left femur, head")
   tab.type("Genus", "Allosaurus")
-  correct(tab, "Field note", "Right femur, head")
+  correct(tab, note: "Right femur, head")
   expect (chosen_side(tab), tab.value("Genus")) == ("Right", "Allosaurus")
   tab.click("Confirm")
   expect tab.is_visible("A2 is confirmed.") and headline(tab) == "At least 1 animal"
@@ -134,7 +120,7 @@ test "a form follows a corrected note, though a genus was typed" {
 test "a note that's corrected to a rib leaves only what was set by hand" {
   tab = open_with_note("Left femur, head")
   tab.type("Genus", "Allosaurus")
-  correct(tab, "Field note", "Rib")
+  correct(tab, note: "Rib")
   expect (tab.value("Bone"), tab.value("Genus")) == ("", "Allosaurus")
   expect tab.is_disabled("Confirm")
   tab.type("Bone", "femur")
@@ -145,16 +131,16 @@ test "a side that was chosen stays, while the portions follow a corrected note" 
   tab = open_with_note("Left femur, head")
   side = each("Unknown", "Left")
   tab.click(side)
-  correct(tab, "Field note", "Right femur, condyles")
+  correct(tab, note: "Right femur, condyles")
   expect chosen_side(tab) == side and marked_portions(tab) == ["condyles"]
 }
 
 test "a set-aside entry keeps its side through Close, and through Undo" {
   tab = open_with_note("Left femur, head")
   for button in ["Right", "Set aside"] { tab.click(button) }
-  open_a2(tab)
+  open_from_catalog(tab, "A2")
   tab.click("Close")
-  open_a2(tab)
+  open_from_catalog(tab, "A2")
   expect chosen_side(tab) == "Right"
   for button in ["Requeue", "Confirm"] {
     tab.click(button)
@@ -166,7 +152,7 @@ test "a set-aside entry keeps its side through Close, and through Undo" {
 test "a side that was chosen outlasts another tab's correction" {
   (first, second) = (open_with_note("Left femur, head"), open_tab("/"))
   first.click("Right")
-  correct(second, "Greatest width, in mm", "208")
+  correct(second, width: "208")
   expect chosen_side(first) == "Right" and first.texts(css("output")) == ["6.5–9 m"]
   first.click("Confirm")
   expect first.is_visible("A2 is confirmed.") and headline(first) == "At least 1 animal"
@@ -241,7 +227,7 @@ test "whatever happens, an unconfirmed form has what was set by hand, and else i
   set_time_limit(180s)
   (tab, other) =
     (open_with([Entry { number: "A2", note: readings[0].0, width: 210 }]), open_tab("/"))
-  open_a2(other)
+  open_from_catalog(other, "A2")
   var rng = random.new(each(1, 2, 3)), by_hand = Filled {}, once_confirmed = Filled {}
   for step in 0..40 {
     move = Move.all[rng.below(Move.all.size)]
@@ -269,9 +255,9 @@ test "whatever happens, an unconfirmed form has what was set by hand, and else i
         tab.type("Genus", by_hand.genus else "")
         tab.press("escape")
       }
-      :note => correct(tab, "Field note", readings[rng.below(4)].0)
-      :their_note => correct(other, "Field note", readings[rng.below(4)].0)
-      :their_width => correct(other, "Greatest width, in mm", "{150 + step}")
+      :note => correct(tab, note: readings[rng.below(4)].0)
+      :their_note => correct(other, note: readings[rng.below(4)].0)
+      :their_width => correct(other, width: "{150 + step}")
       :confirm => if press(tab, ["Confirm"]) { by_hand = Filled {} }
       :decide => if press(tab, ["Requeue", "Set aside"]) and is_confirmed { by_hand = Filled {} }
       :close => _ = press(tab, ["Close", "Skip"])
@@ -279,7 +265,7 @@ test "whatever happens, an unconfirmed form has what was set by hand, and else i
       :redo => _ = press(tab, ["Redo"])
     }
 
-    if on_bench(tab) != "A2" { open_a2(tab) }
+    if on_bench(tab) != "A2" { open_from_catalog(tab, "A2") }
     if tab.texts(css(".entry .badge")) == ["Confirmed"] {
       expect (step, move, tab.is_disabled("Save changes")) == (step, move, true)
       once_confirmed = filled_in(tab)
@@ -293,25 +279,25 @@ test "whatever happens, an unconfirmed form has what was set by hand, and else i
 test "a suggestion that was picked counts as set by hand" {
   tab = open_with_note("Left femur, head")
   tab.click(css(".suggestion"))
-  correct(tab, "Field note", "Right tibia, malleoli")
+  correct(tab, note: "Right tibia, malleoli")
   expect filled_in(tab) == Filled { bone: "femur", side: "Left", portions: [0], genus: "" }
 }
 
 test "what was once confirmed counts as set by hand, even if that was in another tab" {
   (first, second) = (open_with_note("Left femur, head"), open_tab("/"))
   for button in ["Right", "Confirm"] { second.click(button) }
-  open_a2(second)
+  open_from_catalog(second, "A2")
   second.click("Requeue")
-  correct(first, "Field note", "Tibia, malleoli")
+  correct(first, note: "Tibia, malleoli")
   expect filled_in(first) == Filled { bone: "femur", side: "Right", portions: [0], genus: "" }
 }
 
 test "closing a confirmed entry drops its unsaved changes" {
   tab = open_with_note("Left femur, head")
   tab.click("Confirm")
-  open_a2(tab)
+  open_from_catalog(tab, "A2")
   for button in ["Right", "Close"] { tab.click(button) }
-  open_a2(tab)
+  open_from_catalog(tab, "A2")
   expect chosen_side(tab) == "Left" and tab.is_disabled("Save changes")
   tab.click("Requeue")
   expect chosen_side(tab) == "Left"
@@ -332,7 +318,7 @@ test "a new entry doesn't get the form of one that had its number" {
 test "a form doesn't outlast another tab's replacing the quarry" {
   (first, second) = (open_tab("/"), open_tab("/"))
   first.click("Right")
-  for button in ["Quarry", "Load the sample…", "Replace"] { second.click(button) }
+  load_the_sample(second)
   expect on_bench(first) == "CW-022" and chosen_side(first) == "Unknown"
 }
 

@@ -1,5 +1,7 @@
-import test_tabs { BrowserTab, css, open_tab, role }
-import ../pages { confirmed, headline, offered_genera, on_bench, open_with }
+import test_tabs { css, open_tab, role }
+import ../pages {
+  confirmed, correct, headline, offered_genera, on_bench, open_from_catalog, open_with,
+}
 import ../rules/catalog { Entry }
 import ../rules/examples { piece }
 
@@ -17,14 +19,9 @@ const w = Entry {
 
 const x = Entry { number: "X", note: "Torvosaurus left ulna, olecranon", width: 85 }
 
-fn bring_to_bench(tab: BrowserTab, number: Str) {
-  tab.click("Catalog")
-  tab.click(css("td .link", text: number))
-}
-
 test "a new genus raises the count, as forecast, and is still there after a reload" {
   tab = open_with([a, b])
-  bring_to_bench(tab, "B")
+  open_from_catalog(tab, "B")
   expect headline(tab) == "At least 1 animal" and tab.is_disabled("Save changes")
   tab.type("Genus", " ceratosaurus ")
   expect tab.is_visible("The count would rise to 2.") and headline(tab) == "At least 1 animal"
@@ -39,7 +36,7 @@ test "a new genus raises the count, as forecast, and is still there after a relo
 
 test "the same genus in capitals, or none, is no second animal" {
   tab = open_with([a, Entry { ..b, genus: "Ceratosaurus" }])
-  bring_to_bench(tab, "B")
+  open_from_catalog(tab, "B")
   tab.type("Genus", each("ALLOSAURUS", "Indet."))
   expect tab.is_visible("The count would fall to 1.")
   tab.click("Save changes")
@@ -49,7 +46,7 @@ test "the same genus in capitals, or none, is no second animal" {
 test "a name that's refused says why, and can't be saved even by a key" {
   tab = open_with([a, b])
   saved = tab.stored(:local, "catalog")
-  bring_to_bench(tab, "B")
+  open_from_catalog(tab, "B")
   tab.click("lower shaft")
   tab.type("Genus", each("Allosaurus fragilis", "X"))
   expect tab.is_visible("A genus is one word of 2 to 40 letters, from A to Z.")
@@ -84,7 +81,7 @@ test "a form starts from its entry's genus, which requeuing keeps" {
   tab.click("Confirm")
   expect headline(tab) == "At least 2 animals" and on_bench(tab) == "X"
   expect tab.value("Genus") == "" and tab.attribute("Genus", "placeholder") == "Undetermined"
-  bring_to_bench(tab, "W")
+  open_from_catalog(tab, "W")
   tab.click("Requeue")
   tab.reload()
   expect headline(tab) == "At least 1 animal" and tab.value("Genus") == "Torvosaurus"
@@ -93,13 +90,11 @@ test "a form starts from its entry's genus, which requeuing keeps" {
 test "setting aside and correcting keep the genus, and don't save one that's only typed" {
   tab = open_with([w])
   tab.type("Genus", "Yi")
-  tab.click("Edit entry")
-  tab.type("Greatest width, in mm", "200")
-  tab.click("Save")
+  correct(tab, width: "200")
   expect tab.value("Genus") == "Yi"
   tab.click("Set aside")
   tab.reload()
-  bring_to_bench(tab, "W")
+  open_from_catalog(tab, "W")
   expect tab.value("Genus") == "Torvosaurus"
 }
 
@@ -109,8 +104,8 @@ test "a genus that another tab saves is kept when this one sets the entry aside"
   tab.click("Right")
   other.type("Genus", "Yi")
   other.click("Confirm")
-  bring_to_bench(tab, "X")
+  open_from_catalog(tab, "X")
   tab.click("Set aside")
-  bring_to_bench(other, "X")
+  open_from_catalog(other, "X")
   expect other.value("Genus") == "Yi" and headline(other) == "No animals yet"
 }

@@ -1,7 +1,7 @@
 import test_tabs { BrowserTab, css, open_tab, role }
 import ../pages {
-  confirmed, drop_file, headline, listed_genera, marked_portions, on_bench, open_with, pick,
-  progress,
+  confirmed, drop_file, headline, listed_genera, load_the_sample, marked_portions, offer_file,
+  on_bench, open_with, pick, progress,
 }
 import ../rules/catalog_csv { read_catalog }
 import ../rules/examples { piece }
@@ -12,8 +12,7 @@ const two_animals = ["A", "B"].map(number => confirmed(number, piece(:femur, :le
 
 test "a bad file changes nothing, and a good one can be added without repeating a number" {
   tab = open_with(two_animals)
-  pick(tab, "Import a catalog…")
-  drop_file(tab, "sheet.xlsx", [0xff, 0xfe, 0])
+  offer_file(tab, "sheet.xlsx", [0xff, 0xfe, 0])
   expect tab.has_text(role(:alert), "isn't text")
   drop_file(tab, "twice.csv", "number\nC\nC\n")
   expect tab.texts(role(:alert)) == ["Row 3: C is listed twice."]
@@ -56,8 +55,7 @@ test "the sample replaces a quarry only when that's agreed, and it can be undone
   pick(tab, "Load the sample…")
   tab.click("Cancel")
   expect headline(tab) == "At least 2 animals"
-  pick(tab, "Load the sample…")
-  tab.click("Replace")
+  load_the_sample(tab)
   expect headline(tab) == "At least 3 animals"
   tab.click("Undo")
   expect headline(tab) == "At least 2 animals"
@@ -66,8 +64,7 @@ test "the sample replaces a quarry only when that's agreed, and it can be undone
 test "loading the sample again forgets what was half filled in" {
   tab = open_tab("/")
   tab.click("Mark all")
-  pick(tab, "Load the sample…")
-  tab.click("Replace")
+  load_the_sample(tab)
   expect on_bench(tab) == "CW-022" and marked_portions(tab) == ["head"]
 }
 
@@ -103,8 +100,7 @@ test "a number isn't new for an invisible space or a capital with an accent" {
 const question = css("[role=alertdialog]")
 
 fn import_one_entry(tab: BrowserTab) {
-  pick(tab, "Import a catalog…")
-  drop_file(tab, "June.csv", "number,note\nJ-1,Left femur head\n")
+  offer_file(tab, "June.csv", "number,note\nJ-1,Left femur head\n")
 }
 
 test "an import asks before it replaces a quarry, which can be downloaded there" {
@@ -202,8 +198,7 @@ test "however the import's question is declined, nothing changes and the file is
 
 test "an imported word for an unknown genus is no second animal" {
   tab = open_with([])
-  pick(tab, "Import a catalog…")
-  drop_file(
+  offer_file(
     tab,
     "June.csv",
     "number,status,bone,side,first_portion,last_portion,min_length_m,max_length_m,genus\n"

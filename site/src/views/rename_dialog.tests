@@ -1,5 +1,5 @@
 import test_tabs { BrowserTab, css, open_tab, role }
-import ../pages { confirmed, headline, listed_genera, offered_genera, open_with }
+import ../pages { confirmed, headline, listed_genera, offered_genera, open_with, pick }
 import ../rules/catalog { Entry }
 import ../rules/catalog_csv { read_catalog }
 import ../rules/examples { piece }
@@ -20,8 +20,7 @@ const misspelled = [
 ]
 
 fn fill_in(tab: BrowserTab, from: Str, to: Str) {
-  tab.click("Quarry")
-  tab.click("Rename a genus…")
+  pick(tab, "Rename a genus…")
   tab.type("Genus to rename", from)
   tab.type("New name", to)
 }
@@ -32,8 +31,7 @@ fn rename(tab: BrowserTab, from: Str, to: Str) {
 }
 
 fn downloaded(tab: BrowserTab) -> List<Entry> {
-  tab.click("Quarry")
-  tab.click("Download as CSV")
+  pick(tab, "Download as CSV")
   read_catalog("Pit", (tab.downloads().last() else panic("it was downloaded")).text()).entries()
 }
 
