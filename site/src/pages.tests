@@ -19,6 +19,10 @@ pub fn confirmed(number: Str, fragment: Fragment, genus: Genus? = none) -> Entry
   Entry { number, status: :confirmed(fragment), genus }
 }
 
+pub const known = confirmed("K", piece(:femur, :left, 0, 1))
+
+pub fn noted(number: Str, note: Str) -> Entry { Entry { number, note, width: 210 } }
+
 // A1 is confirmed as a left femur's head, at 7–9 m, and A2 is on the bench.
 pub fn open_with_note(note: Str, width: Width = 210) -> BrowserTab {
   open_with([confirmed("A1", piece(:femur, :left, 0, 0)), Entry { number: "A2", note, width }])

@@ -32,7 +32,7 @@ const condyles = piece(:femur, :left, 4, 4)
 
 fn animals_of(fragments: [Fragment]) -> Int { rows_by_bone(numbered(fragments))[0].animals() }
 
-// The ticket's sum, in its own words.
+// The sum that README.md gives for Animals, in its own words.
 fn as_published(finds: [Find]) -> Int {
   if finds[0].fragment.bone == :sacrum { return finds.size }
   var left = finds.count(find => find.fragment.side == :left)
@@ -88,7 +88,7 @@ fn fit_one_side(a: Find, b: Find) -> Bool {
   })
 }
 
-test "Animals is the ticket's sum unless two finds could be one bone, and never too high" {
+test "Animals adds up all but the finds that could be one bone with another, and is never too high" {
   (size, genera) = (each(1..9), each(1, 3))
   for seed in 0..40 {
     for row in rows_by_bone(with_genera(jumble(seed, size, [:femur, :sacrum]), seed, genera)) {

@@ -4,7 +4,7 @@ import ./fragment { Lengths }
 const waiting = Entry { number: "A", note: "Left femur, head", width: 210 }
 const confirmed = Entry { ..waiting, status: :confirmed(piece(:femur, :left, 0, 0)) }
 
-test "a genus that was typed and confirmed comes back after two Undos, but not after a renaming" {
+test "a confirmed genus leaves the form if the requeued entry loses it, and undoing Confirm brings it back" {
   var form = Form(waiting)
   form.choose(:genus("Yi"))
   form.decide(Entry { ..confirmed, genus: "Yi" })
