@@ -2,67 +2,60 @@
 // finds do when they're pooled, or as its genera do between them, whichever is more. With no genus,
 // that's just the strongest tally.
 import ./argument { Argument, added_up }
-import ./fragment { Find, Fragment, Lengths, longest, shortest, split_by_genus }
+import ./fragment { Find, Fragment, longest, shortest, split_by_genus }
 import ./genus { Genus }
 import ./herd { Animal }
 import ./needs { Needs }
-
-const row_size = longest + 1
+import ./range_table { RangeTable }
 
 // For each range of lengths, `summed` adds up the strongest tally of each genus within it.
-pub type MixedNeeds { pooled: Needs, own: Map<Genus, Needs>, summed: List<Int> }
+pub type MixedNeeds { pooled: Needs, own: Map<Genus, Needs>, summed: RangeTable }
 
 pub fn MixedNeeds.of(finds: [Find]) -> MixedNeeds {
-  var own = Map<Genus, Needs>(), summed = List.filled(row_size * row_size, 0)
+  var own = Map<Genus, Needs>(), summed = RangeTable()
   for genus, members in split_by_genus(finds) {
     needs = Needs.of(members)
-    add_tallies(edit summed, needs, 1)
+    change_sum(edit summed, :put_in, needs)
     own[genus] = needs
   }
 
   MixedNeeds { pooled: Needs.of(finds), own, summed }
 }
 
-fn add_tallies(edit summed: List<Int>, needs: Needs, times: Int) {
-  var totals = List.filled(row_size, 0)
-  for from in shortest..=longest {
-    totals[from - 1] = 0
-    for high in from..=longest {
-      var most = totals[high - 1]
-      for low in from..=high { most = max(most, totals[low - 1] + needs.within(low, high)) }
-      totals[high] = most
-      summed[from * row_size + high] += times * most
-    }
+// A genus that gains a find is taken out of the sum and put back in, which is much quicker than
+// adding up every genus again.
+table Change | sign: Int {
+  put_in     | 1
+  take_out   | -1
+}
+
+fn change_sum(edit summed: RangeTable, change: Change, genus: Needs) {
+  var tallies = List.filled(longest + 1, 0)
+  for low in reverse shortest..=longest {
+    // Reaching down to a length adds nothing unless some need starts there, and few do.
+    if genus.table.has_any_from(low) { tallies = genus.table.running_totals(from: low) }
+    for high in low..=longest { summed.add(low, high, change.sign * tallies[high]) }
   }
 }
 
-// For each length, how many animals there must be of that length or less.
-fn running_totals(pooled: Needs, summed: [Int]) -> List<Int> {
-  var totals = List.filled(row_size, 0)
-  for high in shortest..=longest {
-    totals[high] = totals[high - 1]
-    for low in shortest..=high {
-      needed = max(pooled.within(low, high), summed[low * row_size + high])
-      totals[high] = max(totals[high], totals[low - 1] + needed)
-    }
-  }
-
-  totals
-}
-
-// One genus alone tells no animals apart.
+// One genus alone tells no animals apart, so then the pooled needs give the count.
 pub fn MixedNeeds.is_mixed(self) -> Bool { @own.size > 1 }
 
-pub fn MixedNeeds.count(self) -> Int { running_totals(@pooled, @summed)[longest] }
+pub fn MixedNeeds.count(self) -> Int {
+  if @is_mixed() { @summed.raised_to(@pooled.table).total() } else { @pooled.count() }
+}
 
 // What the count would be with `find`, which is new, or a more exact version of one of the finds.
 pub fn MixedNeeds.count_with(self, find: Find, finds: [Find]) -> Int {
   pooled = @pooled.with_bone(bone_with(find, finds, _ => true))
-  genus = find.genus else return running_totals(pooled, @summed)[longest]
+  if find.genus is none and not @is_mixed() { return pooled.count() }
   var summed = copy @summed
-  if @own.get(genus) is some(before) { add_tallies(edit summed, before, -1) }
-  add_tallies(edit summed, @own_with(find, genus, finds), 1)
-  running_totals(pooled, summed)[longest]
+  if find.genus is some(genus) {
+    if @own.get(genus) is some(before) { change_sum(edit summed, :take_out, before) }
+    change_sum(edit summed, :put_in, @own_with(find, genus, finds))
+  }
+
+  summed.raised_to(pooled.table).total()
 }
 
 // The same for the needs of just the find's genus.
@@ -83,22 +76,14 @@ fn bone_with(find: Find, finds: [Find], is_wanted: fn(Find) -> Bool) -> List<Fra
 
 // `finds` are those that the needs were made from.
 pub fn MixedNeeds.argument(self, finds: [Find]) -> Argument {
-  totals = running_totals(@pooled, @summed)
+  table = @summed.raised_to(@pooled.table)
+  totals = table.running_totals()
   if totals[longest] == @pooled.count() { return :direct(@pooled.tally(finds)) }
-  var by_genus = List<Find>(), together = List<Find>(), high = longest
-  while totals[high] > 0 {
-    while totals[high - 1] == totals[high] { high -= 1 }
-
-    var low = shortest
-    while totals[low - 1] + max(@pooled.within(low, high), @summed[low * row_size + high])
-        < totals[high] {
-      low += 1
-    }
-
-    in_range = finds.filter(find => find.fragment.lengths.is_within(Lengths { low, high }))
-    is_pooled = @pooled.within(low, high) > @summed[low * row_size + high]
+  var by_genus = List<Find>(), together = List<Find>()
+  for range in table.ranges_behind(totals) {
+    in_range = finds.filter(find => find.fragment.lengths.is_within(range))
+    is_pooled = @pooled.table.within(range.low, range.high) > @summed.within(range.low, range.high)
     if is_pooled { together.append(in_range) } else { by_genus.append(in_range) }
-    high = low - 1
   }
 
   var parts = split_by_genus(by_genus).map((_, members) => tally_among(members))

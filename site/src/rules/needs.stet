@@ -3,11 +3,11 @@
 import ./bones { Bone, Portion, portion_count }
 import ./fragment { Find, Fragment, Length, Lengths, Side, longest, shortest }
 import ./herd { Animal }
+import ./range_table { RangeTable }
 import ./tally { Group, Landmark, Tally, are_in_separate_sizes }
 
 part needs_proof
 
-const row_size = longest + 1
 const landmarks = list_landmarks()
 
 // The simplest come first, so that they win a tie.
@@ -28,8 +28,10 @@ fn list_landmarks() -> List<Landmark> {
 }
 
 // For each range of lengths, the count of the best group that's been found in it.
-pub type Needs { counts: List<Int> }
-  claim @counts.size == row_size * row_size and every count in @counts { count >= 0 }
+pub type Needs { pub readonly table: RangeTable }
+  claim every low: Length {
+    every high: Length { @table.within(low, high) >= 0 }
+  }
 
 // Whether the table has all that the finds' groups need, and no more.
 pub spec fn Needs.describes(self, finds: [Find]) -> Bool {
@@ -39,7 +41,7 @@ pub spec fn Needs.describes(self, finds: [Find]) -> Bool {
 pub fn Needs.of(finds: [Find]) -> Needs {
   claim result.describes(finds)
 
-  var needs = Needs { counts: List.filled(row_size * row_size, 0) }
+  var needs = Needs { table: RangeTable() }
   for at, bone in Bone.all {
     invariant every done in Bone.all[..at] { needs.covers(fragments_of(done, finds)) }
     invariant needs.is_justified_by(finds)
@@ -81,8 +83,8 @@ fn Needs.add_row(edit self, low: Length, by_size: [Fragment], marks: [List<Int>]
     most = max(most, tick_off(edit seen, marks[i]))
     prove are_counts_of(seen, by_size[..i + 1], low) and is_most_of(most, seen)
     proof most_is_the_fewest(most, seen, by_size, i, low)
-    at = low * row_size + fragment.lengths.high
-    @counts[at] = max(@counts[at], most)
+    high = fragment.lengths.high
+    @table.set(low, high, max(@table.within(low, high), most))
   }
 }
 
@@ -124,31 +126,7 @@ fn landmarks_on(fragment: Fragment) -> List<Int> {
   positions
 }
 
-pub fn Needs.within(self, low: Int, high: Int) -> Int { @counts[low * row_size + high] }
-
-// For each length, how many animals there must be of that length or less.
-fn Needs.running_totals(self) -> List<Int> {
-  claim result.size == row_size and @adds_up_to(result, longest)
-
-  var totals = List.filled(row_size, 0)
-  for high in shortest..row_size {
-    // So far, each total covers every range that ends there, on top of the total below that range.
-    invariant totals.size == row_size and @adds_up_to(totals, high - 1)
-
-    var most = totals[high - 1]
-    for low in shortest..=high {
-      invariant every done in shortest..low { totals[done - 1] + @within(done, high) <= most }
-
-      most = max(most, totals[low - 1] + @within(low, high))
-    }
-
-    totals[high] = most
-  }
-
-  totals
-}
-
-pub fn Needs.count(self) -> Int { @running_totals()[longest] }
+pub fn Needs.count(self) -> Int { @table.total() }
 
 // What the needs would be if one bone had these fragments, which must include those that it had
 // before, or more exact versions of them.
@@ -160,7 +138,7 @@ pub fn Needs.with_bone(self, fragments: [Fragment]) -> Needs {
 
 // As few animals as will meet every need, each as large as it can be.
 pub fn Needs.animals(self) -> List<Animal> {
-  totals = @running_totals()
+  totals = @table.running_totals()
   var animals = List<Animal>()
   for length in shortest..=longest {
     animals.grow_by(totals[length] - totals[length - 1], Animal { length })
@@ -176,28 +154,18 @@ pub fn Needs.tally(self, finds: [Find]) -> Tally {
     if @describes(finds) { other.count(finds) <= result.count(finds) }
   }
 
-  totals = @running_totals()
-  var groups = List<Group>(), high = longest
-  while totals[high] > 0 {
+  totals = @table.running_totals()
+  ranges = @table.ranges_behind(totals)
+  var groups = List<Group>()
+  for at, lengths in ranges {
     invariant if @describes(finds) {
-      groups.sum(group => group.count(finds)) + totals[high] >= totals[longest]
+      groups.sum(group => group.count(finds))
+        >= ranges[..at].sum(range => @table.within(range.low, range.high))
     }
 
-    spec top = high
-    while totals[high - 1] == totals[high] {
-      invariant 0 <= high <= longest and totals[high] == totals[top]
-
-      high -= 1
-    }
-
-    // The widest range that will do keeps the groups few.
-    var low = shortest
-    while totals[low - 1] + @within(low, high) < totals[high] { low += 1 }
-    lengths = Lengths { low, high }
     group = strongest_group(finds, lengths)
     proof strongest_meets_the_need(self, group, finds)
     groups.push(group)
-    high = low - 1
   }
 
   prove every other: Tally {

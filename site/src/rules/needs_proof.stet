@@ -27,7 +27,7 @@ spec fn Needs.covers(self, fragments: [Fragment]) -> Bool {
 spec fn Needs.covers_row(self, low: Length, fragments: [Fragment]) -> Bool {
   every last in fragments {
     if low <= last.lengths.low {
-      are_enough(@within(low, last.lengths.high), fragments, low, last.lengths.high)
+      are_enough(@table.within(low, last.lengths.high), fragments, low, last.lengths.high)
     }
   }
 }
@@ -36,9 +36,9 @@ spec fn Needs.covers_row(self, low: Length, fragments: [Fragment]) -> Bool {
 spec fn Needs.grew_only_for(self, fragments: [Fragment], before: Needs) -> Bool {
   every low: Length {
     every high: Length {
-      @within(low, high) == before.within(low, high)
-        or (@within(low, high) > before.within(low, high)
-          and not are_enough(@within(low, high) - 1, fragments, low, high))
+      @table.within(low, high) == before.table.within(low, high)
+        or (@table.within(low, high) > before.table.within(low, high)
+          and not are_enough(@table.within(low, high) - 1, fragments, low, high))
     }
   }
 }
@@ -47,18 +47,10 @@ spec fn Needs.grew_only_for(self, fragments: [Fragment], before: Needs) -> Bool 
 spec fn Needs.is_justified_by(self, finds: [Find]) -> Bool {
   every low: Length {
     every high: Length {
-      @within(low, high) == 0 or any bone: Bone {
-        not are_enough(@within(low, high) - 1, fragments_of(bone, finds), low, high)
+      @table.within(low, high) == 0 or any bone: Bone {
+        not are_enough(@table.within(low, high) - 1, fragments_of(bone, finds), low, high)
       }
     }
-  }
-}
-
-// Up to `top`, the totals never fall, and across any range they rise by at least its count.
-spec fn Needs.adds_up_to(self, totals: [Int], top: Int) -> Bool {
-  totals[shortest - 1] == 0 and every high in shortest..top + 1 {
-    0 <= totals[high - 1] <= totals[high]
-      and every low in shortest..high + 1 { totals[low - 1] + @within(low, high) <= totals[high] }
   }
 }
 
@@ -170,7 +162,7 @@ proof fn best_listed_is_strongest(best: Group, groups: [Group], finds: [Find]) {
 proof fn strongest_meets_the_need(needs: Needs, best: Group, finds: [Find]) {
   require is_strongest(best, finds)
   claim if needs.describes(finds) {
-    needs.within(best.lengths.low, best.lengths.high) <= best.count(finds)
+    needs.table.within(best.lengths.low, best.lengths.high) <= best.count(finds)
   }
 
   prove every bone: Bone {
@@ -194,7 +186,7 @@ proof fn totals_bound_a_range(
   low: Int,
   high: Int,
 ) {
-  require totals.size == row_size, needs.adds_up_to(totals, longest), needs.covers(fragments)
+  require needs.table.adds_up_to(totals, shortest, longest), needs.covers(fragments)
   require shortest <= low <= high + 1, high <= longest
   claim totals[low - 1] + animals_for(landmark, marked(fragments, landmark, low, high))
     <= totals[high]
@@ -215,7 +207,7 @@ proof fn totals_bound_groups(
   finds: [Find],
   top: Int,
 ) {
-  require totals.size == row_size, needs.adds_up_to(totals, longest), needs.describes(finds)
+  require needs.table.adds_up_to(totals, shortest, longest), needs.describes(finds)
   require are_in_separate_sizes(groups), shortest - 1 <= top <= longest
   require groups.is_empty() or groups[groups.size - 1].lengths.high <= top
   claim groups.sum(group => group.count(finds)) <= totals[top]
