@@ -20,26 +20,38 @@ fn Guest.of(at: Int, find: Find, side: Side) -> Guest {
   Guest { at, fragment: find.fragment, minds_genus, side }
 }
 
-// `likely` only steers finds toward a skeleton. It's the guests that decide its length and genus.
-data Skeleton { likely: Animal, guests: List<Guest> = [] }
+// An animal that's being filled. `likely` only steers finds toward it, and it's the guests that
+// decide its length and genus.
+data Host { likely: Animal, guests: List<Guest> = [] }
+
+// The animals with the finds that can start in their seats, and then the finds that have to wait.
+fn take_seats(
+  finds: [Find],
+  animals: [Animal],
+  seats: Map<Int, Seat>,
+) -> (List<Host>, List<Guest>) {
+  var hosts = animals.map(likely => Host { likely })
+  var waiting = List<Guest>()
+  for at, find in finds {
+    if seats.get(find.id) is some(seat) and find.fragment.side.allows(seat.side) {
+      hosts[seat.animal].guests.push(Guest.of(at, find, seat.side))
+    } else {
+      waiting.push(Guest.of(at, find, find.fragment.side))
+    }
+  }
+
+  (hosts, waiting)
+}
 
 // It starts with these animals, and adds others as it needs them, up to `limit`. A find that has
-// one of the `seats` starts there.
+// one of the `seats`, on a side that it allows, starts there.
 pub fn pack(
   finds: [Find],
   animals: [Animal],
   limit: Int,
   seats: Map<Int, Seat> = Map(),
 ) -> Packing {
-  var skeletons = animals.map(likely => Skeleton { likely })
-  var waiting = List<Guest>()
-  for at, find in finds {
-    if seats.get(find.id) is some(seat) {
-      skeletons[seat.animal].guests.push(Guest.of(at, find, seat.side))
-    } else {
-      waiting.push(Guest.of(at, find, find.fragment.side))
-    }
-  }
+  var (hosts, waiting) = take_seats(finds, animals, seats)
 
   // The last in the list sits first, so known genera, known sides and small animals get the first
   // choice.
@@ -50,42 +62,29 @@ pub fn pack(
       -guest.fragment.lengths.high,
     )
   )
-  while not seat_everyone(edit skeletons, edit waiting, finds) {
-    if skeletons.size >= limit { return :stuck(troublemakers(skeletons, waiting, finds)) }
+  while not seat_everyone(edit hosts, edit waiting, finds) {
+    if hosts.size >= limit { return :stuck(troublemakers(hosts, waiting, finds)) }
     next = finds[waiting[waiting.size - 1].at]
-    skeletons.push(Skeleton {
-      likely: Animal { length: next.fragment.lengths.high, genus: next.genus },
-    })
+    hosts.push(Host { likely: Animal { length: next.fragment.lengths.high, genus: next.genus } })
   }
 
-  :packed(herd_of(skeletons, finds))
+  :packed(herd_of(hosts, finds))
 }
 
 // Fits the finds into as many animals as the herd has, starting from its seats. That's much quicker
 // than packing afresh, when only a find or two has been told a side that it wasn't on.
 pub fn repack(herd: Herd, finds: [Find]) -> Herd? {
-  var skeletons = herd.animals.map(likely => Skeleton { likely })
-  var waiting = List<Guest>()
-  for at, find in finds {
-    seat = herd.seats.get(find.id) else panic("every find has a seat")
-    guest = Guest.of(at, find, seat.side)
-    if find.fragment.side.allows(seat.side) {
-      skeletons[seat.animal].guests.push(guest)
-    } else {
-      waiting.push(guest)
-    }
-  }
-
-  if seat_everyone(edit skeletons, edit waiting, finds) { herd_of(skeletons, finds) } else { none }
+  var (hosts, waiting) = take_seats(finds, herd.animals, herd.seats)
+  if seat_everyone(edit hosts, edit waiting, finds) { herd_of(hosts, finds) } else { none }
 }
 
 // Gives up after a fair number of fights, and leaves those that have no seat in `waiting`.
-fn seat_everyone(edit skeletons: List<Skeleton>, edit waiting: List<Guest>, finds: [Find]) -> Bool {
+fn seat_everyone(edit hosts: List<Host>, edit waiting: List<Guest>, finds: [Find]) -> Bool {
   var fights = 0
   while fights < max_fights and not waiting.is_empty() {
-    seat = cheapest_seat(skeletons, waiting[waiting.size - 1], finds) else return false
+    seat = cheapest_seat(hosts, waiting[waiting.size - 1], finds) else return false
     var guest = waiting.remove(waiting.size - 1)
-    edit guests = skeletons[seat.animal].guests
+    edit guests = hosts[seat.animal].guests
     rivals = guests.filter(other => other.blocks(guest, seat.side, finds))
     if not rivals.is_empty() {
       guests.retain(other => not other.blocks(guest, seat.side, finds))
@@ -107,15 +106,15 @@ fn Guest.blocks(self, other: Guest, side: Side, finds: [Find]) -> Bool {
     or (other.minds_genus and @minds_genus and differ_in_genus(finds[@at], finds[other.at]))
 }
 
-fn cheapest_seat(skeletons: [Skeleton], new: Guest, finds: [Find]) -> Seat? {
+fn cheapest_seat(hosts: [Host], new: Guest, finds: [Find]) -> Seat? {
   genus = finds[new.at].genus
   var best: Seat? = none, lowest = Int.max_value()
-  for animal, skeleton in skeletons {
+  for animal, host in hosts {
     for side in [Side.left, :right, :midline] {
       if not new.fragment.side.allows(side) { continue }
-      var cost = size_cost(new.fragment, skeleton.likely.length)
-      if genus is not none and genus != skeleton.likely.genus { cost += genus_cost }
-      for guest in skeleton.guests {
+      var cost = size_cost(new.fragment, host.likely.length)
+      if genus is not none and genus != host.likely.genus { cost += genus_cost }
+      for guest in host.guests {
         if cost >= lowest { break }
         if guest.blocks(new, side, finds) { cost += eviction_cost * guest.weight }
       }
@@ -133,18 +132,18 @@ fn size_cost(fragment: Fragment, likely_length: Length) -> Int {
   if fragment.lengths.has(likely_length) { fragment.lengths.high - likely_length } else { longest }
 }
 
-fn troublemakers(skeletons: [Skeleton], waiting: [Guest], finds: [Find]) -> List<Find> {
-  guests = skeletons.flat_map(skeleton => skeleton.guests) + waiting
+fn troublemakers(hosts: [Host], waiting: [Guest], finds: [Find]) -> List<Find> {
+  guests = hosts.flat_map(host => host.guests) + waiting
   guests.sorted_by(guest => -guest.weight).map(guest => finds[guest.at])
 }
 
-fn herd_of(skeletons: [Skeleton], finds: [Find]) -> Herd {
+fn herd_of(hosts: [Host], finds: [Find]) -> Herd {
   var herd = Herd { animals: [], seats: Map() }
-  for animal, skeleton in skeletons {
-    length = skeleton.guests.map(guest => guest.fragment.lengths.high).min()
-    genus = skeleton.guests.filter_map(guest => finds[guest.at].genus).first()
-    herd.animals.push(Animal { length: length else skeleton.likely.length, genus })
-    for guest in skeleton.guests {
+  for animal, host in hosts {
+    length = host.guests.map(guest => guest.fragment.lengths.high).min()
+    genus = host.guests.filter_map(guest => finds[guest.at].genus).first()
+    herd.animals.push(Animal { length: length else host.likely.length, genus })
+    for guest in host.guests {
       herd.seats[finds[guest.at].id] = Seat { animal, side: guest.side }
     }
   }
