@@ -1,6 +1,7 @@
 // The proof that counts add up when their specimens can't share an animal, or a side of one.
-import ./fragment { Find, Side, are_apart, clash_between, could_share_a_side, need_a_side_each }
+import ./find { Find }
 import ./herd { Herd, Seat }
+import ./pairs { are_apart, clash_between, could_share_a_side, need_a_side_each }
 import ./tally_proof { counts_cover }
 
 pub proof fn a_herd_accounts_for_fewer(herd: Herd, finds: [Find], is_kept: fn(Find) -> Bool) {

@@ -5,9 +5,11 @@ import ./apart_proof {
   a_herd_accounts_for_fewer, an_animal_has_two_sides, those_apart_need_other_animals,
 }
 import ./catalog { max_entries }
-import ./fragment { Find, Fragment, Length, Lengths, are_apart, need_a_side_each }
+import ./find { Find }
+import ./fragment { Fragment, Length, Lengths }
 import ./genus { Genus }
 import ./herd { Herd }
+import ./pairs { are_apart, need_a_side_each }
 import ./tally { Group, Tally }
 import ./tally_proof { a_tally_counts_no_find_twice, tally_is_a_minimum }
 

@@ -1,6 +1,7 @@
 // The table by bone, which has what was found of each, left and right.
 import ./bones { Bone, Portion, portion_count }
-import ./fragment { Find, could_be_one_bone, differ_in_genus }
+import ./find { Find }
+import ./pairs { could_be_one_bone, differ_in_genus }
 import ./tally { Landmark }
 
 part bone_rows_proof

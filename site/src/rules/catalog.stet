@@ -1,7 +1,8 @@
 // A quarry's catalog: what the field crew wrote down, and what a paleontologist has confirmed.
 import json { Json }
 import unicode
-import ./fragment { Find, Fragment, any_length, have_different_ids }
+import ./find { Find, have_different_ids }
+import ./fragment { Fragment, any_length }
 import ./genus { Genus }
 import ./sizing { lengths_for }
 

@@ -2,12 +2,13 @@
 // show that no more are needed.
 import ./argument { Argument, added_up, only_the_cited_count }
 import ./exhibit { Exhibit }
-import ./fragment { Find, are_apart, differ_in_genus, genera_of }
+import ./find { Find, genera_of }
 import ./genus { Genus }
 import ./herd { Animal, Herd, Seat }
 import ./mixed_needs { MixedNeeds }
 import ./needs { Needs }
 import ./packing { pack }
+import ./pairs { are_apart, differ_in_genus }
 import ./search { judge }
 import ./tally { Group, Tally }
 

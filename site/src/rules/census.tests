@@ -2,7 +2,7 @@ import ./bones { Bone }
 import ./examples {
   Sketch, bone_bed, drawn, jumble, named, nth_genus, numbered, piece, tangle, with_genera,
 }
-import ./fragment { Fragment, Side, Span, could_be_one_bone }
+import ./fragment { Fragment, Side, Span }
 import ./model { fewest_by_trying_everything }
 
 fn count_of(fragments: [Fragment]) -> Int { Census.of(numbered(fragments)).count }

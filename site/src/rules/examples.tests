@@ -1,7 +1,8 @@
 // Short ways for tests to write fragments.
 import random
 import ./bones { Bone, Portion }
-import ./fragment { Find, Fragment, Length, Lengths, Side, Span, untold_side }
+import ./find { Find }
+import ./fragment { Fragment, Length, Lengths, Side, Span, untold_side }
 import ./genus { Genus }
 
 pub fn piece(

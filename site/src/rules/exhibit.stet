@@ -1,6 +1,7 @@
 // An argument with its specimens laid out, just as "Why no fewer" draws it.
 import ./argument { Argument, Doubt }
-import ./fragment { Find, are_apart, need_a_side_each }
+import ./find { Find }
+import ./pairs { are_apart, need_a_side_each }
 import ./tally { Group, Tally, are_in_separate_sizes }
 
 // One group's specimens. Within a case, a specimen has the side or size that's being supposed.

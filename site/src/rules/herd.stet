@@ -1,7 +1,8 @@
 // What it means for some animals to account for the finds. The claims about the count all rest on
 // `Herd.accounts_for`.
 import ./bones { Bone, Portion }
-import ./fragment { Find, Length, Side, Span }
+import ./find { Find }
+import ./fragment { Length, Side, Span }
 import ./genus { Genus }
 
 // Which animal a fragment came from, and which side of it.

@@ -2,7 +2,9 @@
 // different ways, as when an undetermined fragment repeats one genus's portion and is too large for
 // another.
 import ./argument { Argument, added_up }
-import ./fragment { Find, any_length, clash_between, could_share_a_side, split_by_genus }
+import ./find { Find, split_by_genus }
+import ./fragment { any_length }
+import ./pairs { clash_between, could_share_a_side }
 import ./tally { Group, Tally }
 
 // Only this many finds are looked at. A set of them is a bit for each position.

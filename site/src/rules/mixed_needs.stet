@@ -2,7 +2,8 @@
 // finds do when they're pooled, or as its genera do between them, whichever is more. With no genus,
 // that's just the strongest tally.
 import ./argument { Argument, added_up }
-import ./fragment { Find, Fragment, longest, shortest, split_by_genus }
+import ./find { Find, split_by_genus }
+import ./fragment { Fragment, longest, shortest }
 import ./genus { Genus }
 import ./herd { Animal }
 import ./needs { Needs }

@@ -1,5 +1,6 @@
 // A slow, plain model of the count, which uses none of the page's rules.
-import ./fragment { Find, Side }
+import ./find { Find }
+import ./fragment { Side }
 
 type Animal = List<(Find, Side)>
 

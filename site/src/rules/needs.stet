@@ -1,7 +1,8 @@
 // Finds the strongest tally. It first works out how many animals each range of lengths needs, and
 // then picks the separate ranges that need the most between them.
 import ./bones { Bone, Portion, portion_count }
-import ./fragment { Find, Fragment, Length, Lengths, Side, longest, shortest }
+import ./find { Find }
+import ./fragment { Fragment, Length, Lengths, Side, longest, shortest }
 import ./herd { Animal }
 import ./range_table { RangeTable }
 import ./tally { Group, Landmark, Tally, are_in_separate_sizes }

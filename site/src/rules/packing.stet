@@ -1,8 +1,10 @@
 // Fits the finds into skeletons, like musical chairs. A find with no free seat takes the one that
 // turns out the fewest others, and is then a little harder to turn out itself. That's quick, but
 // can miss a fit that exists.
-import ./fragment { Find, Fragment, Length, Side, differ_in_genus, longest }
+import ./find { Find }
+import ./fragment { Fragment, Length, Side, longest }
 import ./herd { Animal, Herd, Seat }
+import ./pairs { differ_in_genus }
 
 const max_fights = 300
 const eviction_cost = 2 * longest

@@ -3,11 +3,11 @@
 import ./argument { Doubt, one_answer_is_true }
 import ./bones { Bone, Portion }
 import ./census { Census }
-import ./fragment {
-  Find, Fragment, Side, any_length, could_be_one_bone, differ_in_genus, have_different_ids,
-}
+import ./find { Find, have_different_ids }
+import ./fragment { Fragment, Side, any_length }
 import ./genus { Genus }
 import ./herd { Animal, Herd, Seat }
+import ./pairs { could_be_one_bone, differ_in_genus }
 import ./second_look { second_looks }
 import ./skeletons { skeletons_of }
 import ./tally { Group, Landmark, Tally }

@@ -1,12 +1,13 @@
 // Decides which entries to ask about first. It only orders the questions, and counts nothing.
 import ./argument { Argument }
+import ./bone_names { uncounted_bone_in }
 import ./catalog { Entry }
 import ./census { Census }
-import ./fragment { Find, Fragment, Side, any_length }
+import ./find { Find }
+import ./fragment { Fragment, Side, any_length }
 import ./mixed_needs { MixedNeeds }
 import ./skeletons { Skeleton, skeletons_of }
 import ./suggestions { Suggestion, suggestions_for }
-import ./bone_names { uncounted_bone_in }
 
 // What confirming an entry might do to the count, in the order that they're asked about.
 pub type Prospect = would_raise | could_raise | with_others | unclear | fits

@@ -1,7 +1,8 @@
 // Decides whether some number of animals is enough, by supposing answers to open questions until
 // the finds either fit or plainly can't. That's as hard as coloring a graph, so it has a budget.
 import ./argument { Argument, Doubt, Question }
-import ./fragment { Find, Fragment, Length, genera_of, longest, shortest }
+import ./find { Find, genera_of }
+import ./fragment { Fragment, Length, longest, shortest }
 import ./genus { Genus }
 import ./herd { Herd }
 import ./lineup { line_up }

@@ -3,7 +3,8 @@
 import ./argument { Doubt }
 import ./bones { Bone, Portion }
 import ./census { Census, usual_budget }
-import ./fragment { Find, Side, have_different_ids }
+import ./find { Find, have_different_ids }
+import ./fragment { Side }
 import ./herd { Herd, Seat }
 import ./mixed_needs { MixedNeeds }
 import ./packing { repack }

@@ -1,7 +1,8 @@
 // A herd, seen one animal at a time.
 import ./bones { Bone, Portion }
 import ./census { Census }
-import ./fragment { Find, Fragment, Lengths, Side, any_length }
+import ./find { Find }
+import ./fragment { Fragment, Lengths, Side, any_length }
 import ./genus { Genus }
 import ./herd { Herd, Seat }
 

@@ -1,6 +1,7 @@
 // The direct way to prove a count: find a part that's repeated, in each of several sizes.
 import ./bones { Bone, Portion }
-import ./fragment { Find, Fragment, Lengths, Side }
+import ./find { Find }
+import ./fragment { Fragment, Lengths, Side }
 
 // A portion that each skeleton has once, or a portion on the left together with one on the right.
 pub type Landmark = single(side: Side, portion: Portion) | pair(left: Portion, right: Portion)

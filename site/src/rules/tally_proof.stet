@@ -1,5 +1,5 @@
 // The proof that a tally never counts more animals than there were. It's the pigeonhole principle.
-import ./fragment { Find }
+import ./find { Find }
 import ./herd { Herd, Seat }
 import ./tally { Group, Tally, are_in_separate_sizes }
 

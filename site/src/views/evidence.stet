@@ -4,8 +4,10 @@ import ../quarry
 import ../rules/argument { Doubt, Question }
 import ../rules/census { Census, Figure }
 import ../rules/exhibit { Card, Exhibit, Section }
-import ../rules/fragment { Clash, Find, Fragment, Lengths, Span, clash_between }
+import ../rules/find { Find }
+import ../rules/fragment { Fragment, Lengths, Span }
 import ../rules/genus { Genus }
+import ../rules/pairs { Clash, clash_between }
 import ../rules/tally { Group, Landmark }
 import ../rules/wording { animals_text, bone_text, fragment_title, lengths_text, meters }
 import ../screens
