@@ -10,11 +10,13 @@ import ./views/banner { Banner }
 import ./views/bone_picture { Cuts }
 import ./views/bone_table { BoneTable }
 import ./views/catalog_table { CatalogTable }
+import ./views/dialogs { QuarryDialogs }
 import ./views/evidence { Evidence }
 import ./views/help { Help }
 import ./views/identify { Identify }
 import ./views/mounts { Mounts }
-import ./views/quarry_menu { QuarryDialogs, QuarryMenu, UnreadableNotice }
+import ./views/quarry_menu { QuarryMenu }
+import ./views/unreadable_notice { UnreadableNotice }
 
 view Page() {
   <div class="page" on.keydown={commands.hear(event)}>

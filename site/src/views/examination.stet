@@ -8,8 +8,8 @@ import ../rules/suggestions { Suggestion, suggestions_for }
 import ../rules/bone_names { uncounted_bone_in }
 import ../rules/wording { fragment_title, lengths_text }
 import ./bone_picture { BonePicture }
+import ./dialogs { begin }
 import ./fields { Fields }
-import ./quarry_menu { begin }
 import ./tray { Tray }
 
 pub view Examination(entry: Entry, draft: Draft) {

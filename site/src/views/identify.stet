@@ -1,10 +1,11 @@
 // The screen where fragments are identified, one at a time.
 import ../bench
+import ../downloads
 import ../quarry
 import ../rules/wording { animals_text }
 import ../screens
+import ./dialogs { begin }
 import ./examination { Examination }
-import ./quarry_menu { begin, download }
 import ./queue_list { QueueList }
 
 pub view Identify() {
@@ -30,7 +31,7 @@ pub view Identify() {
           }
           <div class="row">
             <button class="primary" on.click={screens.show(:skeletons)}>"See the skeletons"</button>
-            <button on.click={download()}>"Download the catalog"</button>
+            <button on.click={downloads.save_catalog()}>"Download the catalog"</button>
             <button on.click={begin(:adding)}>"Add a fragment"</button>
           </div>
         </div>

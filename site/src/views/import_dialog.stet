@@ -2,10 +2,10 @@
 import uploads { DropZone, FileButton }
 import widgets/dialog { Dialog }
 import ../changes
+import ../downloads
 import ../quarry
 import ../rules/catalog { Catalog, max_entries }
 import ../rules/catalog_csv { read_catalog }
-import ./quarry_menu { download }
 import ./replace_question { ReplaceQuestion }
 
 // Any download has to fit. A browser keeps some five million characters, of up to three bytes each.
@@ -81,7 +81,7 @@ pub view ImportDialog(on.close) {
       on.close={@asking_about = none}
     >
       <p>{examined_text(quarry.examined, quarry.entries.size)}</p>
-      <div><button on.click={download()}>"Download as CSV"</button></div>
+      <div><button on.click={downloads.save_catalog()}>"Download as CSV"</button></div>
     </ReplaceQuestion>
   }
 }

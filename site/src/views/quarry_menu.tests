@@ -5,6 +5,8 @@ import ../pages {
 }
 import ../rules/catalog_csv { read_catalog }
 import ../rules/examples { piece }
+import ../rules/sample { sample_catalog }
+import ../rules/catalog { Entry }
 
 with test_tabs
 
