@@ -1,8 +1,9 @@
 // The top of the page, which has the count, a herd of that many, and each genus's figure.
-import ../art/dinosaur { body_height, body_length, body_parts }
+import ../art/dinosaur { body_height, body_length }
 import ../quarry
 import ../rules/skeletons { Skeleton }
 import ../screens
+import ./silhouette { Silhouette }
 
 // The herd is drawn in half meters, as lengths are.
 const min_scene_width = 54.0
@@ -76,8 +77,4 @@ view Herd(skeletons: [Skeleton]) {
       </g>
     }
   </svg>
-}
-
-pub view Silhouette() {
-  for i, part in body_parts key i { <path d={part}/> }
 }

@@ -6,7 +6,7 @@ import ../rules/bone_rows { BoneRow, Counts, rows_by_bone, total_of }
 import ../rules/bones { Bone }
 import ../rules/wording { capitalized }
 import ../screens
-import ./evidence { Specimen }
+import ./specimen { Specimen }
 
 // The total has no bone.
 data Line {

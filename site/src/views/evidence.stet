@@ -1,5 +1,4 @@
 // The specimens that prove the count, and the argument that they make.
-import ../bench
 import ../quarry
 import ../rules/argument { Doubt, Question }
 import ../rules/census { Census, Figure }
@@ -9,9 +8,9 @@ import ../rules/fragment { Fragment, Lengths, Span }
 import ../rules/genus { Genus }
 import ../rules/pairs { Clash, clash_between }
 import ../rules/tally { Group, Landmark }
-import ../rules/wording { animals_text, bone_text, fragment_title, lengths_text, meters }
+import ../rules/wording { animals_text, bone_text, lengths_text, meters }
 import ../screens
-import ./bone_picture { BonePicture }
+import ./specimen { Specimen }
 
 pub view Evidence() {
   live genus = screens.figure?.genus
@@ -200,22 +199,6 @@ fn why_sides_differ(members: [Find]) -> Text {
   }
 
   "{clashes_text(clashes)}{if has_opposites { ", or they're a left and a right" } else { "" }}"
-}
-
-pub view Specimen(find: Find, marked: Span? = none) {
-  live fragment = find.fragment
-
-  <button class="plain specimen" on.click={bench.open(quarry.number_of(find.id))}>
-    <BonePicture bone={@fragment.bone} portions={@fragment.portions} marked={marked}/>
-    <b>{quarry.number_of(find.id)} " "</b>
-    if find.genus is some(genus) {
-      <small class="genus">"{genus} "</small>
-    } else if not find.ruled_out.is_empty() {
-      <small class="genus">"Not {find.ruled_out.join(" or ")} "</small>
-    }
-    <small class="kind">"{fragment_title(@fragment)} "</small>
-    <small class="length">{lengths_text(@fragment.lengths)}</small>
-  </button>
 }
 
 fn lengths_covered(group: Group, members: [Find]) -> Lengths {

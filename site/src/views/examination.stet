@@ -10,6 +10,7 @@ import ../rules/wording { fragment_title, lengths_text }
 import ./bone_picture { BonePicture }
 import ./dialogs { begin }
 import ./fields { Fields }
+import ./single_press { SinglePress }
 import ./tray { Tray }
 
 pub view Examination(entry: Entry, draft: Draft) {
@@ -64,45 +65,42 @@ fn reasons(suggestion: Suggestion) -> Text {
   "{lengths_text(suggestion.fragment.lengths)} · from “{suggestion.clues.join("”, “")}”"
 }
 
-// These buttons ignore the second click of a double click, which would decide the next entry
-// unseen.
+// A second click on any of these would decide the next entry unseen.
 view Decision(entry: Entry, draft: Draft) {
   live is_confirmed = entry.status is :confirmed(_)
 
   <footer class="decision">
-    <button
+    <SinglePress
       class="primary"
       data-tip="Confirm this identification"
       data-tip-keys="C"
       disabled={not bench.can_confirm}
-      on.click={if event.click_count < 2 { bench.confirm() }}
+      on.press={bench.confirm()}
     >
       <Icon name={icons.check}/>
       if @is_confirmed { "Save changes" } else { "Confirm" }
-    </button>
+    </SinglePress>
     <p class="forecast" class.rises={(bench.forecast else 0) > quarry.census.count}>
       if bench.can_confirm or bench.forecast is none {
         {forecast_text(draft, bench.forecast, quarry.census.count)}
       }
     </p>
     if entry.status != :waiting {
-      <button class="ghost" on.click={if event.click_count < 2 { bench.return_to_queue() }}>
-        "Requeue"
-      </button>
+      <SinglePress class="ghost" on.press={bench.return_to_queue()}>"Requeue"</SinglePress>
     }
     if entry.status != :set_aside {
-      <button
+      <SinglePress
         class="ghost"
         data-tip="Leave it out of the count"
         data-tip-keys="A"
-        on.click={if event.click_count < 2 { bench.set_aside() }}
+        on.press={bench.set_aside()}
       >
         "Set aside"
-      </button>
+      </SinglePress>
     }
-    <button class="ghost" on.click={if event.click_count < 2 { bench.skip() }}>
+    <SinglePress class="ghost" on.press={bench.skip()}>
       if entry.status == :waiting { "Skip" } else { "Close" }
-    </button>
+    </SinglePress>
   </footer>
 }
 

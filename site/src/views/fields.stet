@@ -1,4 +1,4 @@
-// The fields for a fragment's bone, side and size.
+// The fields for a fragment's bone, side, size and genus.
 import widgets/combobox { Combobox }
 import widgets/floating { Placement }
 import widgets/range_slider { Range, Slider }

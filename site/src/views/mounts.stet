@@ -8,8 +8,8 @@ import ../rules/fragment { Side }
 import ../rules/genus { genus_text }
 import ../rules/skeletons { Part, Skeleton }
 import ../rules/wording { capitalized, fragment_title, lengths_text, portions_text }
-import ./banner { Silhouette }
 import ./bone_picture { Piece }
+import ./silhouette { Silhouette }
 
 pub view Mounts() {
   <div class="mounts">

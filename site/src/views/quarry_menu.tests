@@ -3,10 +3,10 @@ import ../pages {
   confirmed, drop_file, headline, listed_genera, load_the_sample, marked_portions, offer_file,
   on_bench, open_with, pick, progress,
 }
+import ../rules/catalog { Entry }
 import ../rules/catalog_csv { read_catalog }
 import ../rules/examples { piece }
 import ../rules/sample { sample_catalog }
-import ../rules/catalog { Entry }
 
 with test_tabs
 

@@ -4,8 +4,8 @@ import ../art/dinosaur { placement_of }
 import ../bench
 import ../rules/bones { Bone, portion_count }
 import ../rules/fragment { Span, whole_bone }
-import ./banner { Silhouette }
 import ./bone_picture { BonePicture }
+import ./silhouette { Silhouette }
 
 pub view Tray(bone: Bone?, portions: Span?) {
   <div class="tray">

@@ -7,9 +7,7 @@ pub view UnreadableNotice() {
     <p class="alert danger unreadable" role="alert">
       "The quarry that's saved in this browser can't be read, so this is the sample. Your next "
       "change will take its place. "
-      <button on.click={downloads.save_unreadable_text()}>
-        "Download what was saved"
-      </button>
+      <button on.click={downloads.save_unreadable_text()}>"Download what was saved"</button>
     </p>
   }
 }
