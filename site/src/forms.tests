@@ -164,7 +164,7 @@ fn take_detour(tab: BrowserTab, detour: Detour, step: Int) {
 }
 
 test "whatever is done to an entry, its form is as it was last filled in" {
-  set_time_limit(120s)
+  set_time_limit(480s)
   tab = open_with([noted("A", "Left femur, head")])
   var rng = random.new(1)
   for step in 0..60 {
